@@ -1,0 +1,60 @@
+// The stored data, and the rules that every change to it has to pass.
+import server/private_rows { Private }
+import server/saved_state { Tx }
+import server/store
+
+pub type PostText = Text where 1 <= it.char_count() <= 280, "must have 1 to 280 characters"
+
+// Whom a post is for: every member, or just those whom its author has approved.
+pub type Audience = public | approved
+
+pub data Post { text: PostText, audience: Audience }
+
+// A post's author, time and id, so that one author's posts from a span of time lie together.
+pub type PostKey = (Text, Moment, Text)
+
+pub type State { pub posts: store.Table<PostKey, Private<Post>> = store.Table() }
+pub State is store.Tables
+
+pub const database = saved_state.Database<State>.new()
+
+const max_posts = 100_000
+const max_daily_posts = 100
+const rows_per_batch = 1_000
+
+// Deletes a batch of a removed member's rows, and returns whether there may be more. The library
+// calls it as that member.
+pub fn State.remove_member(edit self, edit tx: Tx, _member_id: Str) -> Bool {
+  State { posts: _ } = self  // A new table won't compile until it's listed here.
+  @posts.remove_range(:under(tx.user_id), limit: rows_per_batch).size > 0
+}
+
+pub State is saved_state.Stored {
+  keeps_members = true
+
+  fn rules(before: State, after: State, edit tx: Tx) {
+    State { posts } = after  // A new table won't compile until it's listed here.
+
+    only_own_posts = posts.all_changes(before.posts, ((author, _, _), _, _) => author == tx.user_id)
+    tx.guard_rule("a member can change only their own posts", only_own_posts)
+
+    true_owner = posts.all_new_values(before.posts, row => row.owner, id => id == tx.user_id)
+    tx.guard_rule("a post belongs to the member who wrote it", true_owner)
+
+    // A request may go over a quota, so these have a message, which is sent with a 409.
+    if posts.count_under(tx.user_id) > before.posts.count_under(tx.user_id) {
+      tx.guard_rule(
+        "the quota of posts",
+        posts.count_under(tx.user_id) <= max_posts,
+        message: "You have too many posts.",
+      )
+
+      today = posts.all().under(tx.user_id).after((tx.user_id, tx.now - 24h)).count()
+      tx.guard_rule(
+        "the daily quota of posts",
+        today <= max_daily_posts,
+        message: "You have posted too often in the last 24 hours.",
+      )
+    }
+  }
+}

@@ -1,0 +1,51 @@
+// These tests break each rule in `State.rules` on purpose, which the routes never do.
+const now = Moment.from_seconds(1_800_000_000)
+
+// Returns whether the rules let `user_id` make this edit, starting from a State in which Ann has
+// one post.
+fn is_allowed(user_id: Str, make_edit: fn(edit State)) -> Bool {
+  var before = State {}
+  add_post(edit before, "ann", 0)
+  var after = copy before, tx = saved_state.fake_tx(user_id, now)
+  make_edit(edit after)
+  saved_state.run_rules(before, after, edit tx)
+  tx.broken_rule is none
+}
+
+fn post_by(author: Str) -> Private<Post> {
+  Private(author, Post { text: "hello", audience: :public })
+}
+
+fn add_post(edit state: State, author: Str, number: Int, age: Duration = 0s) {
+  state.posts.put((author, now - age, "{number}"), post_by(author))
+}
+
+test "a member can change only their own posts" {
+  expect is_allowed("ann", state => state.posts.remove(("ann", now, "0")))
+  expect not is_allowed("bo", state => state.posts.remove(("ann", now, "0")))
+  expect not is_allowed("bo", state => add_post(edit state, "ann", 1))
+}
+
+test "a post belongs to the member who wrote it" {
+  expect not is_allowed("bo", state => state.posts.insert(("bo", now, "1"), post_by("ann")))
+}
+
+test "a member has at most 100 posts from the last 24 hours" {
+  expect is_allowed("ann", state => for i in 1..100 { add_post(edit state, "ann", i) })
+  expect not is_allowed("ann", state => for i in 1..101 { add_post(edit state, "ann", i, 23h) })
+  expect is_allowed("ann", state => for i in 1..101 { add_post(edit state, "ann", i, 24h) })
+}
+
+test "a member has at most 100,000 posts" {
+  set_time_limit(120s)
+  expect is_allowed("ann", state => for i in 1..100_000 { add_post(edit state, "ann", i, 48h) })
+  expect not is_allowed("ann", state => for i in 1..100_001 { add_post(edit state, "ann", i, 48h) })
+}
+
+test "a removed member's posts are deleted in batches, and nobody else's are" {
+  var state = State {}, tx = saved_state.fake_tx("ann", now)
+  for i in 0..2_500 { add_post(edit state, "ann", i) }
+  add_post(edit state, "bo", 0)
+  while state.remove_member(edit tx, "ann") {}
+  expect state.posts.all().keys() == [("bo", now, "0")]
+}
