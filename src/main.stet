@@ -8,10 +8,15 @@ import server/auth
 import server/config
 import server/http
 import server/members
+import server/private_rows
 import server/saved_state
+import ./access
 import ./accounts
 import ./posts
 import ./state { database }
+
+// Every read of a stored post goes through the checks in access.stet.
+claim never uses private_rows.read_as except [access.pass_for]
 
 fn add_routes(edit router: http.Router<Text>) {
   accounts.add_routes(edit router)

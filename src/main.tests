@@ -3,6 +3,7 @@ import json
 import tasks
 import server/access_test { Customer }
 import server/request_search
+import server/two_worlds
 import server/scenarios {
   Reply, TestClient, anonymous, as_user, day, kill, start, stored_rows, wait,
 }
@@ -52,6 +53,42 @@ test "posts that race for the last of the daily quota don't exceed it" with scen
   })
 }
 
+test "a post is read only by its audience, and deleted only by its author" with scenarios {
+  with_server(() => {
+    (ann, bo) = (sign_up("ann"), sign_up("bo"))
+    (open, closed) = (post(ann, "for all"), post(ann, "for some", "approved"))
+    expect bo.get("/posts/{open}").text_at("text") == "for all"
+    expect bo.get("/posts/{closed}").status() == 404
+    expect ann.get("/posts/{closed}").text_at("text") == "for some"
+    expect bo.get("/members/ann/posts").int_at("items.size") == 1
+
+    expect bo.delete("/posts/{open}").status() == 404
+    expect ann.delete("/posts/{open}").status() == 204
+    expect bo.get("/posts/{open}").status() == 404
+  })
+}
+
+test "a member's posts are listed in pages, newest first" with scenarios {
+  with_server(() => {
+    ann = sign_up("ann")
+    for text in ["one", "two", "three"] { _ = post(ann, text) }
+    first = ann.get("/members/ann/posts?limit=2")
+    expect first.text_at("items.0.text") == "three" and first.text_at("items.1.text") == "two"
+    last = ann.get("/members/ann/posts?limit=2&from={first.text_at("next")}")
+    expect last.text_at("items.0.text") == "one" and last.json_at("next") == "null"
+    expect ann.get("/members/nobody/posts").status() == 404
+  })
+}
+
+test "when two requests delete the same post, only one succeeds" with scenarios {
+  with_server(() => {
+    ann = sign_up("ann")
+    id = post(ann, "hello")
+    statuses = simulate(only: [], () => tasks.map_index(2, _ => ann.delete("/posts/{id}").status()))
+    expect statuses.sorted() == [204, 404]
+  })
+}
+
 fn post_with_key(author: TestClient, i: Int) -> Reply {
   try_post(author.with_header("idempotency-key", "key-{i}"), "hello")
 }
@@ -98,9 +135,22 @@ fn set_up_customer(name: Str) -> Customer {
 
 test "each route keeps members apart" with scenarios {
   set_time_limit(5m)
-  access_test.run(with_server, set_up_customer)
+
+  // Anyone may ask about a member by name. The set-up's posts still mustn't be in the reply.
+  access_test.run(with_server, set_up_customer, [:shared_input("GET /members/:name/posts", "name")])
 }
 
 test "no sequence of requests breaks a rule" (seed: request_search.Seed) with scenarios {
   request_search.run(with_server, seed, set_up_customer)
+}
+
+test "nobody else can tell that Ann has posted for those she approves" with scenarios {
+  two_worlds.run(with_server, worlds => {
+    (ann, bo) = (sign_up("ann"), sign_up("bo"))
+    _ = worlds.secretly(
+      owner: ann,
+      outsiders: [bo, anonymous()],
+      () => try_post(ann, "a secret", "approved"),
+    )
+  })
 }

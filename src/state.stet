@@ -13,7 +13,16 @@ pub data Post { text: PostText, audience: Audience }
 // A post's author, time and id, so that one author's posts from a span of time lie together.
 pub type PostKey = (Text, Moment, Text)
 
-pub type State { pub posts: store.Table<PostKey, Private<Post>> = store.Table() }
+pub data PostIndexes { id: store.Index<Text> }
+
+pub PostIndexes is store.Indexes<PostKey, Private<Post>> {
+  fn add_keys(edit self, key: PostKey, _post: Private<Post>) { @id.add_unique(key.2) }
+}
+
+pub type State {
+  pub posts: store.Table<PostKey, Private<Post>, store.InMemory, PostIndexes> = store.Table(),
+}
+
 pub State is store.Tables
 
 pub const database = saved_state.Database<State>.new()

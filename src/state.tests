@@ -17,12 +17,12 @@ fn post_by(author: Str) -> Private<Post> {
 }
 
 fn add_post(edit state: State, author: Str, number: Int, age: Duration = 0s) {
-  state.posts.put((author, now - age, "{number}"), post_by(author))
+  state.posts.put((author, now - age, "{author}{number}"), post_by(author))
 }
 
 test "a member can change only their own posts" {
-  expect is_allowed("ann", state => state.posts.remove(("ann", now, "0")))
-  expect not is_allowed("bo", state => state.posts.remove(("ann", now, "0")))
+  expect is_allowed("ann", state => state.posts.remove(("ann", now, "ann0")))
+  expect not is_allowed("bo", state => state.posts.remove(("ann", now, "ann0")))
   expect not is_allowed("bo", state => add_post(edit state, "ann", 1))
 }
 
@@ -47,5 +47,5 @@ test "a removed member's posts are deleted in batches, and nobody else's are" {
   for i in 0..2_500 { add_post(edit state, "ann", i) }
   add_post(edit state, "bo", 0)
   while state.remove_member(edit tx, "ann") {}
-  expect state.posts.all().keys() == [("bo", now, "0")]
+  expect state.posts.all().keys() == [("bo", now, "bo0")]
 }

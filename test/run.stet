@@ -24,13 +24,17 @@ fn start() -> exec.Child {
 fn main() {
   url = settings.url("URL") else panic("URL isn't set")
   var api = web.Client { site: web.site(url) }
-  server = start()
+  var server = start()
   login = Login { name: "ann", password: "a long password" }
   token = api.post_json<Joined>("/join", json.encode(login)).token
   api.auth = web.bearer_from_secret(copy token, url)
   text = "𝕒".repeat(longest_post)
   post = api.post_json<Post>("/posts", json.encode(Draft { text }))
-  if post.text != text { panic("the post was changed") }
+
+  // The post is really on the disk.
+  _ = exec.stop(server, :kill, 0s)
+  server = start()
+  if api.get_json<Post>("/posts/{post.id}").text != text { panic("the post is lost") }
 
   // On Windows, :term is a kill.
   stopped = exec.stop(server, :term, 10s)

@@ -1,0 +1,29 @@
+// Who may read which post. Nothing else can look inside a stored post.
+import server/http
+import server/members { Member, Members }
+import server/private_rows { Private, Reader }
+import ./state { Post, State }
+
+// Who is asking.
+pub check Viewer { pub readonly id: Text }
+
+pub fn viewer_for(caller: http.SignedIn<Text>) -> Viewer { Viewer { id: caller.id } }
+
+// A viewer's right to read one author's posts.
+pub check Pass { pub readonly author: Member, reader: Reader, is_approved: Bool }
+
+// Returns none if the viewer may read nothing by this author. The posts of a member who has left
+// are deleted in the background, and this hides them meanwhile.
+pub fn pass_for(everyone: Members, viewer: Viewer, author_id: Str) -> Pass? {
+  author = try everyone.get(author_id)
+  Pass { author, reader: private_rows.read_as(author_id), is_approved: author_id == viewer.id }
+}
+
+// Returns none if the post isn't for this pass's viewer.
+pub fn Pass.read(self, stored: Private<Post>) -> Post? {
+  post = try stored.read(@reader)
+  match post.audience {
+    :public => post
+    :approved => if @is_approved { post } else { none }
+  }
+}
