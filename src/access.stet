@@ -14,9 +14,12 @@ pub check Pass { pub readonly author: Member, reader: Reader, is_approved: Bool 
 
 // Returns none if the viewer may read nothing by this author. The posts of a member who has left
 // are deleted in the background, and this hides them meanwhile.
-pub fn pass_for(everyone: Members, viewer: Viewer, author_id: Str) -> Pass? {
+pub fn pass_for(state: State, everyone: Members, viewer: Viewer, author_id: Str) -> Pass? {
   author = try everyone.get(author_id)
-  Pass { author, reader: private_rows.read_as(author_id), is_approved: author_id == viewer.id }
+  if state.has_tie(author_id, :blocked, viewer.id) { return none }
+  if state.has_tie(viewer.id, :blocked, author_id) { return none }
+  is_approved = author_id == viewer.id or state.has_tie(author_id, :approved, viewer.id)
+  Pass { author, reader: private_rows.read_as(author_id), is_approved }
 }
 
 // Returns none if the post isn't for this pass's viewer.

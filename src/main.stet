@@ -14,6 +14,7 @@ import ./access
 import ./accounts
 import ./posts
 import ./state { database }
+import ./ties
 
 // Every read of a stored post goes through the checks in access.stet.
 claim never uses private_rows.read_as except [access.pass_for]
@@ -21,6 +22,7 @@ claim never uses private_rows.read_as except [access.pass_for]
 fn add_routes(edit router: http.Router<Text>) {
   accounts.add_routes(edit router)
   posts.add_routes(edit router)
+  ties.add_routes(edit router)
   router.health("/healthz", () => true)
 }
 

@@ -89,6 +89,66 @@ test "when two requests delete the same post, only one succeeds" with scenarios 
   })
 }
 
+fn put(client: TestClient, path: Str) { expect client.put(path, "").status() == 204 }
+
+fn delete(client: TestClient, path: Str) { expect client.delete(path).status() == 204 }
+
+test "each list holds a member once, and the followed can see their followers" with scenarios {
+  with_server(() => {
+    (ann, bo) = (sign_up("ann"), sign_up("bo"))
+    for tie in ["following", "muted", "blocked", "approved"] {
+      expect tasks.map(["bo", "BO", "bo"], name => ann.put("/me/{tie}/{name}", "").status())
+        == [204, 204, 204]
+      listed = ann.get("/me/{tie}")
+      expect listed.int_at("items.size") == 1 and listed.text_at("items.0.name") == "bo"
+      expect bo.get("/me/{tie}").int_at("items.size") == 0
+      expect bo.get("/me/followers").int_at("items.size") == if tie == "following" { 1 } else { 0 }
+
+      delete(ann, "/me/{tie}/bo")
+      expect ann.get("/me/{tie}").int_at("items.size") == 0
+      expect ann.put("/me/{tie}/ann", "").status() == 400
+      expect ann.put("/me/{tie}/nobody", "").status() == 404
+    }
+
+    expect ann.put("/me/friends/bo", "").status() == 404
+  })
+}
+
+test "approval opens an author's closed posts, and a block either way hides them all"
+    with scenarios {
+  with_server(() => {
+    (ann, bo) = (sign_up("ann"), sign_up("bo"))
+    (open, closed) = (post(ann, "for all"), post(ann, "for some", "approved"))
+    put(bo, "/me/following/ann")
+    put(bo, "/me/approved/ann")
+    expect bo.get("/posts/{closed}").status() == 404
+    put(ann, "/me/approved/bo")
+    expect bo.get("/posts/{closed}").status() == 200
+
+    for (blocker, path) in [(ann, "/me/blocked/bo"), (bo, "/me/blocked/ann")] {
+      put(blocker, path)
+      for id in [open, closed] { expect bo.get("/posts/{id}").status() == 404 }
+      expect bo.get("/members/ann/posts").int_at("items.size") == 0
+      delete(blocker, path)
+      expect bo.get("/members/ann/posts").int_at("items.size") == 2
+    }
+
+    delete(ann, "/me/approved/bo")
+    expect bo.get("/posts/{closed}").status() == 404
+  })
+}
+
+test "a member who leaves is taken off everyone's lists" with scenarios {
+  with_server(() => {
+    (ann, bo) = (sign_up("ann"), sign_up("bo"))
+    put(ann, "/me/following/bo")
+    put(bo, "/me/approved/ann")
+    delete(ann, "/me")
+    expect bo.get("/me/approved").int_at("items.size") == 0
+    expect scenarios.becomes_true(1m, () => stored_rows("ties").is_empty())
+  })
+}
+
 fn post_with_key(author: TestClient, i: Int) -> Reply {
   try_post(author.with_header("idempotency-key", "key-{i}"), "hello")
 }
@@ -130,14 +190,22 @@ test "an old session needs the password to delete the account, and its posts go 
 fn set_up_customer(name: Str) -> Customer {
   (owner, spare) = (sign_up(name), log_in(name))
   _ = post(owner, "{name} says hello", "approved")
-  Customer { people: [owner], leavers: [(spare, spare.new_request("POST", "/logout", ""))] }
+  friend = sign_up("{name}-friend")
+  put(owner, "/me/following/{name}-friend")
+  put(friend, "/me/following/{name}")
+  Customer { people: [owner, friend], leavers: [(spare, spare.new_request("POST", "/logout", ""))] }
 }
 
 test "each route keeps members apart" with scenarios {
   set_time_limit(5m)
 
-  // Anyone may ask about a member by name. The set-up's posts still mustn't be in the reply.
-  access_test.run(with_server, set_up_customer, [:shared_input("GET /members/:name/posts", "name")])
+  // Anyone may ask about a member by name, or list them. The set-up's posts still mustn't be in the
+  // reply.
+  access_test.run(with_server, set_up_customer, [
+    :shared_input("GET /members/:name/posts", "name"),
+    :shared_input("PUT /me/:tie/:name", "name"),
+    :shared_input("DELETE /me/:tie/:name", "name"),
+  ])
 }
 
 test "no sequence of requests breaks a rule" (seed: request_search.Seed) with scenarios {
@@ -152,5 +220,12 @@ test "nobody else can tell that Ann has posted for those she approves" with scen
       outsiders: [bo, anonymous()],
       () => try_post(ann, "a secret", "approved"),
     )
+  })
+}
+
+test "nobody else can tell whom Ann has muted" with scenarios {
+  two_worlds.run(with_server, worlds => {
+    (ann, bo) = (sign_up("ann"), sign_up("bo"))
+    _ = worlds.secretly(owner: ann, outsiders: [bo, anonymous()], () => ann.put("/me/muted/bo", ""))
   })
 }

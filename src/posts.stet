@@ -46,7 +46,8 @@ fn create(caller: SignedIn<Text>, request: Request, new: NewPost) -> Response {
 fn show(caller: SignedIn<Text>, id: Str) -> PostResponse {
   state = database.state()
   (key, stored) = error.found(state.posts.find(it => it.id, id))
-  pass = error.found(access.pass_for(database.members(), access.viewer_for(caller), stored.owner))
+  pass =
+    error.found(access.pass_for(state, database.members(), access.viewer_for(caller), stored.owner))
   response_for(key, pass.author.name, error.found(pass.read(stored)))
 }
 
@@ -64,7 +65,7 @@ fn list(caller: SignedIn<Text>, request: Request, name: Str, wanted: Wanted) -> 
   everyone = database.members()
   author = error.found(everyone.by_name(name))
   database.read(request, state => {
-    pass = access.pass_for(everyone, access.viewer_for(caller), author.id)
+    pass = access.pass_for(state, everyone, access.viewer_for(caller), author.id)
       else return Page<PostResponse> { items: [], next: none }
 
     rows = state.posts.all().under(author.id).reversed()

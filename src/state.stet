@@ -1,4 +1,5 @@
 // The stored data, and the rules that every change to it has to pass.
+import json { Json }
 import server/private_rows { Private }
 import server/saved_state { Tx }
 import server/store
@@ -19,36 +20,71 @@ pub PostIndexes is store.Indexes<PostKey, Private<Post>> {
   fn add_keys(edit self, key: PostKey, _post: Private<Post>) { @id.add_unique(key.2) }
 }
 
+// The lists of other members that each member keeps.
+pub type Tie = following | muted | blocked | approved
+pub Tie is Json
+
+// The list's owner, the name of its Tie, and the member who is on it.
+pub type TieKey = (Text, Text, Text)
+
+pub data Listed { since: Moment }
+
+pub data TieIndexes { other: store.Index<(Text, Text)> }
+
+pub TieIndexes is store.Indexes<TieKey, Listed> {
+  fn add_keys(edit self, key: TieKey, _listed: Listed) {
+    (_, tie, other) = key
+    @other.add((other, tie))
+  }
+}
+
 pub type State {
   pub posts: store.Table<PostKey, Private<Post>, store.InMemory, PostIndexes> = store.Table(),
+  pub ties: store.Table<TieKey, Listed, store.InMemory, TieIndexes> = store.Table(),
 }
 
 pub State is store.Tables
 
 pub const database = saved_state.Database<State>.new()
 
+pub fn State.has_tie(self, owner: Str, tie: Tie, other: Str) -> Bool {
+  @ties.has((owner, tie.name, other))
+}
+
 const max_posts = 100_000
 const max_daily_posts = 100
+const max_following = 1_000
+const max_ties = 50_000
 const rows_per_batch = 1_000
 
 // Deletes a batch of a removed member's rows, and returns whether there may be more. The library
 // calls it as that member.
 pub fn State.remove_member(edit self, edit tx: Tx, _member_id: Str) -> Bool {
-  State { posts: _ } = self  // A new table won't compile until it's listed here.
+  State { posts: _, ties: _ } = self  // A new table won't compile until it's listed here.
   @posts.remove_range(:under(tx.user_id), limit: rows_per_batch).size > 0
+    or @ties.remove_range(:under(tx.user_id), limit: rows_per_batch).size > 0
+    or @ties.remove_range_by(it => it.other, :under(tx.user_id), limit: rows_per_batch).size > 0
 }
 
 pub State is saved_state.Stored {
   keeps_members = true
 
   fn rules(before: State, after: State, edit tx: Tx) {
-    State { posts } = after  // A new table won't compile until it's listed here.
+    State { posts, ties } = after  // A new table won't compile until it's listed here.
 
     only_own_posts = posts.all_changes(before.posts, ((author, _, _), _, _) => author == tx.user_id)
     tx.guard_rule("a member can change only their own posts", only_own_posts)
 
     true_owner = posts.all_new_values(before.posts, row => row.owner, id => id == tx.user_id)
     tx.guard_rule("a post belongs to the member who wrote it", true_owner)
+
+    // A member who has left is taken off everyone's lists.
+    has_left = tx.members.get(tx.user_id) is none
+    only_own_ties = ties.all_changes(before.ties, ((owner, _, other), _, listed) => {
+      owner == tx.user_id or (has_left and other == tx.user_id and listed is none)
+    })
+
+    tx.guard_rule("a member can change only their own lists", only_own_ties)
 
     // A request may go over a quota, so these have a message, which is sent with a 409.
     if posts.count_under(tx.user_id) > before.posts.count_under(tx.user_id) {
@@ -63,6 +99,20 @@ pub State is saved_state.Stored {
         "the daily quota of posts",
         today <= max_daily_posts,
         message: "You have posted too often in the last 24 hours.",
+      )
+    }
+
+    if ties.count_under(tx.user_id) > before.ties.count_under(tx.user_id) {
+      tx.guard_rule(
+        "the quota of followed members",
+        ties.count_under((tx.user_id, Tie.following.name)) <= max_following,
+        message: "You follow too many members.",
+      )
+
+      tx.guard_rule(
+        "the quota of listed members",
+        ties.count_under(tx.user_id) <= max_ties,
+        message: "Your lists are full.",
       )
     }
   }

@@ -2,10 +2,11 @@
 const now = Moment.from_seconds(1_800_000_000)
 
 // Returns whether the rules let `user_id` make this edit, starting from a State in which Ann has
-// one post.
+// one post and has blocked Bo.
 fn is_allowed(user_id: Str, make_edit: fn(edit State)) -> Bool {
   var before = State {}
   add_post(edit before, "ann", 0)
+  add_tie(edit before, "ann", :blocked, "bo")
   var after = copy before, tx = saved_state.fake_tx(user_id, now)
   make_edit(edit after)
   saved_state.run_rules(before, after, edit tx)
@@ -42,10 +43,42 @@ test "a member has at most 100,000 posts" {
   expect not is_allowed("ann", state => for i in 1..100_001 { add_post(edit state, "ann", i, 48h) })
 }
 
-test "a removed member's posts are deleted in batches, and nobody else's are" {
+fn add_tie(edit state: State, owner: Str, tie: Tie, other: Str) {
+  state.ties.put((owner, tie.name, other), Listed { since: now })
+}
+
+test "a member can change only their own lists" {
+  expect is_allowed("ann", state => add_tie(edit state, "ann", :approved, "bo"))
+  expect not is_allowed("bo", state => add_tie(edit state, "ann", :approved, "bo"))
+  expect not is_allowed("cy", state => state.ties.remove(("ann", "blocked", "bo")))
+}
+
+test "a member follows at most 1,000 others, and lists at most 50,000" {
+  set_time_limit(120s)
+  expect is_allowed(
+    "bo",
+    state => for i in 0..1_000 { add_tie(edit state, "bo", :following, "{i}") },
+  )
+  expect not is_allowed(
+    "bo",
+    state => for i in 0..1_001 { add_tie(edit state, "bo", :following, "{i}") },
+  )
+  expect is_allowed("bo", state => for i in 0..50_000 { add_tie(edit state, "bo", :muted, "{i}") })
+  expect not is_allowed(
+    "bo",
+    state => for i in 0..50_001 { add_tie(edit state, "bo", :muted, "{i}") },
+  )
+}
+
+test "a removed member's rows are deleted in batches, and nobody else's are" {
   var state = State {}, tx = saved_state.fake_tx("ann", now)
   for i in 0..2_500 { add_post(edit state, "ann", i) }
   add_post(edit state, "bo", 0)
+  for (owner, other) in [("ann", "bo"), ("bo", "ann"), ("bo", "cy")] {
+    add_tie(edit state, owner, :following, other)
+  }
+
   while state.remove_member(edit tx, "ann") {}
   expect state.posts.all().keys() == [("bo", now, "bo0")]
+  expect state.ties.all().keys() == [("bo", "following", "cy")]
 }
