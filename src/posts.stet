@@ -32,11 +32,11 @@ fn response_for(key: PostKey, author_name: Str, post: Post) -> PostResponse {
 }
 
 fn create(caller: SignedIn<Text>, request: Request, new: NewPost) -> Response {
+  post = Post(new.text, new.audience)
   database.write(request, caller, (state, tx) => {
     author = tx.members.get(tx.user_id) else panic("only a member can sign in")
     id = tx.new_id()
     key: PostKey = (tx.user_id, tx.now, id)
-    post = Post { text: new.text, audience: new.audience }
     state.posts.insert(key, Private(tx.user_id, post))
     Created(response_for(key, author.name, post)).respond()
   })

@@ -3,13 +3,19 @@ import json { Json }
 import server/private_rows { Private }
 import server/saved_state { Tx }
 import server/store
+import ./wording { Wording }
 
 pub type PostText = Text where 1 <= it.char_count() <= 280, "must have 1 to 280 characters"
 
 // Whom a post is for: every member, or just those whom its author has approved.
 pub type Audience = public | approved
 
-pub data Post { text: PostText, audience: Audience }
+// The wording is kept, since finding one reader's topics reads four weeks of their circle's posts.
+pub data Post { text: PostText, audience: Audience, wording: Wording }
+
+pub fn Post.new(take text: PostText, audience: Audience) -> Post {
+  Post { wording: Wording(text), text, audience }
+}
 
 // A post's author, time and id, so that one author's posts from a span of time lie together.
 pub type PostKey = (Text, Moment, Text)

@@ -13,9 +13,7 @@ fn is_allowed(user_id: Str, make_edit: fn(edit State)) -> Bool {
   tx.broken_rule is none
 }
 
-fn post_by(author: Str) -> Private<Post> {
-  Private(author, Post { text: "hello", audience: :public })
-}
+fn post_by(author: Str) -> Private<Post> { Private(author, Post("hello", :public)) }
 
 fn add_post(edit state: State, author: Str, number: Int, age: Duration = 0s) {
   state.posts.put((author, now - age, "{author}{number}"), post_by(author))

@@ -1,0 +1,143 @@
+// Turns what a member typed into the words that phrases are made of.
+import unicode
+import server/store
+
+// A text's words, in the form in which they're compared. There's a space between the words of a
+// clause and a line feed between clauses, so a phrase is a slice of `text` with no line feed in it.
+pub type Wording { pub readonly text: Text }
+pub Wording is store.Row
+
+// Where a word or a phrase is in a Wording's text.
+pub data Span { start: Size, end: Size }
+
+pub fn Wording.new(typed: Str) -> Wording {
+  chars = folded_chars(typed)
+  var text = "", at = 0, separator: Str = " "
+  while at < chars.size {
+    end = word_end(chars, at)
+    if end == at {
+      if ends_clause(chars[at]) { separator = "\n" }
+      at += 1
+      continue
+    }
+
+    if not text.is_empty() { text.add(separator) }
+    for char in chars[at..end] { text.push_char(char) }
+    separator = " "
+    at = end
+  }
+
+  Wording { text }
+}
+
+pub fn Wording.words(self) -> List<Span> {
+  var spans = List<Span>(), start: Size = 0
+  for at, byte in @text.bytes {
+    if byte is ' ' | '\n' {
+      spans.push(Span { start, end: at })
+      start = at + 1
+    }
+  }
+
+  if not @text.is_empty() { spans.push(Span { start, end: @text.size }) }
+  spans
+}
+
+pub fn Wording.at(self, span: Span) -> Str { @text[span.start..span.end] }
+
+// Writes a phrase for people to read, without the spaces that only mark where its words end.
+pub fn display(phrase: Str) -> Text {
+  var shown = "", follows_unspaced = false
+  for word in phrase.split(' ') {
+    is_unspaced = word.chars.any(char => is_written_unspaced(char))
+    is_attached = word == "'s" or (is_unspaced and follows_unspaced)
+    if not shown.is_empty() and not is_attached { shown.push(' ') }
+    shown.add(word)
+    follows_unspaced = is_unspaced
+  }
+
+  shown
+}
+
+// Removes differences of case and of style, and invisible characters, which could otherwise hide a
+// suppressed phrase.
+fn folded_chars(typed: Str) -> List<Char> {
+  var visible = ""
+  for char in typed.chars {
+    if not unicode.is_default_ignorable(char) {
+      visible.push_char(if char == '’' { '\'' } else { char })
+    }
+  }
+
+  unicode.nfkc(unicode.fold_full(unicode.nfkc(visible))).char_list()
+}
+
+// Returns where the word that begins at `start` ends, or `start` if none begins there.
+fn word_end(chars: [Char], start: Int) -> Int {
+  if is_possessive(chars, start) { return start + 2 }
+  if not is_letter_or_number(chars[start]) { return start }
+
+  is_whole = is_written_unspaced(chars[start])
+  var end = start + 1
+  while end < chars.size
+      and (is_mark(chars[end]) or (not is_whole and continues_word(chars, end))) {
+    end += 1
+  }
+
+  end
+}
+
+// "Don't" and "6.5" are one word each.
+fn continues_word(chars: [Char], at: Int) -> Bool {
+  next = chars.get(at + 1) else ' '
+  match chars[at] {
+    '\'' => is_spaced_letter(next) and not is_possessive(chars, at)
+    '.' | ',' => chars[at - 1].is_digit() and next.is_digit()
+    else => is_spaced_letter(chars[at])
+  }
+}
+
+// An "'s" is a word of its own, so that a post about "Lisbon's" mentions "Lisbon".
+fn is_possessive(chars: [Char], at: Int) -> Bool {
+  next = chars.get(at + 2) else ' '
+  chars[at] == '\''
+    and chars.get(at + 1) == some('s')
+    and not is_spaced_letter(next)
+    and not is_mark(next)
+}
+
+fn ends_clause(char: Char) -> Bool {
+  not (char is ' ' | '\t' | '-' | '‐' | '_' | '#' | '@' | '*' | '\'' | '"' | '‘' | '“' | '”')
+}
+
+fn is_letter_or_number(char: Char) -> Bool {
+  unicode.is_letter(char) or unicode.category(char) is :decimal_number | :letter_number
+}
+
+fn is_spaced_letter(char: Char) -> Bool {
+  is_letter_or_number(char) and not is_written_unspaced(char)
+}
+
+fn is_mark(char: Char) -> Bool { unicode.category(char) is :nonspacing_mark | :spacing_mark }
+
+// Finding the words of these scripts would take a dictionary, so each letter counts as one.
+fn is_written_unspaced(char: Char) -> Bool {
+  unicode.is_letter(char)
+    and unicode.script(char) is :han | :hiragana | :thai | :lao | :khmer | :myanmar
+}
+
+// Whether a word is too common to begin or end a phrase. A circle's habits discount such words in
+// any language, but a new circle has no habits yet.
+pub fn is_filler(word: Str) -> Bool { fillers.has(word) }
+
+const fillers: Set<Text> = Set.of(filler_list.words().map(word => Text(word)))
+
+const filler_list = """
+  's a about after again all also am an and any anyone are aren't as at be because been before being
+  but by can can't com could did didn't do does doesn't don't else for from get got had has have he
+  her here him his how http https i i'd i'll i'm i've if in into is isn't it its just like me more
+  most much my no not now of off oh on only or our out over really she should so some still such
+  than that the their them then there these they they're this those to too up us very was wasn't we
+  we're we've were what when where which while who why will with won't would www yes you you're
+  you've your
+  """
