@@ -45,6 +45,14 @@ pub fn Wording.words(self) -> List<Span> {
 
 pub fn Wording.at(self, span: Span) -> Str { @text[span.start..span.end] }
 
+// Returns none at the end of a clause.
+pub fn Wording.with_next_word(self, span: Span) -> Span? {
+  if @text.get(span.end) != some(' ') { return none }
+  var end = span.end + 1
+  while end < @text.size and @text[end] is not ' ' | '\n' { end += 1 }
+  Span { start: span.start, end }
+}
+
 // Writes a phrase for people to read, without the spaces that only mark where its words end.
 pub fn display(phrase: Str) -> Text {
   var shown = "", follows_unspaced = false

@@ -1,0 +1,19 @@
+// Helpers that make up a circle's posts.
+import ./phrases { RecentPost }
+import ./wording { Wording }
+
+// Reads lines such as "ann bo: hello", which is a post by each of the two. The posts are a minute
+// apart, and their ids are their positions.
+pub fn recent_posts(lines: [Str]) -> List<RecentPost> {
+  var posts = List<RecentPost>()
+  for line in lines {
+    (authors, rest) = line.cut(':')
+    text = (rest else panic("a line has no colon")).trim()
+    for author in authors.words() {
+      posted_at = Moment.epoch() + 1m * posts.size
+      posts.push(RecentPost { id: "{posts.size}", author, posted_at, text, wording: Wording(text) })
+    }
+  }
+
+  posts
+}

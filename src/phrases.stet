@@ -1,0 +1,67 @@
+// Finds the phrases that several authors have used.
+import ./wording { Span, Wording }
+
+// Fewer than this are a conversation, and not a topic.
+pub const min_authors = 3
+
+// A longer phrase is found by its parts.
+const max_words = 4
+
+// A post that counts toward a reader's topics. `author` is a name, which no other member has.
+pub data RecentPost { id: Text, author: Text, posted_at: Moment, text: Text, wording: Wording }
+
+// `posts` has the position of each RecentPost that contains the phrase, once and in order.
+pub data Phrase { text: Text, posts: List<Size> }
+
+// Every count of a phrase's recent authors comes from here.
+pub fn count_authors(recent: [RecentPost], posts: [Size]) -> Size {
+  var authors = Set<Str>()
+  for post in posts { authors.add(recent[post].author) }
+  authors.size
+}
+
+// Returns each phrase of up to four words that enough authors have used, unless it begins or ends
+// with a filler.
+pub fn shared_by(recent: [RecentPost]) -> List<Phrase> {
+  var places = Map<Str, List<Place>>()
+  for post, each in recent {
+    for span in each.wording.words() {
+      word = each.wording.at(span)
+      if not wording.is_filler(word) { places.get_or_insert(word, []).push(Place { post, span }) }
+    }
+  }
+
+  var found = List<Phrase>()
+  for word, uses in places { grow(recent, word, uses, 1, edit found) }
+  found
+}
+
+// One use of a phrase.
+data Place { post: Size, span: Span }
+
+// Adds a phrase and the longer ones that begin with it. A longer phrase can't have more authors,
+// so the search stops at the first that has too few.
+fn grow(
+  recent: [RecentPost],
+  text: Str,
+  places: [Place],
+  word_count: Int,
+  edit found: List<Phrase>,
+) {
+  var posts = places.map(place => place.post)
+  posts.dedup()
+  if posts.size < min_authors or count_authors(recent, posts) < min_authors { return }
+
+  last_word = text.cut_last(' ').1 else text
+  if not wording.is_filler(last_word) { found.push(Phrase { text, posts }) }
+  if word_count == max_words { return }
+
+  var longer = Map<Str, List<Place>>()
+  for place in places {
+    source = recent[place.post].wording
+    span = source.with_next_word(place.span) else continue
+    longer.get_or_insert(source.at(span), []).push(Place { post: place.post, span })
+  }
+
+  for longer_text, uses in longer { grow(recent, longer_text, uses, word_count + 1, edit found) }
+}

@@ -1,0 +1,30 @@
+import ./circle { recent_posts }
+
+fn shared(lines: [Str]) -> List<Text> {
+  shared_by(recent_posts(lines)).map(phrase => phrase.text).sorted()
+}
+
+test "a phrase takes three authors, however often fewer repeat it" {
+  expect shared(["ann bo ann bo: eclipse eclipse"]).is_empty()
+  expect shared(["ann bo: eclipse", "cy: Eclipse!"]) == ["eclipse"]
+  expect shared([]).is_empty()
+}
+
+test "a phrase lists each of its posts once" {
+  recent = recent_posts(["ann bo: eclipse, eclipse", "cy: lunch", "cy ann: an eclipse"])
+  expect shared_by(recent) == [Phrase { text: "eclipse", posts: [0, 1, 3, 4] }]
+  expect count_authors(recent, [0, 1, 3, 4]) == 3
+}
+
+test "a filler may only be inside a phrase" {
+  expect shared(["ann bo cy: the bank of england is"]) == ["bank", "bank of england", "england"]
+}
+
+test "a phrase stays inside its clause" {
+  expect shared(["ann bo cy: solar, eclipse"]) == ["eclipse", "solar"]
+}
+
+test "a phrase has at most four words" {
+  found = shared(["ann bo cy: one two three four five"])
+  expect found.size == 14 and found.has("two three four five")
+}
