@@ -13,6 +13,19 @@ pub data RecentPost { id: Text, author: Text, posted_at: Moment, text: Text, wor
 // `posts` has the position of each RecentPost that contains the phrase, once and in order.
 pub data Phrase { text: Text, posts: List<Size> }
 
+pub fn Phrase.word_count(self) -> Int { @text.count(" ") + 1 }
+
+// Returns each shorter run of its words.
+pub fn Phrase.fragments(self) -> List<Text> {
+  words = @text.split(' ').list()
+  var runs = List<Text>()
+  for size in 1..words.size {
+    for start in 0..=words.size - size { runs.push(words[start..start + size].join(" ")) }
+  }
+
+  runs
+}
+
 // Every count of a phrase's recent authors comes from here.
 pub fn count_authors(recent: [RecentPost], posts: [Size]) -> Size {
   var authors = Set<Str>()

@@ -28,3 +28,5 @@ test "a phrase has at most four words" {
   found = shared(["ann bo cy: one two three four five"])
   expect found.size == 14 and found.has("two three four five")
 }
+
+expect Phrase { text: "a b c", posts: [] }.fragments() == ["a", "b", "c", "a b", "b c"]

@@ -1,0 +1,50 @@
+// What a circle usually says, and whether a phrase has risen above that.
+import ./phrases { min_authors }
+
+pub const recent_span = 6h
+const days_remembered = 28
+
+// Each past day is the 24 hours around the middle of the recent span, so a greeting is still
+// recognized if it comes some hours earlier or later than it did last week.
+const yesterday_ends = recent_span / 2 + 12h
+
+// No post that's this old makes a difference.
+pub const memory_span = yesterday_ends + 24h * days_remembered
+
+pub type DaysAgo = Int where 1 <= it <= days_remembered
+
+pub type Period = recent | past(DaysAgo) | ignored
+
+// The hours between the recent span and yesterday are ignored, so that an event which is still
+// unfolding isn't taken for a habit. A post is only from the future if the clock was set back.
+pub fn period_of(posted_at: Moment, now: Moment) -> Period {
+  age = now - posted_at
+  if 0s <= age < recent_span { return :recent }
+  if yesterday_ends <= age < memory_span {
+    return :past((age - yesterday_ends).seconds() / 86_400 + 1)
+  }
+
+  :ignored
+}
+
+// How many authors used a phrase on each past day, starting with yesterday.
+pub type Habit { authors: [u32; days_remembered] = [0; days_remembered] }
+
+pub fn Habit.new() -> Habit { Habit {} }
+
+pub fn Habit.add_author(edit self, day: DaysAgo) { @authors[day - 1] += 1 }
+
+pub fn Habit.on(self, day: DaysAgo) -> Size { @authors[day - 1] }
+
+// Returns how many authors would use the phrase today if nothing had happened. Yesterday and last
+// week count by themselves, so that a new habit is known from its second time. An older week only
+// counts if another agrees, since one event some weeks ago isn't a habit.
+pub fn Habit.usual(self) -> Size {
+  average = (@authors.sum(count => Int(count)) + days_remembered / 2) / days_remembered
+  weekly = max(@on(7), median(@on(14), @on(21), @on(28)))
+  max(max(average, @on(1)), weekly)
+}
+
+fn median(a: Size, b: Size, c: Size) -> Size { max(min(a, b), min(max(a, b), c)) }
+
+pub fn is_rising(authors: Size, usual: Size) -> Bool { authors >= 2 * usual + min_authors }
