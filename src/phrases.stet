@@ -78,3 +78,47 @@ fn grow(
 
   for longer_text, uses in longer { grow(recent, longer_text, uses, word_count + 1, edit found) }
 }
+
+// Returns the phrase along with the words that surround it in every one of its posts, so that a
+// quotation is shown whole.
+pub fn Phrase.widened(self, recent: [RecentPost]) -> Phrase {
+  var common = surroundings(recent[@posts[0]].wording, @text)
+  for post in @posts[1..] {
+    other = surroundings(recent[post].wording, @text)
+    keep_common_start(edit common.before, other.before)
+    keep_common_start(edit common.after, other.after)
+  }
+
+  drop_final_fillers(edit common.before)
+  drop_final_fillers(edit common.after)
+  var words = common.before.reversed()
+  words.push(@text)
+  words.append(common.after)
+  Phrase { text: words.join(" "), posts: @posts }
+}
+
+// The other words of a phrase's clause. Both lists begin next to the phrase.
+data Surroundings { before: List<Text>, after: List<Text> }
+
+fn surroundings(source: Wording, phrase: Str) -> Surroundings {
+  for clause in source.text.split('\n') {
+    padded = " {clause} "
+    (before, rest) = padded.cut_text(" {phrase} ")
+    after = rest else continue
+    return Surroundings { before: words_of(before).reversed(), after: words_of(after) }
+  }
+
+  panic("a phrase is in each of its posts")
+}
+
+fn words_of(text: Str) -> List<Text> { text.words().map(word => Text(word)) }
+
+fn keep_common_start(edit words: List<Text>, others: [Text]) {
+  var size = 0
+  while size < words.size and size < others.size and words[size] == others[size] { size += 1 }
+  words.truncate(size)
+}
+
+fn drop_final_fillers(edit words: List<Text>) {
+  while words.last() is some(word) and wording.is_filler(word) { _ = words.pop() }
+}

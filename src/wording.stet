@@ -45,6 +45,16 @@ pub fn Wording.words(self) -> List<Span> {
 
 pub fn Wording.at(self, span: Span) -> Str { @text[span.start..span.end] }
 
+// Returns each of its words that isn't a filler.
+pub fn Wording.telling_words(self) -> Set<Str> {
+  var telling = Set<Str>()
+  for span in @words() {
+    if not is_filler(@at(span)) { telling.add(@at(span)) }
+  }
+
+  telling
+}
+
 // Returns none at the end of a clause.
 pub fn Wording.with_next_word(self, span: Span) -> Span? {
   if @text.get(span.end) != some(' ') { return none }

@@ -1,0 +1,83 @@
+// Joins rising phrases into topics, and picks the posts that present each one.
+import ./phrases { Phrase, RecentPost }
+import ./survey { Rising }
+
+const max_topics = 5
+const max_phrases_per_topic = 4
+
+// The first phrase names the topic, and its posts are the topic's. The others were joined to it.
+pub data Topic { phrases: List<Phrase>, usual: Size }
+
+// `rising` is strongest first, and so is the result.
+pub fn join(recent: [RecentPost], rising: [Rising]) -> List<Topic> {
+  var topics = List<Topic>(), posts_of_topics = List<Set<Size>>()
+  for each in rising {
+    home = posts_of_topics.find_where(posts => is_mostly_in(recent, each, posts))
+    has_room = match home {
+      some(at) => topics[at].phrases.size < max_phrases_per_topic
+      none => topics.size < max_topics
+    }
+
+    // Testing before as well as after saves widening every part of a long quotation.
+    if not has_room or is_shown(topics, each.phrase) { continue }
+    phrase = each.phrase.widened(recent)
+    if is_shown(topics, phrase) { continue }
+
+    match home {
+      some(at) => topics[at].phrases.push(phrase)
+      none => {
+        posts_of_topics.push(Set.of(phrase.posts))
+        topics.push(Topic { phrases: [phrase], usual: each.usual })
+      }
+    }
+  }
+
+  topics
+}
+
+// This counts authors and not posts, so that nobody can join two topics by repeating themselves.
+fn is_mostly_in(recent: [RecentPost], rising: Rising, posts: Set<Size>) -> Bool {
+  shared = rising.phrase.posts.filter(post => posts.has(post))
+  2 * phrases.count_authors(recent, shared) > rising.authors
+}
+
+fn is_shown(topics: [Topic], phrase: Phrase) -> Bool {
+  topics.any(topic => topic.phrases.any(shown => {
+    shown.posts == phrase.posts
+      and (shown.text.contains(phrase.text) or phrase.text.contains(shown.text))
+  }))
+}
+
+pub fn Topic.authors(self, recent: [RecentPost]) -> Size {
+  phrases.count_authors(recent, @phrases[0].posts)
+}
+
+// Ids are in the order that posts were saved, so they settle a tie.
+pub fn Topic.earliest(self, recent: [RecentPost]) -> Size {
+  @phrases[0].posts.min_by(post => (recent[post].posted_at, recent[post].id[..]))
+    else panic("a topic has posts")
+}
+
+// Returns the post that has most in common with what the topic's other authors wrote: each of its
+// words scores a point for each of them who used it. The earliest wins a tie.
+pub fn Topic.representative(self, recent: [RecentPost]) -> Size {
+  posts = @phrases[0].posts
+  var counted = Set<(Str, Str)>(), authors_using = Map<Str, Int>()
+  for post in posts {
+    for word in recent[post].wording.telling_words() {
+      if counted.add((word, recent[post].author[..])) { authors_using.increment(word) }
+    }
+  }
+
+  var ranks = List<(Int, Moment, Str)>()
+  for post in posts {
+    var score = 0
+    for word in recent[post].wording.telling_words() {
+      score += (authors_using.get(word) else panic("every word was counted")) - 1
+    }
+
+    ranks.push((-score, recent[post].posted_at, recent[post].id[..]))
+  }
+
+  posts[ranks.find_min_by(rank => rank) else panic("a topic has posts")]
+}

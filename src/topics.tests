@@ -1,0 +1,62 @@
+import ./circle { recent_posts }
+import ./survey { Survey }
+
+fn topics_in(recent: [RecentPost]) -> List<Topic> { join(recent, Survey(recent).rising(recent)) }
+
+// Returns each topic's phrases and its count of authors.
+fn shown(lines: [Str]) -> List<Text> {
+  recent = recent_posts(lines)
+  topics_in(recent).map(topic => {
+    "{topic.phrases.map(phrase => phrase.text).join(" + ")} {topic.authors(recent)}"
+  })
+}
+
+test "a phrase is shown without its fragments" {
+  expect shown(["a b c: total solar eclipse"]) == ["total solar eclipse 3"]
+}
+
+test "the overlapping parts of a quotation are joined into the whole" {
+  quotation = "one small step for a man and one giant leap for mankind"
+  expect shown(["a: that is {quotation} to me", "b c: so it is {quotation}"]) == ["{quotation} 3"]
+}
+
+test "overlapping phrases in mostly the same posts are one topic" {
+  lines = ["a b: solar eclipse glasses", "c d: solar eclipse", "e: eclipse glasses"]
+  expect shown(lines).size == 1
+  expect shown(["a b c: earthquake, lisbon", "d: earthquake"]) == ["earthquake + lisbon 4"]
+}
+
+test "phrases in different posts are different topics, even from the same authors" {
+  expect shown(["a b c: red panda", "a b c d: red wedding"]) == ["red wedding 4", "red panda 3"]
+}
+
+test "one author can't raise a topic or join two by repeating them" {
+  lines = ["a b c d: eclipse", "e f g: election", "e e e e e e e e e: eclipse, election"]
+  expect shown(lines) == ["eclipse 5", "election 3"]
+}
+
+test "there are at most five topics, of at most four phrases" {
+  lines = ["a b c: k", "a b c: l", "a b c: m", "a b c: n", "a b c: o", "a b c d: p, q, r, s, t"]
+  expect shown(lines) == ["p + q + r + s 4", "k 3", "l 3", "m 3", "n 3"]
+}
+
+test "the representative post has most in common with the others, and repeats earn nothing" {
+  recent = recent_posts([
+    "a: eclipse",
+    "b b b b: eclipse, buy cheap pills, cheap pills",
+    "c: clouds hid the eclipse",
+    "d e: eclipse? clouds over lisbon",
+  ])
+
+  topic = topics_in(recent)[0]
+  expect recent[topic.representative(recent)].author == "d"
+  expect recent[topic.earliest(recent)].author == "a"
+}
+
+test "the earliest post is found by its time and then its id, in any order" {
+  var recent = recent_posts(["a b c d: eclipse"])
+  recent[0].posted_at = recent[3].posted_at
+  recent[2].posted_at = recent[1].posted_at
+  recent.reverse()
+  expect recent[topics_in(recent)[0].earliest(recent)].author == "b"
+}
