@@ -2,7 +2,7 @@
 import server/http
 import server/members { Member, Members }
 import server/private_rows { Private, Reader }
-import ./state { Post, State }
+import ./state { Post, State, Tie }
 
 // Who is asking.
 pub check Viewer { pub readonly id: Text }
@@ -20,6 +20,17 @@ pub fn pass_for(state: State, everyone: Members, viewer: Viewer, author_id: Str)
   if state.has_tie(viewer.id, :blocked, author_id) { return none }
   is_approved = author_id == viewer.id or state.has_tie(author_id, :approved, viewer.id)
   Pass { author, reader: private_rows.read_as(author_id), is_approved }
+}
+
+// Returns a pass for each account whose posts count toward the viewer's topics.
+pub fn circle_of(state: State, everyone: Members, viewer: Viewer) -> List<Pass> {
+  var circle = List<Pass>()
+  for (_, _, author_id) in state.ties.all().under((viewer.id, Tie.following.name)).keys() {
+    if state.has_tie(viewer.id, :muted, author_id) { continue }
+    circle.push(pass_for(state, everyone, viewer, author_id) else continue)
+  }
+
+  circle
 }
 
 // Returns none if the post isn't for this pass's viewer.

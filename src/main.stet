@@ -12,6 +12,7 @@ import server/private_rows
 import server/saved_state
 import ./access
 import ./accounts
+import ./digest
 import ./posts
 import ./state { database }
 import ./ties
@@ -23,6 +24,7 @@ fn add_routes(edit router: http.Router<Text>) {
   accounts.add_routes(edit router)
   posts.add_routes(edit router)
   ties.add_routes(edit router)
+  digest.add_routes(edit router)
   router.health("/healthz", () => true)
 }
 

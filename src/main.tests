@@ -1,33 +1,11 @@
 // These tests run the real server on a simulated network, disk and clock.
-import json
 import tasks
 import server/access_test { Customer }
 import server/request_search
 import server/two_worlds
+import ./scenes { delete, log_in, post, put, sign_up, try_post, with_server }
 import server/scenarios {
   Reply, TestClient, anonymous, as_user, day, kill, start, stored_rows, wait,
-}
-
-fn with_server(scenario: fn()) { scenarios.run(main, scenario) }
-
-fn sign_up(name: Str) -> TestClient {
-  as_user(name).with_login(anonymous().post("/join", "name={name}&password={name}+password", :form))
-}
-
-fn log_in(name: Str) -> TestClient {
-  as_user(name)
-    .with_login(anonymous().post("/login", "name={name}&password={name}+password", :form))
-}
-
-fn try_post(author: TestClient, text: Str, audience: Str = "public") -> Reply {
-  author.post("/posts", json.object().put("text", text).put("audience", audience).finish())
-}
-
-// Returns the new post's id.
-fn post(author: TestClient, text: Str, audience: Str = "public") -> Text {
-  reply = try_post(author, text, audience)
-  expect reply.status() == 201
-  reply.text_at("id")
 }
 
 test "a post has 1 to 280 characters and names its audience" with scenarios {
@@ -88,10 +66,6 @@ test "when two requests delete the same post, only one succeeds" with scenarios 
     expect statuses.sorted() == [204, 404]
   })
 }
-
-fn put(client: TestClient, path: Str) { expect client.put(path, "").status() == 204 }
-
-fn delete(client: TestClient, path: Str) { expect client.delete(path).status() == 204 }
 
 test "each list holds a member once, and the followed can see their followers" with scenarios {
   with_server(() => {
@@ -193,6 +167,17 @@ fn set_up_customer(name: Str) -> Customer {
   friend = sign_up("{name}-friend")
   put(owner, "/me/following/{name}-friend")
   put(friend, "/me/following/{name}")
+
+  // The owner has a topic, which no other customer may be shown.
+  for author in [
+    friend,
+    scenes.followed_by(owner, "{name}-2"),
+    scenes.followed_by(owner, "{name}-3"),
+  ] {
+    _ = post(author, "{name} sighting", "approved")
+    put(author, "/me/approved/{name}")
+  }
+
   Customer { people: [owner, friend], leavers: [(spare, spare.new_request("POST", "/logout", ""))] }
 }
 

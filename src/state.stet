@@ -100,7 +100,7 @@ pub State is saved_state.Stored {
         message: "You have too many posts.",
       )
 
-      today = posts.all().under(tx.user_id).after((tx.user_id, tx.now - 24h)).count()
+      today = posts.all().after((tx.user_id, tx.now - 24h)).through((tx.user_id, tx.now)).count()
       tx.guard_rule(
         "the daily quota of posts",
         today <= max_daily_posts,

@@ -33,6 +33,9 @@ test "a member has at most 100 posts from the last 24 hours" {
   expect is_allowed("ann", state => for i in 1..100 { add_post(edit state, "ann", i) })
   expect not is_allowed("ann", state => for i in 1..101 { add_post(edit state, "ann", i, 23h) })
   expect is_allowed("ann", state => for i in 1..101 { add_post(edit state, "ann", i, 24h) })
+
+  // Posts from before the clock was set back don't lock their author out.
+  expect is_allowed("ann", state => for i in 1..101 { add_post(edit state, "ann", i, 0s - 48h) })
 }
 
 test "a member has at most 100,000 posts" {

@@ -1,0 +1,53 @@
+// Helpers for the tests that run the real server on a simulated network, disk and clock.
+import json
+import server/scenarios { Reply, TestClient, anonymous, as_user }
+import ./main
+
+pub fn with_server(scenario: fn()) { scenarios.run(main.main, scenario) }
+
+pub fn sign_up(name: Str) -> TestClient {
+  as_user(name).with_login(anonymous().post("/join", "name={name}&password={name}+password", :form))
+}
+
+pub fn log_in(name: Str) -> TestClient {
+  as_user(name)
+    .with_login(anonymous().post("/login", "name={name}&password={name}+password", :form))
+}
+
+pub fn try_post(author: TestClient, text: Str, audience: Str = "public") -> Reply {
+  author.post("/posts", json.object().put("text", text).put("audience", audience).finish())
+}
+
+// Returns the new post's id.
+pub fn post(author: TestClient, text: Str, audience: Str = "public") -> Text {
+  reply = try_post(author, text, audience)
+  expect reply.status() == 201
+  reply.text_at("id")
+}
+
+pub fn put(client: TestClient, path: Str) { expect client.put(path, "").status() == 204 }
+
+pub fn delete(client: TestClient, path: Str) { expect client.delete(path).status() == 204 }
+
+pub fn followed_by(reader: TestClient, name: Str) -> TestClient {
+  author = sign_up(name)
+  put(reader, "/me/following/{name}")
+  author
+}
+
+// Returns a reader called "reader", and the authors whom they follow.
+pub fn reader_of(names: [Str]) -> (TestClient, List<TestClient>) {
+  reader = sign_up("reader")
+  (reader, names.map(name => followed_by(reader, name)))
+}
+
+// Returns each topic's phrase and its count of authors.
+pub fn topics_of(reader: TestClient) -> List<Text> {
+  reply = reader.get("/topics")
+  var shown = List<Text>()
+  for at in 0..reply.int_at("topics.size") {
+    shown.push("{reply.text_at("topics.{at}.phrase")} {reply.int_at("topics.{at}.authors")}")
+  }
+
+  shown
+}
