@@ -44,11 +44,12 @@ test "only followed accounts count, and each of them once" with scenarios {
 }
 
 // Each of these takes Ann's post away from the reader.
-type Loss = muted | blocked | blocked_by | unapproved | unfollowed | deleted | left
+type Loss = muted | phrase_muted | blocked | blocked_by | unapproved | unfollowed | deleted | left
 
 fn lose(loss: Loss, reader: TestClient, ann: TestClient, post_id: Str) {
   match loss {
     :muted => put(reader, "/me/muted/ann")
+    :phrase_muted => put(reader, "/muted-phrases/spoiler%20alert")
     :blocked => put(reader, "/me/blocked/ann")
     :blocked_by => put(ann, "/me/blocked/reader")
     :unapproved => delete(ann, "/me/approved/reader")
@@ -64,7 +65,7 @@ test "a post that the reader has lost leaves their topics exactly as if it had n
   with_server(() => {
     (reader, authors) = reader_of(["ann", "bo", "cy", "di"])
     put(authors[0], "/me/approved/reader")
-    id = post(authors[0], "eclipse, clouds", "approved")
+    id = post(authors[0], "Spoiler alert: eclipse, clouds", "approved")
     all_post(authors[1..3], "eclipse")
     all_post(authors[3..], "eclipse, clouds")
     expect topics_of(reader) == ["eclipse 4"]
@@ -83,7 +84,7 @@ test "nor is such a post part of the circle's habits" with scenarios {
   with_server(() => {
     (reader, authors) = reader_of(["ann", "bo", "cy", "di"])
     put(authors[0], "/me/approved/reader")
-    id = post(authors[0], "eclipse", "approved")
+    id = post(authors[0], "Spoiler alert: eclipse", "approved")
     wait(day)
     all_post(authors[1..], "eclipse")
     expect topics_of(reader).is_empty()
@@ -126,5 +127,22 @@ test "a reader may ask for topics 60 times a minute" with scenarios {
     for _ in 0..60 { expect reader.get("/topics").status() == 200 }
     expect reader.get("/topics").status() == 429
     expect sign_up("ann").get("/topics").status() == 200
+  })
+}
+
+test "a muted phrase is matched by its words, for one reader, until it's unmuted" with scenarios {
+  with_server(() => {
+    (reader, authors) = reader_of(["ann", "bo", "cy"])
+    all_post(authors, "RED... wedding")
+    all_post(authors, "red weddings")
+    put(authors[0], "/muted-phrases/weddings")
+    put(reader, "/muted-phrases/Red-Wedding!")
+    expect reader.get("/muted-phrases").text_at("items.0.phrase") == "red wedding"
+    expect topics_of(reader) == ["red weddings 3"]
+
+    delete(reader, "/muted-phrases/red%20wedding")
+    expect topics_of(reader) == ["red weddings 3", "wedding 3"]
+    expect reader.put("/muted-phrases/!!", "").status() == 400
+    expect reader.put("/muted-phrases/{"a".repeat(201)}", "").status() == 400
   })
 }

@@ -19,6 +19,8 @@ pub fn Lexicon.new(phrases: [Text]) -> Lexicon {
   Lexicon { ids }
 }
 
+pub fn Lexicon.is_empty(self) -> Bool { @ids.is_empty() }
+
 // Returns a phrase's id for each time that it occurs.
 pub fn Lexicon.matches(self, wording: Wording) -> List<Size> {
   var found = List<Size>()

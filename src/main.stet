@@ -13,6 +13,7 @@ import server/saved_state
 import ./access
 import ./accounts
 import ./digest
+import ./muting
 import ./posts
 import ./state { database }
 import ./ties
@@ -24,6 +25,7 @@ fn add_routes(edit router: http.Router<Text>) {
   accounts.add_routes(edit router)
   posts.add_routes(edit router)
   ties.add_routes(edit router)
+  muting.add_routes(edit router)
   digest.add_routes(edit router)
   router.health("/healthz", () => true)
 }

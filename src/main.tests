@@ -168,6 +168,8 @@ fn set_up_customer(name: Str) -> Customer {
   put(owner, "/me/following/{name}-friend")
   put(friend, "/me/following/{name}")
 
+  put(owner, "/muted-phrases/{name}%20spoiler")
+
   // The owner has a topic, which no other customer may be shown.
   for author in [
     friend,

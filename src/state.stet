@@ -44,9 +44,13 @@ pub TieIndexes is store.Indexes<TieKey, Listed> {
   }
 }
 
+// A phrase as a Wording's text, in one clause.
+pub type PhraseKey = Text where 1 <= it.size <= 200
+
 pub type State {
   pub posts: store.Table<PostKey, Private<Post>, store.InMemory, PostIndexes> = store.Table(),
   pub ties: store.Table<TieKey, Listed, store.InMemory, TieIndexes> = store.Table(),
+  pub muted_phrases: store.Table<(Text, Text), Listed> = store.Table(),  // by reader and PhraseKey
 }
 
 pub State is store.Tables
@@ -61,13 +65,16 @@ const max_posts = 100_000
 const max_daily_posts = 100
 const max_following = 1_000
 const max_ties = 50_000
+const max_muted_phrases = 1_000
 const rows_per_batch = 1_000
 
 // Deletes a batch of a removed member's rows, and returns whether there may be more. The library
 // calls it as that member.
 pub fn State.remove_member(edit self, edit tx: Tx, _member_id: Str) -> Bool {
-  State { posts: _, ties: _ } = self  // A new table won't compile until it's listed here.
+  // A new table won't compile until it's listed here.
+  State { posts: _, ties: _, muted_phrases: _ } = self
   @posts.remove_range(:under(tx.user_id), limit: rows_per_batch).size > 0
+    or @muted_phrases.remove_range(:under(tx.user_id), limit: rows_per_batch).size > 0
     or @ties.remove_range(:under(tx.user_id), limit: rows_per_batch).size > 0
     or @ties.remove_range_by(it => it.other, :under(tx.user_id), limit: rows_per_batch).size > 0
 }
@@ -76,7 +83,8 @@ pub State is saved_state.Stored {
   keeps_members = true
 
   fn rules(before: State, after: State, edit tx: Tx) {
-    State { posts, ties } = after  // A new table won't compile until it's listed here.
+    // A new table won't compile until it's listed here.
+    State { posts, ties, muted_phrases } = after
 
     only_own_posts = posts.all_changes(before.posts, ((author, _, _), _, _) => author == tx.user_id)
     tx.guard_rule("a member can change only their own posts", only_own_posts)
@@ -91,6 +99,10 @@ pub State is saved_state.Stored {
     })
 
     tx.guard_rule("a member can change only their own lists", only_own_ties)
+
+    only_own_phrases =
+      muted_phrases.all_changes(before.muted_phrases, ((reader, _), _, _) => reader == tx.user_id)
+    tx.guard_rule("a member can mute phrases only for themselves", only_own_phrases)
 
     // A request may go over a quota, so these have a message, which is sent with a 409.
     if posts.count_under(tx.user_id) > before.posts.count_under(tx.user_id) {
@@ -121,5 +133,12 @@ pub State is saved_state.Stored {
         message: "Your lists are full.",
       )
     }
+
+    tx.guard_rule(
+      "the quota of muted phrases",
+      muted_phrases.count_under(tx.user_id)
+        <= max(max_muted_phrases, before.muted_phrases.count_under(tx.user_id)),
+      message: "You have muted too many phrases.",
+    )
   }
 }

@@ -71,6 +71,18 @@ test "a member follows at most 1,000 others, and lists at most 50,000" {
   )
 }
 
+fn mute_phrases(edit state: State, reader: Str, count: Int) {
+  for i in 0..count {
+    state.muted_phrases.put((reader, "{i}"), Listed { since: now })
+  }
+}
+
+test "a member mutes at most 1,000 phrases, and only for themselves" {
+  expect is_allowed("bo", state => mute_phrases(edit state, "bo", 1_000))
+  expect not is_allowed("bo", state => mute_phrases(edit state, "bo", 1_001))
+  expect not is_allowed("bo", state => mute_phrases(edit state, "ann", 1))
+}
+
 test "a removed member's rows are deleted in batches, and nobody else's are" {
   var state = State {}, tx = saved_state.fake_tx("ann", now)
   for i in 0..2_500 { add_post(edit state, "ann", i) }
@@ -79,7 +91,9 @@ test "a removed member's rows are deleted in batches, and nobody else's are" {
     add_tie(edit state, owner, :following, other)
   }
 
+  for reader in ["ann", "bo"] { mute_phrases(edit state, reader, 1) }
   while state.remove_member(edit tx, "ann") {}
   expect state.posts.all().keys() == [("bo", now, "bo0")]
   expect state.ties.all().keys() == [("bo", "following", "cy")]
+  expect state.muted_phrases.all().keys() == [("bo", "0")]
 }

@@ -30,6 +30,8 @@ pub fn Wording.new(typed: Str) -> Wording {
   Wording { text }
 }
 
+pub fn Wording.as_one_clause(self) -> Wording { Wording { text: @text.replace("\n", " ") } }
+
 pub fn Wording.words(self) -> List<Span> {
   var spans = List<Span>(), start: Size = 0
   for at, byte in @text.bytes {

@@ -1,0 +1,50 @@
+// The routes for the phrases that a reader has muted.
+import error
+import json { Json }
+import server/http { Request, Response, SignedIn }
+import server/verbs { Verbs }
+import ./paging { Page, Wanted }
+import ./state { database, Listed, PhraseKey }
+import ./wording { Wording }
+
+pub fn add_routes(edit router: http.Router<Text>) {
+  router.read("GET /muted-phrases", list)
+  router.write("PUT /muted-phrases/:phrase", mute)
+  router.write("DELETE /muted-phrases/:phrase", unmute)
+}
+
+// Fails with 400 if the phrase has no words, or is too long.
+pub fn key_for(phrase: Str) -> PhraseKey {
+  PhraseKey.of(Wording(phrase).as_one_clause().text)
+    else fail error.bad_request("a phrase needs words, and may take 200 bytes", code: "bad_phrase")
+}
+
+data MutedPhrase is Json { phrase: Text, since: Moment }
+
+fn list(caller: SignedIn<Text>, request: Request, wanted: Wanted) -> Page<MutedPhrase> {
+  database.read(request, state => {
+    rows = state.muted_phrases.all().under(caller.id)
+    Page.of(rows.page(wanted.from, wanted.limit, ((_, phrase), listed) => {
+      some(MutedPhrase { phrase: wording.display(phrase), since: listed.since })
+    }))
+  })
+}
+
+fn mute(caller: SignedIn<Text>, request: Request, phrase: Str) -> Response {
+  key = key_for(phrase)
+  database.write(request, caller, (state, tx) => {
+    if not state.muted_phrases.has((tx.user_id, key)) {
+      state.muted_phrases.insert((tx.user_id, key), Listed { since: tx.now })
+    }
+
+    http.empty(204)
+  })
+}
+
+fn unmute(caller: SignedIn<Text>, request: Request, phrase: Str) -> Response {
+  key = key_for(phrase)
+  database.write(request, caller, (state, tx) => {
+    state.muted_phrases.remove((tx.user_id, key))
+    http.empty(204)
+  })
+}

@@ -1,0 +1,23 @@
+// Keeps the posts that contain certain phrases out of a reader's topics.
+import server/private_rows { Private }
+import ./access { Pass, Viewer }
+import ./lexicon { Lexicon }
+import ./state { Post, State }
+
+pub type Screen { unwanted: Lexicon }
+
+pub fn Screen.new(state: State, viewer: Viewer) -> Screen {
+  muted = state.muted_phrases.all().under(viewer.id).map(row => row.key().1)
+  Screen { unwanted: Lexicon(muted) }
+}
+
+// Returns the post if it counts toward the reader's topics. Punctuation inside an unwanted phrase
+// doesn't get it through.
+pub fn Screen.admit(self, pass: Pass, stored: Private<Post>) -> Post? {
+  post = try pass.read(stored)
+  if @unwanted.is_empty() or @unwanted.matches(post.wording.as_one_clause()).is_empty() {
+    post
+  } else {
+    none
+  }
+}
