@@ -13,9 +13,10 @@ import server/saved_state
 import ./access
 import ./accounts
 import ./digest
+import ./moderation
 import ./muting
 import ./posts
-import ./state { database }
+import ./state { admin_role, database, moderator_role }
 import ./ties
 
 // Every read of a stored post goes through the checks in access.stet.
@@ -26,6 +27,7 @@ fn add_routes(edit router: http.Router<Text>) {
   posts.add_routes(edit router)
   ties.add_routes(edit router)
   muting.add_routes(edit router)
+  moderation.add_routes(edit router)
   digest.add_routes(edit router)
   router.health("/healthz", () => true)
 }
@@ -42,12 +44,14 @@ fn main() {
 
   http_config = http.Config {
     max_body: 65_536,
+    staff_role: moderator_role,
     logged_params: ["id"],  // The log shows each write's :id, so it mustn't be a secret.
   }
 
   // Check the settings first, since opening the data may upgrade it, and that can't be undone.
   http_config.validate(host)
   with saved_state.Store = database.open() {
+    members.add_admin_from_env("ADMIN_NAME", "ADMIN_PASSWORD", database, role: admin_role)
     cores.each(config.core_count(port), _ => {
       http.serve(
         host,

@@ -180,7 +180,14 @@ fn set_up_customer(name: Str) -> Customer {
     put(author, "/me/approved/{name}")
   }
 
-  Customer { people: [owner, friend], leavers: [(spare, spare.new_request("POST", "/logout", ""))] }
+  admin = log_in("admin")
+  put(admin, "/suppressed-phrases/insult")
+  Customer {
+    people: [owner, friend],
+    staff: [admin],
+    staff_only: ["/suppressed-phrases/*", "/moderators/*"],
+    leavers: [(spare, spare.new_request("POST", "/logout", ""))],
+  }
 }
 
 test "each route keeps members apart" with scenarios {

@@ -3,7 +3,13 @@ import json
 import server/scenarios { Reply, TestClient, anonymous, as_user }
 import ./main
 
-pub fn with_server(scenario: fn()) { scenarios.run(main.main, scenario) }
+pub fn with_server(scenario: fn()) {
+  scenarios.run(
+    main.main,
+    settings: ["ADMIN_NAME=admin", "ADMIN_PASSWORD=admin password"],
+    scenario,
+  )
+}
 
 pub fn sign_up(name: Str) -> TestClient {
   as_user(name).with_login(anonymous().post("/join", "name={name}&password={name}+password", :form))

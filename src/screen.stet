@@ -1,4 +1,4 @@
-// Keeps the posts that contain certain phrases out of a reader's topics.
+// Keeps the posts that contain a muted or a suppressed phrase out of a reader's topics.
 import server/private_rows { Private }
 import ./access { Pass, Viewer }
 import ./lexicon { Lexicon }
@@ -8,7 +8,7 @@ pub type Screen { unwanted: Lexicon }
 
 pub fn Screen.new(state: State, viewer: Viewer) -> Screen {
   muted = state.muted_phrases.all().under(viewer.id).map(row => row.key().1)
-  Screen { unwanted: Lexicon(muted) }
+  Screen { unwanted: Lexicon(muted + state.suppressed.all().keys()) }
 }
 
 // Returns the post if it counts toward the reader's topics. Punctuation inside an unwanted phrase

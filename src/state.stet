@@ -47,10 +47,17 @@ pub TieIndexes is store.Indexes<TieKey, Listed> {
 // A phrase as a Wording's text, in one clause.
 pub type PhraseKey = Text where 1 <= it.size <= 200
 
+pub data Suppression { moderator: Text, since: Moment }
+
+pub const member_role = 0
+pub const moderator_role = 1
+pub const admin_role = 2
+
 pub type State {
   pub posts: store.Table<PostKey, Private<Post>, store.InMemory, PostIndexes> = store.Table(),
   pub ties: store.Table<TieKey, Listed, store.InMemory, TieIndexes> = store.Table(),
   pub muted_phrases: store.Table<(Text, Text), Listed> = store.Table(),  // by reader and PhraseKey
+  pub suppressed: store.Table<Text, Suppression> = store.Table(),        // by PhraseKey
 }
 
 pub State is store.Tables
@@ -66,13 +73,14 @@ const max_daily_posts = 100
 const max_following = 1_000
 const max_ties = 50_000
 const max_muted_phrases = 1_000
+const max_suppressed = 10_000
 const rows_per_batch = 1_000
 
 // Deletes a batch of a removed member's rows, and returns whether there may be more. The library
-// calls it as that member.
+// calls it as that member. What they suppressed as a moderator stays suppressed.
 pub fn State.remove_member(edit self, edit tx: Tx, _member_id: Str) -> Bool {
   // A new table won't compile until it's listed here.
-  State { posts: _, ties: _, muted_phrases: _ } = self
+  State { posts: _, ties: _, muted_phrases: _, suppressed: _ } = self
   @posts.remove_range(:under(tx.user_id), limit: rows_per_batch).size > 0
     or @muted_phrases.remove_range(:under(tx.user_id), limit: rows_per_batch).size > 0
     or @ties.remove_range(:under(tx.user_id), limit: rows_per_batch).size > 0
@@ -84,7 +92,7 @@ pub State is saved_state.Stored {
 
   fn rules(before: State, after: State, edit tx: Tx) {
     // A new table won't compile until it's listed here.
-    State { posts, ties, muted_phrases } = after
+    State { posts, ties, muted_phrases, suppressed } = after
 
     only_own_posts = posts.all_changes(before.posts, ((author, _, _), _, _) => author == tx.user_id)
     tx.guard_rule("a member can change only their own posts", only_own_posts)
@@ -103,6 +111,10 @@ pub State is saved_state.Stored {
     only_own_phrases =
       muted_phrases.all_changes(before.muted_phrases, ((reader, _), _, _) => reader == tx.user_id)
     tx.guard_rule("a member can mute phrases only for themselves", only_own_phrases)
+
+    only_moderators =
+      suppressed.all_changes(before.suppressed, (_, _, _) => tx.role >= moderator_role)
+    tx.guard_rule("only a moderator can suppress a phrase or restore it", only_moderators)
 
     // A request may go over a quota, so these have a message, which is sent with a 409.
     if posts.count_under(tx.user_id) > before.posts.count_under(tx.user_id) {
@@ -139,6 +151,12 @@ pub State is saved_state.Stored {
       muted_phrases.count_under(tx.user_id)
         <= max(max_muted_phrases, before.muted_phrases.count_under(tx.user_id)),
       message: "You have muted too many phrases.",
+    )
+
+    tx.guard_rule(
+      "the quota of suppressed phrases",
+      suppressed.size() <= max(max_suppressed, before.suppressed.size()),
+      message: "Too many phrases are suppressed.",
     )
   }
 }

@@ -3,11 +3,11 @@ const now = Moment.from_seconds(1_800_000_000)
 
 // Returns whether the rules let `user_id` make this edit, starting from a State in which Ann has
 // one post and has blocked Bo.
-fn is_allowed(user_id: Str, make_edit: fn(edit State)) -> Bool {
+fn is_allowed(user_id: Str, make_edit: fn(edit State), role: Int = member_role) -> Bool {
   var before = State {}
   add_post(edit before, "ann", 0)
   add_tie(edit before, "ann", :blocked, "bo")
-  var after = copy before, tx = saved_state.fake_tx(user_id, now)
+  var after = copy before, tx = saved_state.fake_tx(user_id, now, role)
   make_edit(edit after)
   saved_state.run_rules(before, after, edit tx)
   tx.broken_rule is none
@@ -81,6 +81,18 @@ test "a member mutes at most 1,000 phrases, and only for themselves" {
   expect is_allowed("bo", state => mute_phrases(edit state, "bo", 1_000))
   expect not is_allowed("bo", state => mute_phrases(edit state, "bo", 1_001))
   expect not is_allowed("bo", state => mute_phrases(edit state, "ann", 1))
+}
+
+fn suppress_phrases(edit state: State, count: Int) {
+  for i in 0..count {
+    state.suppressed.put("{i}", Suppression { moderator: "mo", since: now })
+  }
+}
+
+test "at most 10,000 phrases are suppressed, and only by moderators" {
+  expect is_allowed("mo", state => suppress_phrases(edit state, 10_000), moderator_role)
+  expect not is_allowed("mo", state => suppress_phrases(edit state, 10_001), moderator_role)
+  expect not is_allowed("mo", state => suppress_phrases(edit state, 1))
 }
 
 test "a removed member's rows are deleted in batches, and nobody else's are" {

@@ -1,0 +1,73 @@
+// The routes by which moderators suppress phrases, and an admin appoints moderators.
+import error
+import json { Json }
+import server/http { Request, Response, Staff }
+import server/members
+import server/verbs { Verbs }
+import ./muting
+import ./paging { Page, Wanted }
+import ./state { admin_role, database, member_role, moderator_role, Suppression }
+import ./wording
+
+pub fn add_routes(edit router: http.Router<Text>) {
+  router.read("GET /suppressed-phrases", list)
+  router.write("PUT /suppressed-phrases/:phrase", suppress)
+  router.write("DELETE /suppressed-phrases/:phrase", restore)
+  router.write("PUT /moderators/:name", appoint)
+  router.write("DELETE /moderators/:name", dismiss)
+}
+
+// `moderator` is null if they've left.
+data SuppressedPhrase { phrase: Text, moderator: Text?, since: Moment }
+SuppressedPhrase is Json { writes_null = true }
+
+fn list(_: Staff<Text>, request: Request, wanted: Wanted) -> Page<SuppressedPhrase> {
+  everyone = database.members()
+  database.read(request, state => {
+    Page.of(state.suppressed.all().page(wanted.from, wanted.limit, (phrase, suppression) => {
+      moderator = everyone.get(suppression.moderator)?.name
+      some(SuppressedPhrase {
+        phrase: wording.display(phrase),
+        moderator,
+        since: suppression.since,
+      })
+    }))
+  })
+}
+
+fn suppress(caller: Staff<Text>, request: Request, phrase: Str) -> Response {
+  key = muting.key_for(phrase)
+  database.write(request, caller, (state, tx) => {
+    if not state.suppressed.has(key) {
+      state.suppressed.insert(key, Suppression { moderator: tx.user_id, since: tx.now })
+    }
+
+    http.empty(204)
+  })
+}
+
+fn restore(caller: Staff<Text>, request: Request, phrase: Str) -> Response {
+  key = muting.key_for(phrase)
+  database.write(request, caller, (state, _) => {
+    state.suppressed.remove(key)
+    http.empty(204)
+  })
+}
+
+fn appoint(caller: Staff<Text>, request: Request, name: Str) -> Response {
+  set_role(caller, request, name, moderator_role)
+}
+
+fn dismiss(caller: Staff<Text>, request: Request, name: Str) -> Response {
+  set_role(caller, request, name, member_role)
+}
+
+// The library refuses to change the role of another admin, or the caller's own.
+fn set_role(caller: Staff<Text>, request: Request, name: Str, role: Int) -> Response {
+  database.write(request, caller, (_, tx) => {
+    if tx.role < admin_role { fail error.forbidden() }
+    member = error.found(tx.members.by_name(name))
+    members.set_role(edit tx, member.id, role, members.as_staff(caller), database)
+    http.empty(204)
+  })
+}
