@@ -71,13 +71,31 @@ fn Rising.is_mere_fragment(self, recent: [RecentPost], kept: [Rising], longer: [
   // "Solar eclipse" names a topic better than "solar" does, even with somewhat fewer authors.
   if 4 * largest.authors >= 3 * @authors { return true }
 
-  // "Red" would outrank both "red panda" and "red wedding", and make one topic of the two.
-  @rises_outside(recent, largest.phrase.posts)
-    and not @rises_outside(recent, longer.flat_map(at => kept[at].phrase.posts))
+  if @phrase.word_count() > 1 { return false }
+
+  // "Red" would outrank both "red panda" and "red wedding", and make one topic of the two. But a
+  // word that's in more phrases than two, or in two that have more in common, is the subject
+  // itself.
+  rest = without(@phrase.posts, largest.phrase.posts)
+  if not @rises_in(recent, rest) { return false }
+  in_rest = Set.of(rest)
+  second = longer.min_by(at => {
+    -phrases.count_authors(recent, kept[at].phrase.posts.filter(post => in_rest.has(post)))
+  })
+
+  other = kept[second else return false].phrase
+  common_words = other.text.words().filter(word => {
+    not wording.is_filler(word) and largest.phrase.text.words().has(word)
+  })
+
+  common_words.size == 1 and not @rises_in(recent, without(rest, other.posts))
 }
 
-fn Rising.rises_outside(self, recent: [RecentPost], posts: [Size]) -> Bool {
-  left_out = Set.of(posts)
-  others = @phrase.posts.filter(post => not left_out.has(post))
-  habits.is_rising(phrases.count_authors(recent, others), @usual)
+fn Rising.rises_in(self, recent: [RecentPost], posts: [Size]) -> Bool {
+  habits.is_rising(phrases.count_authors(recent, posts), @usual)
+}
+
+fn without(posts: [Size], others: [Size]) -> List<Size> {
+  left_out = Set.of(others)
+  posts.filter(post => not left_out.has(post))
 }

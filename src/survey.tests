@@ -25,7 +25,7 @@ test "a new phrase of usual words rises" {
   expect ranked(["a b c: coffee shortage"], ["coffee", "shortage"]) == ["coffee shortage 3/0"]
 }
 
-test "a fragment that only rises inside several phrases is left out" {
+test "a fragment that only rises inside two unrelated phrases is left out" {
   lines = ["a b c: red panda", "d e f: red wedding", "g h: red"]
   expect ranked(lines) == ["red panda 3/0", "red wedding 3/0"]
 }

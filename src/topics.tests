@@ -30,6 +30,19 @@ test "phrases in different posts are different topics, even from the same author
   expect shown(["a b c: red panda", "a b c d: red wedding"]) == ["red wedding 4", "red panda 3"]
 }
 
+test "one event is one topic, however many wordings it spreads in" {
+  lines = [
+    "a b c: big earthquake here",
+    "d e f: anyone feel that earthquake",
+    "g h i: earthquake drill",
+  ]
+  expect shown(lines) == ["earthquake + feel that earthquake + big earthquake + earthquake drill 9"]
+  expect shown(["a b c: lisbon earthquake", "d e f: earthquake in lisbon"])
+    == ["earthquake + lisbon + earthquake in lisbon + lisbon earthquake 6"]
+  expect shown(["a b c: total solar eclipse", "d e f: solar eclipse glasses"])
+    == ["solar eclipse + solar eclipse glasses + total solar eclipse 6"]
+}
+
 test "one author can't raise a topic or join two by repeating them" {
   lines = ["a b c d: eclipse", "e f g: election", "e e e e e e e e e: eclipse, election"]
   expect shown(lines) == ["eclipse 5", "election 3"]
