@@ -14,7 +14,13 @@ import ./survey { PastPost, Survey }
 import ./topics { Topic }
 import ./wording
 
-pub fn add_routes(edit router: http.Router<Text>) { router.read("GET /topics", show) }
+pub fn add_routes(edit router: http.Router<Text>) {
+  // A circle that posts all that its quotas allow takes seconds. Such a read gives way to others.
+  router.with(
+    http.Options { slow: :cut, memory: 2 << 30 },
+    group => group.read("GET /topics", show),
+  )
+}
 
 data Digest is Json { topics: List<TopicResponse> }
 

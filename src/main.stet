@@ -44,6 +44,7 @@ fn main() {
 
   http_config = http.Config {
     max_body: 65_536,
+    time_limit: 60s,  // for the topics of the largest circle that the quotas allow
     staff_role: moderator_role,
     logged_params: ["id"],  // The log shows each write's :id, so it mustn't be a secret.
   }

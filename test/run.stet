@@ -1,7 +1,10 @@
-// Checks the built server on real sockets and files.
+// Checks the built server on real sockets and files, with a reader who follows three hundred
+// members. Each of them fills a day's quota with posts of the greatest length.
 import exec
 import json { Json }
+import random
 import settings
+import tasks
 import unix
 import web
 
@@ -10,7 +13,12 @@ data Joined is Json { token: Text }
 data Draft is Json { text: Text, audience: Text = "public" }
 data Post is Json { id: Text, text: Text }
 
+data Topic is Json { phrase: Text, authors: Int }
+data Digest is Json { topics: List<Topic> }
+
 const longest_post = 280
+const daily_posts = 100
+const circle_size = 300
 
 // Starts the server, and waits until it says that it's ready.
 fn start() -> exec.Child {
@@ -21,20 +29,44 @@ fn start() -> exec.Child {
   server
 }
 
-fn main() {
+fn join(name: Str) -> web.Client {
   url = settings.url("URL") else panic("URL isn't set")
   var api = web.Client { site: web.site(url) }
-  var server = start()
-  login = Login { name: "ann", password: "a long password" }
-  token = api.post_json<Joined>("/join", json.encode(login)).token
-  api.auth = web.bearer_from_secret(copy token, url)
-  text = "𝕒".repeat(longest_post)
-  post = api.post_json<Post>("/posts", json.encode(Draft { text }))
+  login = Login { name, password: "a long password" }
+  api.auth = web.bearer_from_secret(api.post_json<Joined>("/join", json.encode(login)).token, url)
+  api
+}
 
-  // The post is really on the disk.
+// The first post has the news. All are filled with words that other authors also use.
+fn post_all_day(author: web.Client, seed: Int) {
+  var rng = random.new(u64(seed))
+  for number in 0..daily_posts {
+    var text: Text = if number == 0 { "Solar eclipse!" } else { "" }
+    while text.size < longest_post { text.add(" w{rng.below(20_000)}") }
+    text.truncate(longest_post)
+    _ = author.post_json<Post>("/posts", json.encode(Draft { text }))
+  }
+}
+
+fn main() {
+  var server = start()
+  reader = join("reader")
+  text = "𝕒".repeat(longest_post)
+  post = reader.post_json<Post>("/posts", json.encode(Draft { text }))
+  _ = tasks.map_index(circle_size, max_tasks: 16, number => {
+    post_all_day(join("author{number}"), number)
+    _ = reader.request("/me/following/author{number}", web.Request { method: "PUT" })
+  })
+
+  // It's all really on the disk.
   _ = exec.stop(server, :kill, 0s)
   server = start()
-  if api.get_json<Post>("/posts/{post.id}").text != text { panic("the post is lost") }
+  if reader.get_json<Post>("/posts/{post.id}").text != text { panic("the post is lost") }
+
+  found = reader.get_json<Digest>("/topics").topics
+  if found.size != 5 or found[0] != (Topic { phrase: "solar eclipse", authors: circle_size }) {
+    panic("the topics are wrong")
+  }
 
   // On Windows, :term is a kill.
   stopped = exec.stop(server, :term, 10s)
