@@ -73,3 +73,84 @@ test "the earliest post is found by its time and then its id, in any order" {
   recent.reverse()
   expect recent[topics_in(recent)[0].earliest(recent)].author == "b"
 }
+
+// With so few words, generated posts overlap in every way.
+type Token = Int where 0 <= it < 6
+type Line { authors: u8, tokens: List<Token> }
+const tokens: List<Text> = ["red", "panda", "bred", "zoo", "the", ","]
+
+// Each of the low six bits of a line's `authors` stands for one of them.
+fn generated(lines: [Line]) -> List<RecentPost> {
+  typed = lines.map(line => {
+    authors = [0, 1, 2, 3, 4, 5].filter(bit => (line.authors >> bit) & 1 == 1).map(bit => "a{bit}")
+    "{authors.join(" ")}: {line.tokens.map(token => tokens[token]).join(" ")}"
+  })
+
+  recent_posts(typed.map(line => line[..]))
+}
+
+// Finds a phrase's posts from what was typed.
+fn posts_saying(recent: [RecentPost], phrase: Str) -> List<RecentPost> {
+  recent.filter(post => " {post.text} ".contains(" {phrase} "))
+}
+
+test "every topic is true of the posts, and no fragment is shown for the same ones" (
+  lines: List<Line>,
+) {
+  recent = generated(lines)
+  found = topics_in(recent)
+  for topic in found {
+    saying = posts_saying(recent, topic.phrases[0].text)
+    expect topic.authors(recent) == Set.of(saying.map(post => post.author)).size
+    expect topic.authors(recent) >= 3
+    expect recent[topic.earliest(recent)] == saying[0]
+    expect saying.has(recent[topic.representative(recent)])
+  }
+
+  all = found.flat_map(topic => topic.phrases.map(phrase => phrase.text))
+  for i, whole in all {
+    for j, part in all {
+      if i != j and " {whole} ".contains(" {part} ") {
+        expect posts_saying(recent, whole) != posts_saying(recent, part)
+      }
+    }
+  }
+
+  is_anything_shared = tokens[..4].any(word => {
+    Set.of(posts_saying(recent, word).map(post => post.author)).size >= 3
+  })
+
+  expect found.is_empty() == not is_anything_shared
+}
+
+// Everything about the topics that a reader is sent.
+fn presented(recent: [RecentPost]) -> List<(List<Text>, Size, Text, Text)> {
+  topics_in(recent).map(
+    topic => (
+      topic.phrases.map(phrase => phrase.text),
+      topic.authors(recent),
+      recent[topic.representative(recent)].id,
+      recent[topic.earliest(recent)].id,
+    )
+  )
+}
+
+test "repeating any posts changes nothing" (lines: List<Line>, repeated: List<u8>) {
+  recent = generated(lines)
+  if recent.is_empty() { return }
+  var noisy = copy recent
+  for at in repeated {
+    noisy.push(RecentPost {
+      ..recent[at % recent.size],
+      id: "again",
+      posted_at: Moment.epoch() + 1m * noisy.size,
+    })
+  }
+
+  expect presented(noisy) == presented(recent)
+}
+
+test "the order that posts are read in changes nothing" (lines: List<Line>) {
+  recent = generated(lines)
+  expect presented(recent.reversed()) == presented(recent)
+}
