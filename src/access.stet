@@ -12,9 +12,26 @@ pub fn viewer_for(caller: http.SignedIn<Text>) -> Viewer { Viewer { id: caller.i
 // A viewer's right to read one author's posts.
 pub check Pass { pub readonly author: Member, reader: Reader, is_approved: Bool }
 
+spec fn is_listed(state: State, owner: Str, list: Str, other: Str) -> Bool {
+  state.ties.row((owner, list, other)) is not none
+}
+
+spec fn is_blocked(state: State, reader: Str, author: Str) -> Bool {
+  is_listed(state, reader, "blocked", author) or is_listed(state, author, "blocked", reader)
+}
+
+spec fn Pass.is_for(self, state: State, reader: Str, author: Str) -> Bool {
+  @reader.owner == author
+    and @is_approved == (reader == author or is_listed(state, author, "approved", reader))
+}
+
 // Returns none if the viewer may read nothing by this author. The posts of a member who has left
 // are deleted in the background, and this hides them meanwhile.
 pub fn pass_for(state: State, everyone: Members, viewer: Viewer, author_id: Str) -> Pass? {
+  claim (result is not none)
+    == (everyone.get(author_id) is not none and not is_blocked(state, viewer.id, author_id))
+  claim if result is some(pass) { pass.is_for(state, viewer.id, author_id) }
+
   author = try everyone.get(author_id)
   if state.has_tie(author_id, :blocked, viewer.id) { return none }
   if state.has_tie(viewer.id, :blocked, author_id) { return none }
@@ -24,6 +41,15 @@ pub fn pass_for(state: State, everyone: Members, viewer: Viewer, author_id: Str)
 
 // Returns a pass for each account whose posts count toward the viewer's topics.
 pub fn circle_of(state: State, everyone: Members, viewer: Viewer) -> List<Pass> {
+  claim every pass in result {
+    author = pass.reader.owner
+    is_listed(state, viewer.id, "following", author)
+      and not is_listed(state, viewer.id, "muted", author)
+      and not is_blocked(state, viewer.id, author)
+      and everyone.get(author) is not none
+      and pass.is_for(state, viewer.id, author)
+  }
+
   var circle = List<Pass>()
   for (_, _, author_id) in state.ties.all().under((viewer.id, Tie.following.name)).keys() {
     if state.has_tie(viewer.id, :muted, author_id) { continue }
@@ -35,6 +61,10 @@ pub fn circle_of(state: State, everyone: Members, viewer: Viewer) -> List<Pass> 
 
 // Returns none if the post isn't for this pass's viewer.
 pub fn Pass.read(self, stored: Private<Post>) -> Post? {
+  claim if result is some(post) {
+    stored.owner == @reader.owner and (post.audience is :public or @is_approved)
+  }
+
   post = try stored.read(@reader)
   match post.audience {
     :public => post

@@ -48,3 +48,18 @@ pub fn Habit.usual(self) -> Size {
 fn median(a: Size, b: Size, c: Size) -> Size { max(min(a, b), min(max(a, b), c)) }
 
 pub fn is_rising(authors: Size, usual: Size) -> Bool { authors >= 2 * usual + min_authors }
+
+// Whatever else is in its history, a phrase isn't rising if about as many authors used it
+// yesterday, a week ago, or on this weekday in two earlier weeks.
+pub proof fn a_regular_event_never_rises(habit: Habit, authors: Size) {
+  spec bar = authors / 2
+  claim if habit.on(1) >= bar
+      or habit.on(7) >= bar
+      or [14, 21, 28].count(day => habit.on(day) >= bar) >= 2 {
+    not is_rising(authors, habit.usual())
+  }
+}
+
+pub proof fn a_new_phrase_rises_with_three_authors(authors: Size) {
+  claim is_rising(authors, Habit().usual()) == (authors >= 3)
+}

@@ -28,9 +28,33 @@ pub fn Phrase.fragments(self) -> List<Text> {
 
 // Every count of a phrase's recent authors comes from here.
 pub fn count_authors(recent: [RecentPost], posts: [Size]) -> Size {
+  // A post adds one if its author hasn't been heard yet, and otherwise nothing.
+  claim result == first_voices(recent, posts)
+
   var authors = Set<Str>()
-  for post in posts { authors.add(recent[post].author) }
+  for done, post in posts {
+    invariant authors.size == first_voices(recent, posts[..done])
+    invariant every name: Str {
+      authors.has(name) == posts[..done].any(each => is_by(recent, each, name))
+    }
+
+    authors.add(recent[post].author)
+  }
+
   authors.size
+}
+
+spec fn is_by(recent: [RecentPost], post: Int, author: Str) -> Bool {
+  recent.get(post) is some(found) and found.author == author
+}
+
+// Counts the posts that are their author's first in the list.
+pub spec fn first_voices(recent: [RecentPost], posts: [Size]) -> Int {
+  last = posts.last() else return 0
+  earlier = posts[..posts.size - 1]
+  is_first =
+    recent.get(last) is some(found) and not earlier.any(post => is_by(recent, post, found.author))
+  first_voices(recent, earlier) + if is_first { 1 } else { 0 }
 }
 
 // Returns each phrase of up to four words that enough authors have used, unless it begins or ends
@@ -61,6 +85,9 @@ fn grow(
   word_count: Int,
   edit found: List<Phrase>,
 ) {
+  require word_count <= max_words
+  decreases max_words - word_count
+
   var posts = places.map(place => place.post)
   posts.dedup()
   if posts.size < min_authors or count_authors(recent, posts) < min_authors { return }
@@ -76,6 +103,7 @@ fn grow(
     longer.get_or_insert(source.at(span), []).push(Place { post: place.post, span })
   }
 
+  // allow(deep-input): it goes no deeper than max_words
   for longer_text, uses in longer { grow(recent, longer_text, uses, word_count + 1, edit found) }
 }
 

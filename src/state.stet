@@ -84,7 +84,18 @@ pub fn State.remove_member(edit self, edit tx: Tx, _member_id: Str) -> Bool {
   @posts.remove_range(:under(tx.user_id), limit: rows_per_batch).size > 0
     or @muted_phrases.remove_range(:under(tx.user_id), limit: rows_per_batch).size > 0
     or @ties.remove_range(:under(tx.user_id), limit: rows_per_batch).size > 0
-    or @ties.remove_range_by(it => it.other, :under(tx.user_id), limit: rows_per_batch).size > 0
+    or @take_off_lists(tx)
+}
+
+fn State.take_off_lists(edit self, tx: Tx) -> Bool {
+  if tx.members.get(tx.user_id) is not none { panic("the member has been removed") }
+  keys = @ties.all_by(it => it.other).under(tx.user_id).limit(rows_per_batch).keys()
+  for key in keys {
+    if key.2 != tx.user_id { panic("the index finds only the ties to this member") }
+    @ties.remove(key)
+  }
+
+  not keys.is_empty()
 }
 
 pub State is saved_state.Stored {
@@ -95,10 +106,12 @@ pub State is saved_state.Stored {
     State { posts, ties, muted_phrases, suppressed } = after
 
     only_own_posts = posts.all_changes(before.posts, ((author, _, _), _, _) => author == tx.user_id)
-    tx.guard_rule("a member can change only their own posts", only_own_posts)
+    kept_only_own_posts = tx.keeps_rule("a member can change only their own posts", only_own_posts)
+    proved require kept_only_own_posts
 
     true_owner = posts.all_new_values(before.posts, row => row.owner, id => id == tx.user_id)
-    tx.guard_rule("a post belongs to the member who wrote it", true_owner)
+    kept_true_owner = tx.keeps_rule("a post belongs to the member who wrote it", true_owner)
+    proved require kept_true_owner
 
     // A member who has left is taken off everyone's lists.
     has_left = tx.members.get(tx.user_id) is none
@@ -106,15 +119,20 @@ pub State is saved_state.Stored {
       owner == tx.user_id or (has_left and other == tx.user_id and listed is none)
     })
 
-    tx.guard_rule("a member can change only their own lists", only_own_ties)
+    kept_only_own_ties = tx.keeps_rule("a member can change only their own lists", only_own_ties)
+    proved require kept_only_own_ties
 
     only_own_phrases =
       muted_phrases.all_changes(before.muted_phrases, ((reader, _), _, _) => reader == tx.user_id)
-    tx.guard_rule("a member can mute phrases only for themselves", only_own_phrases)
+    kept_only_own_phrases =
+      tx.keeps_rule("a member can mute phrases only for themselves", only_own_phrases)
+    proved require kept_only_own_phrases
 
     only_moderators =
       suppressed.all_changes(before.suppressed, (_, _, _) => tx.role >= moderator_role)
-    tx.guard_rule("only a moderator can suppress a phrase or restore it", only_moderators)
+    kept_only_moderators =
+      tx.keeps_rule("only a moderator can suppress a phrase or restore it", only_moderators)
+    proved require kept_only_moderators
 
     // A request may go over a quota, so these have a message, which is sent with a 409.
     if posts.count_under(tx.user_id) > before.posts.count_under(tx.user_id) {

@@ -10,8 +10,12 @@ pub data Topic { phrases: List<Phrase>, usual: Size }
 
 // `rising` is strongest first, and so is the result.
 pub fn join(recent: [RecentPost], rising: [Rising]) -> List<Topic> {
+  claim has_no_fragments(result)
+
   var topics = List<Topic>(), posts_of_topics = List<Set<Size>>()
   for each in rising {
+    invariant has_no_fragments(topics)
+
     home = posts_of_topics.find_where(posts => is_mostly_in(recent, each, posts))
     has_room = match home {
       some(at) => topics[at].phrases.size < max_phrases_per_topic
@@ -35,6 +39,19 @@ pub fn join(recent: [RecentPost], rising: [Rising]) -> List<Topic> {
   topics
 }
 
+// No phrase is part of another that has the same posts, in its own topic or any other.
+spec fn has_no_fragments(topics: [Topic]) -> Bool {
+  every a, topic in topics {
+    every i, whole in topic.phrases {
+      every b, other in topics {
+        every j, part in other.phrases {
+          if (a != b or i != j) and whole.text.contains(part.text) { whole.posts != part.posts }
+        }
+      }
+    }
+  }
+}
+
 // This counts authors and not posts, so that nobody can join two topics by repeating themselves.
 fn is_mostly_in(recent: [RecentPost], rising: Rising, posts: Set<Size>) -> Bool {
   shared = rising.phrase.posts.filter(post => posts.has(post))
@@ -49,11 +66,16 @@ fn is_shown(topics: [Topic], phrase: Phrase) -> Bool {
 }
 
 pub fn Topic.authors(self, recent: [RecentPost]) -> Size {
+  claim result == phrases.first_voices(recent, @phrases[0].posts)
+
   phrases.count_authors(recent, @phrases[0].posts)
 }
 
 // Ids are in the order that posts were saved, so they settle a tie.
 pub fn Topic.earliest(self, recent: [RecentPost]) -> Size {
+  claim @phrases[0].posts.has(result)
+  claim every post in @phrases[0].posts { recent[result].posted_at <= recent[post].posted_at }
+
   @phrases[0].posts.min_by(post => (recent[post].posted_at, recent[post].id[..]))
     else panic("a topic has posts")
 }
