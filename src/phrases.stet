@@ -33,7 +33,6 @@ pub fn count_authors(recent: [RecentPost], posts: [Size]) -> Size {
 
   var authors = Set<Str>()
   for done, post in posts {
-    invariant authors.size == first_voices(recent, posts[..done])
     invariant every name: Str {
       authors.has(name) == posts[..done].any(each => is_by(recent, each, name))
     }

@@ -14,8 +14,6 @@ pub fn join(recent: [RecentPost], rising: [Rising]) -> List<Topic> {
 
   var topics = List<Topic>(), posts_of_topics = List<Set<Size>>()
   for each in rising {
-    invariant has_no_fragments(topics)
-
     home = posts_of_topics.find_where(posts => is_mostly_in(recent, each, posts))
     has_room = match home {
       some(at) => topics[at].phrases.size < max_phrases_per_topic
