@@ -223,3 +223,13 @@ test "nobody else can tell whom Ann has muted" with scenarios {
     _ = worlds.secretly(owner: ann, outsiders: [bo, anonymous()], () => ann.put("/me/muted/bo", ""))
   })
 }
+
+test "nobody can take a name by which they couldn't be blocked" with scenarios {
+  with_server(() => {
+    expect anonymous().post("/join", `{"name":"troll@home","password":"a long password"}`).status()
+      == 400
+    ann = sign_up("ann")
+    _ = sign_up("troll.home")
+    put(ann, "/me/blocked/troll.home")
+  })
+}
