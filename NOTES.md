@@ -21,3 +21,27 @@ Each has the answer that the program gives today.
 4. A phrase that a moderator has suppressed is in nobody's topics, and only moderators decide that.
 5. What my circle says every day or every week isn't shown to me as rising.
 6. Only those I wrote a post for can read it, and nobody else can change my posts or my lists.
+
+## Other rules
+- Anyone may follow anyone, which opens only their public posts. Approval is separate, covers old
+  posts too, and ends when it's withdrawn. A block leaves follows and approvals in place, unused.
+- Muting only affects topics. A reader's own posts never count toward their topics.
+- Phrases ignore case, styled letters and invisible characters, and are shown in lower case. Accents
+  count, and so do endings: suppressing "insult" doesn't cover "insults".
+- Punctuation and emoji end a phrase, apart from hyphens, quotes, `_`, `*`, `#` and `@`. A muted or
+  suppressed phrase is found even across them. It needs a word, and may take 200 bytes.
+- A phrase can't begin or end with a common English word. Other languages have no such list, so
+  their common words may rise in a circle's first day. In scripts that have no spaces, such as
+  Chinese and Thai, each letter counts as a word.
+- A past day runs from 15 hours before this time of day to 9 hours after it. So posts from 6 to 15
+  hours ago are neither recent nor part of a habit. Nor are any that are dated in the future.
+- Topics are ranked by their authors less twice the usual, then by more words, then alphabetically.
+  Each has up to three related phrases. Its count and its two posts come from its main phrase alone.
+- A fragment gives way to a longer phrase that has three quarters of its authors. A single word also
+  gives way if it only rises inside two phrases that have no other word in common.
+- For a phrase of more than four words, `usual_authors` is that of the part by which it was found.
+- A member may keep 100 posts from any 24 hours and 100,000 in all, follow 1,000 members, have 50,000
+  on all their lists, and mute 1,000 phrases. 10,000 phrases may be suppressed. Past a quota, the
+  reply is 409. A reader may ask for topics 60 times a minute.
+- A name can't be an email address. Ten minutes after logging in, deleting an account takes its
+  `password`. What a moderator suppressed stays so after they leave.

@@ -1,4 +1,74 @@
 # Rising Among Those You Follow
 
-An HTTP posting service that finds the phrases that are suddenly rising among the accounts that each
-reader follows.
+An HTTP posting service that tells each reader what the accounts they follow are suddenly talking
+about. It shows up to five topics, each with a representative post and its earliest speaker.
+
+## Running it
+
+    stet build
+    ADMIN_NAME=admin ADMIN_PASSWORD='a long admin password' tmp/main
+
+It listens on `HOST` and `PORT` (127.0.0.1:8080), and keeps its data in the folder `DATA` (data/).
+In another terminal, have a reader follow three members who have all just seen something:
+
+    join() { curl -s 127.0.0.1:8080/join --json "{\"name\": \"$1\", \"password\": \"a long password\"}" | sed 's/.*"token":"\([^"]*\)".*/\1/'; }
+    reader=$(join reader)
+    for name in ann bo cy; do
+      curl 127.0.0.1:8080/posts --oauth2-bearer "$(join $name)" --json '{"text": "A solar eclipse!", "audience": "public"}'
+      curl -X PUT 127.0.0.1:8080/me/following/$name --oauth2-bearer "$reader"
+    done
+    curl 127.0.0.1:8080/topics --oauth2-bearer "$reader"
+
+The reply has `topics`, strongest first. Each has its `phrase`, the `related` phrases that were
+joined to it, how many `authors` used the phrase, its `usual_authors`, and two posts:
+`representative` and `earliest`.
+
+## Routes
+All but `/join`, `/login` and `/healthz` need a bearer token. A list has `items` and `next`, and takes
+`?limit=` and `?from=`, which is the `next` of the page before.
+
+| Route | What it does |
+|-|-|
+| `POST /join`, `POST /login` | Take a `name` and a `password`, and return a `token` |
+| `POST /logout`, `DELETE /me` | End the session, or the account with its posts |
+| `POST /posts` | Takes a `text` of up to 280 characters, and an `audience` of `public` or `approved` |
+| `GET`, `DELETE /posts/:id` | Read a post, or delete your own |
+| `GET /members/:name/posts` | Lists a member's posts, newest first |
+| `PUT`, `DELETE /me/:list/:name` | Edit your list `following`, `muted`, `blocked` or `approved` |
+| `GET /me/:list`, `GET /me/followers` | Show one of those lists, or who follows you |
+| `PUT`, `DELETE /muted-phrases/:phrase`, `GET /muted-phrases` | Keep posts with a phrase out of your topics |
+| `GET /topics` | What's rising in your circle |
+| `PUT`, `DELETE /suppressed-phrases/:phrase`, `GET /suppressed-phrases` | For moderators: keep posts with a phrase out of everyone's topics |
+| `PUT`, `DELETE /moderators/:name` | For the admin: appoint or dismiss a moderator |
+
+## How topics are found
+1. **Phrases** of up to four words are counted by their authors in the last six hours.
+2. **What's usual** for a phrase is the most of these counts of its authors: yesterday's, that of a
+   week ago, the middle one of this weekday two, three and four weeks ago, and the daily average over
+   four weeks. A phrase is rising once it has three more authors than twice that.
+3. **A rising phrase joins a stronger topic** if most of its authors used it in that topic's posts.
+   Each is shown with the words that all of its posts have around it, so a quotation appears whole.
+4. **The representative post** is the one that shares most words with the topic's other authors.
+
+Nothing is cached. For 300 accounts that post eight times a day, a request takes about 0.1 s. With
+every quota used up for four weeks, it takes 9 s for 300 accounts and 50 s for 1,000, close to the
+limit of 60 s. Posts are kept in memory, at up to about 1 KB each.
+
+## What's proved, and what's only tested
+Proved, assuming that the library's store and sign-in work:
+- A topic's count is the number of different authors among its posts, and none of those posts is
+  older than its earliest. Finding a phrase's posts is only tested.
+- No phrase in a reader's topics is part of another that has the same posts.
+- A reader's circle has only current members whom they follow and haven't muted, with no block
+  either way. A post for approved readers is only opened for them and its author. That topics draw
+  on just that circle, and on all of it, is only tested.
+- A phrase is under the threshold for rising if at least half as many authors used it yesterday, a
+  week ago, or on this weekday in two of the three weeks before that. Counting those authors, and
+  holding each topic to the threshold, are only tested.
+- No route changes another member's posts, lists or muted phrases, except to take someone who has
+  left off those lists. Only a moderator or the admin changes what's suppressed.
+
+Only tested: that deleted posts, and those with muted or suppressed phrases, count for nothing; how
+text is split into words; ranking, joining and the choice of a representative; who may appoint
+moderators; and that saved posts survive crashes. The tests compare the server with a plain model,
+and run 30,000 posts through the built program. Quotas are checked on every change.
