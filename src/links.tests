@@ -1,0 +1,134 @@
+// For topics, a link is one word. Muted and suppressed phrases are still found among its pieces.
+import server/scenarios { TestClient, checkpoint, day, move_clock, start, wait }
+import ./main
+import ./scenes { followed_by, log_in, post, put, reader_of, sign_up, topics_of, with_server }
+
+// Has Ann post the first text, Bo the second, and so on, and returns a reader who follows them.
+fn reader_after(texts: [Str]) -> TestClient {
+  (reader, authors) = reader_of(["ann", "bo", "cy", "di"])
+  for at, text in texts { _ = post(authors[at], text) }
+  reader
+}
+
+const videos = [
+  "my new song https://www.youtube.com/watch?v=aaa111",
+  "cat fails https://www.youtube.com/watch?v=bbb222",
+  "a lecture https://www.youtube.com/watch?v=ccc333",
+]
+
+test "different videos on one site are no topic" with scenarios {
+  with_server(() => { expect topics_of(reader_after(videos)) == [] })
+}
+
+test "nor is the date in different links" with scenarios {
+  with_server(() => {
+    reader = reader_after([
+      "budget https://a.example/2027/01/08/budget",
+      "football https://b.example/2027/01/08/match",
+      "recipe https://c.example/2027/01/08/soup",
+    ])
+
+    expect topics_of(reader) == []
+  })
+}
+
+test "a piece of a link isn't related to a topic" with scenarios {
+  with_server(() => {
+    reader = reader_after([
+      "Harbour fire https://a.example/1",
+      "Harbour fire https://b.example/2",
+      "Harbour fire https://c.example/3",
+    ])
+
+    expect topics_of(reader) == ["harbour fire 3"]
+    expect reader.get("/topics").json_at("topics.0.related") == "[]"
+  })
+}
+
+test "one link from three authors is a topic, whatever stands around it" with scenarios {
+  with_server(() => {
+    reader = reader_after([
+      "wow https://news.example/2027/cars",
+      "Finally (HTTPS://news.example/2027/cars).",
+      "bad idea:https://news.example/2027/cars/",
+    ])
+
+    expect topics_of(reader) == ["https://news.example/2027/cars 3"]
+    reply = reader.get("/topics")
+    expect reply.json_at("topics.0.related") == "[]"
+    expect reply.text_at("topics.0.representative.author") == "ann"
+    expect reply.text_at("topics.0.earliest.author") == "ann"
+  })
+}
+
+test "no phrase runs across a link" with scenarios {
+  with_server(() => {
+    reader = reader_after([
+      "solar https://a.example/1 eclipse",
+      "solar https://b.example/2 eclipse",
+      "solar https://c.example/3 eclipse",
+    ])
+
+    expect topics_of(reader) == ["eclipse 3"]
+    expect reader.get("/topics").json_at("topics.0.related") == `["solar"]`
+  })
+}
+
+test "a piece of a link is no habit" with scenarios {
+  with_server(() => {
+    (reader, authors) = reader_of(["ann", "bo", "cy", "di"])
+    _ = post(authors[0], "https://a.example/eclipse")
+    wait(day)
+    for author in authors[1..] { _ = post(author, "eclipse") }
+    expect topics_of(reader) == ["eclipse 3"]
+    expect reader.get("/topics").int_at("topics.0.usual_authors") == 0
+  })
+}
+
+// Mutes the phrase for the reader or suppresses it, and runs the test once each way.
+fn keep_out(reader: TestClient, phrase: Str) {
+  if each(true, false) {
+    put(reader, "/muted-phrases/{phrase.percent_encode()}")
+  } else {
+    put(log_in("admin"), "/suppressed-phrases/{phrase.percent_encode()}")
+  }
+}
+
+test "a muted or suppressed phrase is found inside a link" with scenarios {
+  with_server(() => {
+    reader =
+      reader_after(["eclipse https://a.example/vile-insult", "eclipse", "eclipse", "eclipse"])
+    keep_out(reader, "vile insult")
+    expect topics_of(reader) == ["eclipse 3"]
+    expect reader.get("/topics").text_at("topics.0.earliest.author") == "bo"
+  })
+}
+
+// The first release wrote this journal. Ann, Bo and Cy posted the `videos`, and Di "Lunch, at
+// last". A scene can't check their passwords, so it signs up new members.
+const old_journal: [u8] = embed "../test/first_release/state.1"
+const old_journal_ends = Moment.from_seconds(1_799_445_235)
+
+test "posts that the first release saved are treated the same way" with scenarios {
+  scenarios.run(main.main, autostart: false, files: [("data/state.1", old_journal)], () => {
+    move_clock(old_journal_ends + 30m - Moment.from_ms(checkpoint().at))
+    start([])
+    reader = sign_up("newcomer")
+    for name in ["ann", "bo", "cy", "di"] { put(reader, "/me/following/{name}") }
+    expect topics_of(reader) == []
+    for at, name in ["ann", "bo", "cy"] {
+      expect reader.get("/members/{name}/posts").text_at("items.0.text") == videos[at]
+    }
+
+    // The old posts still count, and a muted phrase is still found in their links.
+    for name in ["ed", "flo"] {
+      author = followed_by(reader, name)
+      _ = post(author, "lunch")
+      _ = post(author, "https://www.youtube.com/watch?v=aaa111")
+    }
+
+    expect topics_of(reader) == ["https://www.youtube.com/watch?v=aaa111 3", "lunch 3"]
+    put(reader, "/muted-phrases/song%20https%20www")
+    expect topics_of(reader) == ["lunch 3"]
+  })
+}
