@@ -1,6 +1,10 @@
 // For topics, a link is one word. Muted and suppressed phrases are still found among its pieces.
 import server/scenarios { TestClient, checkpoint, day, move_clock, start, wait }
+import ./circle { recent_posts }
 import ./main
+import ./survey { PastPost, Survey }
+import ./topics
+import ./wording { Wording }
 import ./scenes { followed_by, log_in, post, put, reader_of, sign_up, topics_of, with_server }
 
 // Has Ann post the first text, Bo the second, and so on, and returns a reader who follows them.
@@ -131,4 +135,62 @@ test "posts that the first release saved are treated the same way" with scenario
     put(reader, "/muted-phrases/song%20https%20www")
     expect topics_of(reader) == ["lunch 3"]
   })
+}
+
+// What a generated post is made of. `plain` has an ordinary word, alone in its clause, in place of
+// the link. The links' pieces are the other words, and one link is the start of another.
+table Token | typed: Str                             | plain: Str {
+  red       | "red"                                  | "red"
+  panda     | "panda"                                | "panda"
+  filler    | "the"                                  | "the"
+  no_link   | "https://"                             | "https,"
+  dated     | "http://zoo.example/2027/01?red=panda" | ", link1,"
+  page      | "https://zoo.example/red"              | ", link2,"
+  bracketed | "(HTTPS://Zoo.example/RED/)."          | ", link2,"
+  attached  | "pandahttps://zoo.example/red"         | "panda, link2,"
+  subpage   | "https://zoo.example/red-panda"        | ", link3,"
+}
+
+// These are in alphabetical order both ways, so ties are settled alike.
+table plain_word_for(phrase: Str) -> Str {
+  "http://zoo.example/2027/01?red=panda" => "link1"
+  "https://zoo.example/red"              => "link2"
+  "https://zoo.example/red-panda"        => "link3"
+  else                                   => phrase
+}
+
+// Each of the low six bits of `authors` stands for one of them.
+type Line { authors: u8, tokens: List<Token> }
+
+// Each topic's phrases, its authors, its usual authors and its representative post.
+type Shown = (List<Text>, Size, Size, Size)
+
+// Each of `past` is another author's post of yesterday.
+fn topics_when(lines: [Line], past: [List<Token>], write: fn(Token) -> Text) -> List<Shown> {
+  typed = lines.map(line => {
+    authors = [0, 1, 2, 3, 4, 5].filter(bit => (line.authors >> bit) & 1 == 1).map(bit => "a{bit}")
+    "{authors.join(" ")}: {line.tokens.map(token => write(token)).join(" ")}"
+  })
+
+  recent = recent_posts(typed.map(line => line[..]))
+  var survey = Survey(recent)
+  for tokens in past {
+    text = tokens.map(token => write(token)).join(" ")
+    survey.add_author([PastPost { day: 1, wording: Wording(text) }])
+  }
+
+  topics.join(recent, survey.rising(recent)).map(topic => {
+    phrases = topic.phrases.map(phrase => Text(plain_word_for(phrase.text)))
+    (phrases, topic.authors(recent), topic.usual, topic.representative(recent))
+  })
+}
+
+test "topics are the same as if each link were a word of its own, alone in its clause" (
+  lines: List<Line>,
+  past: List<List<Token>>,
+) {
+  for habits in [past.first_items(0), past.first_items(1), past] {
+    expect topics_when(lines, habits, token => Text(token.typed))
+      == topics_when(lines, habits, token => Text(token.plain))
+  }
 }

@@ -1,13 +1,25 @@
 // Compares the real server with a plain model, which shares no code with it. Each post's subject is
-// one word, so that every topic is one phrase. topics.tests has generated posts of several words.
+// one word or one link, so that every topic is one phrase. topics.tests has generated posts of
+// several words.
 import server/scenarios { wait }
 import ./scenes { delete, log_in, post, put, reader_of, topics_of, with_server }
 
 const names = ["ann", "bo", "cy", "di", "ed", "flo"]
 
 type Author = Int where 0 <= it < 6
-type Word = eclipse | storm
 type Link = following | muted | blocked | blocked_by | approved_by
+
+// A post says `text`, and `phrase` is what someone would mute or suppress to be rid of it.
+table Word     | text: Str                   | phrase: Str {
+  eclipse      | "eclipse"                   | "eclipse"
+  storm        | "storm"                     | "storm"
+  eclipse_page | "https://a.example/eclipse" | "example%20eclipse"
+}
+
+// A link counts only as itself, but an unwanted phrase is found inside it.
+fn Word.has_phrase_of(self, other: Word) -> Bool {
+  self == other or (self is :eclipse_page and other is :eclipse)
+}
 
 table Pause | hours: Int {
   short     | 4
@@ -41,8 +53,8 @@ fn Model.counts(self, said: Said) -> Bool {
     and not @links.has((said.author, :blocked))
     and not @links.has((said.author, :blocked_by))
     and (not said.is_closed or @links.has((said.author, :approved_by)))
-    and not @muted.has(said.word)
-    and not @suppressed.has(said.word)
+    and not @muted.any(word => said.word.has_phrase_of(word))
+    and not @suppressed.any(word => said.word.has_phrase_of(word))
 }
 
 // Counts who used the word at least `from` hours ago, and less than `to`.
@@ -64,7 +76,7 @@ fn Model.topics(self) -> List<Text> {
     weeks = [days[7], days[14], days[21], days[28]].sorted()
     usual = [days[1], days[7], weeks[2], (2 * days.sum() + 28) / 56].sorted()[3]
     authors = @authors(word, 0, 6)
-    if authors - 2 * usual >= 3 { found.push((2 * usual - authors, "{word.name} {authors}")) }
+    if authors - 2 * usual >= 3 { found.push((2 * usual - authors, "{word.text} {authors}")) }
   }
 
   found.sorted().map(each => each.1)
@@ -93,7 +105,7 @@ fn Model.post(
   word: Word,
   is_closed: Bool,
 ) {
-  id = post(clients[author], word.name, if is_closed { "approved" } else { "public" })
+  id = post(clients[author], word.text, if is_closed { "approved" } else { "public" })
   @posts.push(Said { id, author, word, is_closed, hour: @hour })
 }
 
@@ -121,9 +133,10 @@ test "a reader's topics agree with a plain model" (steps: Steps) with scenarios 
 
           toggle(edit model.links, (author, link), client, path)
         }
-        :toggle_muted(word) => toggle(edit model.muted, word, reader, "/muted-phrases/{word.name}")
+        :toggle_muted(word) =>
+          toggle(edit model.muted, word, reader, "/muted-phrases/{word.phrase}")
         :toggle_suppressed(word) =>
-          toggle(edit model.suppressed, word, log_in("admin"), "/suppressed-phrases/{word.name}")
+          toggle(edit model.suppressed, word, log_in("admin"), "/suppressed-phrases/{word.phrase}")
         :pause(pause) => {
           wait(1h * pause.hours)
           model.hour += pause.hours
