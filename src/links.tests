@@ -108,6 +108,27 @@ test "a muted or suppressed phrase is found inside a link" with scenarios {
   })
 }
 
+// This is the way that README.md gives.
+test "a link is muted or suppressed with spaces in place of its slashes" with scenarios {
+  with_server(() => {
+    reader = reader_after(List.filled(3, "https://news.example/2027/cars?page=2"))
+    expect topics_of(reader) == ["https://news.example/2027/cars?page=2 3"]
+    expect reader.put("/muted-phrases/news.example%2F2027", "").status() == 400
+    keep_out(reader, "news.example 2027 cars?page=2")
+    expect topics_of(reader) == []
+  })
+}
+
+test "an unwanted phrase is found across a link's edges, and can't rise by being typed against one"
+    with scenarios {
+  with_server(() => {
+    reader = reader_after(List.filled(3, "vile insulthttps://a.example/1 again"))
+    expect topics_of(reader) == ["vile insult 3"]
+    keep_out(reader, each("insult", "https a example 1", "insulthttps a", "1 again"))
+    expect topics_of(reader) == []
+  })
+}
+
 // The first release wrote this journal. Ann, Bo and Cy posted the `videos`, and Di "Lunch, at
 // last". A scene can't check their passwords, so it signs up new members.
 const old_journal: [u8] = embed "../test/first_release/state.1"

@@ -15,7 +15,7 @@ pub fn add_routes(edit router: http.Router<Text>) {
 
 // Fails with 400 if the phrase has no words, or is too long.
 pub fn key_for(phrase: Str) -> PhraseKey {
-  PhraseKey.of(Wording(phrase).as_one_clause().text)
+  PhraseKey.of(Wording.in_pieces(phrase).text)
     else fail error.bad_request("a phrase needs words, and may take 200 bytes", code: "bad_phrase")
 }
 

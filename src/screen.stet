@@ -12,12 +12,14 @@ pub fn Screen.new(state: State, viewer: Viewer) -> Screen {
 }
 
 // Returns the post if it counts toward the reader's topics. Punctuation inside an unwanted phrase
-// doesn't get it through.
+// doesn't get it through, and nor does a link around it.
 pub fn Screen.admit(self, pass: Pass, stored: Private<Post>) -> Post? {
   post = try pass.read(stored)
-  if @unwanted.is_empty() or @unwanted.matches(post.wording.as_one_clause()).is_empty() {
-    post
-  } else {
-    none
+  if @unwanted.is_empty() { return post }
+  found = match post.pieces {
+    some(pieces) => @unwanted.matches(pieces)
+    none => @unwanted.matches(post.wording.as_one_clause())
   }
+
+  if found.is_empty() { post } else { none }
 }

@@ -11,11 +11,27 @@ pub type PostText = Text where 1 <= it.char_count() <= 280, "must have 1 to 280 
 pub type Audience = public | approved
 
 // The wording is kept, since finding one reader's topics reads four weeks of their circle's posts.
-pub data Post { text: PostText, audience: Audience, wording: Wording }
+// A post with a link also keeps its `pieces`, where muted and suppressed phrases are looked for.
+pub data Post { text: PostText, audience: Audience, wording: Wording, pieces: Wording? }
 
 pub fn Post.new(take text: PostText, audience: Audience) -> Post {
-  Post { wording: Wording(text), text, audience }
+  wording = Wording(text)
+  Post { pieces: wording.pieces_if_linked(text), wording, text, audience }
 }
+
+pub Post is store.Row {
+  version = 2
+
+  // Splitting only the posts that may have a link keeps the start quick.
+  fn upgrade(take old: PostV1) -> Post {
+    if old.wording.text.contains("http") { return Post(old.text, old.audience) }
+    Post { text: old.text, audience: old.audience, wording: old.wording, pieces: none }
+  }
+}
+
+// Its wording has each link in pieces.
+data PostV1 { text: PostText, audience: Audience, wording: Wording }
+pub PostV1 is store.Row
 
 // A post's author, time and id, so that one author's posts from a span of time lie together.
 pub type PostKey = (Text, Moment, Text)

@@ -1,6 +1,7 @@
 // Joins rising phrases into topics, and picks the posts that present each one.
 import ./phrases { Phrase, RecentPost }
 import ./survey { Rising }
+import ./wording
 
 const max_topics = 5
 const max_phrases_per_topic = 4
@@ -37,13 +38,20 @@ pub fn join(recent: [RecentPost], rising: [Rising]) -> List<Topic> {
   topics
 }
 
-// No phrase is part of another that has the same posts, in its own topic or any other.
+// No phrase is part of another that has the same posts, in its own topic or any other. A link,
+// which is the only phrase with a slash, has no parts but itself.
 spec fn has_no_fragments(topics: [Topic]) -> Bool {
   every a, topic in topics {
     every i, whole in topic.phrases {
       every b, other in topics {
         every j, part in other.phrases {
-          if (a != b or i != j) and whole.text.contains(part.text) { whole.posts != part.posts }
+          is_part = if whole.text.has('/') {
+            whole.text == part.text
+          } else {
+            whole.text.contains(part.text)
+          }
+
+          if (a != b or i != j) and is_part { whole.posts != part.posts }
         }
       }
     }
@@ -59,8 +67,13 @@ fn is_mostly_in(recent: [RecentPost], rising: Rising, posts: Set<Size>) -> Bool 
 fn is_shown(topics: [Topic], phrase: Phrase) -> Bool {
   topics.any(topic => topic.phrases.any(shown => {
     shown.posts == phrase.posts
-      and (shown.text.contains(phrase.text) or phrase.text.contains(shown.text))
+      and (covers(shown.text, phrase.text) or covers(phrase.text, shown.text))
   }))
+}
+
+// A word that happens to be spelled out inside a link isn't a fragment of it.
+fn covers(whole: Str, part: Str) -> Bool {
+  if wording.has_link(whole) { whole == part } else { whole.contains(part) }
 }
 
 pub fn Topic.authors(self, recent: [RecentPost]) -> Size {

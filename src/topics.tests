@@ -43,6 +43,12 @@ test "one event is one topic, however many wordings it spreads in" {
     == ["solar eclipse + solar eclipse glasses + total solar eclipse 6"]
 }
 
+test "a word or a link isn't a fragment of a link that spells it out" {
+  expect shown(["a b c: cars https://a.example/cars"]) == ["cars + https://a.example/cars 3"]
+  expect shown(["a b c: https://a.example https://a.example/cars"])
+    == ["https://a.example + https://a.example/cars 3"]
+}
+
 test "one author can't raise a topic or join two by repeating them" {
   lines = ["a b c d: eclipse", "e f g: election", "e e e e e e e e e: eclipse, election"]
   expect shown(lines) == ["eclipse 5", "election 3"]

@@ -10,8 +10,82 @@ pub Wording is store.Row
 // Where a word or a phrase is in a Wording's text.
 pub data Span { start: Size, end: Size }
 
+// A link is one word, in a clause of its own.
 pub fn Wording.new(typed: Str) -> Wording {
-  chars = folded_chars(typed)
+  var parts = List<Text>(), prose = List<Char>()
+  for run in cut_after_spaces(typed) {
+    chars = folded_chars(run)
+    if find_link(chars) is some(link) {
+      prose.extend(chars[..link.start])
+      parts.push(split_into_words(prose))
+      prose.clear()
+
+      // Folding turns a few signs, such as ´, into a space and an accent.
+      var word = ""
+      for char in chars[link.start..link.end] {
+        if char != ' ' { word.push_char(char) }
+      }
+
+      parts.push(word)
+    } else {
+      prose.extend(chars)
+    }
+  }
+
+  parts.push(split_into_words(prose))
+  parts.retain(part => not part.is_empty())
+  Wording { text: parts.join("\n") }
+}
+
+// The form in which muted and suppressed phrases are kept and looked for: one clause, in which a
+// link is split up like any other text.
+pub fn Wording.in_pieces(typed: Str) -> Wording {
+  Wording { text: split_into_words(folded_chars(typed)) }.as_one_clause()
+}
+
+// Returns the pieces of a text that has this wording, or none if they're just its words. A link
+// cuts off a word that it's typed against, as in "insulthttps://a.example". Topics could show
+// either of the two, so the pieces of that reading follow as a second clause.
+pub fn Wording.pieces_if_linked(self, typed: Str) -> Wording? {
+  if not has_link(@text) { return none }
+  (as_typed, as_shown) = (Wording.in_pieces(typed), Wording.in_pieces(@text))
+  if as_typed == as_shown { as_typed } else { Wording { text: "{as_typed.text}\n{as_shown.text}" } }
+}
+
+// Takes a Wording's text or a phrase from one, where no other word has a slash.
+pub fn has_link(words: Str) -> Bool { words.has('/') }
+
+// Each run but the last ends with its only white space.
+fn cut_after_spaces(typed: Str) -> List<Str> {
+  var runs = List<Str>(), start = 0
+  for (at, char) in unicode.char_indices(typed) {
+    if char.is_space() {
+      runs.push(typed[start..at + char.utf8_size()])
+      start = at + char.utf8_size()
+    }
+  }
+
+  runs.push(typed[start..])
+  runs
+}
+
+const schemes: List<List<Char>> = ["http://".char_list(), "https://".char_list()]
+
+// A link goes from a run's first scheme to its last letter or digit, with any accents on that.
+fn find_link(run: [Char]) -> Span? {
+  last = try run.find_last_where(char => is_letter_or_number(char))
+  for start in 0..last {
+    if schemes.any(scheme => run[start..last].first_items(scheme.size) == scheme) {
+      var end = last + 1
+      while end < run.size and is_mark(run[end]) { end += 1 }
+      return Span { start, end }
+    }
+  }
+
+  none
+}
+
+fn split_into_words(chars: [Char]) -> Text {
   var text = "", at = 0, separator: Str = " "
   while at < chars.size {
     end = word_end(chars, at)
@@ -27,7 +101,7 @@ pub fn Wording.new(typed: Str) -> Wording {
     at = end
   }
 
-  Wording { text }
+  text
 }
 
 pub fn Wording.as_one_clause(self) -> Wording { Wording { text: @text.replace("\n", " ") } }
@@ -109,6 +183,8 @@ fn word_end(chars: [Char], start: Int) -> Int {
 
 // "Don't" and "6.5" are one word each.
 fn continues_word(chars: [Char], at: Int) -> Bool {
+  require 0 < at < chars.size
+
   next = chars.get(at + 1) else ' '
   match chars[at] {
     '\'' => is_spaced_letter(next) and not is_possessive(chars, at)
@@ -119,6 +195,8 @@ fn continues_word(chars: [Char], at: Int) -> Bool {
 
 // An "'s" is a word of its own, so that a post about "Lisbon's" mentions "Lisbon".
 fn is_possessive(chars: [Char], at: Int) -> Bool {
+  require 0 <= at < chars.size
+
   next = chars.get(at + 2) else ' '
   chars[at] == '\''
     and chars.get(at + 1) == some('s')

@@ -23,6 +23,39 @@ test "a script without spaces is split into letters, and shown joined" {
   expect display("東 京 で 地 震 now") == "東京で地震 now"
 }
 
+test "a link is a clause of one word, from its scheme to its last letter or digit" {
+  expect of("see HTTP://A.example/x-y?z=1#top's now") == "see\nhttp://a.example/x-y?z=1#top's\nnow"
+  expect of("big news:(https://a.example/1/)... 🌞") == "big news\nhttps://a.example/1"
+  expect of("seehttps://a http://b,https://c") == "see\nhttps://a\nhttp://b,https://c"
+  expect of("https://https://") == "https://https"
+  expect of("地震https://a.example/東京。") == "地 震\nhttps://a.example/東京"
+  expect display("https://a.example/東京") == "https://a.example/東京"
+}
+
+test "any white space ends a link, and nothing else does" {
+  space = each(" ", "\t", "\n", "\r", "\u{85}", "\u{a0}", "\u{2028}", "\u{3000}")
+  expect of("https://a.example/{space}solar eclipse") == "https://a.example\nsolar eclipse"
+  expect of("https://a.example/it´s/🌞/1") == "https://a.example/it\u{301}s/🌞/1"
+}
+
+test "a link is folded as other words are, and keeps the accents on its last letter" {
+  expect of("ｈｔｔｐｓ：\u{ff0f}\u{ff0f}a.exa\u{200b}mple/Straße") == "https://a.example/strasse"
+  expect of("https://a.example/हिन्दी!") == "https://a.example/हिन्दी"
+}
+
+test "it's no link without a scheme, or without a letter or digit after the slashes" {
+  expect of("www.a.example/cars ftp://b https:/c") == "www\na\nexample\ncars ftp\nb https\nc"
+  expect of("use https:// or http://?! here") == "use https\nor http\nhere"
+}
+
+test "whatever is in a link, it's one word" (before: Text, inside: Text, after: Text) {
+  address = unicode.words(inside).join("")
+  words = of("{before} https://a{address}/z {after}").split('\n').list()
+  expect words.any(
+    word => word.starts_with("https://") and word.ends_with("/z") and not word.has(' ')
+  )
+}
+
 test "the words of any text are all of it, and none is empty" (typed: Text) {
   wording = Wording(typed)
   words = wording.words().map(span => Text(wording.at(span)))
@@ -53,6 +86,14 @@ const pieces: List<Text> = [
 test "a phrase that's shown reads back as the same words" (chosen: List<Piece>) {
   phrase = of(chosen.map(piece => pieces[piece]).join("")).replace("\n", " ")
   expect of(display(phrase)) == phrase
+}
+
+// Only a post with a link keeps its pieces.
+test "a text with no link has the same words as pieces" (typed: Text) {
+  wording = Wording(typed)
+  if wording.pieces_if_linked(typed) is none {
+    expect wording.as_one_clause() == Wording.in_pieces(typed)
+  }
 }
 
 expect is_filler("the") and is_filler("your") and not is_filler("eclipse")
