@@ -1,17 +1,7 @@
 # Notes
 
 ## Open questions about the spec
-Each has the answer that the program gives today.
-- **What makes a post inaccessible?** Its author wrote it for the members they've approved and the
-  reader isn't one, or either of the two has blocked the other.
-- **What can be muted?** An account, or a phrase, which mutes every post that contains it.
-- **How far does suppressing a phrase go?** Every post that contains it is left out of everyone's
-  topics, or its fragments would rise in its place and a representative post would show it. Those
-  posts can still be read directly.
-- **How recent is "recent", and how early is "earliest"?** The last six hours, for both. Someone who
-  used the phrase before that isn't the topic's earliest speaker.
-- **Which events are regular?** Daily and weekly ones. Habits go back four weeks, so a monthly or a
-  yearly greeting does rise.
+None.
 
 ## Rules that must always hold
 1. Nobody counts more than once toward a topic, however often they repeat it.
@@ -21,8 +11,20 @@ Each has the answer that the program gives today.
 4. A phrase that a moderator has suppressed is in nobody's topics, and only moderators decide that.
 5. What my circle says every day or every week isn't shown to me as rising.
 6. Only those I wrote a post for can read it, and nobody else can change my posts or my lists.
+7. A piece of a link is never a topic, and never counts toward one or toward a habit.
+8. A post with a muted or suppressed phrase stays out of my topics, even if the phrase is inside a
+   link.
 
 ## Other rules
+- A post is inaccessible if its author wrote it for the members they've approved and the reader isn't
+  one, or if either of the two has blocked the other.
+- A reader can mute an account, or a phrase, which mutes every post that contains it.
+- Every post that contains a suppressed phrase is left out of everyone's topics, but can still be
+  read directly.
+- "Recent" and "earliest" both cover the last six hours. Someone who used the phrase before that
+  isn't the topic's earliest speaker.
+- Regular events are the daily and weekly ones. Habits go back four weeks, so a monthly or a yearly
+  greeting does rise.
 - Anyone may follow anyone, which opens only their public posts. Approval is separate, covers old
   posts too, and ends when it's withdrawn. A block leaves follows and approvals in place, unused.
 - Muting only affects topics. A reader's own posts never count toward their topics.
@@ -30,6 +32,11 @@ Each has the answer that the program gives today.
   count, and so do endings: suppressing "insult" doesn't cover "insults".
 - Punctuation and emoji end a phrase, apart from hyphens, quotes, `_`, `*`, `#` and `@`. A muted or
   suppressed phrase is found even across them. It needs a word, and may take 200 bytes.
+- A link is found and shown with case, styled letters and invisible characters ignored, as any word
+  is. It keeps the accents on its last letter.
+- A link cuts off a word that it's typed against. So muting or suppressing "insult" covers
+  "insulthttps://a.example", where it could otherwise be a topic.
+- A word isn't a fragment of a link that spells it out, so both can be shown for the same posts.
 - A phrase can't begin or end with a common English word. Other languages have no such list, so
   their common words may rise in a circle's first day. In scripts that have no spaces, such as
   Chinese and Thai, each letter counts as a word.

@@ -52,13 +52,35 @@ All but `/join`, `/login` and `/healthz` need a bearer token. A list has `items`
 
 Nothing is cached. For 300 accounts that post eight times a day, a request takes about 0.1 s. With
 every quota used up for four weeks, it takes 9 s for 300 accounts and 50 s for 1,000, close to the
-limit of 60 s. Posts are kept in memory, at up to about 1 KB each.
+limit of 60 s. Posts are kept in memory, at up to about 1 KB each, or 1.5 KB with a link.
+
+## Links
+A link begins at `http://` or `https://`, in any case and wherever that stands, and ends at its last
+letter or digit before the next white space or the post's end. With no letter or digit after the
+slashes, it's no link. For topics it's one word, shown in lower case, and no phrase runs into it, out
+of it or across it. So one link from enough authors is a topic, and its pieces never are.
+
+There are two limits. An address without `http://` or `https://` is ordinary text, so its pieces are
+words. And two different links to one page are two words.
+
+Muted and suppressed phrases are found inside links too. A phrase with a slash is refused, so **to
+mute or suppress a link,** leave out its `http://` or `https://`, put a space for each slash, and
+percent-encode the result. For `https://news.example/2027/cars?page=2`:
+
+    curl -X PUT 127.0.0.1:8080/muted-phrases/news.example%202027%20cars%3Fpage=2 --oauth2-bearer "$reader"
+
+A moderator does the same under `/suppressed-phrases`. That covers every post with those words in a
+row, such as one with a longer link. If a link is over a phrase's 200 bytes, use a telling part of it.
+
+Posts from a release that split links up are converted as the server starts, at about 30 s for each
+million that have a link. Going back to such a release then takes a backup.
 
 ## What's proved, and what's only tested
 Proved, assuming that the library's store and sign-in work:
 - A topic's count is the number of different authors among its posts, and none of those posts is
   older than its earliest. Finding a phrase's posts is only tested.
-- No phrase in a reader's topics is part of another that has the same posts.
+- No phrase in a reader's topics is part of another that has the same posts. A link is one word, so
+  what's spelled out inside it isn't a part of it.
 - A reader's circle has only current members whom they follow and haven't muted, with no block
   either way. A post for approved readers is only opened for them and its author. That topics draw
   on just that circle, and on all of it, is only tested.
@@ -69,6 +91,7 @@ Proved, assuming that the library's store and sign-in work:
   left off those lists. Only a moderator or the admin changes what's suppressed.
 
 Only tested: that deleted posts, and those with muted or suppressed phrases, count for nothing; how
-text is split into words; ranking, joining and the choice of a representative; who may appoint
-moderators; and that saved posts survive crashes. The tests compare the server with a plain model,
-and run 30,000 posts through the built program. Quotas are checked on every change.
+text is split into words and links, and that a link's pieces count for nothing; ranking, joining and
+the choice of a representative; who may appoint moderators; and that saved posts survive crashes and
+the upgrade. The tests compare the server with a plain model, and run 30,000 posts through the built
+program. Quotas are checked on every change.
