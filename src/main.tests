@@ -3,7 +3,7 @@ import tasks
 import server/access_test { Customer }
 import server/request_search
 import server/two_worlds
-import ./scenes { delete, log_in, post, put, sign_up, try_post, with_server }
+import ./scenes { delete, log_in, post, put, reader_of, sign_up, topics_of, try_post, with_server }
 import server/scenarios {
   Reply, TestClient, anonymous, as_user, day, kill, start, stored_rows, wait,
 }
@@ -215,6 +215,81 @@ test "nobody else can tell that Ann has posted for those she approves" with scen
       outsiders: [bo, anonymous()],
       () => try_post(ann, "a secret", "approved"),
     )
+  })
+}
+
+// What Ann posts, and how long before the others post their news.
+table Secret    | text: Str         | age: Duration {
+  third_voice   | "storm"           | 0s
+  earlier_voice | "solar eclipse"   | 1h
+  habit         | "A solar eclipse" | 24h
+}
+
+// Returns the topics of a reader who follows Ann and three others, once those have posted.
+fn topics_after(secret: Secret, reader: TestClient, others: [TestClient]) -> List<Text> {
+  wait(secret.age)
+  for author in others { _ = post(author, "solar eclipse") }
+  for author in others[1..] { _ = post(author, "storm") }
+  topics_of(reader)
+}
+
+test "each secret moves the topics of a follower whom Ann has approved" with scenarios {
+  secret = each(Secret.all)
+  with_server(() => {
+    (reader, authors) = reader_of(["ann", "bo", "cy", "di"])
+    put(authors[0], "/me/approved/reader")
+    _ = post(authors[0], secret.text, "approved")
+    expect topics_after(secret, reader, authors[1..]) == match secret {
+      :third_voice => ["solar eclipse 3", "storm 3"]
+      :earlier_voice => ["solar eclipse 4"]
+      :habit => []
+    }
+  })
+}
+
+// Why a follower may not read Ann's post.
+type Barrier = never_approved | no_longer_approved | blocked_though_approved
+
+test "a follower who may not read Ann's post can't tell that it's there" with scenarios {
+  (secret, barrier) = (each(Secret.all), each(Barrier.all))
+  two_worlds.run(with_server, worlds => {
+    (reader, authors) = reader_of(["ann", "bo", "cy", "di"])
+    ann = authors[0]
+
+    // An approval in the other direction, or of someone else, opens nothing.
+    put(reader, "/me/approved/ann")
+    put(ann, "/me/approved/bo")
+    if barrier is not :never_approved { put(ann, "/me/approved/reader") }
+    _ = worlds.secretly(
+      owner: ann,
+      outsiders: [reader],
+      () => try_post(ann, secret.text, "approved"),
+    )
+
+    match barrier {
+      :never_approved => {}
+      :no_longer_approved => delete(ann, "/me/approved/reader")
+      :blocked_though_approved => put(ann, "/me/blocked/reader")
+    }
+
+    // A page that ends with this post mustn't hint at an older one.
+    _ = post(ann, "hello")
+    worlds.also_get(["/members/ann/posts?limit=1"])
+    expect topics_after(secret, reader, authors[1..]) == ["solar eclipse 3"]
+  })
+}
+
+test "nobody else can tell which phrases Ann has muted" with scenarios {
+  two_worlds.run(with_server, worlds => {
+    (reader, authors) = reader_of(["ann", "bo", "cy"])
+    for author in authors { _ = post(author, "eclipse") }
+    _ = worlds.secretly(
+      owner: authors[0],
+      outsiders: [reader, anonymous()],
+      () => authors[0].put("/muted-phrases/eclipse", ""),
+    )
+
+    expect topics_of(reader) == ["eclipse 3"]
   })
 }
 
