@@ -1,6 +1,6 @@
 // Compares the real server with a plain model, which shares no code with it. Each post's subject is
-// one word or one link, so that every topic is one phrase. topics.tests has generated posts of
-// several words.
+// one word or one link, so that every topic is one phrase. drawn.tests has posts of several
+// words.
 import server/scenarios { wait }
 import ./scenes { delete, log_in, post, put, reader_of, topics_of, with_server }
 

@@ -1,0 +1,171 @@
+// A slow, plain version of how topics are found, written from README.md and NOTES.md. It shares no
+// code with the server, and has to stay that way.
+
+// A post as its author built it, so that nothing has to be split into words here.
+pub data Said { id: Text, author: Text, hours_ago: Int, clauses: List<List<Text>> }
+
+// What a reader is sent of a topic. Its two posts are given by their ids.
+pub data Shown {
+  phrases: List<Text>,
+  authors: Int,
+  usual: Int,
+  representative: Text,
+  earliest: Text,
+}
+
+pub fn has_run(words: [Text], run: [Text]) -> Bool {
+  for start in 0..words.size {
+    if words[start..].first_items(run.size) == run { return true }
+  }
+
+  false
+}
+
+fn is_filler(word: Str) -> Bool { word == "the" or word == "of" }
+
+fn saying(posts: [Said], phrase: [Text]) -> List<Said> {
+  posts.filter(post => post.clauses.any(clause => has_run(clause, phrase)))
+}
+
+fn between(posts: [Said], from: Int, to: Int) -> List<Said> {
+  posts.filter(post => from <= post.hours_ago < to)
+}
+
+fn authors_of(posts: [Said]) -> Int { Set.of(posts.map(post => post.author)).size }
+
+fn outside(posts: [Said], others: [Said]) -> List<Said> {
+  posts.filter(post => not others.has(post))
+}
+
+// Returns each run of words in the post that could be a phrase, whatever its length.
+fn runs_in(post: Said) -> List<List<Text>> {
+  var runs = List<List<Text>>()
+  for clause in post.clauses {
+    for first in 0..clause.size {
+      for last in first..clause.size {
+        if is_filler(clause[first]) or is_filler(clause[last]) { continue }
+        runs.push(copy clause[first..last + 1])
+      }
+    }
+  }
+
+  runs
+}
+
+fn usual_for(posts: [Said]) -> Int {
+  days = List.filled_by(28, at => authors_of(between(posts, 24 * at + 15, 24 * at + 39)))
+  weeks = [days[13], days[20], days[27]].sorted()
+  [days[0], days[6], weeks[1], (2 * days.sum() + 28) / 56].sorted()[3]
+}
+
+// A phrase and its recent posts.
+data Found { words: List<Text>, posts: List<Said>, usual: Int }
+
+fn Found.text(self) -> Text { @words.join(" ") }
+fn Found.authors(self) -> Int { authors_of(@posts) }
+fn Found.rises_in(self, posts: [Said]) -> Bool { authors_of(posts) - 2 * @usual >= 3 }
+
+fn rising_in(posts: [Said]) -> List<Found> {
+  var rising = List<Found>()
+  for words in Set.of(between(posts, 0, 6).flat_map(post => runs_in(post))) {
+    if words.size > 4 { continue }
+    all = saying(posts, words)
+    found = Found { words, posts: between(all, 0, 6), usual: usual_for(all) }
+    if found.rises_in(found.posts) { rising.push(found) }
+  }
+
+  rising
+}
+
+fn Found.gives_way_to(self, longer: [Found]) -> Bool {
+  largest = longer.min_by(each => -each.authors()) else return false
+  if 4 * largest.authors() >= 3 * @authors() { return true }
+
+  rest = outside(@posts, largest.posts)
+  if @words.size > 1 or not @rises_in(rest) { return false }
+  second = longer.min_by(each => -authors_of(saying(rest, each.words))) else return false
+  second.words.count(word => not is_filler(word) and largest.words.has(word)) == 1
+    and not @rises_in(outside(rest, second.posts))
+}
+
+// Returns the words before and after the phrase's first use in the post.
+fn Said.around(self, phrase: [Text]) -> (List<Text>, List<Text>) {
+  for clause in @clauses {
+    for start in 0..clause.size {
+      if clause[start..].first_items(phrase.size) == phrase {
+        return (copy clause[..start], copy clause[start + phrase.size..])
+      }
+    }
+  }
+
+  panic("the post has the phrase")
+}
+
+fn Found.widened(self) -> Found {
+  sides = @posts.map(post => post.around(@words))
+  var (before, after) = copy sides[0]
+  while not sides.all(side => side.0.last_items(before.size) == before)
+      or (before.first() is some(word) and is_filler(word)) {
+    _ = before.remove(0)
+  }
+
+  while not sides.all(side => side.1.first_items(after.size) == after)
+      or (after.last() is some(word) and is_filler(word)) {
+    _ = after.pop()
+  }
+
+  Found { ..self, words: before + @words + after }
+}
+
+fn Found.spells_out(self, part: Found) -> Bool {
+  if @text().starts_with("https://") { @words == part.words } else { @text().contains(part.text()) }
+}
+
+fn Found.repeats(self, other: Found) -> Bool {
+  @posts == other.posts and (@spells_out(other) or other.spells_out(self))
+}
+
+fn representative_of(posts: [Said]) -> Text {
+  best = posts.min_by(post => {
+    words = Set.of(post.clauses.flat_map(clause => clause.filter(word => not is_filler(word))))
+    -words.keys().sum(word => authors_of(saying(posts, [word])) - 1)
+  })
+
+  best?.id else panic("a topic has posts")
+}
+
+// `posts` are those that count toward a reader's topics, oldest first.
+pub fn topics_among(posts: [Said]) -> List<Shown> {
+  var kept = List<Found>()
+  for each in rising_in(posts).sorted_by(each => (-each.words.size, each.text())) {
+    if not each.gives_way_to(kept.filter(longer => has_run(longer.words, each.words))) {
+      kept.push(each)
+    }
+  }
+
+  kept.sort_by(each => (2 * each.usual - each.authors(), -each.words.size, each.text()))
+  var topics = List<List<Found>>()
+  for each in kept {
+    whole = each.widened()
+    if topics.any(topic => topic.any(shown => shown.repeats(each) or shown.repeats(whole))) {
+      continue
+    }
+
+    home = topics.find_where(topic => {
+      2 * authors_of(saying(topic[0].posts, each.words)) > each.authors()
+    })
+
+    match home {
+      some(at) => if topics[at].size < 4 { topics[at].push(whole) }
+      none => if topics.size < 5 { topics.push([whole]) }
+    }
+  }
+
+  topics.map(topic => Shown {
+    phrases: topic.map(each => each.text()),
+    authors: topic[0].authors(),
+    usual: topic[0].usual,
+    representative: representative_of(topic[0].posts),
+    earliest: topic[0].posts[0].id,
+  })
+}
