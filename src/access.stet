@@ -39,19 +39,54 @@ pub fn pass_for(state: State, everyone: Members, viewer: Viewer, author_id: Str)
   Pass { author, reader: private_rows.read_as(author_id), is_approved }
 }
 
+// Whether the author's posts count toward the reader's topics.
+pub spec fn is_in_circle(state: State, everyone: Members, reader: Str, author: Str) -> Bool {
+  is_listed(state, reader, "following", author)
+    and not is_listed(state, reader, "muted", author)
+    and not is_blocked(state, reader, author)
+    and everyone.get(author) is not none
+}
+
 // Returns a pass for each account whose posts count toward the viewer's topics.
 pub fn circle_of(state: State, everyone: Members, viewer: Viewer) -> List<Pass> {
   claim every pass in result {
     author = pass.reader.owner
-    is_listed(state, viewer.id, "following", author)
-      and not is_listed(state, viewer.id, "muted", author)
-      and not is_blocked(state, viewer.id, author)
-      and everyone.get(author) is not none
-      and pass.is_for(state, viewer.id, author)
+    is_in_circle(state, everyone, viewer.id, author) and pass.is_for(state, viewer.id, author)
+  }
+
+  // Nobody is left out, and nobody is in it twice.
+  claim every author: Text {
+    if is_in_circle(state, everyone, viewer.id, author) {
+      result.any(pass => pass.reader.owner == author)
+    }
+  }
+
+  claim every i, pass in result {
+    every j, other in result { i == j or pass.reader.owner != other.reader.owner }
   }
 
   var circle = List<Pass>()
-  for (_, _, author_id) in state.ties.all().under((viewer.id, Tie.following.name)).keys() {
+  followed = state.ties.all().under((viewer.id, Tie.following.name)).keys()
+  prove every key in followed { key.0 == viewer.id and key.1 == "following" }
+  prove every i, key in followed {
+    every j, other in followed { i == j or key.2 != other.2 }
+  }
+
+  prove every author: Text {
+    if is_listed(state, viewer.id, "following", author) { followed.any(key => key.2 == author) }
+  }
+
+  for done, (_, _, author_id) in followed {
+    invariant every pass in circle {
+      every later in done..followed.size { pass.reader.owner != followed[later].2 }
+    }
+
+    invariant every i in 0..done {
+      if is_in_circle(state, everyone, viewer.id, followed[i].2) {
+        circle.any(pass => pass.reader.owner == followed[i].2)
+      }
+    }
+
     if state.has_tie(viewer.id, :muted, author_id) { continue }
     circle.push(pass_for(state, everyone, viewer, author_id) else continue)
   }
@@ -63,6 +98,11 @@ pub fn circle_of(state: State, everyone: Members, viewer: Viewer) -> List<Pass> 
 pub fn Pass.read(self, stored: Private<Post>) -> Post? {
   claim if result is some(post) {
     stored.owner == @reader.owner and (post.audience is :public or @is_approved)
+  }
+
+  // Any other is returned as it was stored.
+  claim if stored.read(@reader) is some(post) and (post.audience is :public or @is_approved) {
+    result == some(post)
   }
 
   post = try stored.read(@reader)
