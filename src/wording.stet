@@ -10,6 +10,33 @@ pub Wording is store.Row
 // Where a word or a phrase is in a Wording's text.
 pub data Span { start: Size, end: Size }
 
+pub spec fn is_gap(byte: u8) -> Bool { byte == ' ' or byte == '\n' }
+
+pub spec fn Wording.begins_word(self, at: Int) -> Bool {
+  @text.size > 0 and 0 <= at <= @text.size and (at == 0 or is_gap(@text[at - 1]))
+}
+
+pub spec fn Wording.ends_word(self, at: Int) -> Bool {
+  0 <= at <= @text.size and (at == @text.size or is_gap(@text[at]))
+}
+
+// Whether these bytes are whole words of one clause.
+pub spec fn Wording.is_phrase(self, start: Int, end: Int) -> Bool {
+  start <= end
+    and @begins_word(start)
+    and @ends_word(end)
+    and every at in start..end { @text[at] != '\n' }
+}
+
+pub spec fn Wording.says_at(self, phrase: [u8], start: Int) -> Bool {
+  @is_phrase(start, start + phrase.size) and @text.bytes[start..start + phrase.size] == phrase
+}
+
+// What it means, in every claim, for a post to contain a phrase.
+pub spec fn Wording.says(self, phrase: [u8]) -> Bool {
+  any start in 0..=@text.size { @says_at(phrase, start) }
+}
+
 // A link is one word, in a clause of its own.
 pub fn Wording.new(typed: Str) -> Wording {
   var parts = List<Text>(), prose = List<Char>()
@@ -107,8 +134,23 @@ fn split_into_words(chars: [Char]) -> Text {
 pub fn Wording.as_one_clause(self) -> Wording { Wording { text: @text.replace("\n", " ") } }
 
 pub fn Wording.words(self) -> List<Span> {
+  claim every span in result { @is_phrase(span.start, span.end) }
+  claim every span in result {
+    every at in span.start..span.end { not is_gap(@text[at]) }
+  }
+
+  claim every at in 0..=@text.size {
+    if @begins_word(at) { result.any(span => span.start == at) }
+  }
+
   var spans = List<Span>(), start: Size = 0
   for at, byte in @text.bytes {
+    invariant start <= at and (start == 0 or is_gap(@text[start - 1]))
+    invariant every i in start..at { not is_gap(@text[i]) }
+    invariant every i in 0..start {
+      if @begins_word(i) { spans.any(span => span.start == i) }
+    }
+
     if byte is ' ' | '\n' {
       spans.push(Span { start, end: at })
       start = at + 1
@@ -133,6 +175,14 @@ pub fn Wording.telling_words(self) -> Set<Str> {
 
 // Returns none at the end of a clause.
 pub fn Wording.with_next_word(self, span: Span) -> Span? {
+  claim (result is not none) == (span.end < @text.size and @text[span.end] == ' ')
+  claim if result is some(longer) {
+    longer.start == span.start
+      and span.end < longer.end
+      and @ends_word(longer.end)
+      and every at in span.end + 1..longer.end { not is_gap(@text[at]) }
+  }
+
   if @text.get(span.end) != some(' ') { return none }
   var end = span.end + 1
   while end < @text.size and @text[end] is not ' ' | '\n' { end += 1 }
