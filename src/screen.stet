@@ -3,23 +3,39 @@ import server/private_rows { Private }
 import ./access { Pass, Viewer }
 import ./lexicon { Lexicon }
 import ./state { Post, State }
+import ./wording
 
 pub type Screen { unwanted: Lexicon }
 
+pub spec fn is_unwanted(state: State, reader: Str, phrase: Str) -> Bool {
+  state.muted_phrases.row((reader, phrase)) is not none or state.suppressed.row(phrase) is not none
+}
+
+pub spec fn Screen.keeps_out(self, phrase: Str) -> Bool { @unwanted.phrases.has(phrase) }
+
 pub fn Screen.new(state: State, viewer: Viewer) -> Screen {
-  muted = state.muted_phrases.all().under(viewer.id).map(row => row.key().1)
+  claim every phrase: Text {
+    result.keeps_out(phrase) == is_unwanted(state, viewer.id, phrase)
+  }
+
+  muted = state.muted_phrases.all().under(viewer.id).keys().map(key => key.1)
   Screen { unwanted: Lexicon(muted + state.suppressed.all().keys()) }
+}
+
+pub spec fn Screen.allows(self, post: Post) -> Bool {
+  every phrase in @unwanted.phrases { not post.mentions(phrase) }
 }
 
 // Returns the post if it counts toward the reader's topics. Punctuation inside an unwanted phrase
 // doesn't get it through, and nor does a link around it.
 pub fn Screen.admit(self, pass: Pass, stored: Private<Post>) -> Post? {
+  claim result == if pass.read(stored) is some(post) and @allows(post) { some(post) } else { none }
+
   post = try pass.read(stored)
   if @unwanted.is_empty() { return post }
-  found = match post.pieces {
-    some(pieces) => @unwanted.matches(pieces)
-    none => @unwanted.matches(post.wording.as_one_clause())
-  }
 
-  if found.is_empty() { post } else { none }
+  // Topics are made of the wording, so that's searched whatever the saved pieces say.
+  if not @unwanted.matches(post.wording.as_one_clause()).is_empty() { return none }
+  if post.pieces is some(pieces) and not @unwanted.matches(pieces).is_empty() { return none }
+  post
 }

@@ -12,9 +12,31 @@ pub type Audience = public | approved
 
 // The wording is kept, since finding one reader's topics reads four weeks of their circle's posts.
 // A post with a link also keeps its `pieces`, where muted and suppressed phrases are looked for.
-pub data Post { text: PostText, audience: Audience, wording: Wording, pieces: Wording? }
+// No other module can set a field, so these can't fall out of step with the text.
+pub type Post {
+  pub readonly text: PostText,
+  pub readonly audience: Audience,
+  pub readonly wording: Wording,
+  pub readonly pieces: Wording?,
+}
+
+pub Post is Equal
+
+// Whether muting or suppressing the phrase covers this post.
+pub spec fn Post.mentions(self, phrase: [u8]) -> Bool {
+  @wording.says_across(phrase) or (@pieces is some(pieces) and pieces.says(phrase))
+}
 
 pub fn Post.new(take text: PostText, audience: Audience) -> Post {
+  claim result.text == text and result.audience == audience and result.wording == Wording(text)
+
+  // A link doesn't hide a phrase that's in it, or that runs into it.
+  claim if result.wording.text.has('/') {
+    every phrase: Text {
+      if Wording.in_pieces(text).says(phrase) { result.mentions(phrase) }
+    }
+  }
+
   wording = Wording(text)
   Post { pieces: wording.pieces_if_linked(text), wording, text, audience }
 }

@@ -37,6 +37,29 @@ pub spec fn Wording.says(self, phrase: [u8]) -> Bool {
   any start in 0..=@text.size { @says_at(phrase, start) }
 }
 
+// Like `says`, except that the phrase may run on from one clause into the next.
+pub spec fn Wording.says_across(self, phrase: [u8]) -> Bool {
+  any start in 0..=@text.size { @says_across_at(phrase, start) }
+}
+
+spec fn Wording.says_across_at(self, phrase: [u8], start: Int) -> Bool {
+  @begins_word(start)
+    and @ends_word(start + phrase.size)
+    and every at, byte in phrase { byte == joined(@text[start + at]) }
+}
+
+spec fn joined(byte: u8) -> u8 {
+  if is_gap(byte) { ' ' } else { byte }
+}
+
+pub proof fn says_is_narrower(wording: Wording, phrase: Str) {
+  claim if wording.says(phrase) { wording.says_across(phrase) }
+
+  prove every start in 0..=wording.text.size {
+    if wording.says_at(phrase, start) { wording.says_across_at(phrase, start) }
+  }
+}
+
 // A link is one word, in a clause of its own.
 pub fn Wording.new(typed: Str) -> Wording {
   var parts = List<Text>(), prose = List<Char>()
@@ -74,6 +97,13 @@ pub fn Wording.in_pieces(typed: Str) -> Wording {
 // cuts off a word that it's typed against, as in "insulthttps://a.example". Topics could show
 // either of the two, so the pieces of that reading follow as a second clause.
 pub fn Wording.pieces_if_linked(self, typed: Str) -> Wording? {
+  claim (result is not none) == @text.has('/')
+  claim if result is some(pieces) {
+    every phrase: Text {
+      if Wording.in_pieces(typed).says(phrase) { pieces.says(phrase) }
+    }
+  }
+
   if not has_link(@text) { return none }
   (as_typed, as_shown) = (Wording.in_pieces(typed), Wording.in_pieces(@text))
   if as_typed == as_shown { as_typed } else { Wording { text: "{as_typed.text}\n{as_shown.text}" } }
@@ -131,7 +161,28 @@ fn split_into_words(chars: [Char]) -> Text {
   text
 }
 
-pub fn Wording.as_one_clause(self) -> Wording { Wording { text: @text.replace("\n", " ") } }
+pub fn Wording.as_one_clause(self) -> Wording {
+  claim every phrase: Text { result.says(phrase) == @says_across(phrase) }
+
+  whole = Wording { text: @text.replace("\n", " ") }
+  proof replacing_joins(@text.bytes)
+  prove every phrase: Text {
+    every start in 0..=@text.size {
+      whole.says_at(phrase, start) == @says_across_at(phrase, start)
+    }
+  }
+
+  whole
+}
+
+proof fn replacing_joins(text: [u8]) {
+  decreases text.size
+
+  spec replaced = text.replace("\n", " ")
+  claim replaced.size == text.size and every at, byte in text { replaced[at] == joined(byte) }
+
+  if text.find_bytes("\n") is some(at) { replacing_joins(text[at + 1..]) }
+}
 
 pub fn Wording.words(self) -> List<Span> {
   claim every span in result { @is_phrase(span.start, span.end) }

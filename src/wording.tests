@@ -96,4 +96,44 @@ test "a text with no link has the same words as pieces" (typed: Text) {
   }
 }
 
+// Text that's freely generated never has a scheme, and seldom has these side by side.
+table Scrap   | typed: Str {
+  letter      | "e"
+  capital     | "É"
+  digit       | "1"
+  unspaced    | "地"
+  possessive  | "’s"
+  accent      | "\u{301}"
+  lone_accent | "´"
+  invisible   | "\u{200b}"
+  space       | " "
+  odd_space   | "\u{2028}"
+  dot         | "."
+  slash       | "/"
+  scheme      | "http://"
+  wide_scheme | "ＨＴＴＰＳ：\u{ff0f}\u{ff0f}"
+}
+
+fn typed_from(scraps: [Scrap]) -> Text { scraps.map(scrap => scrap.typed).join("") }
+
+// Screen.admit is proved to look for an unwanted phrase in the wording and in any pieces.
+test "whether it's copied from a post or from a topic, a phrase is in the post's words or pieces" (
+  scraps: List<Scrap>,
+) {
+  typed = typed_from(scraps)
+  wording = Wording(typed)
+  searched = wording.pieces_if_linked(typed) else wording.as_one_clause()
+  for copied in [typed] + wording.text.split('\n').map(clause => display(clause)) {
+    key = Wording.in_pieces(copied).text
+    expect searched.text.split('\n').any(clause => " {clause} ".contains(" {key} "))
+  }
+}
+
+// Post.upgrade relies on this to leave most old posts as they are.
+test "the first release's wording is still right, unless it has http in it" (scraps: List<Scrap>) {
+  typed = typed_from(scraps)
+  first_wording = split_into_words(folded_chars(typed))
+  expect first_wording.contains("http") or first_wording == of(typed)
+}
+
 expect is_filler("the") and is_filler("your") and not is_filler("eclipse")
