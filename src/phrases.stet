@@ -1,5 +1,7 @@
 // Finds the phrases that several authors have used.
-import ./wording { Span, Wording }
+part places
+
+import ./wording { is_gap, Span, Wording }
 
 // Fewer than this are a conversation, and not a topic.
 pub const min_authors = 3
@@ -10,8 +12,16 @@ const max_words = 4
 // A post that counts toward a reader's topics. `author` is a name, which no other member has.
 pub data RecentPost { id: Text, author: Text, posted_at: Moment, text: Text, wording: Wording }
 
-// `posts` has the position of each RecentPost that contains the phrase, once and in order.
 pub data Phrase { text: Text, posts: List<Size> }
+
+// `posts` has the position of each RecentPost that contains the phrase, once and in order.
+pub spec fn Phrase.is_true_of(self, recent: [RecentPost]) -> Bool {
+  @posts.strictly_sorted((a, b) => a < b)
+    and every post in @posts { post < recent.size and recent[post].wording.says(@text) }
+    and every post, each in recent {
+      if each.wording.says(@text) { @posts.has(post) }
+    }
+}
 
 pub fn Phrase.word_count(self) -> Int { @text.count(" ") + 1 }
 
@@ -59,21 +69,12 @@ pub spec fn first_voices(recent: [RecentPost], posts: [Size]) -> Int {
 // Returns each phrase of up to four words that enough authors have used, unless it begins or ends
 // with a filler.
 pub fn shared_by(recent: [RecentPost]) -> List<Phrase> {
-  var places = Map<Str, List<Place>>()
-  for post, each in recent {
-    for span in each.wording.words() {
-      word = each.wording.at(span)
-      if not wording.is_filler(word) { places.get_or_insert(word, []).push(Place { post, span }) }
-    }
-  }
+  claim every phrase in result { phrase.is_true_of(recent) }
 
   var found = List<Phrase>()
-  for word, uses in places { grow(recent, word, uses, 1, edit found) }
+  for word, places in places_of_words(recent) { grow(recent, word, places, 1, edit found) }
   found
 }
-
-// One use of a phrase.
-data Place { post: Size, span: Span }
 
 // Adds a phrase and the longer ones that begin with it. A longer phrase can't have more authors,
 // so the search stops at the first that has too few.
@@ -85,25 +86,25 @@ fn grow(
   edit found: List<Phrase>,
 ) {
   require word_count <= max_words
+  proved require are_all_uses(recent, text, places)
+  proved require every phrase in found { phrase.is_true_of(recent) }
   decreases max_words - word_count
+  claim every phrase in found { phrase.is_true_of(recent) }
 
   var posts = places.map(place => place.post)
+  proof dedup_of_sorted(posts)
   posts.dedup()
+  prove Phrase { text, posts }.is_true_of(recent)
   if posts.size < min_authors or count_authors(recent, posts) < min_authors { return }
 
   last_word = text.cut_last(' ').1 else text
   if not wording.is_filler(last_word) { found.push(Phrase { text, posts }) }
   if word_count == max_words { return }
 
-  var longer = Map<Str, List<Place>>()
-  for place in places {
-    source = recent[place.post].wording
-    span = source.with_next_word(place.span) else continue
-    longer.get_or_insert(source.at(span), []).push(Place { post: place.post, span })
+  for longer, uses in places_of_longer(recent, text, places) {
+    // allow(deep-input): it goes no deeper than max_words
+    grow(recent, longer, uses, word_count + 1, edit found)
   }
-
-  // allow(deep-input): it goes no deeper than max_words
-  for longer_text, uses in longer { grow(recent, longer_text, uses, word_count + 1, edit found) }
 }
 
 // Returns the phrase along with the words that surround it in every one of its posts, so that a
