@@ -110,43 +110,38 @@ fn grow(
 // Returns the phrase along with the words that surround it in every one of its posts, so that a
 // quotation is shown whole.
 pub fn Phrase.widened(self, recent: [RecentPost]) -> Phrase {
-  var common = surroundings(recent[@posts[0]].wording, @text)
-  for post in @posts[1..] {
-    other = surroundings(recent[post].wording, @text)
-    keep_common_start(edit common.before, other.before)
-    keep_common_start(edit common.after, other.after)
+  claim result.posts == @posts
+  claim if @is_true_of(recent) { result.is_true_of(recent) }
+  claim result.includes(self)
+
+  first = recent[@posts[0]].wording
+  core = first.find(@text)
+  var common = first.shared_around(core, Span { start: 0, end: first.text.size }, first, core)
+  for done, post in @posts {
+    invariant first.is_phrase(common.start, common.end) and common.covers(core)
+    invariant every i in 0..done { recent[@posts[i]].wording.says(first.at(common)) }
+
+    other = recent[post].wording
+    narrower = first.shared_around(core, common, other, other.find(@text))
+    prove every i in 0..done { recent[@posts[i]].wording.says(first.at(narrower)) } by {
+      wording.parts_are_said(first, common, narrower, recent[@posts[i]].wording)
+    }
+
+    common = narrower
   }
 
-  drop_final_fillers(edit common.before)
-  drop_final_fillers(edit common.after)
-  var words = common.before.reversed()
-  words.push(@text)
-  words.append(common.after)
-  Phrase { text: words.join(" "), posts: @posts }
-}
-
-// The other words of a phrase's clause. Both lists begin next to the phrase.
-data Surroundings { before: List<Text>, after: List<Text> }
-
-fn surroundings(source: Wording, phrase: Str) -> Surroundings {
-  for clause in source.text.split('\n') {
-    padded = " {clause} "
-    (before, rest) = padded.cut_text(" {phrase} ")
-    after = rest else continue
-    return Surroundings { before: words_of(before).reversed(), after: words_of(after) }
+  prove every other: Wording {
+    if other.says(first.at(common)) { other.says(@text) }
+  } by {
+    wording.parts_are_said(first, common, core, other)
   }
 
-  panic("a phrase is in each of its posts")
+  Phrase { text: first.at(common), posts: @posts }
 }
 
-fn words_of(text: Str) -> List<Text> { text.words().map(word => Text(word)) }
-
-fn keep_common_start(edit words: List<Text>, others: [Text]) {
-  var size = 0
-  while size < words.size and size < others.size and words[size] == others[size] { size += 1 }
-  words.truncate(size)
-}
-
-fn drop_final_fillers(edit words: List<Text>) {
-  while words.last() is some(word) and wording.is_filler(word) { _ = words.pop() }
+// Whether any post that has this phrase, recent or not, has the other one too.
+pub spec fn Phrase.includes(self, part: Phrase) -> Bool {
+  every post: Wording {
+    if post.says(@text) { post.says(part.text) }
+  }
 }

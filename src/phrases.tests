@@ -29,4 +29,18 @@ test "a phrase has at most four words" {
   expect found.size == 14 and found.has("two three four five")
 }
 
+fn widest(phrase: Str, lines: [Str]) -> Text {
+  recent = recent_posts(lines)
+  Phrase { text: phrase, posts: List.filled_by(recent.size, at => Size(at)) }.widened(recent).text
+}
+
+test widest {
+  "sun", ["a: so red sun of may is", "b: so red sun of may is"] => "red sun of may"
+  "sun", ["a: red sun of may", "b: bred sun of mayday"]         => "sun"
+  "sun", ["a: red sun sets", "b: red sun sets", "c: red sun"]   => "red sun"
+  "sun", ["a: red, sun, sets", "b: red, sun, sets"]             => "sun"
+  "sun", ["a: sunset, red sun, pale sun", "b: red sun"]         => "red sun"
+  "京", ["a: 東京で", "b: 東京は"]                              => "東 京"
+}
+
 expect Phrase { text: "a b c", posts: [] }.fragments() == ["a", "b", "c", "a b", "b c"]

@@ -1,4 +1,6 @@
 // Turns what a member typed into the words that phrases are made of.
+part saying
+
 import unicode
 import server/store
 
@@ -9,56 +11,6 @@ pub Wording is store.Row
 
 // Where a word or a phrase is in a Wording's text.
 pub data Span { start: Size, end: Size }
-
-pub spec fn is_gap(byte: u8) -> Bool { byte == ' ' or byte == '\n' }
-
-pub spec fn Wording.begins_word(self, at: Int) -> Bool {
-  @text.size > 0 and 0 <= at <= @text.size and (at == 0 or is_gap(@text[at - 1]))
-}
-
-pub spec fn Wording.ends_word(self, at: Int) -> Bool {
-  0 <= at <= @text.size and (at == @text.size or is_gap(@text[at]))
-}
-
-// Whether these bytes are whole words of one clause.
-pub spec fn Wording.is_phrase(self, start: Int, end: Int) -> Bool {
-  start <= end
-    and @begins_word(start)
-    and @ends_word(end)
-    and every at in start..end { @text[at] != '\n' }
-}
-
-pub spec fn Wording.says_at(self, phrase: [u8], start: Int) -> Bool {
-  @is_phrase(start, start + phrase.size) and @text.bytes[start..start + phrase.size] == phrase
-}
-
-// What it means, in every claim, for a post to contain a phrase.
-pub spec fn Wording.says(self, phrase: [u8]) -> Bool {
-  any start in 0..=@text.size { @says_at(phrase, start) }
-}
-
-// Like `says`, except that the phrase may run on from one clause into the next.
-pub spec fn Wording.says_across(self, phrase: [u8]) -> Bool {
-  any start in 0..=@text.size { @says_across_at(phrase, start) }
-}
-
-spec fn Wording.says_across_at(self, phrase: [u8], start: Int) -> Bool {
-  @begins_word(start)
-    and @ends_word(start + phrase.size)
-    and every at, byte in phrase { byte == joined(@text[start + at]) }
-}
-
-spec fn joined(byte: u8) -> u8 {
-  if is_gap(byte) { ' ' } else { byte }
-}
-
-pub proof fn says_is_narrower(wording: Wording, phrase: Str) {
-  claim if wording.says(phrase) { wording.says_across(phrase) }
-
-  prove every start in 0..=wording.text.size {
-    if wording.says_at(phrase, start) { wording.says_across_at(phrase, start) }
-  }
-}
 
 // A link is one word, in a clause of its own.
 pub fn Wording.new(typed: Str) -> Wording {
@@ -173,15 +125,6 @@ pub fn Wording.as_one_clause(self) -> Wording {
   }
 
   whole
-}
-
-proof fn replacing_joins(text: [u8]) {
-  decreases text.size
-
-  spec replaced = text.replace("\n", " ")
-  claim replaced.size == text.size and every at, byte in text { replaced[at] == joined(byte) }
-
-  if text.find_bytes("\n") is some(at) { replacing_joins(text[at + 1..]) }
 }
 
 pub fn Wording.words(self) -> List<Span> {
