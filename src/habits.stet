@@ -15,9 +15,24 @@ pub type DaysAgo = Int where 1 <= it <= days_remembered
 
 pub type Period = recent | past(DaysAgo) | ignored
 
+const hour_in_micros = 3_600_000_000
+
+pub spec fn is_recent(posted_at: Moment, now: Moment) -> Bool {
+  0 <= now.micros() - posted_at.micros() < 6 * hour_in_micros
+}
+
+// A past day runs from 15 hours before this time of day to 9 hours after it.
+pub spec fn is_on_day(posted_at: Moment, now: Moment, day: Int) -> Bool {
+  that_time = now.micros() - 24 * day * hour_in_micros
+  that_time - 15 * hour_in_micros < posted_at.micros() <= that_time + 9 * hour_in_micros
+}
+
 // The hours between the recent span and yesterday are ignored, so that an event which is still
 // unfolding isn't taken for a habit. A post is only from the future if the clock was set back.
 pub fn period_of(posted_at: Moment, now: Moment) -> Period {
+  claim (result is :recent) == is_recent(posted_at, now)
+  claim every day: DaysAgo { (result == :past(day)) == is_on_day(posted_at, now, day) }
+
   age = now - posted_at
   if 0s <= age < recent_span { return :recent }
   if yesterday_ends <= age < memory_span {
@@ -30,9 +45,17 @@ pub fn period_of(posted_at: Moment, now: Moment) -> Period {
 // How many authors used a phrase on each past day, starting with yesterday.
 pub type Habit { authors: [u32; days_remembered] = [0; days_remembered] }
 
-pub fn Habit.new() -> Habit { Habit {} }
+pub fn Habit.new() -> Habit {
+  claim every day: DaysAgo { result.on(day) == 0 }
 
-pub fn Habit.add_author(edit self, day: DaysAgo) { @authors[day - 1] += 1 }
+  Habit {}
+}
+
+pub fn Habit.add_author(edit self, day: DaysAgo) {
+  claim every other: DaysAgo { @on(other) == (old self).on(other) + Int(other == day) }
+
+  @authors[day - 1] += 1
+}
 
 pub fn Habit.on(self, day: DaysAgo) -> Size { @authors[day - 1] }
 
@@ -47,7 +70,11 @@ pub fn Habit.usual(self) -> Size {
 
 fn median(a: Size, b: Size, c: Size) -> Size { max(min(a, b), min(max(a, b), c)) }
 
-pub fn is_rising(authors: Size, usual: Size) -> Bool { authors >= 2 * usual + min_authors }
+pub fn is_rising(authors: Size, usual: Size) -> Bool {
+  claim result == (authors >= 2 * usual + 3)
+
+  authors >= 2 * usual + min_authors
+}
 
 // Whatever else is in its history, a phrase isn't rising if about as many authors used it
 // yesterday, a week ago, or on this weekday in two earlier weeks.

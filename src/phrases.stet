@@ -70,10 +70,38 @@ pub spec fn first_voices(recent: [RecentPost], posts: [Size]) -> Int {
 // with a filler.
 pub fn shared_by(recent: [RecentPost]) -> List<Phrase> {
   claim every phrase in result { phrase.is_true_of(recent) }
+  claim result.all_distinct(phrase => phrase.text)
 
   var found = List<Phrase>()
-  for word, places in places_of_words(recent) { grow(recent, word, places, 1, edit found) }
+  words = places_of_words(recent)
+  for word, places in words {
+    invariant found.all_distinct(phrase => phrase.text)
+    invariant every other: Text {
+      if _rest.has(other) { none_begins_with(found, other) }
+    }
+
+    prove every other: Text {
+      every text: Text {
+        if is_one_word(other) and begins_with(text, word) and begins_with(text, other) {
+          other == word
+        }
+      }
+    }
+
+    grow(recent, word, places, 1, edit found)
+  }
+
   found
+}
+
+spec fn begins_with(text: Str, words: Str) -> Bool {
+  words.size <= text.size
+    and text.bytes[..words.size] == words.bytes
+    and (words.size == text.size or text[words.size] == ' ')
+}
+
+spec fn none_begins_with(found: [Phrase], words: Str) -> Bool {
+  every phrase in found { not begins_with(phrase.text, words) }
 }
 
 // Adds a phrase and the longer ones that begin with it. A longer phrase can't have more authors,
@@ -88,8 +116,11 @@ fn grow(
   require word_count <= max_words
   proved require are_all_uses(recent, text, places)
   proved require every phrase in found { phrase.is_true_of(recent) }
+  proved require found.all_distinct(phrase => phrase.text) and none_begins_with(found, text)
   decreases max_words - word_count
   claim every phrase in found { phrase.is_true_of(recent) }
+  claim found.all_distinct(phrase => phrase.text)
+  claim every phrase in found { (old found).has(phrase) or begins_with(phrase.text, text) }
 
   var posts = places.map(place => place.post)
   proof dedup_of_sorted(posts)
@@ -101,7 +132,28 @@ fn grow(
   if not wording.is_filler(last_word) { found.push(Phrase { text, posts }) }
   if word_count == max_words { return }
 
-  for longer, uses in places_of_longer(recent, text, places) {
+  next = places_of_longer(recent, text, places)
+  for longer, uses in next {
+    invariant found.all_distinct(phrase => phrase.text)
+    invariant every phrase in found { (old found).has(phrase) or begins_with(phrase.text, text) }
+    invariant every other: Text {
+      if _rest.has(other) { none_begins_with(found, other) }
+    }
+
+    prove every longest: Text {
+      if begins_with(longest, longer) { begins_with(longest, text) }
+    }
+
+    prove every other: Text {
+      every longest: Text {
+        if is_next_after(other, text)
+            and begins_with(longest, longer)
+            and begins_with(longest, other) {
+          other == longer
+        }
+      }
+    }
+
     // allow(deep-input): it goes no deeper than max_words
     grow(recent, longer, uses, word_count + 1, edit found)
   }

@@ -6,24 +6,90 @@ import ./wording { Wording }
 
 // The recent phrases, and the habits that have been read so far. Past posts are given to it an
 // author at a time, since all four weeks of them might not fit in a request's memory.
-pub type Survey { shared: List<Phrase>, lexicon: Lexicon, habits: List<Habit> }
+pub type Survey {
+  pub readonly shared: List<Phrase>,
+  lexicon: Lexicon,
+  habits: List<Habit>,
+  pub readonly history: ProofOnly<List<List<PastPost>>>,  // each author's past posts
+}
+  claim @shared.all_distinct(phrase => phrase.text)
+  claim @lexicon.phrases == @shared.map(phrase => phrase.text)
+  claim @habits.size == @shared.size
+  claim every id, phrase in @shared { is_habit_of(@habits[id], phrase.text, @history) }
 
 pub data PastPost { day: DaysAgo, wording: Wording }
+
+pub spec fn has_used(past: [PastPost], phrase: Str, day: Int) -> Bool {
+  any post in past { post.day == day and post.wording.says(phrase) }
+}
+
+// Each author counts once, however often they used the phrase that day.
+pub spec fn authors_on(history: [List<PastPost>], phrase: Str, day: Int) -> Int {
+  history.count(past => has_used(past, phrase, day))
+}
+
+pub spec fn is_habit_of(habit: Habit, phrase: Str, history: [List<PastPost>]) -> Bool {
+  every day: DaysAgo { habit.on(day) == authors_on(history, phrase, day) }
+}
 
 pub data Rising { phrase: Phrase, authors: Size, usual: Size }
 
 pub fn Survey.new(recent: [RecentPost]) -> Survey {
+  claim result.history.size == 0
+  claim every phrase in result.shared { phrase.is_true_of(recent) }
+
   shared = phrases.shared_by(recent)
   lexicon = Lexicon(shared.map(phrase => phrase.text))
-  Survey { habits: List.filled(shared.size, Habit()), lexicon, shared }
+  Survey { habits: List.filled(shared.size, Habit()), lexicon, shared, history: proof_only([]) }
 }
 
 // Call this once for each author, with all of their past posts.
 pub fn Survey.add_author(edit self, past: [PastPost]) {
+  claim @shared == old @shared and @history == old @history + [past]
+
+  count_author(past, @lexicon, edit @habits)
+  @history = proof_only(@history + [past])
+}
+
+fn count_author(past: [PastPost], lexicon: Lexicon, edit habits: List<Habit>) {
+  proved require habits.size == lexicon.phrases.size and lexicon.phrases.all_distinct(text => text)
+  claim habits.size == old habits.size
+  claim every id, phrase in lexicon.phrases {
+    every day: DaysAgo {
+      habits[id].on(day) == (old habits)[id].on(day) + Int(has_used(past, phrase, day))
+    }
+  }
+
   var counted = Set<(Size, DaysAgo)>()
-  for post in past {
-    for id in @lexicon.matches(post.wording) {
-      if counted.add((id, post.day)) { @habits[id].add_author(post.day) }
+  for done, post in past {
+    invariant have_counted(habits, old habits, counted)
+    invariant every id, phrase in lexicon.phrases {
+      every day: DaysAgo {
+        counted.has((id, day)) == has_used(past[..done], phrase, day)
+      }
+    }
+
+    spec before = counted
+    found = lexicon.matches(post.wording)
+    prove every id, phrase in lexicon.phrases { found.has(id) == post.wording.says(phrase) }
+    for at, id in found {
+      invariant have_counted(habits, old habits, counted)
+      invariant every other in 0..habits.size {
+        every day: DaysAgo {
+          counted.has((other, day))
+            == (before.has((other, day)) or (day == post.day and found[..at].has(other)))
+        }
+      }
+
+      if counted.add((id, post.day)) { habits[id].add_author(post.day) }
+    }
+  }
+}
+
+spec fn have_counted(habits: [Habit], before: [Habit], counted: Set<(Size, DaysAgo)>) -> Bool {
+  habits.size == before.size and every id, habit in habits {
+    every day: DaysAgo {
+      habit.on(day) == before[id].on(day) + Int(counted.has((id, day)))
     }
   }
 }
