@@ -63,6 +63,8 @@ pub fn Habit.on(self, day: DaysAgo) -> Size { @authors[day - 1] }
 // week count by themselves, so that a new habit is known from its second time. An older week only
 // counts if another agrees, since one event some weeks ago isn't a habit.
 pub fn Habit.usual(self) -> Size {
+  claim if every day: DaysAgo { @on(day) == 0 } { result == 0 }
+
   average = (@authors.sum(count => Int(count)) + days_remembered / 2) / days_remembered
   weekly = max(@on(7), median(@on(14), @on(21), @on(28)))
   max(max(average, @on(1)), weekly)

@@ -32,7 +32,44 @@ pub spec fn is_habit_of(habit: Habit, phrase: Str, history: [List<PastPost>]) ->
   every day: DaysAgo { habit.on(day) == authors_on(history, phrase, day) }
 }
 
+// Whether at least half of `authors`, rounded down, used the phrase yesterday, a week ago, or on
+// this weekday in two earlier weeks.
+pub spec fn is_regular(history: [List<PastPost>], phrase: Str, authors: Int) -> Bool {
+  bar = authors / 2
+  authors_on(history, phrase, 1) >= bar
+    or authors_on(history, phrase, 7) >= bar
+    or [14, 21, 28].count(day => authors_on(history, phrase, day) >= bar) >= 2
+}
+
+// So a phrase can be shown with more words than it was found by.
+pub proof fn more_words_are_no_more_regular(
+  history: [List<PastPost>],
+  whole: Phrase,
+  part: Phrase,
+  authors: Size,
+) {
+  require whole.includes(part)
+  claim if is_regular(history, whole.text, authors) { is_regular(history, part.text, authors) }
+
+  prove every day in 1..=28 {
+    authors_on(history, whole.text, day) <= authors_on(history, part.text, day)
+  }
+}
+
 pub data Rising { phrase: Phrase, authors: Size, usual: Size }
+
+pub spec fn Survey.finds_rising(self, rising: Rising, recent: [RecentPost]) -> Bool {
+  @shared.has(rising.phrase)
+    and rising.authors == phrases.first_voices(recent, rising.phrase.posts)
+    and rising.authors >= 2 * rising.usual + 3
+    and not is_regular(@history, rising.phrase.text, rising.authors)
+}
+
+// Whether three authors have just used the phrase, and nobody did on any past day.
+spec fn Survey.is_news(self, phrase: Phrase, recent: [RecentPost]) -> Bool {
+  phrases.first_voices(recent, phrase.posts) >= 3
+    and every day: DaysAgo { authors_on(@history, phrase.text, day) == 0 }
+}
 
 pub fn Survey.new(recent: [RecentPost]) -> Survey {
   claim result.history.size == 0
@@ -96,8 +133,13 @@ spec fn have_counted(habits: [Habit], before: [Habit], counted: Set<(Size, DaysA
 
 // Returns the phrases that are rising, strongest first.
 pub fn Survey.rising(self, recent: [RecentPost]) -> List<Rising> {
+  claim every each in result { @finds_rising(each, recent) }
+  claim if any phrase in @shared { @is_news(phrase, recent) } { result.size > 0 }
+
   var rising = List<Rising>()
   for id, phrase in @shared {
+    invariant rising.size > 0 or every earlier in 0..id { not @is_news(@shared[earlier], recent) }
+
     authors = phrases.count_authors(recent, phrase.posts)
     usual = @habits[id].usual()
     if habits.is_rising(authors, usual) { rising.push(Rising { phrase, authors, usual }) }
@@ -112,6 +154,9 @@ fn Rising.strength(self) -> Int { @authors - 2 * @usual }
 
 // Leaves out each phrase that adds little to the longer ones that contain it.
 fn without_mere_fragments(recent: [RecentPost], take rising: List<Rising>) -> List<Rising> {
+  claim every each in result { (old rising).has(each) }
+  claim (result.size == 0) == (old rising.size == 0)
+
   rising.sort_by(each => (-each.phrase.word_count(), each.phrase.text[..]))
   var kept = List<Rising>(), containing = Map<Text, List<Size>>()
   for each in take rising {

@@ -12,6 +12,10 @@ pub data Topic { phrases: List<Phrase>, usual: Size }
 // `rising` is strongest first, and so is the result.
 pub fn join(recent: [RecentPost], rising: [Rising]) -> List<Topic> {
   claim has_no_fragments(result)
+  claim every topic in result { topic.comes_from(rising, recent) }
+  claim if rising.size > 0 {
+    result.size > 0 and result[0].phrases[0].posts == rising[0].phrase.posts
+  }
 
   var topics = List<Topic>(), posts_of_topics = List<Set<Size>>()
   for each in rising {
@@ -36,6 +40,21 @@ pub fn join(recent: [RecentPost], rising: [Rising]) -> List<Topic> {
   }
 
   topics
+}
+
+pub spec fn is_widened(phrase: Phrase, from: Phrase, recent: [RecentPost]) -> Bool {
+  phrase.posts == from.posts
+    and phrase.includes(from)
+    and if from.is_true_of(recent) { phrase.is_true_of(recent) }
+}
+
+// Each of its phrases stands for a rising one, and `usual` is that of the first.
+pub spec fn Topic.comes_from(self, rising: [Rising], recent: [RecentPost]) -> Bool {
+  @phrases.size > 0 and every at, phrase in @phrases {
+    any each in rising {
+      is_widened(phrase, each.phrase, recent) and (at > 0 or @usual == each.usual)
+    }
+  }
 }
 
 // No phrase is part of another that has the same posts, in its own topic or any other. A link,
@@ -94,6 +113,8 @@ pub fn Topic.earliest(self, recent: [RecentPost]) -> Size {
 // Returns the post that has most in common with what the topic's other authors wrote: each of its
 // words scores a point for each of them who used it. The earliest wins a tie.
 pub fn Topic.representative(self, recent: [RecentPost]) -> Size {
+  claim @phrases[0].posts.has(result)
+
   posts = @phrases[0].posts
   var counted = Set<(Str, Str)>(), authors_using = Map<Str, Int>()
   for post in posts {
