@@ -57,14 +57,14 @@ pub spec fn Topic.comes_from(self, rising: [Rising], recent: [RecentPost]) -> Bo
   }
 }
 
-// No phrase is part of another that has the same posts, in its own topic or any other. A link,
-// which is the only phrase with a slash, has no parts but itself.
+// No phrase is part of another that has the same posts, in its own topic or any other. A link
+// has no parts but itself.
 spec fn has_no_fragments(topics: [Topic]) -> Bool {
   every a, topic in topics {
     every i, whole in topic.phrases {
       every b, other in topics {
         every j, part in other.phrases {
-          is_part = if whole.text.has('/') {
+          is_part = if wording.is_one_link(whole.text) {
             whole.text == part.text
           } else {
             whole.text.contains(part.text)
@@ -92,7 +92,7 @@ fn is_shown(topics: [Topic], phrase: Phrase) -> Bool {
 
 // A word that happens to be spelled out inside a link isn't a fragment of it.
 fn covers(whole: Str, part: Str) -> Bool {
-  if wording.has_link(whole) { whole == part } else { whole.contains(part) }
+  if wording.is_link(whole) { whole == part } else { whole.contains(part) }
 }
 
 pub fn Topic.authors(self, recent: [RecentPost]) -> Size {

@@ -1,5 +1,5 @@
 // Turns what a member typed into the words that phrases are made of.
-part saying
+part saying, slashes
 
 import unicode
 import server/store
@@ -14,21 +14,20 @@ pub data Span { start: Size, end: Size }
 
 // A link is one word, in a clause of its own.
 pub fn Wording.new(typed: Str) -> Wording {
+  claim every phrase: Text {
+    if result.says(phrase) and phrase.has('/') { is_one_link(phrase) }
+  }
+
   var parts = List<Text>(), prose = List<Char>()
   for run in cut_after_spaces(typed) {
+    invariant every part in parts { is_prose_or_link(part) }
+
     chars = folded_chars(run)
     if find_link(chars) is some(link) {
       prose.extend(chars[..link.start])
       parts.push(split_into_words(prose))
       prose.clear()
-
-      // Folding turns a few signs, such as ´, into a space and an accent.
-      var word = ""
-      for char in chars[link.start..link.end] {
-        if char != ' ' { word.push_char(char) }
-      }
-
-      parts.push(word)
+      parts.push(link_word(chars[link.start..link.end]))
     } else {
       prose.extend(chars)
     }
@@ -36,7 +35,28 @@ pub fn Wording.new(typed: Str) -> Wording {
 
   parts.push(split_into_words(prose))
   parts.retain(part => not part.is_empty())
-  Wording { text: parts.join("\n") }
+  wording = Wording { text: parts.join("\n") }
+  proof joining_keeps_links_apart(parts.map(part => part.bytes))
+  proof a_slash_is_one_link(wording)
+  wording
+}
+
+// Folding turns a few signs, such as ´, into a space and an accent.
+fn link_word(link: [Char]) -> Text {
+  proved require has_scheme(link)
+  claim is_one_link(result)
+
+  var word = ""
+  for done, char in link {
+    invariant every byte in word.bytes { not is_gap(byte) }
+    invariant has_copied(word, link, min(done, 7))
+      and (done < 8 or link[7] != '/' or has_copied(word, link, 8))
+    invariant done > 7 or word.size == done
+
+    if char is not ' ' | '\n' { word.push_char(char) }
+  }
+
+  word
 }
 
 // The form in which muted and suppressed phrases are kept and looked for: one clause, in which a
@@ -56,13 +76,23 @@ pub fn Wording.pieces_if_linked(self, typed: Str) -> Wording? {
     }
   }
 
-  if not has_link(@text) { return none }
+  if not @text.has('/') { return none }  // Only a link has a slash.
   (as_typed, as_shown) = (Wording.in_pieces(typed), Wording.in_pieces(@text))
   if as_typed == as_shown { as_typed } else { Wording { text: "{as_typed.text}\n{as_shown.text}" } }
 }
 
-// Takes a Wording's text or a phrase from one, where no other word has a slash.
-pub fn has_link(words: Str) -> Bool { words.has('/') }
+pub spec fn is_one_link(text: [u8]) -> Bool {
+  (text.starts_with("http://") or text.starts_with("https://"))
+    and every byte in text { not is_gap(byte) }
+}
+
+pub fn is_link(phrase: Str) -> Bool {
+  claim result == is_one_link(phrase)
+
+  (phrase.starts_with("http://") or phrase.starts_with("https://"))
+    and not phrase.has(' ')
+    and not phrase.has('\n')
+}
 
 // Each run but the last ends with its only white space.
 fn cut_after_spaces(typed: Str) -> List<Str> {
@@ -82,6 +112,10 @@ const schemes: List<List<Char>> = ["http://".char_list(), "https://".char_list()
 
 // A link goes from a run's first scheme to its last letter or digit, with any accents on that.
 fn find_link(run: [Char]) -> Span? {
+  claim if result is some(link) {
+    link.start <= link.end <= run.size and has_scheme(run[link.start..link.end])
+  }
+
   last = try run.find_last_where(char => is_letter_or_number(char))
   for start in 0..last {
     if schemes.any(scheme => run[start..last].first_items(scheme.size) == scheme) {
@@ -95,6 +129,8 @@ fn find_link(run: [Char]) -> Span? {
 }
 
 fn split_into_words(chars: [Char]) -> Text {
+  claim not result.has('/')
+
   var text = "", at = 0, separator: Str = " "
   while at < chars.size {
     end = word_end(chars, at)
@@ -212,6 +248,8 @@ fn folded_chars(typed: Str) -> List<Char> {
 
 // Returns where the word that begins at `start` ends, or `start` if none begins there.
 fn word_end(chars: [Char], start: Int) -> Int {
+  claim every at in start..result { chars[at] != '/' }
+
   if is_possessive(chars, start) { return start + 2 }
   if not is_letter_or_number(chars[start]) { return start }
 
