@@ -2,7 +2,7 @@
 import server/http
 import server/members { Member, Members }
 import server/private_rows { Private, Reader }
-import ./state { Post, State, Tie }
+import ./state { Post, PostKey, State, Tie }
 
 // Who is asking.
 pub check Viewer { pub readonly id: Text }
@@ -12,7 +12,9 @@ pub fn viewer_for(caller: http.SignedIn<Text>) -> Viewer { Viewer { id: caller.i
 // A viewer's right to read one author's posts.
 pub check Pass { pub readonly author: Member, reader: Reader, is_approved: Bool }
 
-spec fn is_listed(state: State, owner: Str, list: Str, other: Str) -> Bool {
+pub fn Pass.author_id(self) -> Str { @reader.owner }
+
+pub spec fn is_listed(state: State, owner: Str, list: Str, other: Str) -> Bool {
   state.ties.row((owner, list, other)) is not none
 }
 
@@ -20,7 +22,7 @@ spec fn is_blocked(state: State, reader: Str, author: Str) -> Bool {
   is_listed(state, reader, "blocked", author) or is_listed(state, author, "blocked", reader)
 }
 
-spec fn Pass.is_for(self, state: State, reader: Str, author: Str) -> Bool {
+pub spec fn Pass.is_for(self, state: State, reader: Str, author: Str) -> Bool {
   @reader.owner == author
     and @is_approved == (reader == author or is_listed(state, author, "approved", reader))
 }
@@ -30,7 +32,9 @@ spec fn Pass.is_for(self, state: State, reader: Str, author: Str) -> Bool {
 pub fn pass_for(state: State, everyone: Members, viewer: Viewer, author_id: Str) -> Pass? {
   claim (result is not none)
     == (everyone.get(author_id) is not none and not is_blocked(state, viewer.id, author_id))
-  claim if result is some(pass) { pass.is_for(state, viewer.id, author_id) }
+  claim if result is some(pass) {
+    pass.is_for(state, viewer.id, author_id) and everyone.get(author_id) == some(pass.author)
+  }
 
   author = try everyone.get(author_id)
   if state.has_tie(author_id, :blocked, viewer.id) { return none }
@@ -51,7 +55,9 @@ pub spec fn is_in_circle(state: State, everyone: Members, reader: Str, author: S
 pub fn circle_of(state: State, everyone: Members, viewer: Viewer) -> List<Pass> {
   claim every pass in result {
     author = pass.reader.owner
-    is_in_circle(state, everyone, viewer.id, author) and pass.is_for(state, viewer.id, author)
+    is_in_circle(state, everyone, viewer.id, author)
+      and pass.is_for(state, viewer.id, author)
+      and everyone.get(author) == some(pass.author)
   }
 
   // Nobody is left out, and nobody is in it twice.
@@ -92,6 +98,22 @@ pub fn circle_of(state: State, everyone: Members, viewer: Viewer) -> List<Pass> 
   }
 
   circle
+}
+
+// The post under this key, unless it's only for approved readers and this one isn't.
+pub spec fn readable_post(state: State, reader: Str, key: PostKey) -> Post? {
+  stored = try state.posts.row(key)
+  post = try stored.read(private_rows.read_as(key.0))
+  is_open =
+    post.audience is :public or reader == key.0 or is_listed(state, key.0, "approved", reader)
+  if is_open { post } else { none }
+}
+
+pub proof fn a_pass_opens_readable_posts(state: State, reader: Str, pass: Pass, key: PostKey) {
+  require pass.is_for(state, reader, key.0)
+  claim if state.posts.row(key) is some(stored) {
+    pass.read(stored) == readable_post(state, reader, key)
+  }
 }
 
 // Returns none if the post isn't for this pass's viewer.

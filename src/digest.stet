@@ -5,12 +5,12 @@ import server/http { Request, SignedIn }
 import server/members { Members }
 import server/rate
 import server/verbs { Verbs }
-import ./access { Pass, Viewer }
-import ./habits
+import ./access { Viewer }
+import ./gathering
 import ./phrases { RecentPost }
 import ./screen { Screen }
 import ./state { database, State }
-import ./survey { PastPost, Survey }
+import ./survey { Survey }
 import ./topics { Topic }
 import ./wording
 
@@ -47,45 +47,17 @@ fn digest_for(state: State, everyone: Members, viewer: Viewer, now: Moment) -> D
   circle = access.circle_of(state, everyone, viewer)
   screen = Screen(state, viewer)
   var recent = List<RecentPost>()
-  for pass in circle { recent.append(recent_posts(state, screen, pass, now)) }
+  for pass in circle {
+    recent.append(gathering.recent_posts(state, screen, pass, now))
+  }
 
   var survey = Survey(recent)
-  for pass in circle { survey.add_author(past_posts(state, screen, pass, now)) }
+  for pass in circle {
+    survey.add_author(gathering.past_posts(state, screen, pass, now))
+  }
+
   found = topics.join(recent, survey.rising(recent))
   Digest { topics: found.map(topic => response_for(topic, recent)) }
-}
-
-fn recent_posts(state: State, screen: Screen, pass: Pass, now: Moment) -> List<RecentPost> {
-  var recent = List<RecentPost>()
-  for row in state.posts.all()
-      .under(pass.author.id)
-      .from((pass.author.id, now - habits.recent_span)) {
-    (_, posted_at, id) = row.key()
-    if habits.period_of(posted_at, now) is not :recent { continue }
-    post = screen.admit(pass, row.value()) else continue
-    recent.push(RecentPost {
-      id,
-      author: pass.author.name,
-      posted_at,
-      text: post.text,
-      wording: post.wording,
-    })
-  }
-
-  recent
-}
-
-fn past_posts(state: State, screen: Screen, pass: Pass, now: Moment) -> List<PastPost> {
-  var past = List<PastPost>()
-  for row in state.posts.all()
-      .under(pass.author.id)
-      .from((pass.author.id, now - habits.memory_span)) {
-    :past(day) = habits.period_of(row.key().1, now) else continue
-    post = screen.admit(pass, row.value()) else continue
-    past.push(PastPost { day, wording: post.wording })
-  }
-
-  past
 }
 
 fn response_for(topic: Topic, recent: [RecentPost]) -> TopicResponse {

@@ -112,6 +112,25 @@ test "a weekly greeting rises only the first time, even if it comes at another h
   })
 }
 
+// The proofs leave it to the store to give every post from a time on.
+test "the oldest posts that count are still read" with scenarios {
+  with_server(() => {
+    (reader, authors) = reader_of(["ann", "bo", "cy"])
+    all_post(authors, "eclipse")
+    wait(6h - 1m)
+    expect topics_of(reader) == ["eclipse 3"]
+
+    // Two weeks make a habit, until the first is too long ago.
+    wait(day * 7)
+    all_post(authors, "eclipse")
+    wait(day * 21 + 9h)
+    all_post(authors, "eclipse")
+    expect topics_of(reader).is_empty()
+    wait(2m)
+    expect topics_of(reader) == ["eclipse 3"]
+  })
+}
+
 test "posts from a clock that was a year fast aren't rising all year" with scenarios {
   with_server(() => {
     (_, authors) = reader_of(["ann", "bo", "cy"])

@@ -1,0 +1,130 @@
+// Reads one author's stored posts for a reader's topics.
+import ./access { Pass }
+import ./habits { DaysAgo }
+import ./phrases { RecentPost }
+import ./screen { Screen }
+import ./state { Post, PostKey, State }
+import ./survey { PastPost }
+
+// The post under this key, if it's the pass's author's and the screen admits it.
+pub spec fn admitted(state: State, screen: Screen, pass: Pass, key: PostKey) -> Post? {
+  stored = try state.posts.row(key)
+  post = try pass.read(stored)
+  if key.0 == pass.author_id() and screen.allows(post) { post } else { none }
+}
+
+// Whether the store gives this key among an author's posts from `since` on. A proof doesn't know
+// how the store orders its keys, so only tests show that those are all of the later ones.
+pub spec fn is_since(state: State, key: PostKey, since: Moment) -> Bool {
+  state.posts.all().under(key.0).from((key.0, since)).rows_left().has(key)
+}
+
+pub spec fn is_copy(copied: RecentPost, key: PostKey, post: Post, author: Str) -> Bool {
+  copied.posted_at == key.1
+    and copied.id == key.2
+    and copied.author == author
+    and copied.text == post.text
+    and copied.wording == post.wording
+}
+
+pub spec fn is_admitted_copy(
+  each: RecentPost,
+  state: State,
+  screen: Screen,
+  pass: Pass,
+  now: Moment,
+) -> Bool {
+  key: PostKey = (pass.author_id(), each.posted_at, each.id)
+  habits.is_recent(each.posted_at, now)
+    and admitted(state, screen, pass, key) is some(post)
+    and is_copy(each, key, post, pass.author.name)
+}
+
+pub fn recent_posts(state: State, screen: Screen, pass: Pass, now: Moment) -> List<RecentPost> {
+  claim every each in result { is_admitted_copy(each, state, screen, pass, now) }
+  claim every key: PostKey {
+    if is_since(state, key, now - 6h)
+        and habits.is_recent(key.1, now)
+        and admitted(state, screen, pass, key) is some(post) {
+      any each in result { is_copy(each, key, post, pass.author.name) }
+    }
+  }
+
+  var recent = List<RecentPost>()
+  for row in state.posts.all()
+      .under(pass.author_id())
+      .from((pass.author_id(), now - habits.recent_span)) {
+    invariant every each in recent { is_admitted_copy(each, state, screen, pass, now) }
+    invariant every key: PostKey {
+      if is_since(state, key, now - 6h)
+          and habits.is_recent(key.1, now)
+          and admitted(state, screen, pass, key) is some(post) {
+        _rest.rows_left().has(key)
+          or any each in recent { is_copy(each, key, post, pass.author.name) }
+      }
+    }
+
+    (_, posted_at, id) = row.key()
+    if habits.period_of(posted_at, now) is not :recent { continue }
+    post = screen.admit(pass, row.value()) else continue
+    recent.push(RecentPost {
+      id,
+      author: pass.author.name,
+      posted_at,
+      text: post.text,
+      wording: post.wording,
+    })
+  }
+
+  recent
+}
+
+pub spec fn is_admitted_past(
+  each: PastPost,
+  state: State,
+  screen: Screen,
+  pass: Pass,
+  now: Moment,
+) -> Bool {
+  any key: PostKey {
+    habits.is_on_day(key.1, now, each.day)
+      and admitted(state, screen, pass, key) is some(post)
+      and post.wording == each.wording
+  }
+}
+
+pub fn past_posts(state: State, screen: Screen, pass: Pass, now: Moment) -> List<PastPost> {
+  claim every each in result { is_admitted_past(each, state, screen, pass, now) }
+  claim every key: PostKey {
+    every day: DaysAgo {
+      if is_since(state, key, now - (24h * 28 + 15h))
+          and habits.is_on_day(key.1, now, day)
+          and admitted(state, screen, pass, key) is some(post) {
+        any each in result { each.day == day and each.wording == post.wording }
+      }
+    }
+  }
+
+  var past = List<PastPost>()
+  for row in state.posts.all()
+      .under(pass.author_id())
+      .from((pass.author_id(), now - habits.memory_span)) {
+    invariant every each in past { is_admitted_past(each, state, screen, pass, now) }
+    invariant every key: PostKey {
+      every day: DaysAgo {
+        if is_since(state, key, now - (24h * 28 + 15h))
+            and habits.is_on_day(key.1, now, day)
+            and admitted(state, screen, pass, key) is some(post) {
+          _rest.rows_left().has(key)
+            or any each in past { each.day == day and each.wording == post.wording }
+        }
+      }
+    }
+
+    :past(day) = habits.period_of(row.key().1, now) else continue
+    post = screen.admit(pass, row.value()) else continue
+    past.push(PastPost { day, wording: post.wording })
+  }
+
+  past
+}
