@@ -109,13 +109,6 @@ pub spec fn readable_post(state: State, reader: Str, key: PostKey) -> Post? {
   if is_open { post } else { none }
 }
 
-pub proof fn a_pass_opens_readable_posts(state: State, reader: Str, pass: Pass, key: PostKey) {
-  require pass.is_for(state, reader, key.0)
-  claim if state.posts.row(key) is some(stored) {
-    pass.read(stored) == readable_post(state, reader, key)
-  }
-}
-
 // Returns none if the post isn't for this pass's viewer.
 pub fn Pass.read(self, stored: Private<Post>) -> Post? {
   claim if result is some(post) {

@@ -6,11 +6,9 @@ import server/members { Members }
 import server/rate
 import server/verbs { Verbs }
 import ./access { Viewer }
-import ./gathering
+import ./findings
 import ./phrases { RecentPost }
-import ./screen { Screen }
 import ./state { database, State }
-import ./survey { Survey }
 import ./topics { Topic }
 import ./wording
 
@@ -44,23 +42,20 @@ fn show(caller: SignedIn<Text>, request: Request) -> Digest {
 }
 
 fn digest_for(state: State, everyone: Members, viewer: Viewer, now: Moment) -> Digest {
-  circle = access.circle_of(state, everyone, viewer)
-  screen = Screen(state, viewer)
-  var recent = List<RecentPost>()
-  for pass in circle {
-    recent.append(gathering.recent_posts(state, screen, pass, now))
-  }
-
-  var survey = Survey(recent)
-  for pass in circle {
-    survey.add_author(gathering.past_posts(state, screen, pass, now))
-  }
-
-  found = topics.join(recent, survey.rising(recent))
-  Digest { topics: found.map(topic => response_for(topic, recent)) }
+  found = findings.find(state, everyone, viewer, now)
+  Digest { topics: found.topics.map(topic => response_for(topic, found.recent)) }
 }
 
 fn response_for(topic: Topic, recent: [RecentPost]) -> TopicResponse {
+  spec posts = topic.phrases[0].posts
+  claim result.phrase == wording.display(topic.phrases[0].text)
+  claim result.related == topic.phrases[1..].map(phrase => wording.display(phrase.text))
+  claim result.authors == phrases.first_voices(recent, posts)
+    and result.usual_authors == topic.usual
+  claim any post in posts { result.representative.is_of(recent[post]) }
+  claim any post in posts { result.earliest.is_of(recent[post]) }
+  claim every post in posts { result.earliest.posted_at <= recent[post].posted_at }
+
   TopicResponse {
     phrase: wording.display(topic.phrases[0].text),
     related: topic.phrases[1..].map(phrase => wording.display(phrase.text)),
@@ -69,6 +64,10 @@ fn response_for(topic: Topic, recent: [RecentPost]) -> TopicResponse {
     representative: quote(recent[topic.representative(recent)]),
     earliest: quote(recent[topic.earliest(recent)]),
   }
+}
+
+spec fn Quote.is_of(self, post: RecentPost) -> Bool {
+  @id == post.id and @author == post.author and @posted_at == post.posted_at and @text == post.text
 }
 
 fn quote(post: RecentPost) -> Quote {

@@ -59,7 +59,7 @@ pub spec fn Topic.comes_from(self, rising: [Rising], recent: [RecentPost]) -> Bo
 
 // No phrase is part of another that has the same posts, in its own topic or any other. A link
 // has no parts but itself.
-spec fn has_no_fragments(topics: [Topic]) -> Bool {
+pub spec fn has_no_fragments(topics: [Topic]) -> Bool {
   every a, topic in topics {
     every i, whole in topic.phrases {
       every b, other in topics {
