@@ -21,6 +21,11 @@ import ./ties
 
 // Every read of a stored post goes through the checks in access.stet.
 claim never uses private_rows.read_as except [access.pass_for]
+claim never uses private_rows.Private.read_for_index
+
+// No route is let off the proofs of `State.rules`, and only one function sets a role.
+claim never uses saved_state.Tx.skip_proof
+claim never uses members.set_role except [moderation.change_role]
 
 fn add_routes(edit router: http.Router<Text>) {
   accounts.add_routes(edit router)

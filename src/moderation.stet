@@ -3,6 +3,7 @@ import error
 import json { Json }
 import server/http { Request, Response, Staff }
 import server/members
+import server/saved_state { Tx }
 import server/verbs { Verbs }
 import ./muting
 import ./paging { Page, Wanted }
@@ -62,12 +63,18 @@ fn dismiss(caller: Staff<Text>, request: Request, name: Str) -> Response {
   set_role(caller, request, name, member_role)
 }
 
-// The library refuses to change the role of another admin, or the caller's own.
 fn set_role(caller: Staff<Text>, request: Request, name: Str, role: Int) -> Response {
   database.write(request, caller, (_, tx) => {
-    if tx.role < admin_role { fail error.forbidden() }
-    member = error.found(tx.members.by_name(name))
-    members.set_role(edit tx, member.id, role, members.as_staff(caller), database)
+    change_role(edit tx, caller, name, role)
     http.empty(204)
   })
+}
+
+// The library refuses to change the role of another admin, or the caller's own.
+pub fn change_role(edit tx: Tx, caller: Staff<Text>, name: Str, role: Int) {
+  claim before members.set_role(_, _, _, _, _) { old tx.role >= admin_role }
+
+  if tx.role < admin_role { fail error.forbidden() }
+  member = error.found(tx.members.by_name(name))
+  members.set_role(edit tx, member.id, role, members.as_staff(caller), database)
 }
