@@ -138,10 +138,13 @@ pub fn Survey.rising(self, recent: [RecentPost]) -> List<Rising> {
 
   var rising = List<Rising>()
   for id, phrase in @shared {
+    invariant every each in rising { @finds_rising(each, recent) }
     invariant rising.size > 0 or every earlier in 0..id { not @is_news(@shared[earlier], recent) }
 
     authors = phrases.count_authors(recent, phrase.posts)
     usual = @habits[id].usual()
+    proof habits.a_regular_event_never_rises(@habits[id], authors)
+    prove if habits.is_rising(authors, usual) { not is_regular(@history, phrase.text, authors) }
     if habits.is_rising(authors, usual) { rising.push(Rising { phrase, authors, usual }) }
   }
 
