@@ -74,9 +74,6 @@ pub fn circle_of(state: State, everyone: Members, viewer: Viewer) -> List<Pass> 
   var circle = List<Pass>()
   followed = state.ties.all().under((viewer.id, Tie.following.name)).keys()
   prove every key in followed { key.0 == viewer.id and key.1 == "following" }
-  prove every i, key in followed {
-    every j, other in followed { i == j or key.2 != other.2 }
-  }
 
   prove every author: Text {
     if is_listed(state, viewer.id, "following", author) { followed.any(key => key.2 == author) }

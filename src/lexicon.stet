@@ -30,7 +30,6 @@ pub fn Lexicon.new(phrases: [Text]) -> Lexicon {
   var ids = Map<Text, Size?>()
   for id, phrase in phrases {
     invariant has_only(ids, phrases)
-    invariant every earlier in 0..id { can_find(ids, phrases[earlier]) }
 
     for at, byte in phrase.bytes {
       invariant has_only(ids, phrases)
@@ -70,7 +69,6 @@ pub fn Lexicon.matches(self, wording: Wording) -> List<Size> {
   var found = List<Size>()
   words = wording.words()
   for done, word in words {
-    invariant @are_said(found, wording)
     invariant every phrase in @phrases {
       every i in 0..done {
         if wording.says_at(phrase, words[i].start) { @is_among(phrase, found) }

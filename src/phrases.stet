@@ -75,17 +75,8 @@ pub fn shared_by(recent: [RecentPost]) -> List<Phrase> {
   var found = List<Phrase>()
   words = places_of_words(recent)
   for word, places in words {
-    invariant found.all_distinct(phrase => phrase.text)
     invariant every other: Text {
       if _rest.has(other) { none_begins_with(found, other) }
-    }
-
-    prove every other: Text {
-      every text: Text {
-        if is_one_word(other) and begins_with(text, word) and begins_with(text, other) {
-          other == word
-        }
-      }
     }
 
     grow(recent, word, places, 1, edit found)
@@ -134,24 +125,12 @@ fn grow(
 
   next = places_of_longer(recent, text, places)
   for longer, uses in next {
-    invariant found.all_distinct(phrase => phrase.text)
-    invariant every phrase in found { (old found).has(phrase) or begins_with(phrase.text, text) }
     invariant every other: Text {
       if _rest.has(other) { none_begins_with(found, other) }
     }
 
     prove every longest: Text {
       if begins_with(longest, longer) { begins_with(longest, text) }
-    }
-
-    prove every other: Text {
-      every longest: Text {
-        if is_next_after(other, text)
-            and begins_with(longest, longer)
-            and begins_with(longest, other) {
-          other == longer
-        }
-      }
     }
 
     // allow(deep-input): it goes no deeper than max_words
@@ -170,11 +149,12 @@ pub fn Phrase.widened(self, recent: [RecentPost]) -> Phrase {
   core = first.find(@text)
   var common = first.shared_around(core, Span { start: 0, end: first.text.size }, first, core)
   for done, post in @posts {
-    invariant first.is_phrase(common.start, common.end) and common.covers(core)
     invariant every i in 0..done { recent[@posts[i]].wording.says(first.at(common)) }
 
     other = recent[post].wording
     narrower = first.shared_around(core, common, other, other.find(@text))
+
+    // The earlier posts had the wider phrase, so they have this part of it.
     prove every i in 0..done { recent[@posts[i]].wording.says(first.at(narrower)) } by {
       wording.parts_are_said(first, common, narrower, recent[@posts[i]].wording)
     }

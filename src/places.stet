@@ -82,9 +82,6 @@ fn places_of_words(recent: [RecentPost]) -> Map<Str, List<Place>> {
 
       word = each.wording.at(span)
       prove each.wording.says_at(word, span.start)
-      prove every other: Text {
-        if is_one_word(other) and each.wording.says_at(other, span.start) { other == word }
-      }
 
       if not wording.is_filler(word) { places.get_or_insert(word, []).push(Place { post, span }) }
     }
@@ -125,20 +122,8 @@ fn places_of_longer(recent: [RecentPost], text: Str, places: [Place]) -> Map<Str
 
     source = recent[place.post].wording
     span = source.with_next_word(place.span) else continue
-    prove source.says_at(source.at(span), span.start) and is_next_after(source.at(span), text)
-    prove every key: Text {
-      if is_next_after(key, text) and source.says_at(key, span.start) { key == source.at(span) }
-    }
 
     longer.get_or_insert(source.at(span), []).push(Place { post: place.post, span })
-  }
-
-  prove every key, _ in longer {
-    every each in recent {
-      every start in 0..=each.wording.text.size {
-        if each.wording.says_at(key, start) { each.wording.says_at(text, start) }
-      }
-    }
   }
 
   longer

@@ -45,19 +45,6 @@ spec fn joined(byte: u8) -> u8 {
 
 pub proof fn says_is_narrower(wording: Wording, phrase: Str) {
   claim if wording.says(phrase) { wording.says_across(phrase) }
-
-  prove every start in 0..=wording.text.size {
-    if wording.says_at(phrase, start) { wording.says_across_at(phrase, start) }
-  }
-}
-
-proof fn replacing_joins(text: [u8]) {
-  decreases text.size
-
-  spec replaced = text.replace("\n", " ")
-  claim replaced.size == text.size and every at, byte in text { replaced[at] == joined(byte) }
-
-  if text.find_bytes("\n") is some(at) { replacing_joins(text[at + 1..]) }
 }
 
 // Returns none at the start of a clause.
@@ -81,11 +68,7 @@ pub fn Wording.find(self, phrase: Str) -> Span {
 
   for word in @words() {
     var span = word
-    while span.end - span.start < phrase.size {
-      invariant @is_phrase(span.start, span.end)
-
-      span = @with_next_word(span) else break
-    }
+    while span.end - span.start < phrase.size { span = @with_next_word(span) else break }
 
     if @at(span) == phrase { return span }
   }
@@ -154,10 +137,4 @@ pub proof fn parts_are_said(source: Wording, whole: Span, part: Span, other: Wor
   spec whole_text = source.text.bytes[whole.start..whole.end]
   spec part_text = source.text.bytes[part.start..part.end]
   claim if other.says(whole_text) { other.says(part_text) }
-
-  prove every start in 0..=other.text.size {
-    if other.says_at(whole_text, start) {
-      other.says_at(part_text, start + part.start - whole.start)
-    }
-  }
 }

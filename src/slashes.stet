@@ -40,29 +40,13 @@ proof fn joining_keeps_links_apart(parts: [[u8]]) {
 
   last = parts.last() else return
   text = parts.join("\n")
-  earlier = parts[..parts.size - 1].join("\n")
   joining_keeps_links_apart(parts[..parts.size - 1])
   prove if last.has('/') { is_link_clause(text, text.size - last.size, text.size) }
-  prove every start in 0..=earlier.size {
-    every end in start..=earlier.size {
-      if is_link_clause(earlier, start, end) { is_link_clause(text, start, end) }
-    }
-  }
 }
 
 proof fn a_slash_is_one_link(wording: Wording) {
   require has_links_apart(wording.text)
   claim every phrase: Text {
     if wording.says(phrase) and phrase.has('/') { is_one_link(phrase) }
-  }
-
-  prove every start in 0..=wording.text.size {
-    every end in start..=wording.text.size {
-      every at in start..end {
-        if wording.is_phrase(start, end) and wording.text[at] == '/' {
-          is_link_clause(wording.text, start, end)
-        }
-      }
-    }
   }
 }

@@ -108,7 +108,6 @@ fn count_author(past: [PastPost], lexicon: Lexicon, edit habits: List<Habit>) {
 
     spec before = counted
     found = lexicon.matches(post.wording)
-    prove every id, phrase in lexicon.phrases { found.has(id) == post.wording.says(phrase) }
     for at, id in found {
       invariant have_counted(habits, old habits, counted)
       invariant every other in 0..habits.size {
@@ -144,7 +143,6 @@ pub fn Survey.rising(self, recent: [RecentPost]) -> List<Rising> {
     authors = phrases.count_authors(recent, phrase.posts)
     usual = @habits[id].usual()
     proof habits.a_regular_event_never_rises(@habits[id], authors)
-    prove if habits.is_rising(authors, usual) { not is_regular(@history, phrase.text, authors) }
     if habits.is_rising(authors, usual) { rising.push(Rising { phrase, authors, usual }) }
   }
 

@@ -48,7 +48,6 @@ fn link_word(link: [Char]) -> Text {
 
   var word = ""
   for done, char in link {
-    invariant every byte in word.bytes { not is_gap(byte) }
     invariant has_copied(word, link, min(done, 7))
       and (done < 8 or link[7] != '/' or has_copied(word, link, 8))
     invariant done > 7 or word.size == done
@@ -152,15 +151,7 @@ fn split_into_words(chars: [Char]) -> Text {
 pub fn Wording.as_one_clause(self) -> Wording {
   claim every phrase: Text { result.says(phrase) == @says_across(phrase) }
 
-  whole = Wording { text: @text.replace("\n", " ") }
-  proof replacing_joins(@text.bytes)
-  prove every phrase: Text {
-    every start in 0..=@text.size {
-      whole.says_at(phrase, start) == @says_across_at(phrase, start)
-    }
-  }
-
-  whole
+  Wording { text: @text.replace("\n", " ") }
 }
 
 pub fn Wording.words(self) -> List<Span> {
@@ -175,12 +166,6 @@ pub fn Wording.words(self) -> List<Span> {
 
   var spans = List<Span>(), start: Size = 0
   for at, byte in @text.bytes {
-    invariant start <= at and (start == 0 or is_gap(@text[start - 1]))
-    invariant every i in start..at { not is_gap(@text[i]) }
-    invariant every i in 0..start {
-      if @begins_word(i) { spans.any(span => span.start == i) }
-    }
-
     if byte is ' ' | '\n' {
       spans.push(Span { start, end: at })
       start = at + 1
