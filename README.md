@@ -76,22 +76,50 @@ Posts from a release that split links up are converted as the server starts, at 
 million that have a link. Going back to such a release then takes a backup.
 
 ## What's proved, and what's only tested
-Proved, assuming that the library's store and sign-in work:
-- A topic's count is the number of different authors among its posts, and none of those posts is
-  older than its earliest. Finding a phrase's posts is only tested.
-- No phrase in a reader's topics is part of another that has the same posts. A link is one word, so
-  what's spelled out inside it isn't a part of it.
-- A reader's circle has only current members whom they follow and haven't muted, with no block
-  either way. A post for approved readers is only opened for them and its author. That topics draw
-  on just that circle, and on all of it, is only tested.
-- A phrase is under the threshold for rising if at least half as many authors used it yesterday, a
-  week ago, or on this weekday in two of the three weeks before that. Counting those authors, and
-  holding each topic to the threshold, are only tested.
-- No route changes another member's posts, lists or muted phrases, except to take someone who has
-  left off those lists. Only a moderator or the admin changes what's suppressed.
+The proofs assume that the library's store and sign-in work, and that no two members have one name.
+src/findings.stet has the main claims about topics.
 
-Only tested: that deleted posts, and those with muted or suppressed phrases, count for nothing; how
-text is split into words and links, and that a link's pieces count for nothing; ranking, joining and
-the choice of a representative; who may appoint moderators; and that saved posts survive crashes and
-the upgrade. The tests compare the server with a plain model, and run 30,000 posts through the built
-program. Quotas are checked on every change.
+**Proved**
+- **Which posts count.** A post counts toward a reader's topics and habits only if it's still stored,
+  they may read it, it has no phrase that they've muted or that's suppressed, and it's by a current
+  member whom they follow and haven't muted, with no block either way. Every such post is counted in
+  its period, provided that the store gives all of an author's posts from a time on, which is only
+  tested.
+- **Counts.** A topic's count is the number of different authors of the recent posts that count and
+  contain its phrase, as whole words of one clause. Its two posts are among those, and none of those
+  is older than its earliest.
+- **Rising.** A topic has at least three more authors than twice its `usual_authors`. No phrase is
+  shown, even as a related one, if at least half as many of the circle used it yesterday, a week ago,
+  or on this weekday in two of the three weeks before that. The exact value of `usual_authors` is only
+  tested.
+- **Fragments.** No phrase in a reader's topics is part of another that the same posts contain. A
+  single link has no parts, and nothing else is let off.
+- **Muting and suppression.** Such a phrase is never shown, by itself or inside a longer phrase. It's
+  found across punctuation, and in the pieces that were saved with a link. A new post's pieces have
+  every phrase that's in its text once its links are split up.
+- **Links.** When a text is split, a phrase with a slash is one word that begins with `http://` or
+  `https://`, so no phrase runs into a link or out of it.
+- **Reading.** A post for approved readers is only opened for them and its author, and no post is
+  opened across a block. The compiler checks that there's no other way to open one.
+- **Changing.** No route changes another member's posts, lists or muted phrases, except to take
+  someone who has left off those lists. Only a moderator or the admin changes what's suppressed, and
+  only the admin appoints or dismisses a moderator.
+
+**Only tested**
+- How text becomes words: folding, and where a word, a clause or a link begins and ends, in a post
+  or in a phrase that's muted or suppressed. The proofs are about the words that were saved, and stop
+  before a phrase is written back out for people.
+- That every rising phrase is found, and then ranking, joining, which fragments give way, how far a
+  phrase is widened, and the choice of a representative. The proofs would allow a reply with no topics.
+- That each route passes on its real caller, and sends what was worked out.
+- That nobody can tell from a reply that there's a post which they may not read, or whom and what
+  another member has muted. The tests don't compare how long a reply takes. They also leave out
+  writes in the same millisecond, where a gap between two posts' ids can show that something else
+  was saved, though not what or by whom.
+- That saved posts survive crashes, and that the upgrade gives old posts the right words and pieces.
+
+The tests compare the server with two plain models. One has follows, blocks, approvals and deletions,
+and the other has long phrases with habits, links, muting and suppression. They also run 30,000 posts
+through the built program.
+
+**Checked at run time:** the quotas, on every change.
