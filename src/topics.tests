@@ -20,6 +20,14 @@ test "the overlapping parts of a quotation are joined into the whole" {
   expect shown(["a: that is {quotation} to me", "b c: so it is {quotation}"]) == ["{quotation} 3"]
 }
 
+test "a saying is shown whole, even if someone says a part of it first" {
+  news = "earthquake has just been in lisbon"
+  expect shown(["a: earthquake! {news}", "b c: {news}"]) == ["{news} 3"]
+
+  chant = "we want fair pay and we want it today"
+  expect shown(["a b c: fair pay and we want... {chant}"]) == ["{chant} 3"]
+}
+
 test "overlapping phrases in mostly the same posts are one topic" {
   lines = ["a b: solar eclipse glasses", "c d: solar eclipse", "e: eclipse glasses"]
   expect shown(lines).size == 1
