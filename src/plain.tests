@@ -88,33 +88,10 @@ fn Found.gives_way_to(self, longer: [Found]) -> Bool {
     and not @rises_in(outside(rest, second.posts))
 }
 
-// Returns the words before and after the phrase's first use in the post.
-fn Said.around(self, phrase: [Text]) -> (List<Text>, List<Text>) {
-  for clause in @clauses {
-    for start in 0..clause.size {
-      if clause[start..].first_items(phrase.size) == phrase {
-        return (copy clause[..start], copy clause[start + phrase.size..])
-      }
-    }
-  }
-
-  panic("the post has the phrase")
-}
-
 fn Found.widened(self) -> Found {
-  sides = @posts.map(post => post.around(@words))
-  var (before, after) = copy sides[0]
-  while not sides.all(side => side.0.last_items(before.size) == before)
-      or (before.first() is some(word) and is_filler(word)) {
-    _ = before.remove(0)
-  }
-
-  while not sides.all(side => side.1.first_items(after.size) == after)
-      or (after.last() is some(word) and is_filler(word)) {
-    _ = after.pop()
-  }
-
-  Found { ..self, words: before + @words + after }
+  wholes = runs_in(@posts[0]).filter(run => has_run(run, @words) and saying(@posts, run) == @posts)
+  words = wholes.min_by(run => (-run.size, run.join(" "))) else panic("a phrase is a run")
+  Found { ..self, words }
 }
 
 fn Found.spells_out(self, part: Found) -> Bool {

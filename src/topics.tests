@@ -1,3 +1,4 @@
+import random
 import ./circle { recent_posts }
 import ./survey { Survey }
 
@@ -92,6 +93,7 @@ test "the earliest post is found by its time and then its id, in any order" {
 type Token = Int where 0 <= it < 6
 type Line { authors: u8, tokens: List<Token> }
 const tokens: List<Text> = ["red", "panda", "bred", "zoo", "the", ","]
+const comma: Token = 5
 
 // Each of the low six bits of a line's `authors` stands for one of them.
 fn generated(lines: [Line]) -> List<RecentPost> {
@@ -135,6 +137,45 @@ test "every topic is true of the posts, and no fragment is shown for the same on
   })
 
   expect found.is_empty() == not is_anything_shared
+}
+
+// Returns the runs of a post's words that could be shown, whatever their length.
+fn runs_of(post: RecentPost) -> List<Text> {
+  post.text.split(',').list().flat_map(clause => {
+    whole = Phrase { text: clause.trim(), posts: [] }
+    (whole.fragments() + [whole.text]).filter(run => {
+      not run.is_empty() and not run.starts_with("the") and not run.ends_with("the")
+    })
+  })
+}
+
+// Each author posts one saying, with parts of it before and after. They're drawn from a seed, since
+// lists that are generated freely seldom repeat several words.
+fn echoing(seed: u64) -> List<RecentPost> {
+  var rng = random.new(seed), lines = List<Line>()
+  saying = List.filled_by(1 + rng.below(9), _ => Token(rng.below(5)))
+  for author in 0..3 + rng.below(3) {
+    var clauses = List.filled_by(rng.below(3), _ => {
+      copy saying[rng.below(saying.size)..].first_items(1 + rng.below(5))
+    })
+
+    clauses.insert(rng.below(clauses.size + 1), saying)
+    lines.push(Line { authors: u8(1 << author), tokens: clauses.join([comma]) })
+  }
+
+  generated(lines)
+}
+
+test "no phrase is shown if all of its posts have a longer one around it" (seed: u64) {
+  recent = echoing(seed)
+  for phrase in topics_in(recent).flat_map(topic => topic.phrases) {
+    posts = posts_saying(recent, phrase.text)
+    for run in runs_of(posts[0]) {
+      if run != phrase.text and " {run} ".contains(" {phrase.text} ") {
+        expect posts_saying(posts, run) != posts
+      }
+    }
+  }
 }
 
 // Everything about the topics that a reader is sent.
