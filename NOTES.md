@@ -48,6 +48,8 @@ None.
   Each has up to three related phrases. Its count and its two posts come from its main phrase alone.
 - A fragment gives way to a longer phrase that has three quarters of its authors. A single word also
   gives way if it only rises inside two phrases that have no other word in common.
+- A phrase is shown as the longest one around it that all of its posts have, by words and then
+  alphabetically.
 - For a phrase of more than four words, `usual_authors` is that of the part by which it was found.
 - A member may keep 100 posts from any 24 hours and 100,000 in all, follow 1,000 members, have 50,000
   on all their lists, and mute 1,000 phrases. 10,000 phrases may be suppressed. Past a quota, the

@@ -119,8 +119,7 @@ fn grow(
   prove Phrase { text, posts }.is_true_of(recent)
   if posts.size < min_authors or count_authors(recent, posts) < min_authors { return }
 
-  last_word = text.cut_last(' ').1 else text
-  if not wording.is_filler(last_word) { found.push(Phrase { text, posts }) }
+  if not ends_with_filler(text) { found.push(Phrase { text, posts }) }
   if word_count == max_words { return }
 
   next = places_of_longer(recent, text, places)
@@ -138,38 +137,46 @@ fn grow(
   }
 }
 
-// Returns the phrase along with the words that surround it in every one of its posts, so that a
-// quotation is shown whole.
+// Returns the longest phrase around this one that all of its posts have, so that a quotation is
+// shown whole. A post may use the phrase several times, and any of those may be the one.
 pub fn Phrase.widened(self, recent: [RecentPost]) -> Phrase {
   claim result.posts == @posts
   claim if @is_true_of(recent) { result.is_true_of(recent) }
   claim result.includes(self)
 
   first = recent[@posts[0]].wording
-  core = first.find(@text)
-  var common = first.shared_around(core, Span { start: 0, end: first.text.size }, first, core)
-  for done, post in @posts {
-    invariant every i in 0..done { recent[@posts[i]].wording.says(first.at(common)) }
+  var widest = copy self, most_words = @word_count()
+  for word in first.words() {
+    invariant widest.posts == @posts and widest.includes(self)
+    invariant if @is_true_of(recent) { widest.is_true_of(recent) }
 
-    other = recent[post].wording
-    narrower = first.shared_around(core, common, other, other.find(@text))
+    core = first.find(@text, from: word.start) else break
+    if wording.is_filler(first.at(word)) { continue }
+    for added, run in first.runs_from(word) {
+      invariant widest.posts == @posts and widest.includes(self)
+      invariant if @is_true_of(recent) { widest.is_true_of(recent) }
 
-    // The earlier posts had the wider phrase, so they have this part of it.
-    prove every i in 0..done { recent[@posts[i]].wording.says(first.at(narrower)) } by {
-      wording.parts_are_said(first, common, narrower, recent[@posts[i]].wording)
+      (text, words) = (first.at(run), added + 1)
+      is_wider = (-words, text) < (-most_words, widest.text[..])
+      if run.end < core.end or not is_wider or ends_with_filler(text) { continue }
+
+      // A post that lacks this run lacks the longer ones too.
+      if @posts.any(post => recent[post].wording.find(text) is none) { break }
+
+      prove every other: Wording {
+        if other.says(text) { other.says(@text) }
+      } by {
+        wording.parts_are_said(first, run, core, other)
+      }
+
+      (widest.text, most_words) = (text, words)
     }
-
-    common = narrower
   }
 
-  prove every other: Wording {
-    if other.says(first.at(common)) { other.says(@text) }
-  } by {
-    wording.parts_are_said(first, common, core, other)
-  }
-
-  Phrase { text: first.at(common), posts: @posts }
+  widest
 }
+
+fn ends_with_filler(phrase: Str) -> Bool { wording.is_filler(phrase.cut_last(' ').1 else phrase) }
 
 // Whether any post that has this phrase, recent or not, has the other one too.
 pub spec fn Phrase.includes(self, part: Phrase) -> Bool {

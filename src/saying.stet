@@ -1,4 +1,4 @@
-// What it means for a wording to say a phrase, and how to find the words around one.
+// What it means for a wording to say a phrase, and how to find one.
 part of wording
 
 pub spec fn is_gap(byte: u8) -> Bool { byte == ' ' or byte == '\n' }
@@ -47,87 +47,44 @@ pub proof fn says_is_narrower(wording: Wording, phrase: Str) {
   claim if wording.says(phrase) { wording.says_across(phrase) }
 }
 
-// Returns none at the start of a clause.
-fn Wording.with_previous_word(self, span: Span) -> Span? {
-  claim if result is some(longer) {
-    longer.end == span.end
-      and longer.start < span.start
-      and @begins_word(longer.start)
-      and every at in longer.start..span.start { @text[at] != '\n' }
+// Returns the first use of a phrase that begins at `from` or later.
+pub fn Wording.find(self, phrase: Str, from: Size = 0) -> Span? {
+  claim if result is some(span) {
+    from <= span.start and @says_at(phrase, span.start) and span.end == span.start + phrase.size
   }
 
-  if @text.get(span.start - 1) != some(' ') { return none }
-  var start = span.start - 1
-  while start > 0 and @text[start - 1] is not ' ' | '\n' { start -= 1 }
-  Span { start, end: span.end }
+  claim if result is none {
+    every start in from..=@text.size { not @says_at(phrase, start) }
+  }
+
+  if @text.is_empty() or phrase.has('\n') { return none }
+  for start in from..=@text.size - phrase.size {
+    end = start + phrase.size
+    if (start == 0 or @text[start - 1] is ' ' | '\n')
+        and (end == @text.size or @text[end] is ' ' | '\n')
+        and @text.bytes[start..end] == phrase.bytes {
+      return Span { start, end }
+    }
+  }
+
+  none
 }
 
-// Returns the first use of a phrase that it's known to have.
-pub fn Wording.find(self, phrase: Str) -> Span {
-  claim @says_at(phrase, result.start) and result.end == result.start + phrase.size
+// Returns the phrases that begin with this word, each a word longer than the last.
+pub fn Wording.runs_from(self, word: Span) -> List<Span> {
+  proved require @is_phrase(word.start, word.end)
+  claim every run in result { run.start == word.start and @is_phrase(run.start, run.end) }
 
-  for word in @words() {
-    var span = word
-    while span.end - span.start < phrase.size { span = @with_next_word(span) else break }
-
-    if @at(span) == phrase { return span }
+  var runs: List<Span> = [word], run = word
+  while @with_next_word(run) is some(longer) {
+    run = longer
+    runs.push(run)
   }
 
-  panic("a phrase is in each of its posts")
+  runs
 }
 
 pub spec fn Span.covers(self, inner: Span) -> Bool { @start <= inner.start and inner.end <= @end }
-
-// Whether both have the same phrase at these places.
-spec fn Wording.agrees_with(self, mine: Span, other: Wording, theirs: Span) -> Bool {
-  @is_phrase(mine.start, mine.end)
-    and other.says_at(@text.bytes[mine.start..mine.end], theirs.start)
-    and theirs.end - theirs.start == mine.end - mine.start
-}
-
-// Takes a phrase's place in each of two wordings, and adds the words that both have around it, as
-// far as `limit` allows. It adds no filler at either end.
-pub fn Wording.shared_around(self, mine: Span, limit: Span, other: Wording, theirs: Span) -> Span {
-  proved require @agrees_with(mine, other, theirs) and limit.covers(mine)
-  claim @is_phrase(result.start, result.end) and result.covers(mine) and limit.covers(result)
-  claim other.says(@text.bytes[result.start..result.end])
-
-  var kept = (mine, theirs)
-  for side in Side.all {
-    invariant @agrees_with(kept.0, other, kept.1) and kept.0.covers(mine) and limit.covers(kept.0)
-
-    var (here, there) = kept
-    while @step(here, side) is some((longer, word))
-        and other.step(there, side) is some((their_longer, their_word))
-        and word == their_word
-        and limit.start <= longer.start
-        and longer.end <= limit.end {
-      invariant @agrees_with(kept.0, other, kept.1) and kept.0.covers(mine) and limit.covers(kept.0)
-      invariant @agrees_with(here, other, there) and here.covers(mine)
-
-      (here, there) = (longer, their_longer)
-      if not is_filler(word) { kept = (here, there) }
-    }
-  }
-
-  kept.0
-}
-
-type Side = before | after
-
-// Returns the span with one more word on that side, and the word.
-fn Wording.step(self, span: Span, side: Side) -> (Span, Str)? {
-  match side {
-    :before => {
-      longer = try @with_previous_word(span)
-      (longer, @text[longer.start..span.start - 1])
-    }
-    :after => {
-      longer = try @with_next_word(span)
-      (longer, @text[span.end + 1..longer.end])
-    }
-  }
-}
 
 // Whoever says a phrase says each run of its words.
 pub proof fn parts_are_said(source: Wording, whole: Span, part: Span, other: Wording) {

@@ -25,7 +25,7 @@ test "a saying is shown whole, even if someone says a part of it first" {
   news = "earthquake has just been in lisbon"
   expect shown(["a: earthquake! {news}", "b c: {news}"]) == ["{news} 3"]
 
-  chant = "we want fair pay and we want it today"
+  chant = "workers want fair pay and we want it today"
   expect shown(["a b c: fair pay and we want... {chant}"]) == ["{chant} 3"]
 }
 
@@ -170,11 +170,11 @@ test "no phrase is shown if all of its posts have a longer one around it" (seed:
   recent = echoing(seed)
   for phrase in topics_in(recent).flat_map(topic => topic.phrases) {
     posts = posts_saying(recent, phrase.text)
-    for run in runs_of(posts[0]) {
-      if run != phrase.text and " {run} ".contains(" {phrase.text} ") {
-        expect posts_saying(posts, run) != posts
-      }
-    }
+    around = runs_of(posts[0]).filter(run => {
+      " {run} ".contains(" {phrase.text} ") and posts_saying(posts, run) == posts
+    })
+
+    expect Set.of(around).keys() == [phrase.text]
   }
 }
 
