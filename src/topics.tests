@@ -52,6 +52,11 @@ test "one event is one topic, however many wordings it spreads in" {
     == ["solar eclipse + solar eclipse glasses + total solar eclipse 6"]
 }
 
+test "a word isn't a fragment of another that has its letters" {
+  expect shown(["a b c: rain, ukraine"]) == ["rain + ukraine 3"]
+  expect shown(["a b c: ukraine ceasefire, ai"]) == ["ukraine ceasefire + ai 3"]
+}
+
 test "a word or a link isn't a fragment of a link that spells it out" {
   expect shown(["a b c: cars https://a.example/cars"]) == ["cars + https://a.example/cars 3"]
   expect shown(["a b c: https://a.example https://a.example/cars"])
