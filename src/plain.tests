@@ -94,12 +94,8 @@ fn Found.widened(self) -> Found {
   Found { ..self, words }
 }
 
-fn Found.spells_out(self, part: Found) -> Bool {
-  if @text().starts_with("https://") { @words == part.words } else { @text().contains(part.text()) }
-}
-
 fn Found.repeats(self, other: Found) -> Bool {
-  @posts == other.posts and (@spells_out(other) or other.spells_out(self))
+  @posts == other.posts and (has_run(@words, other.words) or has_run(other.words, @words))
 }
 
 fn representative_of(posts: [Said]) -> Text {

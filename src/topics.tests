@@ -144,6 +144,18 @@ test "every topic is true of the posts, and no fragment is shown for the same on
   expect found.is_empty() == not is_anything_shared
 }
 
+test "while there's room, every rising phrase is shown, by itself or as words of a longer one" (
+  lines: List<Line>,
+) {
+  recent = generated(lines)
+  found = topics_in(recent)
+  if found.size == 5 or found.any(topic => topic.phrases.size == 4) { return }
+  all = found.flat_map(topic => topic.phrases.map(phrase => " {phrase.text} "))
+  for each in Survey(recent).rising(recent) {
+    expect all.any(phrase => phrase.contains(" {each.phrase.text} "))
+  }
+}
+
 // Returns the runs of a post's words that could be shown, whatever their length.
 fn runs_of(post: RecentPost) -> List<Text> {
   post.text.split(',').list().flat_map(clause => {
