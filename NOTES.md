@@ -36,9 +36,8 @@ None.
   is. It keeps the accents on its last letter.
 - A link cuts off a word that it's typed against. So muting or suppressing "insult" covers
   "insulthttps://a.example", where it could otherwise be a topic.
-- A word isn't a fragment of a link that spells it out, so both can be shown for the same posts.
-  Other phrases are compared by their letters, so only one of "red" and "bred" is shown for the same
-  posts.
+- A fragment is a run of whole words. So "rain" is no fragment of "Ukraine", or of a link that spells
+  it out, and both can be shown for the same posts.
 - A phrase can't begin or end with a common English word. Other languages have no such list, so
   their common words may rise in a circle's first day. In scripts that have no spaces, such as
   Chinese and Thai, each letter counts as a word.

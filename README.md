@@ -92,8 +92,8 @@ src/findings.stet has the main claims about topics.
   shown, even as a related one, if at least half as many of the circle used it yesterday, a week ago,
   or on this weekday in two of the three weeks before that. The exact value of `usual_authors` is only
   tested.
-- **Fragments.** No phrase in a reader's topics is part of another that the same posts contain. A
-  single link has no parts, and nothing else is let off.
+- **Fragments.** No phrase in a reader's topics is a run of another's words, if the same posts
+  contain both.
 - **Muting and suppression.** Such a phrase is never shown, by itself or inside a longer phrase. It's
   found across punctuation, and in the pieces that were saved with a link. A new post's pieces have
   every phrase that's in its text once its links are split up.

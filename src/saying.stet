@@ -70,6 +70,15 @@ pub fn Wording.find(self, phrase: Str, from: Size = 0) -> Span? {
   none
 }
 
+// Whether one phrase is a run of the other's words. Having its letters isn't enough.
+pub spec fn is_part_of(part: Str, whole: Str) -> Bool { Wording { text: whole }.says(part) }
+
+pub fn has_part(whole: Str, part: Str) -> Bool {
+  claim result == is_part_of(part, whole)
+
+  Wording { text: whole }.find(part) is not none
+}
+
 // Returns the phrases that begin with this word, each a word longer than the last.
 pub fn Wording.runs_from(self, word: Span) -> List<Span> {
   proved require @is_phrase(word.start, word.end)

@@ -1,7 +1,7 @@
 // Joins rising phrases into topics, and picks the posts that present each one.
 import ./phrases { Phrase, RecentPost }
 import ./survey { Rising }
-import ./wording
+import ./wording { has_part }
 
 const max_topics = 5
 const max_phrases_per_topic = 4
@@ -57,20 +57,15 @@ pub spec fn Topic.comes_from(self, rising: [Rising], recent: [RecentPost]) -> Bo
   }
 }
 
-// No phrase is part of another that has the same posts, in its own topic or any other. A link
-// has no parts but itself.
+// No phrase is part of another that has the same posts, in its own topic or any other.
 pub spec fn has_no_fragments(topics: [Topic]) -> Bool {
   every a, topic in topics {
     every i, whole in topic.phrases {
       every b, other in topics {
         every j, part in other.phrases {
-          is_part = if wording.is_one_link(whole.text) {
-            whole.text == part.text
-          } else {
-            whole.text.contains(part.text)
+          if (a != b or i != j) and wording.is_part_of(part.text, whole.text) {
+            whole.posts != part.posts
           }
-
-          if (a != b or i != j) and is_part { whole.posts != part.posts }
         }
       }
     }
@@ -86,13 +81,8 @@ fn is_mostly_in(recent: [RecentPost], rising: Rising, posts: Set<Size>) -> Bool 
 fn is_shown(topics: [Topic], phrase: Phrase) -> Bool {
   topics.any(topic => topic.phrases.any(shown => {
     shown.posts == phrase.posts
-      and (covers(shown.text, phrase.text) or covers(phrase.text, shown.text))
+      and (has_part(shown.text, phrase.text) or has_part(phrase.text, shown.text))
   }))
-}
-
-// A word that happens to be spelled out inside a link isn't a fragment of it.
-fn covers(whole: Str, part: Str) -> Bool {
-  if wording.is_link(whole) { whole == part } else { whole.contains(part) }
 }
 
 pub fn Topic.authors(self, recent: [RecentPost]) -> Size {

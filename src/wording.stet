@@ -85,14 +85,6 @@ pub spec fn is_one_link(text: [u8]) -> Bool {
     and every byte in text { not is_gap(byte) }
 }
 
-pub fn is_link(phrase: Str) -> Bool {
-  claim result == is_one_link(phrase)
-
-  (phrase.starts_with("http://") or phrase.starts_with("https://"))
-    and not phrase.has(' ')
-    and not phrase.has('\n')
-}
-
 // Each run but the last ends with its only white space.
 fn cut_after_spaces(typed: Str) -> List<Str> {
   var runs = List<Str>(), start = 0
