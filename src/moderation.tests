@@ -29,6 +29,22 @@ test "a suppressed phrase leaves everyone's topics along with its fragments, unt
   })
 }
 
+test "a sign that's typed against a muted or suppressed phrase doesn't get it through"
+    with scenarios {
+  text = each("Squid Game™ finale", "ℹ\u{fe0f}Squid Game", "1\u{fe0f}\u{20e3}Squid Game")
+  with_server(() => {
+    (reader, authors) = reader_of(["ann", "bo", "cy"])
+    for author in authors { _ = post(author, text) }
+    if each(true, false) {
+      put(reader, "/muted-phrases/squid%20game")
+    } else {
+      put(log_in("admin"), "/suppressed-phrases/squid%20game")
+    }
+
+    expect topics_of(reader) == []
+  })
+}
+
 test "only moderators suppress phrases, and only an admin appoints them" with scenarios {
   with_server(() => {
     (admin, mo, bo) = (log_in("admin"), sign_up("mo"), sign_up("bo"))

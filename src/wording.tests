@@ -13,6 +13,14 @@ test "punctuation ends a clause, but a hyphen, a hash or a quote doesn't" {
   expect of("?! 🌞") == ""
 }
 
+test "a sign ends a clause too, even if Unicode spells it with letters" {
+  expect of("Squid Game™ finale") == "squid game\nfinale"
+  expect of("1\u{fe0f}\u{20e3} wake 2\u{20e3} eat") == "wake\neat"
+  expect of("1½ hours") == "1\nhours"
+  expect of("محمدﷺ") == "محمد"
+  expect of("ⓈⓊⓂⓄ CO₂ ﬁnal Ⅶ") == "sumo co2 final vii"
+}
+
 test "contractions and numbers stay whole, and a possessive is split off" {
   expect of("Don’t miss Lisbon's 6.5, o'shea") == "don't miss lisbon 's 6.5\no'shea"
   expect display(of("St Patrick's Day")) == "st patrick's day"
