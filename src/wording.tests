@@ -21,6 +21,31 @@ test "a sign ends a clause too, even if Unicode spells it with letters" {
   expect of("ⓈⓊⓂⓄ CO₂ ﬁnal Ⅶ") == "sumo co2 final vii"
 }
 
+fn chars_with(property: Str) -> List<Char> {
+  ranges = unicode.property_ranges(property) else panic("there's such a property")
+  ranges.chunks(2).list().flat_map(range => {
+    List.filled_by(range[1] - range[0] + 1, at => Char.of(u32(range[0] + at)) else panic("a char"))
+  })
+}
+
+test "every emoji ends a clause, and is no word" {
+  emoji = chars_with("Emoji").map(char => {
+    if char is '0'..='9' | '#' | '*' { "{char}\u{fe0f}\u{20e3}" } else { "{char}\u{fe0f}" }
+  })
+
+  expect emoji.filter(each => of("x{each}y") != "x\ny") == []
+}
+
+test "no symbol changes the words beside it, unless it's one letter or digit in another style" {
+  symbols = ["Symbol", "Punctuation", "Other_Number"].flat_map(kind => chars_with(kind))
+  unstyled = symbols.filter(char => {
+    plain = unicode.nfkc("{char}").char_list()
+    not (plain.size == 1 and (unicode.is_letter(plain[0]) or plain[0].is_digit()))
+  })
+
+  expect unstyled.filter(char => of("x{char} {char}y").words().list() != ["x", "y"]) == []
+}
+
 test "contractions and numbers stay whole, and a possessive is split off" {
   expect of("Don’t miss Lisbon's 6.5, o'shea") == "don't miss lisbon 's 6.5\no'shea"
   expect display(of("St Patrick's Day")) == "st patrick's day"
