@@ -32,6 +32,9 @@ None.
   count, and so do endings: suppressing "insult" doesn't cover "insults".
 - Punctuation and emoji end a phrase, apart from hyphens, quotes, `_`, `*`, `#` and `@`. A muted or
   suppressed phrase is found even across them. It needs a word, and may take 200 bytes.
+- An emoji such as ℹ️ or 1️⃣ is no word, and nor is a sign for several characters, such as ™ or ½. In a
+  topic's link it's shown as U+FFFD. A muted or suppressed phrase is also found with such signs
+  spelled out, so "insult" covers "ℹ️nsult".
 - A link is found and shown with case, styled letters and invisible characters ignored, as any word
   is. It keeps the accents on its last letter.
 - A link cuts off a word that it's typed against. So muting or suppressing "insult" covers

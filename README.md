@@ -23,6 +23,10 @@ The reply has `topics`, strongest first. Each has its `phrase`, the `related` ph
 joined to it, how many `authors` used the phrase, its `usual_authors`, and two posts:
 `representative` and `earliest`.
 
+Posts that an earlier release saved are converted as the server starts. That takes about 3 s for each
+million, and 30 s for each million that have to be split into words again, for a link or a sign such
+as ™. Going back to that release then takes a backup.
+
 ## Routes
 All but `/join`, `/login` and `/healthz` need a bearer token. A list has `items` and `next`, and takes
 `?limit=` and `?from=`, which is the `next` of the page before.
@@ -72,9 +76,6 @@ percent-encode the result. For `https://news.example/2027/cars?page=2`:
 A moderator does the same under `/suppressed-phrases`. That covers every post with those words in a
 row, such as one with a longer link. If a link is over a phrase's 200 bytes, use a telling part of it.
 
-Posts from a release that split links up are converted as the server starts, at about 30 s for each
-million that have a link. Going back to such a release then takes a backup.
-
 ## What's proved, and what's only tested
 The proofs assume that the library's store and sign-in work, and that no two members have one name.
 src/findings.stet has the main claims about topics.
@@ -116,7 +117,7 @@ src/findings.stet has the main claims about topics.
   another member has muted. The tests don't compare how long a reply takes. They also leave out
   writes in the same millisecond, where a gap between two posts' ids can show that something else
   was saved, though not what or by whom.
-- That saved posts survive crashes, and that the upgrade gives old posts the right words and pieces.
+- That saved posts survive crashes, and that the upgrades give old posts the right words and pieces.
 
 The tests compare the server with two plain models. One has follows, blocks, approvals and deletions,
 and the other has long phrases with habits, links, muting and suppression. They also run 30,000 posts

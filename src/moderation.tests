@@ -31,7 +31,12 @@ test "a suppressed phrase leaves everyone's topics along with its fragments, unt
 
 test "a sign that's typed against a muted or suppressed phrase doesn't get it through"
     with scenarios {
-  text = each("Squid Game™ finale", "ℹ\u{fe0f}Squid Game", "1\u{fe0f}\u{20e3}Squid Game")
+  text = each(
+    "Squid Game™ finale",
+    "Squℹ\u{fe0f}d Game",
+    "ℹ\u{fe0f}Squid Game",
+    "1\u{fe0f}\u{20e3}Squid Game",
+  )
   with_server(() => {
     (reader, authors) = reader_of(["ann", "bo", "cy"])
     for author in authors { _ = post(author, text) }

@@ -11,8 +11,9 @@ pub type PostText = Text where 1 <= it.char_count() <= 280, "must have 1 to 280 
 pub type Audience = public | approved
 
 // The wording is kept, since finding one reader's topics reads four weeks of their circle's posts.
-// A post with a link also keeps its `pieces`, where muted and suppressed phrases are looked for.
-// No other module can set a field, so these can't fall out of step with the text.
+// A post with a link or a sign such as ™ also keeps its `pieces`, where muted and suppressed
+// phrases are looked for. No other module can set a field, so these can't fall out of step with the
+// text.
 pub type Post {
   pub readonly text: PostText,
   pub readonly audience: Audience,
@@ -38,16 +39,32 @@ pub fn Post.new(take text: PostText, audience: Audience) -> Post {
   }
 
   wording = Wording(text)
-  Post { pieces: wording.pieces_if_linked(text), wording, text, audience }
+  Post { pieces: wording.pieces(text), wording, text, audience }
 }
 
+// Each upgrade splits only the posts that it may change, which keeps the start quick.
 pub Post is store.Row {
+  version = 3
+
+  fn upgrade(take old: PostV2) -> Post {
+    if wording.has_signs(old.text) { return Post(old.text, old.audience) }
+    Post { text: old.text, audience: old.audience, wording: old.wording, pieces: old.pieces }
+  }
+}
+
+// Its wording has each sign spelled out.
+data PostV2 { text: PostText, audience: Audience, wording: Wording, pieces: Wording? }
+
+pub PostV2 is store.Row {
   version = 2
 
-  // Splitting only the posts that may have a link keeps the start quick.
-  fn upgrade(take old: PostV1) -> Post {
-    if old.wording.text.contains("http") { return Post(old.text, old.audience) }
-    Post { text: old.text, audience: old.audience, wording: old.wording, pieces: none }
+  fn upgrade(take old: PostV1) -> PostV2 {
+    if old.wording.text.contains("http") {
+      Post { text, audience, wording, pieces } = Post(old.text, old.audience)
+      return PostV2 { text, audience, wording, pieces }
+    }
+
+    PostV2 { text: old.text, audience: old.audience, wording: old.wording, pieces: none }
   }
 }
 

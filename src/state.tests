@@ -109,3 +109,9 @@ test "a removed member's rows are deleted in batches, and nobody else's are" {
   expect state.ties.all().keys() == [("bo", "following", "cy")]
   expect state.muted_phrases.all().keys() == [("bo", "0")]
 }
+
+test "a post that was saved with a sign spelled out is split again" {
+  (text, spelled_out) = each(("Squid Game™", "squid gametm"), ("Lunch", "lunch"))
+  saved = PostV2 { text, audience: :approved, wording: Wording(spelled_out), pieces: none }
+  expect Post.upgrade(saved) == Post(text, :approved)
+}

@@ -1,5 +1,5 @@
 // Turns what a member typed into the words that phrases are made of.
-part saying, slashes
+part saying, signs, slashes
 
 import unicode
 import server/store
@@ -22,7 +22,7 @@ pub fn Wording.new(typed: Str) -> Wording {
   for run in cut_after_spaces(typed) {
     invariant every part in parts { is_prose_or_link(part) }
 
-    chars = folded_chars(run)
+    chars = folded_chars(with_plain_signs(run))
     if find_link(chars) is some(link) {
       prose.extend(chars[..link.start])
       parts.push(split_into_words(prose))
@@ -60,24 +60,35 @@ fn link_word(link: [Char]) -> Text {
 
 // The form in which muted and suppressed phrases are kept and looked for: one clause, in which a
 // link is split up like any other text.
-pub fn Wording.in_pieces(typed: Str) -> Wording {
+pub fn Wording.in_pieces(typed: Str) -> Wording { Wording.spelled_out(with_plain_signs(typed)) }
+
+// Like `in_pieces`, except that a sign such as ™ is read as its letters.
+fn Wording.spelled_out(typed: Str) -> Wording {
   Wording { text: split_into_words(folded_chars(typed)) }.as_one_clause()
 }
 
-// Returns the pieces of a text that has this wording, or none if they're just its words. A link
-// cuts off a word that it's typed against, as in "insulthttps://a.example". Topics could show
-// either of the two, so the pieces of that reading follow as a second clause.
-pub fn Wording.pieces_if_linked(self, typed: Str) -> Wording? {
-  claim (result is not none) == @text.has('/')
+// Returns the pieces of a text that has this wording, or none if they're just its words. A text
+// may be read in up to three ways, and each is a clause:
+// - As it was typed.
+// - As topics show it, since a link cuts off a word that it's typed against, as in
+//   "insulthttps://a.example".
+// - With its signs spelled out, as in "ℹ️nsult". A phrase that an earlier release saved may be too.
+pub fn Wording.pieces(self, typed: Str) -> Wording? {
+  claim if @text.has('/') { result is not none }
   claim if result is some(pieces) {
     every phrase: Text {
       if Wording.in_pieces(typed).says(phrase) { pieces.says(phrase) }
     }
   }
 
-  if not @text.has('/') { return none }  // Only a link has a slash.
-  (as_typed, as_shown) = (Wording.in_pieces(typed), Wording.in_pieces(@text))
-  if as_typed == as_shown { as_typed } else { Wording { text: "{as_typed.text}\n{as_shown.text}" } }
+  if not @text.has('/') and not has_signs(typed) { return none }  // Only a link has a slash.
+  as_typed = Wording.in_pieces(typed)
+  var pieces = copy as_typed
+  for other in [Wording.in_pieces(@text), Wording.spelled_out(typed)] {
+    if other != as_typed { pieces = Wording { text: "{pieces.text}\n{other.text}" } }
+  }
+
+  pieces
 }
 
 pub spec fn is_one_link(text: [u8]) -> Bool {

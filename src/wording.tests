@@ -121,12 +121,10 @@ test "a phrase that's shown reads back as the same words" (chosen: List<Piece>) 
   expect of(display(phrase)) == phrase
 }
 
-// Only a post with a link keeps its pieces.
-test "a text with no link has the same words as pieces" (typed: Text) {
+// Only a post with a link or a sign keeps its pieces.
+test "any other text has the same words as pieces" (typed: Text) {
   wording = Wording(typed)
-  if wording.pieces_if_linked(typed) is none {
-    expect wording.as_one_clause() == Wording.in_pieces(typed)
-  }
+  if wording.pieces(typed) is none { expect wording.as_one_clause() == Wording.in_pieces(typed) }
 }
 
 // Text that's freely generated never has a scheme, and seldom has these side by side.
@@ -143,6 +141,8 @@ table Scrap   | typed: Str {
   odd_space   | "\u{2028}"
   dot         | "."
   slash       | "/"
+  sign        | "™"
+  keycap      | "\u{fe0f}\u{20e3}"
   scheme      | "http://"
   wide_scheme | "ＨＴＴＰＳ：\u{ff0f}\u{ff0f}"
 }
@@ -155,18 +155,30 @@ test "whether it's copied from a post or from a topic, a phrase is in the post's
 ) {
   typed = typed_from(scraps)
   wording = Wording(typed)
-  searched = wording.pieces_if_linked(typed) else wording.as_one_clause()
+  searched = wording.pieces(typed) else wording.as_one_clause()
   for copied in [typed] + wording.text.split('\n').map(clause => display(clause)) {
     key = Wording.in_pieces(copied).text
     expect searched.text.split('\n').any(clause => " {clause} ".contains(" {key} "))
   }
 }
 
-// Post.upgrade relies on this to leave most old posts as they are.
-test "the first release's wording is still right, unless it has http in it" (scraps: List<Scrap>) {
+test "a phrase that an earlier release muted or suppressed still covers its post" (
+  scraps: List<Scrap>,
+) {
+  typed = typed_from(scraps)
+  wording = Wording(typed)
+  searched = wording.pieces(typed) else wording.as_one_clause()
+  old_key = split_into_words(folded_chars(typed)).replace("\n", " ")
+  expect searched.text.split('\n').has(old_key)
+}
+
+// The upgrades of Post rely on this to leave most old posts as they are.
+test "the first release's wording is still right, unless there's http or a sign in it" (
+  scraps: List<Scrap>,
+) {
   typed = typed_from(scraps)
   first_wording = split_into_words(folded_chars(typed))
-  expect first_wording.contains("http") or first_wording == of(typed)
+  expect first_wording.contains("http") or has_signs(typed) or first_wording == of(typed)
 }
 
 expect is_filler("the") and is_filler("your") and not is_filler("eclipse")
