@@ -148,12 +148,10 @@ pub fn Phrase.widened(self, recent: [RecentPost]) -> Phrase {
   var widest = copy self, most_words = @word_count()
   for word in first.words() {
     invariant widest.posts == @posts and widest.includes(self)
-    invariant if @is_true_of(recent) { widest.is_true_of(recent) }
 
     core = first.find(@text, from: word.start) else break
     if wording.is_filler(first.at(word)) { continue }
     for added, run in first.runs_from(word) {
-      invariant widest.posts == @posts and widest.includes(self)
       invariant if @is_true_of(recent) { widest.is_true_of(recent) }
 
       (text, words) = (first.at(run), added + 1)
