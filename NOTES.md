@@ -1,7 +1,28 @@
 # Notes
 
 ## Open questions about the spec
-None.
+Each has the answer that the program gives today.
+- **Is a reworded or shifted greeting still regular?** No. If six people said "happy friday" last
+  week, and three now say "happy friday folks", that rises. So does the same greeting ten hours
+  earlier in the day. The first could be discounted by the habit of its parts, but that would also
+  hold back news such as "coffee shortage".
+- **Should a muted or suppressed phrase be found in a percent-encoded link?** It isn't, so
+  `https://a.example/vile%20insult` can be a topic while "vile insult" is suppressed, despite rule 8.
+  Browsers encode every letter outside ASCII that way. Links could be searched decoded as well.
+- **How far should muting and suppression go to find a word?** They only find whole words. So
+  "éclipse" misses "l'éclipse", "ネタバレ" misses "ネタバレOK", "izmir" misses "İzmir", and "spoiler"
+  misses "spoiler¹" and "①spoiler". A blank letter such as U+3164 also joins two words into one.
+  Searching inside words would catch most of these, and innocent words too.
+- **Which languages matter?** Only English has a list of common words, so "de" or "の" can be a new
+  circle's topic. Phrases are shown as they're compared, which misspells "σεισμός" as "σεισμόσ". They
+  could be shown as the representative post spells them.
+- **May a name begin or end with a common word?** No. "Will Smith" is shown as "smith" and
+  "US election" as "election", and "Me too" can never rise. Habits alone could do that list's job, at
+  the cost of noise in a new circle.
+- **How much may one reader's topics cost?** A request may take 2 GiB, and then gets 507. It takes
+  that when 150 followed accounts, in threes, each post the same 100 texts of 280 Chinese letters
+  within six hours. With 30 such accounts, one reader's 55 requests at once took 8 GB, though other
+  members were still served. A lower daily quota, or one request at a time, would cut that.
 
 ## Rules that must always hold
 1. Nobody counts more than once toward a topic, however often they repeat it.
@@ -26,12 +47,14 @@ None.
 - Regular events are the daily and weekly ones. Habits go back four weeks, so a monthly or a yearly
   greeting does rise.
 - Anyone may follow anyone, which opens only their public posts. Approval is separate, covers old
-  posts too, and ends when it's withdrawn. A block leaves follows and approvals in place, unused.
+  posts too, and ends when it's withdrawn. A block leaves follows and approvals in place, unused, so
+  someone who is blocked is still listed as a follower.
 - Muting only affects topics. A reader's own posts never count toward their topics.
 - Phrases ignore case, styled letters and invisible characters, and are shown in lower case. Accents
   count, and so do endings: suppressing "insult" doesn't cover "insults".
-- Punctuation and emoji end a phrase, apart from hyphens, quotes, `_`, `*`, `#` and `@`. A muted or
-  suppressed phrase is found even across them. It needs a word, and may take 200 bytes.
+- Punctuation and emoji end a phrase, apart from hyphens, English quotation marks, `_`, `*`, `#` and
+  `@`. A muted or suppressed phrase is found even across them. It needs a word, and may take 200
+  bytes.
 - An emoji such as ℹ️ or 1️⃣ is no word, and nor is a sign for several characters, such as ™ or ½. In a
   topic's link it's shown as U+FFFD. A muted or suppressed phrase is also found with such signs
   spelled out, so "insult" covers "ℹ️nsult".
@@ -43,7 +66,7 @@ None.
   it out, and both can be shown for the same posts.
 - A phrase can't begin or end with a common English word. Other languages have no such list, so
   their common words may rise in a circle's first day. In scripts that have no spaces, such as
-  Chinese and Thai, each letter counts as a word.
+  Chinese and Thai, each letter counts as a word. A run of katakana is one word.
 - A past day runs from 15 hours before this time of day to 9 hours after it. So posts from 6 to 15
   hours ago are neither recent nor part of a habit. Nor are any that are dated in the future.
 - Topics are ranked by their authors less twice the usual, then by more words, then alphabetically.
