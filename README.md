@@ -56,7 +56,9 @@ All but `/join`, `/login` and `/healthz` need a bearer token. A list has `items`
 
 Nothing is cached. For 300 accounts that post eight times a day, a request takes about 0.1 s. With
 every quota used up for four weeks, it takes 9 s for 300 accounts and 50 s for 1,000, close to the
-limit of 60 s. Posts are kept in memory, at up to about 1 KB each, or 1.5 KB with a link.
+limit of 60 s. A busy circle that shares millions of phrases can pass a request's 2 GiB, and gets 507.
+Posts are kept in memory. The longest English ones take about 1 KB each, or 1.5 KB with a link, and
+other scripts can take several times that.
 
 ## Links
 A link begins at `http://` or `https://`, in any case and wherever that stands, and ends at its last
@@ -87,19 +89,19 @@ src/findings.stet has the main claims about topics.
   its period, provided that the store gives all of an author's posts from a time on, which is only
   tested.
 - **Counts.** A topic's count is the number of different authors of the recent posts that count and
-  contain its phrase, as whole words of one clause. Its two posts are among those, and none of those
-  is older than its earliest.
+  contain its phrase, as whole words of one clause. Its `representative` is one of those posts, and
+  its `earliest` is the oldest of them.
 - **Rising.** A topic has at least three more authors than twice its `usual_authors`. No phrase is
   shown, even as a related one, if at least half as many of the circle used it yesterday, a week ago,
-  or on this weekday in two of the three weeks before that. The exact value of `usual_authors` is only
-  tested.
+  or on this weekday in two of the three weeks before that. That's about the phrase as it's shown, so a
+  greeting with a new word added can still rise. The exact value of `usual_authors` is only tested.
 - **Fragments.** No phrase in a reader's topics is a run of another's words, if the same posts
   contain both.
-- **Muting and suppression.** Such a phrase is never shown, by itself or inside a longer phrase. It's
-  found across punctuation, and in the pieces that were saved with a link. A new post's pieces have
-  every phrase that's in its text once its links are split up.
-- **Links.** When a text is split, a phrase with a slash is one word that begins with `http://` or
-  `https://`, so no phrase runs into a link or out of it.
+- **Muting and suppression.** Such a phrase is never shown, by itself or as words of a longer phrase.
+  It's found across punctuation, and inside a new post's links. It has to be there as whole words, and
+  NOTES.md lists some spellings that get past it.
+- **Links.** Once a link has been found in a text, no phrase runs into it or out of it. Finding all of
+  each link, so that its pieces can't be topics, is only tested.
 - **Reading.** A post for approved readers is only opened for them and its author, and no post is
   opened across a block. The compiler checks that there's no other way to open one.
 - **Changing.** No route changes another member's posts, lists or muted phrases, except to take
