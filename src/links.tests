@@ -1,17 +1,12 @@
 // For topics, a link is one word. Muted and suppressed phrases are still found among its pieces.
-import server/scenarios { TestClient, checkpoint, day, move_clock, start, wait }
+import server/scenarios { checkpoint, day, move_clock, start, wait }
 import ./circle { recent_posts }
 import ./main
 import ./survey { PastPost, Survey }
 import ./topics
 import ./wording { Wording }
-import ./scenes { followed_by, log_in, post, put, reader_of, sign_up, topics_of, with_server }
-
-// Has Ann post the first text, Bo the second, and so on, and returns a reader who follows them.
-fn reader_after(texts: [Str]) -> TestClient {
-  (reader, authors) = reader_of(["ann", "bo", "cy", "di"])
-  for at, text in texts { _ = post(authors[at], text) }
-  reader
+import ./scenes {
+  followed_by, keep_out, post, put, reader_after, reader_of, sign_up, topics_of, with_server,
 }
 
 const videos = [
@@ -87,15 +82,6 @@ test "a piece of a link is no habit" with scenarios {
     expect topics_of(reader) == ["eclipse 3"]
     expect reader.get("/topics").int_at("topics.0.usual_authors") == 0
   })
-}
-
-// Mutes the phrase for the reader or suppresses it, and runs the test once each way.
-fn keep_out(reader: TestClient, phrase: Str) {
-  if each(true, false) {
-    put(reader, "/muted-phrases/{phrase.percent_encode()}")
-  } else {
-    put(log_in("admin"), "/suppressed-phrases/{phrase.percent_encode()}")
-  }
 }
 
 test "a muted or suppressed phrase is found inside a link" with scenarios {

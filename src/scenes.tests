@@ -47,6 +47,22 @@ pub fn reader_of(names: [Str]) -> (TestClient, List<TestClient>) {
   (reader, names.map(name => followed_by(reader, name)))
 }
 
+// Has Ann post the first text, Bo the second, and so on, and returns a reader who follows them.
+pub fn reader_after(texts: [Str]) -> TestClient {
+  (reader, authors) = reader_of(["ann", "bo", "cy", "di"])
+  for at, text in texts { _ = post(authors[at], text) }
+  reader
+}
+
+// Mutes the phrase for the reader or suppresses it, and runs the test once each way.
+pub fn keep_out(reader: TestClient, phrase: Str) {
+  if each(true, false) {
+    put(reader, "/muted-phrases/{phrase.percent_encode()}")
+  } else {
+    put(log_in("admin"), "/suppressed-phrases/{phrase.percent_encode()}")
+  }
+}
+
 // Returns each topic's phrase and its count of authors.
 pub fn topics_of(reader: TestClient) -> List<Text> {
   reply = reader.get("/topics")
