@@ -11,7 +11,10 @@ const names: List<Text> = ["ann", "bo", "cy", "di", "ed", "flo", "gus", "hal"]
 
 const link = "https://zoo.example/red-panda"
 const link_pieces: List<Text> = ["https", "zoo", "example", "red", "panda"]
-const words: List<Text> = ["red", "panda", "bred", "zoo", "cub", "born", "today", "the", "of"]
+
+const words: List<Text> = [
+  "red", "panda", "bred", "zoo", "l'zoo", "cub", "born", "today", "the", "of",
+]
 
 // How many hours ago posts are written: on the days that make a habit, on one that only counts
 // toward the average, in the hours that are ignored, and recently.
@@ -62,7 +65,7 @@ fn pieces_of(post: Said) -> List<Text> {
 }
 
 fn without(posts: [Said], unwanted: [List<Text>]) -> List<Said> {
-  posts.filter(post => not unwanted.any(phrase => plain.has_run(pieces_of(post), phrase)))
+  posts.filter(post => not unwanted.any(phrase => plain.mentions(pieces_of(post), phrase)))
 }
 
 fn shown_to(reader: TestClient) -> List<Shown> {
@@ -92,8 +95,8 @@ test "topics agree with the plain version, as phrases are muted and suppressed" 
     expect shown_to(reader) == plain.topics_among(posts)
     admin = log_in("admin")
     for pair in unwanted.chunks(2) {
-      muted = "/muted-phrases/{pair[0].join("%20")}"
-      suppressed = "/suppressed-phrases/{pair[1].join("%20")}"
+      muted = "/muted-phrases/{pair[0].join(" ").percent_encode()}"
+      suppressed = "/suppressed-phrases/{pair[1].join(" ").percent_encode()}"
       put(reader, muted)
       expect shown_to(reader) == plain.topics_among(without(posts, pair[..1]))
       put(admin, suppressed)

@@ -13,12 +13,18 @@ pub data Shown {
   earliest: Text,
 }
 
-pub fn has_run(words: [Text], run: [Text]) -> Bool {
+fn has_run(words: [Text], run: [Text]) -> Bool {
   for start in 0..words.size {
     if words[start..].first_items(run.size) == run { return true }
   }
 
   false
+}
+
+// A muted or suppressed phrase begins with a word or after an apostrophe, and ends with a word.
+pub fn mentions(words: [Text], phrase: [Text]) -> Bool {
+  (text, wanted) = (" {words.join(" ")} ", phrase.join(" "))
+  text.contains(" {wanted} ") or text.contains("'{wanted} ")
 }
 
 fn is_filler(word: Str) -> Bool { word == "the" or word == "of" }

@@ -23,18 +23,37 @@ pub spec fn Wording.says_at(self, phrase: [u8], start: Int) -> Bool {
   @is_phrase(start, start + phrase.size) and @text.bytes[start..start + phrase.size] == phrase
 }
 
-// What it means, in every claim, for a post to contain a phrase.
+// What it means, in every claim, for a post to contain a topic's phrase.
 pub spec fn Wording.says(self, phrase: [u8]) -> Bool {
   any start in 0..=@text.size { @says_at(phrase, start) }
 }
 
-// Like `says`, except that the phrase may run on from one clause into the next.
-pub spec fn Wording.says_across(self, phrase: [u8]) -> Bool {
-  any start in 0..=@text.size { @says_across_at(phrase, start) }
+// Whether the phrase is here, in one clause, and ends where a word does. It may begin anywhere.
+pub spec fn Wording.has_at(self, phrase: [u8], start: Int) -> Bool {
+  @is_tail(start, start + phrase.size) and @text.bytes[start..start + phrase.size] == phrase
 }
 
-spec fn Wording.says_across_at(self, phrase: [u8], start: Int) -> Bool {
-  @begins_word(start)
+pub spec fn Wording.is_tail(self, start: Int, end: Int) -> Bool {
+  0 <= start <= end and @ends_word(end) and every at in start..end { @text[at] != '\n' }
+}
+
+// Whether a muted or suppressed phrase may begin here: with a word, or just after an apostrophe.
+pub spec fn Wording.is_opening(self, at: Int) -> Bool {
+  @begins_word(at) or (0 < at <= @text.size and @text[at - 1] == '\'')
+}
+
+// Like `says`, but for a muted or suppressed phrase.
+pub spec fn Wording.mentions(self, phrase: [u8]) -> Bool {
+  any start in 0..=@text.size { @is_opening(start) and @has_at(phrase, start) }
+}
+
+// Like `mentions`, except that the phrase may run on from one clause into the next.
+pub spec fn Wording.mentions_across(self, phrase: [u8]) -> Bool {
+  any start in 0..=@text.size { @mentions_across_at(phrase, start) }
+}
+
+spec fn Wording.mentions_across_at(self, phrase: [u8], start: Int) -> Bool {
+  @is_opening(start)
     and @ends_word(start + phrase.size)
     and every at, byte in phrase { byte == joined(@text[start + at]) }
 }
@@ -44,7 +63,7 @@ spec fn joined(byte: u8) -> u8 {
 }
 
 pub proof fn says_is_narrower(wording: Wording, phrase: Str) {
-  claim if wording.says(phrase) { wording.says_across(phrase) }
+  claim if wording.says(phrase) { wording.mentions_across(phrase) }
 }
 
 // Returns the first use of a phrase that begins at `from` or later.

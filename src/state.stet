@@ -25,7 +25,7 @@ pub Post is Equal
 
 // Whether muting or suppressing the phrase covers this post.
 pub spec fn Post.mentions(self, phrase: [u8]) -> Bool {
-  @wording.says_across(phrase) or (@pieces is some(pieces) and pieces.says(phrase))
+  @wording.mentions_across(phrase) or (@pieces is some(pieces) and pieces.mentions(phrase))
 }
 
 pub fn Post.new(take text: PostText, audience: Audience) -> Post {
@@ -34,7 +34,7 @@ pub fn Post.new(take text: PostText, audience: Audience) -> Post {
   // A link doesn't hide a phrase that's in it, or that runs into it.
   claim if result.wording.text.has('/') {
     every phrase: Text {
-      if Wording.in_pieces(text).says(phrase) { result.mentions(phrase) }
+      if Wording.in_pieces(text).mentions(phrase) { result.mentions(phrase) }
     }
   }
 

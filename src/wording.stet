@@ -77,7 +77,7 @@ pub fn Wording.pieces(self, typed: Str) -> Wording? {
   claim if @text.has('/') { result is not none }
   claim if result is some(pieces) {
     every phrase: Text {
-      if Wording.in_pieces(typed).says(phrase) { pieces.says(phrase) }
+      if Wording.in_pieces(typed).mentions(phrase) { pieces.mentions(phrase) }
     }
   }
 
@@ -152,7 +152,7 @@ fn split_into_words(chars: [Char]) -> Text {
 }
 
 pub fn Wording.as_one_clause(self) -> Wording {
-  claim every phrase: Text { result.says(phrase) == @says_across(phrase) }
+  claim every phrase: Text { result.mentions(phrase) == @mentions_across(phrase) }
 
   Wording { text: @text.replace("\n", " ") }
 }
