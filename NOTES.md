@@ -10,7 +10,7 @@ Each has the answer that the program gives today.
   `https://a.example/vile%20insult` can be a topic while "vile insult" is suppressed, despite rule 8.
   Browsers encode every letter outside ASCII that way. Links could be searched decoded as well.
 - **How far should muting and suppression go to find a word?** They only find whole words. So
-  "éclipse" misses "l'éclipse", "ネタバレ" misses "ネタバレOK", "izmir" misses "İzmir", and "spoiler"
+  "ネタバレ" misses "ネタバレOK", "izmir" misses "İzmir", and "spoiler"
   misses "spoiler¹" and "①spoiler". A blank letter such as U+3164 also joins two words into one.
   Searching inside words would catch most of these, and innocent words too.
 - **Which languages matter?** Only English has a list of common words, so "de" or "の" can be a new
@@ -55,6 +55,9 @@ Each has the answer that the program gives today.
 - Punctuation and emoji end a phrase, apart from hyphens, English quotation marks, `_`, `*`, `#` and
   `@`. A muted or suppressed phrase is found even across them. It needs a word, and may take 200
   bytes.
+- A muted or suppressed phrase begins with a word or just after an apostrophe, and ends where a word
+  ends. So "éclipse" covers "l'éclipse" and "s" covers "Lisbon's", but "don" doesn't cover "don't".
+  For topics, "l'éclipse" is one word. The apostrophes are `'` and `’`, and `ʼ` (U+02BC) is a letter.
 - An emoji such as ℹ️ or 1️⃣ is no word, and nor is a sign for several characters, such as ™ or ½. In a
   topic's link it's shown as U+FFFD. A muted or suppressed phrase is also found with such signs
   spelled out, so "insult" covers "ℹ️nsult".

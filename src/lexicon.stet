@@ -1,5 +1,5 @@
 // Searches a post for many phrases at once.
-import ./wording { is_gap, Span, Wording }
+import ./wording { Span, Wording }
 
 // Each phrase leads to its id. Its beginnings are keys too, and lead to none unless they're phrases
 // themselves, so that a search knows when to stop.
@@ -51,10 +51,6 @@ pub fn Lexicon.is_empty(self) -> Bool {
   @ids.is_empty()
 }
 
-spec fn Lexicon.are_said(self, found: [Size], wording: Wording) -> Bool {
-  every id in found { id < @phrases.size and wording.says(@phrases[id]) }
-}
-
 pub spec fn Lexicon.is_among(self, phrase: Str, found: [Size]) -> Bool {
   any id in found { id < @phrases.size and @phrases[id] == phrase }
 }
@@ -69,6 +65,7 @@ pub fn Lexicon.matches(self, wording: Wording) -> List<Size> {
   var found = List<Size>()
   words = wording.words()
   for done, word in words {
+    invariant every id in found { id < @phrases.size and wording.says(@phrases[id]) }
     invariant every phrase in @phrases {
       every i in 0..done {
         if wording.says_at(phrase, words[i].start) { @is_among(phrase, found) }
@@ -81,29 +78,50 @@ pub fn Lexicon.matches(self, wording: Wording) -> List<Size> {
   found
 }
 
-// Adds the phrases that begin with this word.
-fn Lexicon.add_matches_from(self, word: Span, wording: Wording, edit found: List<Size>) {
-  proved require wording.is_phrase(word.start, word.end)
-  proved require every at in word.start..word.end { not is_gap(wording.text[at]) }
-  proved require @are_said(found, wording)
-  claim @are_said(found, wording)
-  claim every id in old found { found.has(id) }
-  claim every phrase in @phrases {
-    if wording.says_at(phrase, word.start) { @is_among(phrase, found) }
+// Like `matches`, except that a phrase may begin just after an apostrophe too.
+pub fn Lexicon.is_mentioned_in(self, wording: Wording) -> Bool {
+  claim result == any phrase in @phrases { wording.mentions(phrase) }
+
+  var found = List<Size>()
+  openings = wording.openings()
+  for done, opening in openings {
+    invariant found.is_empty()
+    invariant every phrase in @phrases {
+      every i in 0..done { not wording.has_at(phrase, openings[i].start) }
+    }
+
+    @add_matches_from(opening, wording, edit found)
+    if not found.is_empty() { return true }
   }
 
-  var span = word
+  false
+}
+
+spec fn Lexicon.is_at(self, id: Size, wording: Wording, start: Int) -> Bool {
+  id < @phrases.size and wording.has_at(@phrases[id], start)
+}
+
+// Adds the phrases that begin with `first`, which is a word or the end of one.
+fn Lexicon.add_matches_from(self, first: Span, wording: Wording, edit found: List<Size>) {
+  proved require wording.is_word_tail(first)
+  claim every id in found { (old found).has(id) or @is_at(id, wording, first.start) }
+  claim every id in old found { found.has(id) }
+  claim every phrase in @phrases {
+    if wording.has_at(phrase, first.start) { @is_among(phrase, found) }
+  }
+
+  var span = first
   while @ids.get(wording.at(span)) is some(entry) {
-    invariant span.start == word.start and wording.is_phrase(span.start, span.end)
-    invariant @are_said(found, wording)
+    invariant span.start == first.start and wording.is_tail(span.start, span.end)
+    invariant every id in found { (old found).has(id) or @is_at(id, wording, first.start) }
     invariant every id in old found { found.has(id) }
     invariant every phrase in @phrases {
-      if wording.says_at(phrase, word.start) and word.start + phrase.size < span.end {
+      if wording.has_at(phrase, first.start) and first.start + phrase.size < span.end {
         @is_among(phrase, found)
       }
     }
 
-    prove wording.says_at(wording.at(span), span.start)
+    prove wording.has_at(wording.at(span), span.start)
     if entry is some(id) { found.push(id) }
     span = wording.with_next_word(span) else break
   }

@@ -9,3 +9,10 @@ test "phrases that overlap are all found, whichever was listed first" {
   expect found(["a b c", "a", "b c"], "a b c") == [1, 0, 2]
   expect found(["a", "a b c", "b c"], "a b c") == [0, 1, 2]
 }
+
+test "a mention may begin after any apostrophe, where a match can't" {
+  phrase = each("hui", "aujourd'hui", "hui à l'aube", "aube", "s")
+  typed = "Jusqu'aujourd’hui à l'aube's"
+  expect Lexicon([phrase]).is_mentioned_in(Wording(typed)) and found([phrase], typed).is_empty()
+  expect not Lexicon(["aujourd", "à aube", "ui"]).is_mentioned_in(Wording(typed))
+}

@@ -37,9 +37,36 @@ pub spec fn Wording.is_tail(self, start: Int, end: Int) -> Bool {
   0 <= start <= end and @ends_word(end) and every at in start..end { @text[at] != '\n' }
 }
 
+pub spec fn Wording.is_word_tail(self, span: Span) -> Bool {
+  @is_tail(span.start, span.end) and every at in span.start..span.end { not is_gap(@text[at]) }
+}
+
 // Whether a muted or suppressed phrase may begin here: with a word, or just after an apostrophe.
 pub spec fn Wording.is_opening(self, at: Int) -> Bool {
   @begins_word(at) or (0 < at <= @text.size and @text[at - 1] == '\'')
+}
+
+// Returns each word, and the rest of it after each apostrophe.
+pub fn Wording.openings(self) -> List<Span> {
+  claim every span in result { @is_opening(span.start) and @is_word_tail(span) }
+  claim every at in 0..=@text.size {
+    if @is_opening(at) { result.any(span => span.start == at) }
+  }
+
+  var spans = List<Span>(), end = @text.size
+  for at, byte in reverse @text.bytes {
+    invariant @is_word_tail(Span { start: at, end })
+    invariant every span in spans { @is_opening(span.start) and @is_word_tail(span) }
+    invariant every later in at + 1..=@text.size {
+      if @is_opening(later) { spans.any(span => span.start == later) }
+    }
+
+    if byte is ' ' | '\n' | '\'' { spans.push(Span { start: at + 1, end }) }
+    if byte is ' ' | '\n' { end = at }
+  }
+
+  if not @text.is_empty() { spans.push(Span { start: 0, end }) }
+  spans
 }
 
 // Like `says`, but for a muted or suppressed phrase.

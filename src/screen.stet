@@ -35,7 +35,7 @@ pub fn Screen.admit(self, pass: Pass, stored: Private<Post>) -> Post? {
   if @unwanted.is_empty() { return post }
 
   // Topics are made of the wording, so that's searched whatever the saved pieces say.
-  if not @unwanted.matches(post.wording.as_one_clause()).is_empty() { return none }
-  if post.pieces is some(pieces) and not @unwanted.matches(pieces).is_empty() { return none }
+  if @unwanted.is_mentioned_in(post.wording.as_one_clause()) { return none }
+  if post.pieces is some(pieces) and @unwanted.is_mentioned_in(pieces) { return none }
   post
 }
