@@ -56,11 +56,14 @@ pub fn reader_after(texts: [Str]) -> TestClient {
 
 // Mutes the phrase for the reader or suppresses it, and runs the test once each way.
 pub fn keep_out(reader: TestClient, phrase: Str) {
-  if each(true, false) {
-    put(reader, "/muted-phrases/{phrase.percent_encode()}")
-  } else {
-    put(log_in("admin"), "/suppressed-phrases/{phrase.percent_encode()}")
-  }
+  (keeper, list) = each_list(reader)
+  put(keeper, "{list}/{phrase.percent_encode()}")
+}
+
+// Returns a list of phrases that applies to the reader, and who keeps it. The test runs for both.
+pub fn each_list(reader: TestClient) -> (TestClient, Text) {
+  if each(true, false) { return (reader, "/muted-phrases") }
+  (log_in("admin"), "/suppressed-phrases")
 }
 
 // Returns each topic's phrase and its count of authors.

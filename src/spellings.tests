@@ -1,6 +1,6 @@
 // Muted and suppressed phrases are found in the ways that people and browsers spell them.
 import server/scenarios { TestClient }
-import ./scenes { keep_out, reader_after, topics_of, with_server }
+import ./scenes { delete, each_list, keep_out, put, reader_after, topics_of, with_server }
 
 fn expect_one_topic(reader: TestClient, topic: Str, earliest: Str) {
   expect topics_of(reader) == [Text(topic)]
@@ -41,5 +41,44 @@ test "for topics, a word with an apostrophe is still one word" with scenarios {
     expect_one_topic(reader, "l'éclipse totale 3", earliest: "bo")
     keep_out(reader, "éclipse")
     expect topics_of(reader) == []
+  })
+}
+
+test "an unwanted phrase is found in an encoded link, which is otherwise shown as it was typed"
+    with scenarios {
+  with_server(() => {
+    reader = reader_after(List.filled(3, "https://a.example/vile%20insult"))
+    (keeper, list) = each_list(reader)
+    put(keeper, "{list}/vile%20insult")
+    expect topics_of(reader) == []
+    delete(keeper, "{list}/vile%20insult")
+    expect_one_topic(reader, "https://a.example/vile%20insult 3", earliest: "ann")
+  })
+}
+
+test "a link's escapes are UTF-8, and its undecoded pieces are still found" with scenarios {
+  with_server(() => {
+    reader = reader_after([
+      "lunch https://fr.example/wiki/%C3%89clipse_solaire",
+      "lunch",
+      "lunch",
+      "lunch",
+    ])
+    keep_out(reader, each("éclipse", "c3 89clipse"))
+    expect_one_topic(reader, "lunch 3", earliest: "bo")
+  })
+}
+
+test "only a link is decoded, just once, and a bad escape hides nothing" with scenarios {
+  with_server(() => {
+    reader = reader_after([
+      "lunch https://a.example/100%/%FFvile%20insult",
+      "lunch https://a.example/vile%2520insult",
+      "lunch vile%20insult",
+      "lunch",
+    ])
+
+    keep_out(reader, "vile insult")
+    expect_one_topic(reader, "lunch 3", earliest: "bo")
   })
 }
