@@ -9,8 +9,9 @@ import ./scenes { delete, log_in, post, put, reader_of, with_server }
 
 const names: List<Text> = ["ann", "bo", "cy", "di", "ed", "flo", "gus", "hal"]
 
-const link = "https://zoo.example/red-panda"
-const link_pieces: List<Text> = ["https", "zoo", "example", "red", "panda"]
+const link = "https://zoo.example/red-panda/cub%20b%6frn"
+const link_pieces: List<Text> = ["https", "zoo", "example", "red", "panda", "cub", "20b", "6frn"]
+const decoded_pieces: List<Text> = ["https", "zoo", "example", "red", "panda", "cub", "born"]
 
 const words: List<Text> = [
   "red", "panda", "bred", "zoo", "l'zoo", "cub", "born", "today", "the", "of",
@@ -55,17 +56,25 @@ fn draw(seed: u64) -> Draw {
     }
   }
 
-  unwanted = List.filled_by(6, _ => some_of(edit rng, pieces_of(pick(edit rng, posts))))
+  unwanted = List.filled_by(6, _ => {
+    readings = readings_of(pick(edit rng, posts))
+    some_of(edit rng, pick(edit rng, readings))
+  })
+
   Draw { posts, unwanted }
 }
 
-// An unwanted phrase is found across punctuation, and inside a link.
-fn pieces_of(post: Said) -> List<Text> {
-  post.clauses.flat_map(clause => if clause == [link] { link_pieces } else { clause })
+// An unwanted phrase is found across punctuation, and inside a link, decoded or not.
+fn readings_of(post: Said) -> List<List<Text>> {
+  [link_pieces, decoded_pieces].map(pieces => {
+    post.clauses.flat_map(clause => if clause == [link] { pieces } else { clause })
+  })
 }
 
 fn without(posts: [Said], unwanted: [List<Text>]) -> List<Said> {
-  posts.filter(post => not unwanted.any(phrase => plain.mentions(pieces_of(post), phrase)))
+  posts.filter(post => {
+    not readings_of(post).any(reading => unwanted.any(phrase => plain.mentions(reading, phrase)))
+  })
 }
 
 fn shown_to(reader: TestClient) -> List<Shown> {

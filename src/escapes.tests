@@ -1,0 +1,61 @@
+// Draws links with escapes, and compares what's searched with what the escapes stand for.
+import ./wording { Wording }
+
+// Returns every phrase that a post of this text is searched for from the start of a word.
+fn phrases_in(typed: Str) -> Set<Text> {
+  wording = Wording(typed)
+  searched = wording.pieces(typed) else wording.as_one_clause()
+  Set.of(searched.words()
+    .flat_map(word => { searched.runs_from(word).map(run => Text(searched.at(run))) }))
+}
+
+// A % is punctuation like any other, unless it's decoded.
+fn phrases_without_decoding(typed: Str) -> Set<Text> { phrases_in(typed.replace("%", "!")) }
+
+table Escape  | typed: Str      | decoded: Str {
+  letter      | "e"             | "e"
+  coded       | "%6e"           | "n"
+  capital     | "%C3%89"        | "É"
+  raw         | "é"             | "é"
+  accent      | "%cc%81"        | "\u{301}"
+  unspaced    | "%E5%9C%B0"     | "地"
+  possessive  | "%E2%80%99s"    | "’s"
+  space       | "%20"           | " "
+  line_feed   | "%0A"           | "\n"
+  invisible   | "%E2%80%8B"     | "\u{200b}"
+  sign        | "%E2%84%A2"     | "™"
+  raw_sign    | "ℹ\u{fe0f}"     | "ℹ\u{fe0f}"
+  twice       | "%2520"         | "%20"
+  stray       | "%/"            | "%/"
+  doubled     | "%%2F"          | "%/"
+  half        | "%2z"           | "%2z"
+  not_utf8    | "%FF"           | "!"
+  cut_short   | "%E5%9Cz"       | "!z"
+  second_link | "http%3A%2F%2F" | "http://"
+}
+
+type Escapes = List<Escape> where it.size <= 8
+
+test "a post is searched as it was typed and with its links decoded, and in no other way" (
+  before: Escapes,
+  inside: Escapes,
+  after: Escapes,
+) {
+  (start, end) = (before.map(each => each.typed).join(""), after.map(each => each.typed).join(""))
+  scheme = each("https://", " HTTP://a.example/", "ｈｔ\u{200b}ｔｐ：//")
+  typed = "{start}{scheme}{inside.map(each => each.typed).join("")} {end}"
+  decoded = "{start}{scheme}{inside.map(each => each.decoded).join("")} {end}"
+  expect phrases_in(typed)
+    == phrases_without_decoding(typed).union(phrases_without_decoding(decoded))
+}
+
+test "any text is found in a link that encodes it" (text: Text) {
+  expect phrases_in("https://a.example/{text.percent_encode()}/z")
+    .has_all(phrases_without_decoding("https://a.example/{text}/z"))
+}
+
+test "an escape counts if it was typed as one, or if a topic would show it as one" {
+  expect phrases_in("https://a.example/ma%6e\u{303}ana").has("mañana")
+  expect phrases_in("https://a.example/vile{each("％２０", "%2\u{200b}0")}insult")
+    .has("vile insult")
+}
