@@ -6,9 +6,6 @@ Each has the answer that the program gives today.
   week, and three now say "happy friday folks", that rises. So does the same greeting ten hours
   earlier in the day. The first could be discounted by the habit of its parts, but that would also
   hold back news such as "coffee shortage".
-- **Should a muted or suppressed phrase be found in a percent-encoded link?** It isn't, so
-  `https://a.example/vile%20insult` can be a topic while "vile insult" is suppressed, despite rule 8.
-  Browsers encode every letter outside ASCII that way. Links could be searched decoded as well.
 - **How far should muting and suppression go to find a word?** They only find whole words. So
   "ネタバレ" misses "ネタバレOK", "izmir" misses "İzmir", and "spoiler"
   misses "spoiler¹" and "①spoiler". A blank letter such as U+3164 also joins two words into one.
@@ -34,7 +31,7 @@ Each has the answer that the program gives today.
 6. Only those I wrote a post for can read it, and nobody else can change my posts or my lists.
 7. A piece of a link is never a topic, and never counts toward one or toward a habit.
 8. A post with a muted or suppressed phrase stays out of my topics, even if the phrase is inside a
-   link.
+   link, encoded or not.
 
 ## Other rules
 - A post is inaccessible if its author wrote it for the members they've approved and the reader isn't
@@ -63,6 +60,9 @@ Each has the answer that the program gives today.
   spelled out, so "insult" covers "ℹ️nsult".
 - A link is found and shown with case, styled letters and invisible characters ignored, as any word
   is. It keeps the accents on its last letter.
+- A post is also searched for muted and suppressed phrases as if each link had been typed with its
+  `%XX` escapes decoded, once, as UTF-8. Bytes that aren't UTF-8 are punctuation, and a `%` without two
+  hex digits stays. An escape in styled letters, such as `％２０`, is decoded too.
 - A link cuts off a word that it's typed against. So muting or suppressing "insult" covers
   "insulthttps://a.example", where it could otherwise be a topic.
 - A fragment is a run of whole words. So "rain" is no fragment of "Ukraine", or of a link that spells

@@ -1,12 +1,16 @@
 // Draws links with escapes, and compares what's searched with what the escapes stand for.
+import ./state { PostText }
 import ./wording { Wording }
+
+fn runs_in(wording: Wording) -> Set<Text> {
+  runs = wording.words().flat_map(word => wording.runs_from(word))
+  Set.of(runs.map(run => Text(wording.at(run))))
+}
 
 // Returns every phrase that a post of this text is searched for from the start of a word.
 fn phrases_in(typed: Str) -> Set<Text> {
   wording = Wording(typed)
-  searched = wording.pieces(typed) else wording.as_one_clause()
-  Set.of(searched.words()
-    .flat_map(word => { searched.runs_from(word).map(run => Text(searched.at(run))) }))
+  runs_in(wording.pieces(typed) else wording.as_one_clause())
 }
 
 // A % is punctuation like any other, unless it's decoded.
@@ -44,12 +48,18 @@ test "a post is searched as it was typed and with its links decoded, and in no o
   (start, end) = (before.map(each => each.typed).join(""), after.map(each => each.typed).join(""))
   scheme = each("https://", " HTTP://a.example/", "ｈｔ\u{200b}ｔｐ：//")
   typed = "{start}{scheme}{inside.map(each => each.typed).join("")} {end}"
-  decoded = "{start}{scheme}{inside.map(each => each.decoded).join("")} {end}"
-  expect phrases_in(typed)
-    == phrases_without_decoding(typed).union(phrases_without_decoding(decoded))
+  decoded = "{scheme}{inside.map(each => each.decoded).join("")} {end}"
+  var expected = phrases_without_decoding(typed).union(phrases_without_decoding("{start}{decoded}"))
+
+  // A link cuts off the word before it, even if it decodes to no letters.
+  if Wording(typed).text.has('/') {
+    expected.add_all(runs_in(Wording.in_pieces("{start} {decoded}")))
+  }
+
+  expect phrases_in(typed) == expected
 }
 
-test "any text is found in a link that encodes it" (text: Text) {
+test "any text is found in a link that encodes it" (text: PostText) {
   expect phrases_in("https://a.example/{text.percent_encode()}/z")
     .has_all(phrases_without_decoding("https://a.example/{text}/z"))
 }

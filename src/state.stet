@@ -44,11 +44,27 @@ pub fn Post.new(take text: PostText, audience: Audience) -> Post {
 
 // Each upgrade splits only the posts that it may change, which keeps the start quick.
 pub Post is store.Row {
+  version = 4
+
+  fn upgrade(take old: PostV3) -> Post {
+    if old.wording.may_have_escapes() { return Post(old.text, old.audience) }
+    Post { text: old.text, audience: old.audience, wording: old.wording, pieces: old.pieces }
+  }
+}
+
+// Its links weren't decoded.
+data PostV3 { text: PostText, audience: Audience, wording: Wording, pieces: Wording? }
+
+pub PostV3 is store.Row {
   version = 3
 
-  fn upgrade(take old: PostV2) -> Post {
-    if wording.has_signs(old.text) { return Post(old.text, old.audience) }
-    Post { text: old.text, audience: old.audience, wording: old.wording, pieces: old.pieces }
+  fn upgrade(take old: PostV2) -> PostV3 {
+    if wording.has_signs(old.text) {
+      Post { text, audience, wording, pieces } = Post(old.text, old.audience)
+      return PostV3 { text, audience, wording, pieces }
+    }
+
+    PostV3 { text: old.text, audience: old.audience, wording: old.wording, pieces: old.pieces }
   }
 }
 

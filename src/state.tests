@@ -113,5 +113,12 @@ test "a removed member's rows are deleted in batches, and nobody else's are" {
 test "a post that was saved with a sign spelled out is split again" {
   (text, spelled_out) = each(("Squid Game™", "squid gametm"), ("Lunch", "lunch"))
   saved = PostV2 { text, audience: :approved, wording: Wording(spelled_out), pieces: none }
-  expect Post.upgrade(saved) == Post(text, :approved)
+  expect Post.upgrade(PostV3.upgrade(saved)) == Post(text, :approved)
+}
+
+test "a post that was saved with an encoded link is split again" {
+  text: PostText = "https://a.example/vile%20insult"
+  pieces = Wording.in_pieces(text)
+  saved = PostV3 { text, audience: :approved, wording: Wording(text), pieces }
+  expect Post.upgrade(saved) == Post(text, :approved) and Post.upgrade(saved).pieces != some(pieces)
 }

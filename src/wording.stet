@@ -1,5 +1,5 @@
 // Turns what a member typed into the words that phrases are made of.
-part saying, signs, slashes
+part escapes, saying, signs, slashes
 
 import unicode
 import server/store
@@ -67,12 +67,8 @@ fn Wording.spelled_out(typed: Str) -> Wording {
   Wording { text: split_into_words(folded_chars(typed)) }.as_one_clause()
 }
 
-// Returns the pieces of a text that has this wording, or none if they're just its words. A text
-// may be read in up to three ways, and each is a clause:
-// - As it was typed.
-// - As topics show it, since a link cuts off a word that it's typed against, as in
-//   "insulthttps://a.example".
-// - With its signs spelled out, as in "ℹ️nsult". A phrase that an earlier release saved may be too.
+// Returns the pieces of a text that has this wording, or none if they're just its words. Each way
+// of reading the text is a clause.
 pub fn Wording.pieces(self, typed: Str) -> Wording? {
   claim if @text.has('/') { result is not none }
   claim if result is some(pieces) {
@@ -82,14 +78,37 @@ pub fn Wording.pieces(self, typed: Str) -> Wording? {
   }
 
   if not @text.has('/') and not has_signs(typed) { return none }  // Only a link has a slash.
+  var readings = @other_readings(typed)
+  if @may_have_escapes() {
+    decoded = with_links_decoded(typed)
+    readings.push(Wording.in_pieces(decoded))
+    readings.append(Wording(decoded).other_readings(decoded))
+
+    // Folding can make an escape, as from "％２０", and a topic would show it as one.
+    readings.push(Wording.in_pieces(with_links_decoded(@text)))
+  }
+
   as_typed = Wording.in_pieces(typed)
   var pieces = copy as_typed
-  for other in [Wording.in_pieces(@text), Wording.spelled_out(typed)] {
-    if other != as_typed { pieces = Wording { text: "{pieces.text}\n{other.text}" } }
+  for at, other in readings {
+    if other != as_typed and not readings[..at].has(other) {
+      pieces = Wording { text: "{pieces.text}\n{other.text}" }
+    }
   }
 
   pieces
 }
+
+// Besides as it was typed, a text that has this wording is read:
+// - As topics show it, since a link cuts off a word that it's typed against, as in
+//   "insulthttps://a.example".
+// - With its signs spelled out, as in "ℹ️nsult". A phrase that an earlier release saved may be too.
+fn Wording.other_readings(self, typed: Str) -> List<Wording> {
+  [Wording.in_pieces(@text), Wording.spelled_out(typed)]
+}
+
+// Only a link keeps a %.
+pub fn Wording.may_have_escapes(self) -> Bool { @text.has('%') }
 
 pub spec fn is_one_link(text: [u8]) -> Bool {
   (text.starts_with("http://") or text.starts_with("https://"))
