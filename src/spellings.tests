@@ -82,3 +82,18 @@ test "only a link is decoded, just once, and a bad escape hides nothing" with sc
     expect_one_topic(reader, "lunch 3", earliest: "bo")
   })
 }
+
+test "the capital İ is a plain i" with scenarios {
+  with_server(() => {
+    expect_one_topic(reader_after(["İzmir", "izmir", "IZMIR", "ızmır"]), "izmir 3", earliest: "ann")
+  })
+}
+
+test "an unwanted phrase is found with İ in it or in the post" with scenarios {
+  (text, phrase) = each(("izmir", "İZMİR"), ("İzmir", "izmir"), ("IZMIR", "i\u{307}zmir"))
+  with_server(() => {
+    reader = reader_after(List.filled(3, text))
+    keep_out(reader, phrase)
+    expect topics_of(reader) == []
+  })
+}

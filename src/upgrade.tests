@@ -1,0 +1,78 @@
+// Starts the server on a journal that the third release wrote, in which:
+// - "vile insult" is suppressed, and the reader has muted "İzmir" and "ネタバレOK".
+// - Ann, Bo and Cy, whom the reader follows, have each posted the `old_texts`.
+// - Di has muted "İstanbul", "iPhone ケース", "istanbul", "iPhoneケース", "aア" fifty times over
+//   and "squid gametm", in that order. The admin suppressed the first two of those, and Ann the
+//   rest.
+import json
+import server/scenarios { TestClient, as_user, checkpoint, kill, move_clock, start }
+import ./main
+import ./scenes { delete, put, topics_of }
+
+const old_journal: [u8] = embed "../test/third_release/state.1"
+const old_journal_ends = Moment.from_seconds(1_799_463_461)
+const old_texts = ["https://a.example/vile%20insult", "İzmir", "ネタバレOK"]
+
+// A scene can't check their passwords, so they go on with the sessions that are in the journal.
+table Member | token: Str {
+  reader     | "s_13969e58a7e1fb4458b4e6bdacbb184e"
+  di         | "s_458b6563351ba623a6507129942c2058"
+  admin      | "s_83ee4b17ee0b8ff41517872d96467a10"
+}
+
+fn Member.client(self) -> TestClient {
+  as_user(@name).with_header("authorization", "Bearer {@token}")
+}
+
+fn with_old_data(scene: fn()) {
+  scenarios.run(main.main, autostart: false, files: [("data/state.1", old_journal)], () => {
+    move_clock(old_journal_ends + 30m - Moment.from_ms(checkpoint().at))
+    start([])
+    scene()
+  })
+}
+
+// Returns who keeps a list that has the same phrases as Di's, and its path. The test runs for both.
+fn each_old_list() -> (TestClient, Text) {
+  if each(true, false) { return (Member.di.client(), "/muted-phrases") }
+  (Member.admin.client(), "/suppressed-phrases")
+}
+
+// Returns the items that have this text in their phrase. Each is read as a page of its own.
+fn listed(keeper: TestClient, list: Str, part: Str) -> List<json.Tree> {
+  var items = List<json.Tree>(), from = ""
+  loop {
+    page = json.parse(keeper.get("{list}?limit=1&from={from}").body)
+    items.extend(page.at("items").items().map(item => item.tree()))
+    from = page.at("next").opt_text() else break
+  }
+
+  items.filter(item => item.at("phrase").text().contains(part))
+}
+
+test "a saved phrase with İ still works, and is lifted as it was typed" with scenarios {
+  with_old_data(() => {
+    reader = Member.reader.client()
+    expect topics_of(reader) == []
+    delete(reader, "/muted-phrases/{"İzmir".percent_encode()}")
+    expect topics_of(reader) == ["izmir 3"]
+  })
+}
+
+test "two saved phrases that have become one are listed once, with the earlier time"
+    with scenarios {
+  (part, phrase, typed, second) = ("stanbul", "istanbul", each("İstanbul", "istanbul"), "40.55")
+  with_old_data(() => {
+    (keeper, list) = each_old_list()
+    put(keeper, "{list}/{typed.percent_encode()}")
+    kill()
+    start([])
+    items = listed(keeper, list, part)
+    expect items.map(item => item.at("phrase").text()) == [phrase]
+    expect items[0].at("since").text().contains(second)
+    if list == "/suppressed-phrases" { expect items[0].at("moderator").text() == "admin" }
+
+    delete(keeper, "{list}/{typed.percent_encode()}")
+    expect listed(keeper, list, part).is_empty()
+  })
+}
