@@ -46,6 +46,25 @@ test "no symbol changes the words beside it, unless it's one letter or digit in 
   expect unstyled.filter(char => of("x{char} {char}y").words().list() != ["x", "y"]) == []
 }
 
+test "every letter is the same word in either case, apart from the dotless ı" {
+  cased = chars_with("Cased")
+  expect cased.filter(char => of("{char}") != of("{unicode.lower_char(char)}")) == []
+  expect cased.filter(char => of("{char}") != of("{unicode.upper_char(char)}")) == ['ı']
+}
+
+test "İ and an i with a dot added are a plain i, in a word or a link, and under any accent" {
+  dotted = each("İ", "I\u{307}", "i\u{307}", "ｉ\u{200b}\u{307}")
+  changed = chars_with("Nonspacing_Mark").filter(mark => {
+    of("x{dotted}{mark} https://{dotted}{mark}") != of("xi{mark} https://i{mark}")
+  })
+
+  expect changed == []
+}
+
+test "any other dot is an accent" {
+  expect of("Żubr j\u{307} ı\u{307} í\u{307}") == "żubr j\u{307} ı\u{307} í\u{307}"
+}
+
 test "contractions and numbers stay whole, and a possessive is split off" {
   expect of("Don’t miss Lisbon's 6.5, o'shea") == "don't miss lisbon 's 6.5\no'shea"
   expect display(of("St Patrick's Day")) == "st patrick's day"
