@@ -7,7 +7,7 @@ Each has the answer that the program gives today.
   earlier in the day. The first could be discounted by the habit of its parts, but that would also
   hold back news such as "coffee shortage".
 - **How far should muting and suppression go to find a word?** They only find whole words. So
-  "ネタバレ" misses "ネタバレOK", "izmir" misses "İzmir", and "spoiler"
+  "ネタバレ" misses "ネタバレOK", and "spoiler"
   misses "spoiler¹" and "①spoiler". A blank letter such as U+3164 also joins two words into one.
   Searching inside words would catch most of these, and innocent words too.
 - **Which languages matter?** Only English has a list of common words, so "de" or "の" can be a new
@@ -49,6 +49,11 @@ Each has the answer that the program gives today.
 - Muting only affects topics. A reader's own posts never count toward their topics.
 - Phrases ignore case, styled letters and invisible characters, and are shown in lower case. Accents
   count, and so do endings: suppressing "insult" doesn't cover "insults".
+- `İ`, and an `i` followed by U+0307, are compared and shown as a plain `i`. The dotless `ı` is a letter
+  of its own.
+- A phrase that an earlier release saved follows today's rules, and is lifted by typing it as it was
+  first typed. If two on a list have become one phrase, it's listed once, with the earlier time and
+  that one's moderator. It counts once toward the quota, and lifting it lifts both.
 - Punctuation and emoji end a phrase, apart from hyphens, English quotation marks, `_`, `*`, `#` and
   `@`. A muted or suppressed phrase is found even across them. It needs a word, and may take 200
   bytes.

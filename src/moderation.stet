@@ -25,7 +25,14 @@ SuppressedPhrase is Json { writes_null = true }
 fn list(_: Staff<Text>, request: Request, wanted: Wanted) -> Page<SuppressedPhrase> {
   everyone = database.members()
   database.read(request, state => {
-    Page.of(state.suppressed.all().page(wanted.from, wanted.limit, (phrase, suppression) => {
+    rows = state.suppressed.all()
+    Page.of(rows.page(wanted.from, wanted.limit, ((phrase, saved_as), suppression) => {
+      // A phrase is listed by its earliest row.
+      same = state.suppressed.all().under(phrase).to_list()
+      if same.any(((key, other)) => (other.since, key.1) < (suppression.since, saved_as)) {
+        return none
+      }
+
       moderator = everyone.get(suppression.moderator)?.name
       some(SuppressedPhrase {
         phrase: wording.display(phrase),
@@ -39,8 +46,8 @@ fn list(_: Staff<Text>, request: Request, wanted: Wanted) -> Page<SuppressedPhra
 fn suppress(caller: Staff<Text>, request: Request, phrase: Str) -> Response {
   key = muting.key_for(phrase)
   database.write(request, caller, (state, tx) => {
-    if not state.suppressed.has(key) {
-      state.suppressed.insert(key, Suppression { moderator: tx.user_id, since: tx.now })
+    if state.suppressed.count_under(key) == 0 {
+      state.suppressed.insert((key, ""), Suppression { moderator: tx.user_id, since: tx.now })
     }
 
     http.empty(204)
@@ -50,7 +57,7 @@ fn suppress(caller: Staff<Text>, request: Request, phrase: Str) -> Response {
 fn restore(caller: Staff<Text>, request: Request, phrase: Str) -> Response {
   key = muting.key_for(phrase)
   database.write(request, caller, (state, _) => {
-    state.suppressed.remove(key)
+    _ = state.suppressed.remove_range(:under(key))
     http.empty(204)
   })
 }

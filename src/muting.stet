@@ -24,7 +24,10 @@ data MutedPhrase is Json { phrase: Text, since: Moment }
 fn list(caller: SignedIn<Text>, request: Request, wanted: Wanted) -> Page<MutedPhrase> {
   database.read(request, state => {
     rows = state.muted_phrases.all().under(caller.id)
-    Page.of(rows.page(wanted.from, wanted.limit, ((_, phrase), listed) => {
+    Page.of(rows.page(wanted.from, wanted.limit, ((_, phrase, saved_as), listed) => {
+      // A phrase is listed by its earliest row.
+      same = state.muted_phrases.all().under((caller.id, phrase)).to_list()
+      if same.any(((key, other)) => (other.since, key.2) < (listed.since, saved_as)) { return none }
       some(MutedPhrase { phrase: wording.display(phrase), since: listed.since })
     }))
   })
@@ -33,8 +36,8 @@ fn list(caller: SignedIn<Text>, request: Request, wanted: Wanted) -> Page<MutedP
 fn mute(caller: SignedIn<Text>, request: Request, phrase: Str) -> Response {
   key = key_for(phrase)
   database.write(request, caller, (state, tx) => {
-    if not state.muted_phrases.has((tx.user_id, key)) {
-      state.muted_phrases.insert((tx.user_id, key), Listed { since: tx.now })
+    if state.muted_phrases.count_under((tx.user_id, key)) == 0 {
+      state.muted_phrases.insert((tx.user_id, key, ""), Listed { since: tx.now })
     }
 
     http.empty(204)
@@ -44,7 +47,7 @@ fn mute(caller: SignedIn<Text>, request: Request, phrase: Str) -> Response {
 fn unmute(caller: SignedIn<Text>, request: Request, phrase: Str) -> Response {
   key = key_for(phrase)
   database.write(request, caller, (state, tx) => {
-    state.muted_phrases.remove((tx.user_id, key))
+    _ = state.muted_phrases.remove_range(:under((tx.user_id, key)))
     http.empty(204)
   })
 }

@@ -8,7 +8,7 @@ import ./wording
 pub type Screen { unwanted: Lexicon }
 
 pub spec fn is_unwanted(state: State, reader: Str, phrase: Str) -> Bool {
-  state.muted_phrases.row((reader, phrase)) is not none or state.suppressed.row(phrase) is not none
+  state.is_muted(reader, phrase) or state.is_suppressed(phrase)
 }
 
 pub spec fn Screen.keeps_out(self, phrase: Str) -> Bool { @unwanted.phrases.has(phrase) }
@@ -18,8 +18,7 @@ pub fn Screen.new(state: State, viewer: Viewer) -> Screen {
     result.keeps_out(phrase) == is_unwanted(state, viewer.id, phrase)
   }
 
-  muted = state.muted_phrases.all().under(viewer.id).keys().map(key => key.1)
-  Screen { unwanted: Lexicon(muted + state.suppressed.all().keys()) }
+  Screen { unwanted: Lexicon(state.phrases_muted_by(viewer.id) + state.suppressed_phrases()) }
 }
 
 pub spec fn Screen.allows(self, post: Post) -> Bool {

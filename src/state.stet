@@ -47,12 +47,17 @@ pub Post is store.Row {
   version = 4
 
   fn upgrade(take old: PostV3) -> Post {
-    if old.wording.may_have_escapes() { return Post(old.text, old.audience) }
+    if old.wording.may_have_escapes()
+        or old.wording.may_be_respelled()
+        or (old.pieces is some(pieces) and pieces.may_be_respelled()) {
+      return Post(old.text, old.audience)
+    }
+
     Post { text: old.text, audience: old.audience, wording: old.wording, pieces: old.pieces }
   }
 }
 
-// Its links weren't decoded.
+// Its links weren't decoded, and its İ has a dot.
 data PostV3 { text: PostText, audience: Audience, wording: Wording, pieces: Wording? }
 
 pub PostV3 is store.Row {
@@ -118,6 +123,17 @@ pub TieIndexes is store.Indexes<TieKey, Listed> {
 // A phrase as a Wording's text, in one clause.
 pub type PhraseKey = Text where 1 <= it.size <= 200
 
+// A phrase on a list has one row, whose SavedAs is empty, unless an earlier release saved it. Then
+// that's how it was spelled. Several such rows may have become one phrase, and this keeps them
+// apart, since the store can't merge rows as it upgrades them.
+pub type SavedAs = Text
+
+// The reader, a PhraseKey and its SavedAs.
+pub type MutedKey = (Text, Text, SavedAs)
+
+// A PhraseKey and its SavedAs.
+pub type SuppressedKey = (Text, SavedAs)
+
 pub data Suppression { moderator: Text, since: Moment }
 
 pub const member_role = 0
@@ -127,16 +143,46 @@ pub const admin_role = 2
 pub type State {
   pub posts: store.Table<PostKey, Private<Post>, store.InMemory, PostIndexes> = store.Table(),
   pub ties: store.Table<TieKey, Listed, store.InMemory, TieIndexes> = store.Table(),
-  pub muted_phrases: store.Table<(Text, Text), Listed> = store.Table(),  // by reader and PhraseKey
-  pub suppressed: store.Table<Text, Suppression> = store.Table(),        // by PhraseKey
+  pub muted_phrases: store.Table<MutedKey, Listed> = store.Table(),
+  pub suppressed: store.Table<SuppressedKey, Suppression> = store.Table(),
 }
 
-pub State is store.Tables
+pub State is store.Tables {
+  muted_phrases as store.key_version(2, by: respell_muted)
+  suppressed as store.key_version(2, by: respell_suppressed)
+}
+
+fn respell_muted(old: (Text, Text)) -> MutedKey? { (old.0, wording.respelled(old.1), old.1) }
+
+fn respell_suppressed(old: Text) -> SuppressedKey? { (wording.respelled(old), old) }
 
 pub const database = saved_state.Database<State>.new()
 
 pub fn State.has_tie(self, owner: Str, tie: Tie, other: Str) -> Bool {
   @ties.has((owner, tie.name, other))
+}
+
+pub spec fn State.is_muted(self, reader: Str, phrase: Str) -> Bool {
+  any key: MutedKey {
+    key.0 == reader and key.1 == phrase and @muted_phrases.row(key) is not none
+  }
+}
+
+pub spec fn State.is_suppressed(self, phrase: Str) -> Bool {
+  any key: SuppressedKey { key.0 == phrase and @suppressed.row(key) is not none }
+}
+
+// This and the next have a phrase for each row, so one may be repeated.
+pub fn State.phrases_muted_by(self, reader: Str) -> List<Text> {
+  claim every phrase: Text { result.has(phrase) == @is_muted(reader, phrase) }
+
+  @muted_phrases.all().under(reader).keys().map(key => key.1)
+}
+
+pub fn State.suppressed_phrases(self) -> List<Text> {
+  claim every phrase: Text { result.has(phrase) == @is_suppressed(phrase) }
+
+  @suppressed.all().keys().map(key => key.0)
 }
 
 const max_posts = 100_000
@@ -193,8 +239,10 @@ pub State is saved_state.Stored {
     kept_only_own_ties = tx.keeps_rule("a member can change only their own lists", only_own_ties)
     proved require kept_only_own_ties
 
-    only_own_phrases =
-      muted_phrases.all_changes(before.muted_phrases, ((reader, _), _, _) => reader == tx.user_id)
+    only_own_phrases = muted_phrases.all_changes(
+      before.muted_phrases,
+      ((reader, _, _), _, _) => reader == tx.user_id,
+    )
     kept_only_own_phrases =
       tx.keeps_rule("a member can mute phrases only for themselves", only_own_phrases)
     proved require kept_only_own_phrases
@@ -235,16 +283,19 @@ pub State is saved_state.Stored {
       )
     }
 
+    // Rows are quicker to count, but a phrase counts once however many it has.
     tx.guard_rule(
       "the quota of muted phrases",
       muted_phrases.count_under(tx.user_id)
-        <= max(max_muted_phrases, before.muted_phrases.count_under(tx.user_id)),
+          <= max(max_muted_phrases, before.muted_phrases.count_under(tx.user_id))
+        or Set.of(after.phrases_muted_by(tx.user_id)).size <= max_muted_phrases,
       message: "You have muted too many phrases.",
     )
 
     tx.guard_rule(
       "the quota of suppressed phrases",
-      suppressed.size() <= max(max_suppressed, before.suppressed.size()),
+      suppressed.size() <= max(max_suppressed, before.suppressed.size())
+        or Set.of(after.suppressed_phrases()).size <= max_suppressed,
       message: "Too many phrases are suppressed.",
     )
   }

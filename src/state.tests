@@ -73,7 +73,7 @@ test "a member follows at most 1,000 others, and lists at most 50,000" {
 
 fn mute_phrases(edit state: State, reader: Str, count: Int) {
   for i in 0..count {
-    state.muted_phrases.put((reader, "{i}"), Listed { since: now })
+    state.muted_phrases.put((reader, "{i}", ""), Listed { since: now })
   }
 }
 
@@ -85,7 +85,7 @@ test "a member mutes at most 1,000 phrases, and only for themselves" {
 
 fn suppress_phrases(edit state: State, count: Int) {
   for i in 0..count {
-    state.suppressed.put("{i}", Suppression { moderator: "mo", since: now })
+    state.suppressed.put(("{i}", ""), Suppression { moderator: "mo", since: now })
   }
 }
 
@@ -93,6 +93,19 @@ test "at most 10,000 phrases are suppressed, and only by moderators" {
   expect is_allowed("mo", state => suppress_phrases(edit state, 10_000), moderator_role)
   expect not is_allowed("mo", state => suppress_phrases(edit state, 10_001), moderator_role)
   expect not is_allowed("mo", state => suppress_phrases(edit state, 1))
+}
+
+test "a phrase that has two rows counts once toward a quota" {
+  extra = each(0, 1)
+  expect (extra == 0) == is_allowed("bo", state => {
+    mute_phrases(edit state, "bo", 1_000 + extra)
+    state.muted_phrases.put(("bo", "0", "0"), Listed { since: now })
+  })
+
+  expect (extra == 0) == is_allowed("mo", role: moderator_role, make_edit: state => {
+    suppress_phrases(edit state, 10_000 + extra)
+    state.suppressed.put(("0", "0"), Suppression { moderator: "mo", since: now })
+  })
 }
 
 test "a removed member's rows are deleted in batches, and nobody else's are" {
@@ -107,7 +120,7 @@ test "a removed member's rows are deleted in batches, and nobody else's are" {
   while state.remove_member(edit tx, "ann") {}
   expect state.posts.all().keys() == [("bo", now, "bo0")]
   expect state.ties.all().keys() == [("bo", "following", "cy")]
-  expect state.muted_phrases.all().keys() == [("bo", "0")]
+  expect state.muted_phrases.all().keys() == [("bo", "0", "")]
 }
 
 test "a post that was saved with a sign spelled out is split again" {

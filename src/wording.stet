@@ -1,5 +1,5 @@
 // Turns what a member typed into the words that phrases are made of.
-part escapes, saying, signs, slashes
+part escapes, respelling, saying, signs, slashes
 
 import unicode
 import server/store
@@ -250,7 +250,7 @@ fn folded_chars(typed: Str) -> List<Char> {
     }
   }
 
-  unicode.nfkc(unicode.fold_full(unicode.nfkc(visible))).char_list()
+  with_plain_i(unicode.nfkc(unicode.fold_full(unicode.nfkc(visible)))).char_list()
 }
 
 // Returns where the word that begins at `start` ends, or `start` if none begins there.
