@@ -1,6 +1,8 @@
 // Muted and suppressed phrases are found in the ways that people and browsers spell them.
-import server/scenarios { TestClient }
-import ./scenes { delete, each_list, keep_out, put, reader_after, topics_of, with_server }
+import server/scenarios { TestClient, day, wait }
+import ./scenes {
+  delete, each_list, keep_out, post, put, reader_after, reader_of, topics_of, with_server,
+}
 
 fn expect_one_topic(reader: TestClient, topic: Str, earliest: Str) {
   expect topics_of(reader) == [Text(topic)]
@@ -94,6 +96,36 @@ test "an unwanted phrase is found with İ in it or in the post" with scenarios {
   with_server(() => {
     reader = reader_after(List.filled(3, text))
     keep_out(reader, phrase)
+    expect topics_of(reader) == []
+  })
+}
+
+const spoilers = ["ネタバレOK", "iPhoneネタバレ", "ネタバレ2"]
+
+test "a run of katakana is one word, whatever stands beside it" with scenarios {
+  with_server(() => {
+    reader = reader_after(spoilers)
+    expect_one_topic(reader, "ネタバレ 3", earliest: "ann")
+    keep_out(reader, "ネタ")
+    expect_one_topic(reader, "ネタバレ 3", earliest: "ann")
+  })
+}
+
+test "an unwanted phrase is found on either side of katakana's edge" with scenarios {
+  with_server(() => {
+    reader = reader_after(spoilers)
+    expect topics_of(reader) == ["ネタバレ 3"]
+    keep_out(reader, each("ネタバレ", "iphone", "ネタバレOK"))
+    expect topics_of(reader) == []
+  })
+}
+
+test "katakana that's typed against another word is a habit too" with scenarios {
+  with_server(() => {
+    (reader, authors) = reader_of(["ann", "bo", "cy"])
+    _ = post(authors[0], "ネタバレOK")
+    wait(day)
+    for author in authors { _ = post(author, "ネタバレ") }
     expect topics_of(reader) == []
   })
 }

@@ -50,18 +50,33 @@ fn listed(keeper: TestClient, list: Str, part: Str) -> List<json.Tree> {
   items.filter(item => item.at("phrase").text().contains(part))
 }
 
-test "a saved phrase with İ still works, and is lifted as it was typed" with scenarios {
+test "saved posts and phrases follow today's rules, and a phrase is lifted as it was typed"
+    with scenarios {
   with_old_data(() => {
     reader = Member.reader.client()
     expect topics_of(reader) == []
+    for name in ["ann", "bo", "cy"] {
+      posts = json.parse(reader.get("/members/{name}/posts").body).at("items").items()
+      expect posts.map(post => post.at("text").text()).reversed()
+        == old_texts.map(text => Text(text))
+    }
+
     delete(reader, "/muted-phrases/{"İzmir".percent_encode()}")
     expect topics_of(reader) == ["izmir 3"]
+    delete(reader, "/muted-phrases/{"ネタバレOK".percent_encode()}")
+    expect reader.get("/muted-phrases").int_at("items.size") == 0
+    expect topics_of(reader) == ["ネタバレ ok 3", "izmir 3"]
   })
 }
 
 test "two saved phrases that have become one are listed once, with the earlier time"
     with scenarios {
-  (part, phrase, typed, second) = ("stanbul", "istanbul", each("İstanbul", "istanbul"), "40.55")
+  (part, phrase, typed, earlier_time) = each(
+    ("stanbul", "istanbul", "İstanbul", "02:57:40.55"),
+    ("stanbul", "istanbul", "istanbul", "02:57:40.55"),
+    ("ケース", "iphone ケース", "iPhoneケース", "02:57:40.58"),
+  )
+
   with_old_data(() => {
     (keeper, list) = each_old_list()
     put(keeper, "{list}/{typed.percent_encode()}")
@@ -69,10 +84,24 @@ test "two saved phrases that have become one are listed once, with the earlier t
     start([])
     items = listed(keeper, list, part)
     expect items.map(item => item.at("phrase").text()) == [phrase]
-    expect items[0].at("since").text().contains(second)
+    expect items[0].at("since").text().contains(earlier_time)
     if list == "/suppressed-phrases" { expect items[0].at("moderator").text() == "admin" }
 
     delete(keeper, "{list}/{typed.percent_encode()}")
     expect listed(keeper, list, part).is_empty()
+  })
+}
+
+test "a phrase of 200 bytes isn't lost or refused for the spaces that it gains" with scenarios {
+  (typed, shown) = ("aア".repeat(50), "a ア ".repeat(50).trim())
+  with_old_data(() => {
+    (keeper, list) = each_old_list()
+    expect listed(keeper, list, shown).size == 1
+    delete(keeper, "{list}/{each(typed[..], shown).percent_encode()}")
+    expect listed(keeper, list, shown).is_empty()
+
+    put(keeper, "{list}/{typed.percent_encode()}")
+    expect listed(keeper, list, shown).size == 1
+    expect keeper.put("{list}/{typed.percent_encode()}a", "").status() == 400
   })
 }
