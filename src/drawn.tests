@@ -14,7 +14,7 @@ const link_pieces: List<Text> = ["https", "zoo", "example", "red", "panda", "cub
 const decoded_pieces: List<Text> = ["https", "zoo", "example", "red", "panda", "cub", "born"]
 
 const words: List<Text> = [
-  "red", "panda", "bred", "zoo", "l'zoo", "cub", "born", "today", "the", "of",
+  "red", "panda", "bred", "zoo", "l'zoo", "パンダ", "izmir", "cub", "born", "today", "the", "of",
 ]
 
 // How many hours ago posts are written: on the days that make a habit, on one that only counts
@@ -39,6 +39,17 @@ fn clauses_from(edit rng: Rng, sayings: [List<Text>]) -> List<List<Text>> {
   }
 
   clauses
+}
+
+// Katakana is typed against the other words, and "izmir" has its capital if it comes first.
+fn typed(clause: [Text]) -> Text {
+  var text: Text = if clause[0] == "izmir" { "İzmir" } else { clause[0] }
+  for at in 1..clause.size {
+    if (clause[at - 1] == "パンダ") == (clause[at] == "パンダ") { text.push(' ') }
+    text.add(clause[at])
+  }
+
+  text
 }
 
 // The posts are oldest first. Each of `unwanted` is a phrase to mute or suppress.
@@ -98,14 +109,14 @@ test "topics agree with the plain version, as phrases are muted and suppressed" 
       wait(1h * (clock - said.hours_ago))
       clock = said.hours_ago
       author = authors[names.find(said.author) else panic("an author has a name")]
-      said.id = post(author, said.clauses.map(clause => clause.join(" ")).join(", "))
+      said.id = post(author, said.clauses.map(clause => typed(clause)).join(", "))
     }
 
     expect shown_to(reader) == plain.topics_among(posts)
     admin = log_in("admin")
     for pair in unwanted.chunks(2) {
-      muted = "/muted-phrases/{pair[0].join(" ").percent_encode()}"
-      suppressed = "/suppressed-phrases/{pair[1].join(" ").percent_encode()}"
+      muted = "/muted-phrases/{typed(pair[0]).percent_encode()}"
+      suppressed = "/suppressed-phrases/{typed(pair[1]).percent_encode()}"
       put(reader, muted)
       expect shown_to(reader) == plain.topics_among(without(posts, pair[..1]))
       put(admin, suppressed)

@@ -75,6 +75,27 @@ test "a script without spaces is split into letters, and shown joined" {
   expect display("東 京 で 地 震 now") == "東京で地震 now"
 }
 
+test "no other letter or digit joins a run of katakana, and every katakana does" {
+  set_time_limit(120s)
+  var wrong = List<Char>()
+  for char in ["Letter", "Decimal_Number", "Letter_Number"].flat_map(kind => chars_with(kind)) {
+    alone = of("{char}")
+    if alone.is_empty() { continue }
+    is_katakana = alone.chars.all(each => unicode.script(each) is :katakana or each == 'ー')
+    gap = if is_katakana { "" } else { " " }
+    if of("ア{char}ア").replace("\n", " ") != "ア{gap}{alone}{gap}ア" { wrong.push(char) }
+  }
+
+  expect wrong == []
+}
+
+test "katakana keeps its marks, and ends at an apostrophe or a number, but not in a link" {
+  expect of("ﾈﾀﾊﾞﾚOK スーパー6.5 アイヌㇷ\u{309a}x")
+    == "ネタバレ ok スーパー 6.5 アイヌㇷ\u{309a} x"
+  expect of("Tom'sラーメン l'アニメ ア'イ ア's") == "tom 's ラーメン l アニメ ア イ ア 's"
+  expect of("ア1https://a.example/ネタバレOK") == "ア 1\nhttps://a.example/ネタバレok"
+}
+
 test "a link is a clause of one word, from its scheme to its last letter or digit" {
   expect of("see HTTP://A.example/x-y?z=1#top's now") == "see\nhttp://a.example/x-y?z=1#top's\nnow"
   expect of("big news:(https://a.example/1/)... 🌞") == "big news\nhttps://a.example/1"
