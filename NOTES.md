@@ -7,8 +7,7 @@ Each has the answer that the program gives today.
   earlier in the day. The first could be discounted by the habit of its parts, but that would also
   hold back news such as "coffee shortage".
 - **How far should muting and suppression go to find a word?** They only find whole words. So
-  "ネタバレ" misses "ネタバレOK", and "spoiler"
-  misses "spoiler¹" and "①spoiler". A blank letter such as U+3164 also joins two words into one.
+  "spoiler" misses "spoiler¹" and "①spoiler". A blank letter such as U+3164 also joins two words into one.
   Searching inside words would catch most of these, and innocent words too.
 - **Which languages matter?** Only English has a list of common words, so "de" or "の" can be a new
   circle's topic. Phrases are shown as they're compared, which misspells "σεισμός" as "σεισμόσ". They
@@ -74,7 +73,10 @@ Each has the answer that the program gives today.
   it out, and both can be shown for the same posts.
 - A phrase can't begin or end with a common English word. Other languages have no such list, so
   their common words may rise in a circle's first day. In scripts that have no spaces, such as
-  Chinese and Thai, each letter counts as a word. A run of katakana is one word.
+  Chinese and Thai, each letter counts as a word.
+- Outside a link, a run of katakana is a word by itself, whatever stands beside it, and `ー` counts as
+  katakana. So "ネタバレOK" is shown as "ネタバレ ok". Such added spaces don't count toward a phrase's 200
+  bytes.
 - A past day runs from 15 hours before this time of day to 9 hours after it. So posts from 6 to 15
   hours ago are neither recent nor part of a habit. Nor are any that are dated in the future.
 - Topics are ranked by their authors less twice the usual, then by more words, then alphabetically.

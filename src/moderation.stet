@@ -55,7 +55,7 @@ fn suppress(caller: Staff<Text>, request: Request, phrase: Str) -> Response {
 }
 
 fn restore(caller: Staff<Text>, request: Request, phrase: Str) -> Response {
-  key = muting.key_for(phrase)
+  key = muting.key_to_lift(phrase, key => database.state().suppressed.count_under(key) > 0)
   database.write(request, caller, (state, _) => {
     _ = state.suppressed.remove_range(:under(key))
     http.empty(204)

@@ -13,10 +13,22 @@ pub fn add_routes(edit router: http.Router<Text>) {
   router.write("DELETE /muted-phrases/:phrase", unmute)
 }
 
+const max_phrase_size = 200
+
 // Fails with 400 if the phrase has no words, or is too long.
 pub fn key_for(phrase: Str) -> PhraseKey {
-  PhraseKey.of(Wording.in_pieces(phrase).text)
-    else fail error.bad_request("a phrase needs words, and may take 200 bytes", code: "bad_phrase")
+  if not (1 <= wording.phrase_size(phrase) <= max_phrase_size) {
+    fail error.bad_request("a phrase needs words, and may take 200 bytes", code: "bad_phrase")
+  }
+
+  Wording.in_pieces(phrase).text
+}
+
+// Like `key_for`, but a phrase that's on the list is never too long. It may be as it's shown, with
+// spaces around its katakana.
+pub fn key_to_lift(phrase: Str, is_listed: fn(Str) -> Bool) -> PhraseKey {
+  key = Wording.in_pieces(phrase).text
+  if is_listed(key) { key } else { key_for(phrase) }
 }
 
 data MutedPhrase is Json { phrase: Text, since: Moment }
@@ -45,7 +57,7 @@ fn mute(caller: SignedIn<Text>, request: Request, phrase: Str) -> Response {
 }
 
 fn unmute(caller: SignedIn<Text>, request: Request, phrase: Str) -> Response {
-  key = key_for(phrase)
+  key = key_to_lift(phrase, key => database.state().muted_phrases.count_under((caller.id, key)) > 0)
   database.write(request, caller, (state, tx) => {
     _ = state.muted_phrases.remove_range(:under((tx.user_id, key)))
     http.empty(204)

@@ -57,7 +57,7 @@ pub Post is store.Row {
   }
 }
 
-// Its links weren't decoded, and its İ has a dot.
+// Its links weren't decoded, its İ has a dot, and its katakana joins other letters.
 data PostV3 { text: PostText, audience: Audience, wording: Wording, pieces: Wording? }
 
 pub PostV3 is store.Row {
@@ -121,18 +121,15 @@ pub TieIndexes is store.Indexes<TieKey, Listed> {
 }
 
 // A phrase as a Wording's text, in one clause.
-pub type PhraseKey = Text where 1 <= it.size <= 200
+pub type PhraseKey = Text
 
 // A phrase on a list has one row, whose SavedAs is empty, unless an earlier release saved it. Then
 // that's how it was spelled. Several such rows may have become one phrase, and this keeps them
 // apart, since the store can't merge rows as it upgrades them.
 pub type SavedAs = Text
 
-// The reader, a PhraseKey and its SavedAs.
-pub type MutedKey = (Text, Text, SavedAs)
-
-// A PhraseKey and its SavedAs.
-pub type SuppressedKey = (Text, SavedAs)
+pub type MutedKey = (Text, PhraseKey, SavedAs)  // The first is the reader.
+pub type SuppressedKey = (PhraseKey, SavedAs)
 
 pub data Suppression { moderator: Text, since: Moment }
 

@@ -62,6 +62,9 @@ fn link_word(link: [Char]) -> Text {
 // link is split up like any other text.
 pub fn Wording.in_pieces(typed: Str) -> Wording { Wording.spelled_out(with_plain_signs(typed)) }
 
+// A phrase's size for its limit, which leaves out the spaces that only set katakana apart.
+pub fn phrase_size(typed: Str) -> Size { split_at_gaps(folded_chars(with_plain_signs(typed))).size }
+
 // Like `in_pieces`, except that a sign such as ™ is read as its letters.
 fn Wording.spelled_out(typed: Str) -> Wording {
   Wording { text: split_into_words(folded_chars(typed)) }.as_one_clause()
@@ -150,6 +153,13 @@ fn find_link(run: [Char]) -> Span? {
 }
 
 fn split_into_words(chars: [Char]) -> Text {
+  claim not result.has('/')
+
+  with_katakana_apart(split_at_gaps(chars))
+}
+
+// This takes katakana for letters like any others.
+fn split_at_gaps(chars: [Char]) -> Text {
   claim not result.has('/')
 
   var text = "", at = 0, separator: Str = " "
