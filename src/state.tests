@@ -135,3 +135,8 @@ test "a post that was saved with an encoded link is split again" {
   saved = PostV3 { text, audience: :approved, wording: Wording(text), pieces }
   expect Post.upgrade(saved) == Post(text, :approved) and Post.upgrade(saved).pieces != some(pieces)
 }
+
+test "so is one whose only katakana is a sign that was spelled out" {
+  saved = PostV3 { text: "5㌔", audience: :public, wording: Wording("5"), pieces: Wording("5キロ") }
+  expect Post.upgrade(saved) == Post("5㌔", :public)
+}

@@ -175,6 +175,13 @@ table Scrap   | typed: Str {
   digit       | "1"
   unspaced    | "地"
   possessive  | "’s"
+  apostrophe  | "'"
+  katakana    | "ｱ"
+  long_vowel  | "ー"
+  dotted_i    | "İ"
+  dot_above   | "\u{307}"
+  dot_below   | "\u{323}"
+  escape      | "%69"
   accent      | "\u{301}"
   lone_accent | "´"
   invisible   | "\u{200b}"
@@ -203,23 +210,47 @@ test "whether it's copied from a post or from a topic, a phrase is in the post's
   }
 }
 
-test "a phrase that an earlier release muted or suppressed still covers its post" (
+// How the first release split a text. The third split a phrase so too, once its signs were plain.
+fn first_wording(typed: Str) -> Wording {
+  visible = typed.char_list().filter(char => not unicode.is_default_ignorable(char))
+  text = visible.map(char => "{char}").join("").replace("’", "'")
+  Wording { text: split_at_gaps(unicode.nfkc(unicode.fold_full(unicode.nfkc(text))).char_list()) }
+}
+
+test "a phrase that an earlier release muted or suppressed still covers every post that had it" (
   scraps: List<Scrap>,
 ) {
   typed = typed_from(scraps)
   wording = Wording(typed)
   searched = wording.pieces(typed) else wording.as_one_clause()
-  old_key = split_into_words(folded_chars(typed)).replace("\n", " ")
-  expect searched.text.split('\n').has(old_key)
+  for read_as in [typed, with_plain_signs(typed)] {
+    old_post = first_wording(read_as).as_one_clause()
+    expect searched.text.split('\n').has(respelled(old_post.text))
+    for run in old_post.words().flat_map(word => old_post.runs_from(word).first_items(4).list()) {
+      expect searched.find(respelled(old_post.at(run))) is not none
+    }
+  }
 }
 
-// The upgrades of Post rely on this to leave most old posts as they are.
-test "the first release's wording is still right, unless there's http or a sign in it" (
+test "a saved phrase becomes what it would be if it were typed again, and is no larger for its limit" (
   scraps: List<Scrap>,
 ) {
   typed = typed_from(scraps)
-  first_wording = split_into_words(folded_chars(typed))
-  expect first_wording.contains("http") or has_signs(typed) or first_wording == of(typed)
+  old_key = first_wording(with_plain_signs(typed)).as_one_clause().text
+  expect respelled(old_key) == Wording.in_pieces(typed).text
+  expect phrase_size(typed) <= old_key.size
+}
+
+// The upgrades of Post rely on this to leave most old posts as they are.
+test "the first release's wording is still right, unless it has http, a sign or a new spelling" (
+  scraps: List<Scrap>,
+) {
+  typed = typed_from(scraps)
+  first = first_wording(typed)
+  expect first.text.contains("http")
+    or has_signs(typed)
+    or first.may_be_respelled()
+    or first == Wording(typed)
 }
 
 expect is_filler("the") and is_filler("your") and not is_filler("eclipse")
