@@ -105,3 +105,17 @@ test "a phrase of 200 bytes isn't lost or refused for the spaces that it gains" 
     expect keeper.put("{list}/{typed.percent_encode()}a", "").status() == 400
   })
 }
+
+// Before the third release, "Squid Game™" was saved as "squid gametm".
+test "a phrase that was saved with a sign spelled out is lifted as it was typed" with scenarios {
+  with_old_data(() => {
+    (keeper, list) = each_old_list()
+    delete(keeper, "{list}/{"Squid Game™".percent_encode()}")
+    expect listed(keeper, list, "squid").is_empty()
+
+    // Today that's another phrase, so it doesn't lift one that's new.
+    put(keeper, "{list}/squid%20gametm")
+    delete(keeper, "{list}/{"Squid Game™".percent_encode()}")
+    expect listed(keeper, list, "squid").size == 1
+  })
+}
