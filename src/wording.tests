@@ -1,3 +1,5 @@
+import ./muting
+
 fn of(typed: Str) -> Text { Wording(typed).text }
 
 test "case, style and invisible characters make no difference" {
@@ -239,6 +241,13 @@ test "a saved phrase becomes what it would be if it were typed again, and is no 
   old_key = first_wording(with_plain_signs(typed)).as_one_clause().text
   expect respelled(old_key) == Wording.in_pieces(typed).text
   expect phrase_size(typed) <= old_key.size
+}
+
+test "whichever release saved a phrase, typing it again lifts it" (scraps: List<Scrap>) {
+  typed = "x {typed_from(scraps)}"
+  saved_as = first_wording(each(typed, with_plain_signs(typed))).as_one_clause().text
+  key = respelled(saved_as)
+  expect muting.key_to_lift(typed, asked => asked == key) == key
 }
 
 // The upgrades of Post rely on this to leave most old posts as they are.
