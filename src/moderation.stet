@@ -55,7 +55,10 @@ fn suppress(caller: Staff<Text>, request: Request, phrase: Str) -> Response {
 }
 
 fn restore(caller: Staff<Text>, request: Request, phrase: Str) -> Response {
-  key = muting.key_to_lift(phrase, key => database.state().suppressed.count_under(key) > 0)
+  key = muting.key_to_lift(phrase, asked => {
+    database.state().suppressed.all().under(asked).keys().map(row => row.1)
+  })
+
   database.write(request, caller, (state, _) => {
     _ = state.suppressed.remove_range(:under(key))
     http.empty(204)

@@ -4,7 +4,7 @@ import json { Json }
 import server/http { Request, Response, SignedIn }
 import server/verbs { Verbs }
 import ./paging { Page, Wanted }
-import ./state { database, Listed, PhraseKey }
+import ./state { database, Listed, PhraseKey, SavedAs }
 import ./wording { Wording }
 
 pub fn add_routes(edit router: http.Router<Text>) {
@@ -25,10 +25,15 @@ pub fn key_for(phrase: Str) -> PhraseKey {
 }
 
 // Like `key_for`, but a phrase that's on the list is never too long. It may be as it's shown, with
-// spaces around its katakana.
-pub fn key_to_lift(phrase: Str, is_listed: fn(Str) -> Bool) -> PhraseKey {
+// spaces around its katakana. `rows_of` gives the SavedAs of each row that a phrase has.
+pub fn key_to_lift(phrase: Str, rows_of: fn(Str) -> List<SavedAs>) -> PhraseKey {
   key = Wording.in_pieces(phrase).text
-  if is_listed(key) { key } else { key_for(phrase) }
+  if not rows_of(key).is_empty() { return key }
+
+  // The first two releases saved a phrase with its signs spelled out.
+  old_key = Wording.spelled_out(phrase).text
+  if rows_of(old_key).any(saved_as => not saved_as.is_empty()) { return old_key }
+  key_for(phrase)
 }
 
 data MutedPhrase is Json { phrase: Text, since: Moment }
@@ -57,7 +62,10 @@ fn mute(caller: SignedIn<Text>, request: Request, phrase: Str) -> Response {
 }
 
 fn unmute(caller: SignedIn<Text>, request: Request, phrase: Str) -> Response {
-  key = key_to_lift(phrase, key => database.state().muted_phrases.count_under((caller.id, key)) > 0)
+  key = key_to_lift(phrase, asked => {
+    database.state().muted_phrases.all().under((caller.id, asked)).keys().map(row => row.2)
+  })
+
   database.write(request, caller, (state, tx) => {
     _ = state.muted_phrases.remove_range(:under((tx.user_id, key)))
     http.empty(204)

@@ -66,7 +66,7 @@ pub fn Wording.in_pieces(typed: Str) -> Wording { Wording.spelled_out(with_plain
 pub fn phrase_size(typed: Str) -> Size { split_at_gaps(folded_chars(with_plain_signs(typed))).size }
 
 // Like `in_pieces`, except that a sign such as ™ is read as its letters.
-fn Wording.spelled_out(typed: Str) -> Wording {
+pub fn Wording.spelled_out(typed: Str) -> Wording {
   Wording { text: split_into_words(folded_chars(typed)) }.as_one_clause()
 }
 

@@ -247,7 +247,7 @@ test "whichever release saved a phrase, typing it again lifts it" (scraps: List<
   typed = "x {typed_from(scraps)}"
   saved_as = first_wording(each(typed, with_plain_signs(typed))).as_one_clause().text
   key = respelled(saved_as)
-  expect muting.key_to_lift(typed, asked => asked == key) == key
+  expect muting.key_to_lift(typed, asked => if asked == key { [saved_as] } else { [] }) == key
 }
 
 // The upgrades of Post rely on this to leave most old posts as they are.
