@@ -2,23 +2,10 @@
 
 ## Open questions about the spec
 Each has the answer that the program gives today.
-- **Is a reworded or shifted greeting still regular?** No. If six people said "happy friday" last
-  week, and three now say "happy friday folks", that rises. So does the same greeting ten hours
-  earlier in the day. The first could be discounted by the habit of its parts, but that would also
-  hold back news such as "coffee shortage".
-- **How far should muting and suppression go to find a word?** They only find whole words. So
-  "spoiler" misses "spoiler¹" and "①spoiler". A blank letter such as U+3164 also joins two words into one.
-  Searching inside words would catch most of these, and innocent words too.
-- **Which languages matter?** Only English has a list of common words, so "de" or "の" can be a new
-  circle's topic. Phrases are shown as they're compared, which misspells "σεισμός" as "σεισμόσ". They
-  could be shown as the representative post spells them.
-- **May a name begin or end with a common word?** No. "Will Smith" is shown as "smith" and
-  "US election" as "election", and "Me too" can never rise. Habits alone could do that list's job, at
-  the cost of noise in a new circle.
-- **How much may one reader's topics cost?** A request may take 2 GiB, and then gets 507. It takes
-  that when 150 followed accounts, in threes, each post the same 100 texts of 280 Chinese letters
-  within six hours. With 30 such accounts, one reader's 55 requests at once took 8 GB, though other
-  members were still served. A lower daily quota, or one request at a time, would cut that.
+- **Is `ʼ` (U+02BC) an apostrophe?** No. Unicode calls it a letter, so "éclipse" misses "lʼéclipse"
+  when it's typed with that, and not with `'` or `’`.
+- **Is the apostrophe of "Lisbon's" inside a word?** Yes, so muting "s" covers it, as "t" covers
+  "don't".
 
 ## Rules that must always hold
 1. Nobody counts more than once toward a topic, however often they repeat it.
@@ -31,6 +18,8 @@ Each has the answer that the program gives today.
 7. A piece of a link is never a topic, and never counts toward one or toward a habit.
 8. A post with a muted or suppressed phrase stays out of my topics, even if the phrase is inside a
    link, encoded or not.
+9. Whatever I muted, or a moderator suppressed, under an earlier release still keeps out every post
+   that it kept out then.
 
 ## Other rules
 - A post is inaccessible if its author wrote it for the members they've approved and the reader isn't
@@ -57,23 +46,20 @@ Each has the answer that the program gives today.
   `@`. A muted or suppressed phrase is found even across them. It needs a word, and may take 200
   bytes.
 - A muted or suppressed phrase begins with a word or just after an apostrophe, and ends where a word
-  ends. So "éclipse" covers "l'éclipse" and "s" covers "Lisbon's", but "don" doesn't cover "don't".
-  For topics, "l'éclipse" is one word. The apostrophes are `'` and `’`, and `ʼ` (U+02BC) is a letter.
+  ends. So "éclipse" covers "l'éclipse", but "don" doesn't cover "don't". For topics, "l'éclipse" is
+  one word.
 - An emoji such as ℹ️ or 1️⃣ is no word, and nor is a sign for several characters, such as ™ or ½. In a
   topic's link it's shown as U+FFFD. A muted or suppressed phrase is also found with such signs
   spelled out, so "insult" covers "ℹ️nsult".
 - A link is found and shown with case, styled letters and invisible characters ignored, as any word
   is. It keeps the accents on its last letter.
-- A post is also searched for muted and suppressed phrases as if each link had been typed with its
-  `%XX` escapes decoded, once, as UTF-8. Bytes that aren't UTF-8 are punctuation, and a `%` without two
-  hex digits stays. An escape in styled letters, such as `％２０`, is decoded too.
+- When a link is decoded, bytes that aren't UTF-8 are punctuation, and a `%` without two hex digits
+  stays as it is. An escape in styled characters, such as `％２０`, is decoded too.
 - A link cuts off a word that it's typed against. So muting or suppressing "insult" covers
   "insulthttps://a.example", where it could otherwise be a topic.
 - A fragment is a run of whole words. So "rain" is no fragment of "Ukraine", or of a link that spells
   it out, and both can be shown for the same posts.
-- A phrase can't begin or end with a common English word. Other languages have no such list, so
-  their common words may rise in a circle's first day. In scripts that have no spaces, such as
-  Chinese and Thai, each letter counts as a word.
+- In scripts that have no spaces, such as Chinese and Thai, each letter counts as a word.
 - Outside a link, a run of katakana is a word by itself, whatever stands beside it, and `ー` counts as
   katakana. So "ネタバレOK" is shown as "ネタバレ ok". Such added spaces don't count toward a phrase's 200
   bytes.

@@ -23,9 +23,10 @@ The reply has `topics`, strongest first. Each has its `phrase`, the `related` ph
 joined to it, how many `authors` used the phrase, its `usual_authors`, and two posts:
 `representative` and `earliest`.
 
-Posts that an earlier release saved are converted as the server starts. That takes about 3 s for each
-million, and 30 s for each million that have to be split into words again, for a link or a sign such
-as ™. Going back to that release then takes a backup.
+Posts and phrases that an earlier release saved are converted as the server starts. That takes about
+3 s for each million posts, and 30 s for each million that have to be split into words again, for a
+link, a sign such as ™, katakana or İ. The longest posts with an encoded link take 2 to 5 minutes a
+million. Going back to that release then takes a backup.
 
 ## Routes
 All but `/join`, `/login` and `/healthz` need a bearer token. A list has `items` and `next`, and takes
@@ -69,14 +70,30 @@ of it or across it. So one link from enough authors is a topic, and its pieces n
 There are two limits. An address without `http://` or `https://` is ordinary text, so its pieces are
 words. And two different links to one page are two words.
 
-Muted and suppressed phrases are found inside links too. A phrase with a slash is refused, so **to
-mute or suppress a link,** leave out its `http://` or `https://`, put a space for each slash, and
-percent-encode the result. For `https://news.example/2027/cars?page=2`:
+Muted and suppressed phrases are found inside links too, both as they were typed and with their `%XX`
+escapes decoded, once, as UTF-8. So "éclipse" covers `https://fr.example/%C3%89clipse`. Nothing outside
+a link is decoded, and a link is counted and shown with its escapes.
+
+A phrase with a slash is refused, so **to mute or suppress a link,** leave out its `http://` or
+`https://`, put a space for each slash, and percent-encode the result. For
+`https://news.example/2027/cars?page=2`:
 
     curl -X PUT 127.0.0.1:8080/muted-phrases/news.example%202027%20cars%3Fpage=2 --oauth2-bearer "$reader"
 
 A moderator does the same under `/suppressed-phrases`. That covers every post with those words in a
 row, such as one with a longer link. If a link is over a phrase's 200 bytes, use a telling part of it.
+
+## Limits
+- A regular greeting still rises if it's reworded, as "happy friday folks" for "happy friday", or if
+  it comes ten hours earlier in the day.
+- Muting or suppressing "spoiler" misses "spoiler¹" and "①spoiler", and a blank letter such as U+3164
+  joins two words into one.
+- Only English has a list of common words, so "de" or "の" can be a new circle's topic.
+- Phrases are shown as they're compared, which misspells "σεισμός" as "σεισμόσ".
+- No phrase begins or ends with a common English word, so "Will Smith" is shown as "smith", and "Me
+  too" never rises.
+- One reader's topics may take 2 GiB a request before it gets 507, as when 150 followed accounts copy
+  each other at full quota, and 55 requests at once have taken 8 GB with 30 such accounts.
 
 ## What's proved, and what's only tested
 The proofs assume that the library's store and sign-in work, and that no two members have one name.
@@ -98,8 +115,8 @@ src/findings.stet has the main claims about topics.
 - **Fragments.** No phrase in a reader's topics is a run of another's words, if the same posts
   contain both.
 - **Muting and suppression.** Such a phrase is never shown, by itself or as words of a longer phrase.
-  It's found across punctuation, and inside a new post's links. It has to be there as whole words, and
-  NOTES.md lists some spellings that get past it.
+  It's found across punctuation, and inside a new post's links as they were typed. It has to begin
+  with a word or just after an apostrophe, and end with a word. Decoding a link is only tested.
 - **Links.** Once a link has been found in a text, no phrase runs into it or out of it. Finding all of
   each link, so that its pieces can't be topics, is only tested.
 - **Reading.** A post for approved readers is only opened for them and its author, and no post is
@@ -120,9 +137,11 @@ src/findings.stet has the main claims about topics.
   writes in the same millisecond, where a gap between two posts' ids can show that something else
   was saved, though not what or by whom.
 - That saved posts survive crashes, and that the upgrades give old posts the right words and pieces.
+- That a phrase which an earlier release saved keeps out all that it did, is listed once, and can be
+  lifted.
 
 The tests compare the server with two plain models. One has follows, blocks, approvals and deletions,
-and the other has long phrases with habits, links, muting and suppression. They also run 30,000 posts
-through the built program.
+and the other has long phrases with habits, links, spellings, muting and suppression. They also run
+30,000 posts through the built program.
 
 **Checked at run time:** the quotas, on every change.
