@@ -65,7 +65,6 @@ pub fn Lexicon.matches(self, wording: Wording) -> List<Size> {
   var found = List<Size>()
   words = wording.words()
   for done, word in words {
-    invariant every id in found { id < @phrases.size and wording.says(@phrases[id]) }
     invariant every phrase in @phrases {
       every i in 0..done {
         if wording.says_at(phrase, words[i].start) { @is_among(phrase, found) }
@@ -86,6 +85,8 @@ pub fn Lexicon.is_mentioned_in(self, wording: Wording) -> Bool {
   openings = wording.openings()
   for done, opening in openings {
     invariant found.is_empty()
+
+    // No phrase begins at an opening that has been passed.
     invariant every phrase in @phrases {
       every i in 0..done { not wording.has_at(phrase, openings[i].start) }
     }
@@ -113,8 +114,6 @@ fn Lexicon.add_matches_from(self, first: Span, wording: Wording, edit found: Lis
   var span = first
   while @ids.get(wording.at(span)) is some(entry) {
     invariant span.start == first.start and wording.is_tail(span.start, span.end)
-    invariant every id in found { (old found).has(id) or @is_at(id, wording, first.start) }
-    invariant every id in old found { found.has(id) }
     invariant every phrase in @phrases {
       if wording.has_at(phrase, first.start) and first.start + phrase.size < span.end {
         @is_among(phrase, found)

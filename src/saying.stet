@@ -56,7 +56,6 @@ pub fn Wording.openings(self) -> List<Span> {
   var spans = List<Span>(), end = @text.size
   for at, byte in reverse @text.bytes {
     invariant @is_word_tail(Span { start: at, end })
-    invariant every span in spans { @is_opening(span.start) and @is_word_tail(span) }
     invariant every later in at + 1..=@text.size {
       if @is_opening(later) { spans.any(span => span.start == later) }
     }
