@@ -1,11 +1,7 @@
 # Notes
 
 ## Open questions about the spec
-Each has the answer that the program gives today.
-- **Is `ʼ` (U+02BC) an apostrophe?** No. Unicode calls it a letter, so "éclipse" misses "lʼéclipse"
-  when it's typed with that, and not with `'` or `’`.
-- **Is the apostrophe of "Lisbon's" inside a word?** Yes, so muting "s" covers it, as "t" covers
-  "don't".
+None.
 
 ## Rules that must always hold
 1. Nobody counts more than once toward a topic, however often they repeat it.
@@ -20,6 +16,9 @@ Each has the answer that the program gives today.
    link, encoded or not.
 9. Whatever I muted, or a moderator suppressed, under an earlier release still keeps out every post
    that it kept out then.
+10. Every topic or story that I'm shown opens. If nothing has changed since, the list begins with its
+    `earliest`, and has exactly as many different authors as its `authors`.
+11. A post that doesn't count toward my topics is never listed, and changes nothing in my stories.
 
 ## Other rules
 - A post is inaccessible if its author wrote it for the members they've approved and the reader isn't
@@ -72,6 +71,10 @@ Each has the answer that the program gives today.
 - A phrase is shown as the longest one around it that all of its posts have, by words and then
   alphabetically.
 - For a phrase of more than four words, `usual_authors` is that of the part by which it was found.
+- Stories are in the order of the drafts that began them. One phrase can be related to several.
+- A phrase that's opened may have punctuation around it, and be of any length that fits in a request.
+  Its times may be in any form of RFC 3339. An empty `hours`, `start` or `end` is a bad one.
+- A request that gets 400 uses up none of a reader's catch-ups or pages.
 - A member may keep 100 posts from any 24 hours and 100,000 in all, follow 1,000 members, have 50,000
   on all their lists, and mute 1,000 phrases. 10,000 phrases may be suppressed. Past a quota, the
   reply is 409. A reader may ask for topics 60 times a minute.

@@ -88,6 +88,8 @@ row, such as one with a longer link. If a link is over a phrase's 200 bytes, use
   it comes ten hours earlier in the day.
 - Muting or suppressing "spoiler" misses "spoiler¹" and "①spoiler", and a blank letter such as U+3164
   joins two words into one.
+- `ʼ` (U+02BC) is a letter and no apostrophe, so muting or suppressing "éclipse" misses "lʼéclipse".
+- The apostrophe of "Lisbon's" is inside a word, so muting "s" covers it, as "t" covers "don't".
 - Only English has a list of common words, so "de" or "の" can be a new circle's topic.
 - Phrases are shown as they're compared, which misspells "σεισμός" as "σεισμόσ".
 - No phrase begins or ends with a common English word, so "Will Smith" is shown as "smith", and "Me
