@@ -3,7 +3,7 @@
 import server/members { Members }
 import ./access { Pass, Viewer }
 import ./gathering { is_copy, is_since }
-import ./habits { DaysAgo, is_on_day, is_recent }
+import ./habits { DaysAgo, is_on_day, is_recent, Window }
 import ./phrases { first_voices, Phrase, RecentPost }
 import ./screen { is_unwanted, Screen }
 import ./state { Post, PostKey, State }
@@ -119,7 +119,7 @@ pub fn find(state: State, everyone: Members, viewer: Viewer, now: Moment) -> Fin
     invariant reading.has_only_counted(recent)
     invariant every i in 0..done { reading.has_all_by(circle[i].author_id(), recent) }
 
-    recent.append(gathering.recent_posts(state, screen, pass, now))
+    recent.append(gathering.posts_in(state, screen, pass, Window.recent(now)))
   }
 
   var survey = Survey(recent)

@@ -1,6 +1,6 @@
 // Reads one author's stored posts for a reader's topics.
 import ./access { Pass }
-import ./habits { DaysAgo }
+import ./habits { DaysAgo, Window }
 import ./phrases { RecentPost }
 import ./screen { Screen }
 import ./state { Post, PostKey, State }
@@ -32,19 +32,19 @@ pub spec fn is_admitted_copy(
   state: State,
   screen: Screen,
   pass: Pass,
-  now: Moment,
+  window: Window,
 ) -> Bool {
   key: PostKey = (pass.author_id(), each.posted_at, each.id)
-  habits.is_recent(each.posted_at, now)
+  window.has(each.posted_at)
     and admitted(state, screen, pass, key) is some(post)
     and is_copy(each, key, post, pass.author.name)
 }
 
-pub fn recent_posts(state: State, screen: Screen, pass: Pass, now: Moment) -> List<RecentPost> {
-  claim every each in result { is_admitted_copy(each, state, screen, pass, now) }
+pub fn posts_in(state: State, screen: Screen, pass: Pass, window: Window) -> List<RecentPost> {
+  claim every each in result { is_admitted_copy(each, state, screen, pass, window) }
   claim every key: PostKey {
-    if is_since(state, key, now - 6h)
-        and habits.is_recent(key.1, now)
+    if is_since(state, key, window.end - window.length)
+        and window.has(key.1)
         and admitted(state, screen, pass, key) is some(post) {
       any each in result { is_copy(each, key, post, pass.author.name) }
     }
@@ -53,11 +53,11 @@ pub fn recent_posts(state: State, screen: Screen, pass: Pass, now: Moment) -> Li
   var recent = List<RecentPost>()
   for row in state.posts.all()
       .under(pass.author_id())
-      .from((pass.author_id(), now - habits.recent_span)) {
-    invariant every each in recent { is_admitted_copy(each, state, screen, pass, now) }
+      .from((pass.author_id(), window.end - window.length)) {
+    invariant every each in recent { is_admitted_copy(each, state, screen, pass, window) }
     invariant every key: PostKey {
-      if is_since(state, key, now - 6h)
-          and habits.is_recent(key.1, now)
+      if is_since(state, key, window.end - window.length)
+          and window.has(key.1)
           and admitted(state, screen, pass, key) is some(post) {
         _rest.rows_left().has(key)
           or any each in recent { is_copy(each, key, post, pass.author.name) }
@@ -65,7 +65,7 @@ pub fn recent_posts(state: State, screen: Screen, pass: Pass, now: Moment) -> Li
     }
 
     (_, posted_at, id) = row.key()
-    if habits.period_of(posted_at, now) is not :recent { continue }
+    if not window.has(posted_at) { continue }
     post = screen.admit(pass, row.value()) else continue
     recent.push(RecentPost {
       id,

@@ -21,6 +21,17 @@ pub spec fn is_recent(posted_at: Moment, now: Moment) -> Bool {
   0 <= now.micros() - posted_at.micros() < 6 * hour_in_micros
 }
 
+// A stretch of time. A post at its end is inside it, and one that's a whole `length` older isn't.
+pub data Window { end: Moment, length: Duration }
+
+pub fn Window.recent(now: Moment) -> Window {
+  claim every posted_at: Moment { result.has(posted_at) == is_recent(posted_at, now) }
+
+  Window { end: now, length: recent_span }
+}
+
+pub fn Window.has(self, posted_at: Moment) -> Bool { 0s <= @end - posted_at < @length }
+
 // A past day runs from 15 hours before this time of day to 9 hours after it.
 pub spec fn is_on_day(posted_at: Moment, now: Moment, day: Int) -> Bool {
   that_time = now.micros() - 24 * day * hour_in_micros

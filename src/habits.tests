@@ -14,6 +14,12 @@ test "each period begins and ends where it should" {
   expect period_of(now - 24h * 28 - 15h, now) == :ignored
 }
 
+test "a window has its end, and not the moment that's a whole length before" {
+  window = Window { end: now, length: 10h }
+  expect window.has(now) and not window.has(now + 1us)
+  expect window.has(now - 10h + 1us) and not window.has(now - 10h)
+}
+
 // Returns what's usual for a phrase that ten authors used on each of these days.
 fn usual_after(days: [DaysAgo]) -> Size {
   var habit = Habit()
