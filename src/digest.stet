@@ -12,12 +12,11 @@ import ./state { database, State }
 import ./topics { Topic }
 import ./wording
 
+// A circle that posts all that its quotas allow takes seconds. Such a read gives way to others.
+pub const long_read = http.Options { slow: :cut, memory: 2 << 30 }
+
 pub fn add_routes(edit router: http.Router<Text>) {
-  // A circle that posts all that its quotas allow takes seconds. Such a read gives way to others.
-  router.with(
-    http.Options { slow: :cut, memory: 2 << 30 },
-    group => group.read("GET /topics", show),
-  )
+  router.with(long_read, group => group.read("GET /topics", show))
 }
 
 data Digest is Json { topics: List<TopicResponse> }
@@ -31,7 +30,7 @@ data TopicResponse is Json {
   earliest: Quote,
 }
 
-data Quote is Json { id: Text, author: Text, posted_at: Moment, text: Text }
+pub data Quote is Json { id: Text, author: Text, posted_at: Moment, text: Text }
 
 const digests = rate.Rate { name: "topics", n: 60, per: 1m }
 
@@ -70,6 +69,6 @@ spec fn Quote.is_of(self, post: RecentPost) -> Bool {
   @id == post.id and @author == post.author and @posted_at == post.posted_at and @text == post.text
 }
 
-fn quote(post: RecentPost) -> Quote {
+pub fn quote(post: RecentPost) -> Quote {
   Quote { id: post.id, author: post.author, posted_at: post.posted_at, text: post.text }
 }

@@ -76,6 +76,8 @@ test "a post that the reader has lost leaves their topics exactly as if it had n
     expect topics_of(reader) == ["eclipse 3"]
     expect reply.text_at("topics.0.representative.author") == "bo"
     expect reply.text_at("topics.0.earliest.author") == "bo"
+    listed = scenes.ids_in(scenes.open(reader, "eclipse"))
+    expect listed.size == 3 and not listed.has(id)
   })
 }
 

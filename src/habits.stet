@@ -4,6 +4,9 @@ import ./phrases { min_authors }
 pub const recent_span = 6h
 const days_remembered = 28
 
+// How far back a reader can catch up, and so how long a story that they open can be.
+pub const max_hours = 72
+
 // Each past day is the 24 hours around the middle of the recent span, so a greeting is still
 // recognized if it comes some hours earlier or later than it did last week.
 const yesterday_ends = recent_span / 2 + 12h
@@ -28,6 +31,13 @@ pub fn Window.recent(now: Moment) -> Window {
   claim every posted_at: Moment { result.has(posted_at) == is_recent(posted_at, now) }
 
   Window { end: now, length: recent_span }
+}
+
+// Both ends are inside it.
+pub fn Window.between(start: Moment, end: Moment) -> Window {
+  claim every posted_at: Moment { result.has(posted_at) == (start <= posted_at <= end) }
+
+  Window { end, length: end - start + 1us }
 }
 
 pub fn Window.has(self, posted_at: Moment) -> Bool { 0s <= @end - posted_at < @length }

@@ -15,6 +15,7 @@ import ./accounts
 import ./digest
 import ./moderation
 import ./muting
+import ./opening
 import ./posts
 import ./state { admin_role, database, moderator_role }
 import ./ties
@@ -34,6 +35,7 @@ fn add_routes(edit router: http.Router<Text>) {
   muting.add_routes(edit router)
   moderation.add_routes(edit router)
   digest.add_routes(edit router)
+  opening.add_routes(edit router)
   router.health("/healthz", () => true)
 }
 

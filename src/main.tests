@@ -180,6 +180,8 @@ fn set_up_customer(name: Str) -> Customer {
     put(author, "/me/approved/{name}")
   }
 
+  expect scenes.open(owner, "sighting").int_at("items.size") == 3
+
   admin = log_in("admin")
   put(admin, "/suppressed-phrases/insult")
   Customer {
@@ -274,7 +276,11 @@ test "a follower who may not read Ann's post can't tell that it's there" with sc
 
     // A page that ends with this post mustn't hint at an older one.
     _ = post(ann, "hello")
-    worlds.also_get(["/members/ann/posts?limit=1"])
+    worlds.also_get([
+      "/members/ann/posts?limit=1",
+      "/topic-posts?phrase=storm&limit=2",
+      "/topic-posts?phrase=eclipse&limit=3",
+    ])
     expect topics_after(secret, reader, authors[1..]) == ["solar eclipse 3"]
   })
 }

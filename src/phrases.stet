@@ -12,6 +12,9 @@ const max_words = 4
 // A post that counts toward a reader's topics. `author` is a name, which no other member has.
 pub data RecentPost { id: Text, author: Text, posted_at: Moment, text: Text, wording: Wording }
 
+// Sorts posts oldest first. Ids are in the order that posts were saved, so they settle a tie.
+pub fn RecentPost.order(self) -> (Moment, Str) { (@posted_at, @id[..]) }
+
 pub data Phrase { text: Text, posts: List<Size> }
 
 // `posts` has the position of each RecentPost that contains the phrase, once and in order.

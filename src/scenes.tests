@@ -76,3 +76,12 @@ pub fn topics_of(reader: TestClient) -> List<Text> {
 
   shown
 }
+
+// `rest` is more of the query, such as "&limit=3".
+pub fn open(reader: TestClient, phrase: Str, rest: Str = "") -> Reply {
+  reader.get("/topic-posts?phrase={phrase.percent_encode()}{rest}")
+}
+
+pub fn ids_in(page: Reply) -> List<Text> {
+  json.parse(page.body).at("items").items().map(item => item.at("id").text())
+}

@@ -91,13 +91,11 @@ pub fn Topic.authors(self, recent: [RecentPost]) -> Size {
   phrases.count_authors(recent, @phrases[0].posts)
 }
 
-// Ids are in the order that posts were saved, so they settle a tie.
 pub fn Topic.earliest(self, recent: [RecentPost]) -> Size {
   claim @phrases[0].posts.has(result)
   claim every post in @phrases[0].posts { recent[result].posted_at <= recent[post].posted_at }
 
-  @phrases[0].posts.min_by(post => (recent[post].posted_at, recent[post].id[..]))
-    else panic("a topic has posts")
+  @phrases[0].posts.min_by(post => recent[post].order()) else panic("a topic has posts")
 }
 
 // Returns the post that has most in common with what the topic's other authors wrote: each of its
