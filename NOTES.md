@@ -74,6 +74,8 @@ None.
 - Stories are in the order of the drafts that began them. One phrase can be related to several.
 - A phrase that's opened may have punctuation around it, and be of any length that fits in a request.
   Its times may be in any form of RFC 3339. An empty `hours`, `start` or `end` is a bad one.
+- A link that's opened is looked for just as it was sent, and only read as a post's text if that finds
+  nothing. The two differ for a few that are shown, such as one that was typed with "e´".
 - A request that gets 400 uses up none of a reader's catch-ups or pages.
 - A member may keep 100 posts from any 24 hours and 100,000 in all, follow 1,000 members, have 50,000
   on all their lists, and mute 1,000 phrases. 10,000 phrases may be suppressed. Past a quota, the

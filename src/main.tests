@@ -180,7 +180,8 @@ fn set_up_customer(name: Str) -> Customer {
     put(author, "/me/approved/{name}")
   }
 
-  expect scenes.open(owner, "sighting").int_at("items.size") == 3
+  at = scenes.open(owner, "sighting").text_at("items.0.posted_at")
+  expect scenes.open(owner, "sighting", "&start={at}&end={at}").contains("{name} sighting")
 
   admin = log_in("admin")
   put(admin, "/suppressed-phrases/insult")

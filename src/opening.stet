@@ -26,6 +26,13 @@ fn list(caller: SignedIn<Text>, request: Request, subject: Subject, wanted: Want
   rate.enforce(pages, caller.id)
   (everyone, viewer) = (database.members(), access.viewer_for(caller))
   database.read(request, state => {
+    // A few links change if they're read again, as when a ´ has left its accent after an "e". Both
+    // forms can be topics, so the one that was sent comes first.
+    if phrase.has('/') and phrase != subject.phrase {
+      as_shown = listing.posts_saying(state, everyone, viewer, window, subject.phrase)
+      if not as_shown.is_empty() { return page_of(as_shown, wanted) }
+    }
+
     page_of(listing.posts_saying(state, everyone, viewer, window, phrase), wanted)
   })
 }

@@ -45,6 +45,42 @@ test "ticket case 7: a link opens to its posts in pages, and a piece of it to no
   })
 }
 
+test "a phrase opens as it's shown, however odd or long it is" with scenarios {
+  typed = each(
+    "St Patrick’s Day",
+    "東京でネタバレOK",
+    "one small step ".repeat(18),
+    "https://a.example/?q=a+b&r=%2B™#top",
+    "https://a.example/../\u{0}\u{1b}\u{7f}x",
+    "https://a.example/cafe´s",
+    "https://a.example/か゛き",
+    "https://a.example/1\u{200b}\u{20e3}x",
+    "x{"\u{f77}".repeat(279)}",
+    "http://{"\u{1d160}".repeat(272)}x",
+  )
+
+  with_server(() => {
+    reader = reader_after([typed, typed, typed])
+    shown = reader.get("/topics").text_at("topics.0.phrase")
+    expect ids_in(open(reader, shown)).size == 3
+  })
+}
+
+test "two links that only differ until they're read again each open to their own posts"
+    with scenarios {
+  with_server(() => {
+    (reader, authors) = reader_of(["ann", "bo", "cy"])
+    ids = ["https://cafe´s", "https://cafés"].map(
+      typed => authors.map(author => post(author, typed))
+    )
+    for at in 0..2 {
+      expect ids_in(open(reader, reader.get("/topics").text_at("topics.{at}.phrase"))) == ids[at]
+    }
+
+    expect ids_in(open(reader, "(HTTPS://cafe\u{301}s)")) == ids[1]
+  })
+}
+
 test "pages neither skip nor repeat a post when others come and go" with scenarios {
   with_server(() => {
     (reader, authors) = reader_of(["ann"])

@@ -212,6 +212,20 @@ test "whether it's copied from a post or from a topic, a phrase is in the post's
   }
 }
 
+// opening.stet relies on this, and looks for a link just as it was sent too.
+test "a clause that's shown reads back as itself, or at least as one link if it's a link" (
+  scraps: List<Scrap>,
+) {
+  for clause in of(typed_from(scraps)).split('\n') {
+    again = of(display(clause))
+    if clause.has('/') {
+      expect display(clause) == clause and again.has('/') and not again.has('\n')
+    } else {
+      expect again == clause
+    }
+  }
+}
+
 // How the first release split a text. The third split a phrase so too, once its signs were plain.
 fn first_wording(typed: Str) -> Wording {
   visible = typed.char_list().filter(char => not unicode.is_default_ignorable(char))
