@@ -1,11 +1,14 @@
 // What a circle usually says, and whether a phrase has risen above that.
 import ./phrases { min_authors }
 
-pub const recent_span = 6h
-const days_remembered = 28
+pub const recent_hours = 6
+pub const recent_span = 1h * recent_hours
+pub const days_remembered = 28
 
 // How far back a reader can catch up, and so how long a story that they open can be.
 pub const max_hours = 72
+
+pub type Hours = Int where recent_hours <= it <= max_hours
 
 // Each past day is the 24 hours around the middle of the recent span, so a greeting is still
 // recognized if it comes some hours earlier or later than it did last week.
@@ -54,7 +57,10 @@ pub fn period_of(posted_at: Moment, now: Moment) -> Period {
   claim (result is :recent) == is_recent(posted_at, now)
   claim every day: DaysAgo { (result == :past(day)) == is_on_day(posted_at, now, day) }
 
-  age = now - posted_at
+  period_at(now - posted_at)
+}
+
+pub fn period_at(age: Duration) -> Period {
   if 0s <= age < recent_span { return :recent }
   if yesterday_ends <= age < memory_span {
     return :past((age - yesterday_ends).seconds() / 86_400 + 1)

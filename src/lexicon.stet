@@ -51,6 +51,12 @@ pub fn Lexicon.is_empty(self) -> Bool {
   @ids.is_empty()
 }
 
+pub fn Lexicon.id_of(self, phrase: Str) -> Size? {
+  claim if result is some(id) { id < @phrases.size and @phrases[id] == phrase }
+
+  try @ids.get(phrase)
+}
+
 pub spec fn Lexicon.is_among(self, phrase: Str, found: [Size]) -> Bool {
   any id in found { id < @phrases.size and @phrases[id] == phrase }
 }

@@ -180,7 +180,7 @@ fn set_up_customer(name: Str) -> Customer {
     put(author, "/me/approved/{name}")
   }
 
-  at = scenes.open(owner, "sighting").text_at("items.0.posted_at")
+  at = owner.get("/topics").text_at("topics.0.earliest.posted_at")
   expect scenes.open(owner, "sighting", "&start={at}&end={at}").contains("{name} sighting")
 
   admin = log_in("admin")

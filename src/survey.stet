@@ -2,6 +2,7 @@
 import ./habits { DaysAgo, Habit }
 import ./lexicon { Lexicon }
 import ./phrases { Phrase, RecentPost }
+import ./usage { Usage }
 import ./wording { Wording }
 
 // The recent phrases, and the habits that have been read so far. Past posts are given to it an
@@ -78,6 +79,16 @@ pub fn Survey.new(recent: [RecentPost]) -> Survey {
   shared = phrases.shared_by(recent)
   lexicon = Lexicon(shared.map(phrase => phrase.text))
   Survey { habits: List.filled(shared.size, Habit()), lexicon, shared, history: proof_only([]) }
+}
+
+// Returns the finished survey of a look this many hours ago.
+pub fn Survey.looking_back(look: u16, shared: [Phrase], usage: Usage) -> Survey {
+  Survey {
+    shared,
+    lexicon: Lexicon(shared.map(phrase => phrase.text)),
+    habits: shared.map(phrase => usage.habit_at(look, phrase.text)),
+    history: proof_only(usage.history_at(look)),
+  }
 }
 
 // Call this once for each author, with all of their past posts.
