@@ -19,7 +19,7 @@ pub fn posts_saying(
   var posts = List<RecentPost>()
   for pass in access.circle_of(state, everyone, viewer) {
     theirs = gathering.posts_in(state, screen, pass, window)
-    posts.append(theirs.filter(post => post.wording.find(phrase) is not none))
+    posts.append(theirs.filter(post => post.says(phrase)))
   }
 
   posts.sort_by(post => post.order())

@@ -15,6 +15,12 @@ pub data RecentPost { id: Text, author: Text, posted_at: Moment, text: Text, wor
 // Sorts posts oldest first. Ids are in the order that posts were saved, so they settle a tie.
 pub fn RecentPost.order(self) -> (Moment, Str) { (@posted_at, @id[..]) }
 
+pub fn RecentPost.says(self, phrase: Str) -> Bool {
+  claim result == @wording.says(phrase)
+
+  @wording.find(phrase) is not none
+}
+
 pub data Phrase { text: Text, posts: List<Size> }
 
 // `posts` has the position of each RecentPost that contains the phrase, once and in order.

@@ -4,7 +4,7 @@ import ./survey { Rising }
 import ./wording { has_part }
 
 const max_topics = 5
-const max_phrases_per_topic = 4
+pub const max_phrases_per_topic = 4
 
 // The first phrase names the topic, and its posts are the topic's. The others were joined to it.
 pub data Topic { phrases: List<Phrase>, usual: Size }
@@ -19,7 +19,8 @@ pub fn join(recent: [RecentPost], rising: [Rising]) -> List<Topic> {
 
   var topics = List<Topic>(), posts_of_topics = List<Set<Size>>()
   for each in rising {
-    home = posts_of_topics.find_where(posts => is_mostly_in(recent, each, posts))
+    home =
+      posts_of_topics.find_where(posts => is_mostly_in(recent, each.phrase, each.authors, posts))
     has_room = match home {
       some(at) => topics[at].phrases.size < max_phrases_per_topic
       none => topics.size < max_topics
@@ -73,9 +74,9 @@ pub spec fn has_no_fragments(topics: [Topic]) -> Bool {
 }
 
 // This counts authors and not posts, so that nobody can join two topics by repeating themselves.
-fn is_mostly_in(recent: [RecentPost], rising: Rising, posts: Set<Size>) -> Bool {
-  shared = rising.phrase.posts.filter(post => posts.has(post))
-  2 * phrases.count_authors(recent, shared) > rising.authors
+pub fn is_mostly_in(recent: [RecentPost], phrase: Phrase, authors: Size, posts: Set<Size>) -> Bool {
+  shared = phrase.posts.filter(post => posts.has(post))
+  2 * phrases.count_authors(recent, shared) > authors
 }
 
 fn is_shown(topics: [Topic], phrase: Phrase) -> Bool {
