@@ -21,7 +21,7 @@ pub fn add_routes(edit router: http.Router<Text>) {
 
 data Digest is Json { topics: List<TopicResponse> }
 
-data TopicResponse is Json {
+pub data TopicResponse is Json {
   phrase: Text,
   related: List<Text>,
   authors: Int,
@@ -45,7 +45,7 @@ fn digest_for(state: State, everyone: Members, viewer: Viewer, now: Moment) -> D
   Digest { topics: found.topics.map(topic => response_for(topic, found.recent)) }
 }
 
-fn response_for(topic: Topic, recent: [RecentPost]) -> TopicResponse {
+pub fn response_for(topic: Topic, recent: [RecentPost]) -> TopicResponse {
   spec posts = topic.phrases[0].posts
   claim result.phrase == wording.display(topic.phrases[0].text)
   claim result.related == topic.phrases[1..].map(phrase => wording.display(phrase.text))

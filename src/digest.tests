@@ -1,6 +1,8 @@
 import tasks
 import server/scenarios { TestClient, day, kill, move_clock, start, wait }
-import ./scenes { delete, log_in, post, put, reader_of, sign_up, topics_of, with_server }
+import ./scenes {
+  delete, log_in, post, put, reader_of, sign_up, stories_of, topics_of, with_server,
+}
 
 fn all_post(authors: [TestClient], text: Str, audience: Str = "public") {
   for author in authors { _ = post(author, text, audience) }
@@ -78,6 +80,8 @@ test "a post that the reader has lost leaves their topics exactly as if it had n
     expect reply.text_at("topics.0.earliest.author") == "bo"
     listed = scenes.ids_in(scenes.open(reader, "eclipse"))
     expect listed.size == 3 and not listed.has(id)
+    expect stories_of(reader).map(story => (story.authors, story.representative.author))
+      == [(3, "bo")]
   })
 }
 
@@ -89,10 +93,11 @@ test "nor is such a post part of the circle's habits" with scenarios {
     id = post(authors[0], "Spoiler alert: eclipse", "approved")
     wait(day)
     all_post(authors[1..], "eclipse")
-    expect topics_of(reader).is_empty()
+    expect topics_of(reader).is_empty() and stories_of(reader).is_empty()
 
     lose(loss, reader, authors[0], id)
     expect topics_of(reader) == ["eclipse 3"]
+    expect stories_of(reader).map(story => story.phrase) == ["eclipse"]
   })
 }
 
@@ -138,7 +143,8 @@ test "posts from a clock that was a year fast aren't rising all year" with scena
     (_, authors) = reader_of(["ann", "bo", "cy"])
     all_post(authors, "eclipse")
     move_clock(day * -365)  // This also ends every session.
-    expect topics_of(log_in("reader")).is_empty()
+    reader = log_in("reader")
+    expect topics_of(reader).is_empty() and stories_of(reader).is_empty()
   })
 }
 

@@ -1,4 +1,4 @@
-// Finds the posts that a topic or a story opens to.
+// Finds the posts that stories are made of, and those that a topic or a story opens to.
 import server/members { Members }
 import ./access { Viewer }
 import ./gathering
@@ -7,19 +7,21 @@ import ./phrases { RecentPost }
 import ./screen { Screen }
 import ./state { State }
 
-// Returns the posts that count toward the viewer's topics and contain the phrase, oldest first.
-pub fn posts_saying(
+// Returns the posts that count toward the viewer's topics, oldest first. `saying` is a phrase that
+// they have to contain.
+pub fn counted_posts(
   state: State,
   everyone: Members,
   viewer: Viewer,
   window: Window,
-  phrase: Str,
+  saying: Str?,
 ) -> List<RecentPost> {
   screen = Screen(state, viewer)
   var posts = List<RecentPost>()
   for pass in access.circle_of(state, everyone, viewer) {
-    theirs = gathering.posts_in(state, screen, pass, window)
-    posts.append(theirs.filter(post => post.says(phrase)))
+    var theirs = gathering.posts_in(state, screen, pass, window)
+    if saying is some(phrase) { theirs.retain(post => post.says(phrase)) }
+    posts.append(theirs)
   }
 
   posts.sort_by(post => post.order())

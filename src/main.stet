@@ -12,6 +12,7 @@ import server/private_rows
 import server/saved_state
 import ./access
 import ./accounts
+import ./catch_up
 import ./digest
 import ./moderation
 import ./muting
@@ -35,6 +36,7 @@ fn add_routes(edit router: http.Router<Text>) {
   muting.add_routes(edit router)
   moderation.add_routes(edit router)
   digest.add_routes(edit router)
+  catch_up.add_routes(edit router)
   opening.add_routes(edit router)
   router.health("/healthz", () => true)
 }

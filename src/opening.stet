@@ -29,11 +29,11 @@ fn list(caller: SignedIn<Text>, request: Request, subject: Subject, wanted: Want
     // A few links change if they're read again, as when a ´ has left its accent after an "e". Both
     // forms can be topics, so the one that was sent comes first.
     if phrase.has('/') and phrase != subject.phrase {
-      as_shown = listing.posts_saying(state, everyone, viewer, window, subject.phrase)
+      as_shown = listing.counted_posts(state, everyone, viewer, window, saying: subject.phrase)
       if not as_shown.is_empty() { return page_of(as_shown, wanted) }
     }
 
-    page_of(listing.posts_saying(state, everyone, viewer, window, phrase), wanted)
+    page_of(listing.counted_posts(state, everyone, viewer, window, saying: phrase), wanted)
   })
 }
 

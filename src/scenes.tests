@@ -85,3 +85,32 @@ pub fn open(reader: TestClient, phrase: Str, rest: Str = "") -> Reply {
 pub fn ids_in(page: Reply) -> List<Text> {
   json.parse(page.body).at("items").items().map(item => item.at("id").text())
 }
+
+pub data Quote is json.Json { id: Text, author: Text, posted_at: Text, text: Text }
+
+pub data Story is json.Json {
+  phrase: Text,
+  related: List<Text>,
+  authors: Int,
+  usual_authors: Int,
+  peak_authors: Int,
+  representative: Quote,
+  earliest: Quote,
+  start: Text,
+  end: Text,
+}
+
+pub fn stories_of(reader: TestClient, query: Str = "") -> List<Story> {
+  json.decode_strict<List<Story>>(reader.get("/catch-up{query}").json_at("stories"))
+}
+
+// Opens the story, and reads all of its pages.
+pub fn Story.posts(self, reader: TestClient) -> List<Quote> {
+  var posts = List<Quote>(), from = ""
+  loop {
+    page = open(reader, @phrase, "&start={@start}&end={@end}&limit=7&from={from}")
+    posts.append(json.decode_strict<List<Quote>>(page.json_at("items")))
+    if page.json_at("next") == "null" { return posts }
+    from = page.text_at("next")
+  }
+}
