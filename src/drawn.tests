@@ -4,8 +4,9 @@
 import json
 import random { Rng }
 import server/scenarios { TestClient, wait }
-import ./plain { Said, Shown }
-import ./scenes { delete, log_in, post, put, reader_of, with_server }
+import ./plain { Said, Shown, Told }
+import ./scenes { delete, log_in, post, put, reader_of, stories_of, with_server }
+import ./habits
 
 const names: List<Text> = ["ann", "bo", "cy", "di", "ed", "flo", "gus", "hal"]
 
@@ -21,6 +22,11 @@ const words: List<Text> = [
 // toward the average, in the hours that are ignored, and recently.
 const past_ages = [672, 504, 336, 168, 72, 24, 10]
 const recent_ages = [5, 0]
+
+// For stories, they're mostly in two spells, with gaps of around six hours.
+const story_ages = [
+  700, 530, 200, 178, 72, 71, 52, 47, 44, 41, 38, 35, 24, 21, 18, 16, 13, 12, 10, 7, 6,
+]
 
 fn pick<T: Copy + Owned>(edit rng: Rng, items: [T]) -> T { items[rng.below(items.size)] }
 
@@ -55,13 +61,13 @@ fn typed(clause: [Text]) -> Text {
 // The posts are oldest first. Each of `unwanted` is a phrase to mute or suppress.
 data Draw { posts: List<Said>, unwanted: List<List<Text>> }
 
-fn draw(seed: u64) -> Draw {
+fn draw(seed: u64, ages: [Int] = past_ages, busy_hours: Int = 6) -> Draw {
   var rng = random.new(seed), posts = List<Said>()
   sayings = List.filled_by(4, _ => List.filled_by(1 + rng.below(6), _ => pick(edit rng, words)))
-  for hours_ago in past_ages.filter(_ => rng.below(2) == 0) + recent_ages {
+  for hours_ago in ages.filter(_ => rng.below(2) == 0) + recent_ages {
     for _ in 0..1 + rng.below(if hours_ago < 6 { 7 } else { 2 }) {
       clauses = clauses_from(edit rng, sayings)
-      for _ in 0..1 + rng.below(if hours_ago < 6 { 5 } else { 2 }) {
+      for _ in 0..1 + rng.below(if hours_ago < busy_hours { 5 } else { 2 }) {
         posts.push(Said { id: "{posts.size}", author: pick(edit rng, names), hours_ago, clauses })
       }
     }
@@ -98,20 +104,26 @@ fn shown_to(reader: TestClient) -> List<Shown> {
   })
 }
 
+// Makes each post at its time and gives it its real id. Returns a reader who follows everyone.
+fn post_all(edit posts: List<Said>) -> TestClient {
+  (reader, authors) = reader_of(names.map(name => name[..]))
+  var clock = posts[0].hours_ago
+  for edit said in posts {
+    wait(1h * (clock - said.hours_ago))
+    clock = said.hours_ago
+    author = authors[names.find(said.author) else panic("an author has a name")]
+    said.id = post(author, said.clauses.map(clause => typed(clause)).join(", "))
+  }
+
+  reader
+}
+
 test "topics agree with the plain version, as phrases are muted and suppressed" (seed: u64)
     with scenarios {
   set_time_limit(120s)
   var (Draw { posts, unwanted }) = draw(seed)
   with_server(() => {
-    (reader, authors) = reader_of(names.map(name => name[..]))
-    var clock = posts[0].hours_ago
-    for edit said in posts {
-      wait(1h * (clock - said.hours_ago))
-      clock = said.hours_ago
-      author = authors[names.find(said.author) else panic("an author has a name")]
-      said.id = post(author, said.clauses.map(clause => typed(clause)).join(", "))
-    }
-
+    reader = post_all(edit posts)
     expect shown_to(reader) == plain.topics_among(posts)
     admin = log_in("admin")
     for pair in unwanted.chunks(2) {
@@ -142,4 +154,49 @@ test "the drawn posts often have long phrases, habits and muted posts that matte
   }
 
   expect [long, joined, discounted, thinned].all(count => count >= 5)
+}
+
+fn told_to(reader: TestClient, hours: Int) -> List<Told> {
+  stories_of(reader, "?hours={hours}").map(story => {
+    posts = story.posts(reader)
+    expect posts[0] == story.earliest
+      and Set.of(posts.map(post => post.author)).size == story.authors
+    expect story.start == posts[0].posted_at and story.end == posts[posts.size - 1].posted_at
+    wait(15s)  // for the limit on pages
+    shown = Shown {
+      phrases: [story.phrase] + story.related,
+      authors: story.authors,
+      usual: story.usual_authors,
+      representative: story.representative.id,
+      earliest: story.earliest.id,
+    }
+
+    Told { shown, peak: story.peak_authors, posts: posts.map(post => post.id) }
+  })
+}
+
+test "stories and their posts agree with the plain version" (seed: u64, hours: habits.Hours)
+    with scenarios {
+  set_time_limit(120s)
+  var (Draw { posts, unwanted }) = draw(seed, story_ages, busy_hours: 73)
+  with_server(() => {
+    reader = post_all(edit posts)
+    expect told_to(reader, hours) == plain.stories_among(posts, hours)
+    put(reader, "/muted-phrases/{typed(unwanted[0]).percent_encode()}")
+    expect told_to(reader, 72) == plain.stories_among(without(posts, unwanted[..1]), 72)
+  })
+}
+
+test "the drawn stories often grow, have related phrases and habits, and share a phrase" {
+  set_time_limit(120s)
+  var grown = 0, joined = 0, discounted = 0, repeated = 0
+  for seed in 0..20 {
+    stories = plain.stories_among(draw(u64(seed), story_ages, busy_hours: 73).posts, 72)
+    if stories.any(story => story.shown.authors > story.peak) { grown += 1 }
+    if stories.any(story => story.shown.phrases.size > 1) { joined += 1 }
+    if stories.any(story => story.shown.usual > 0) { discounted += 1 }
+    if Set.of(stories.map(story => story.shown.phrases[0])).size < stories.size { repeated += 1 }
+  }
+
+  expect [grown, joined, discounted, repeated].filter(count => count < 3) == []
 }

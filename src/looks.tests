@@ -100,3 +100,19 @@ test "the oldest look remembers its own four weeks" {
   expect looked_at(choruses([forgotten - 1us, two_weeks, 71h]), 72).is_empty()
   expect looked_at(choruses([forgotten, two_weeks, 71h]), 72).size == 1
 }
+
+// Stories put the phrases of different looks side by side, and add to their posts. This is why
+// that never shows a phrase and its fragment for the same posts.
+test "no look has a phrase whose posts all contain a longer one, from any look" (seed: u64) {
+  var rng = random.new(seed)
+  posts = draw(edit rng)
+  shown = Set.of(looked_at(posts, 72).flat_map(topic => topic.phrases))
+  for (part, ids) in shown {
+    theirs = posts.filter(post => ids.has(post.id))
+    for (whole, _) in shown {
+      if whole != part and wording.has_part(whole, part) {
+        expect not theirs.all(post => post.says(whole))
+      }
+    }
+  }
+}

@@ -1,5 +1,5 @@
-// A slow, plain version of how topics are found, written from README.md and NOTES.md. It shares no
-// code with the server, and has to stay that way.
+// A slow, plain version of how topics and stories are found, written from README.md and NOTES.md.
+// It shares no code with the server, and has to stay that way.
 
 // A post as its author built it, so that nothing has to be split into words here.
 pub data Said { id: Text, author: Text, hours_ago: Int, clauses: List<List<Text>> }
@@ -113,8 +113,8 @@ fn representative_of(posts: [Said]) -> Text {
   best?.id else panic("a topic has posts")
 }
 
-// `posts` are those that count toward a reader's topics, oldest first.
-pub fn topics_among(posts: [Said]) -> List<Shown> {
+// Each topic is its phrase, and then the related ones.
+fn topics_in(posts: [Said]) -> List<List<Found>> {
   var kept = List<Found>()
   for each in rising_in(posts).sorted_by(each => (-each.words.size, each.text())) {
     if not each.gives_way_to(kept.filter(longer => has_run(longer.words, each.words))) {
@@ -140,11 +140,76 @@ pub fn topics_among(posts: [Said]) -> List<Shown> {
     }
   }
 
-  topics.map(topic => Shown {
+  topics
+}
+
+fn shown_of(topic: [Found]) -> Shown {
+  Shown {
     phrases: topic.map(each => each.text()),
     authors: topic[0].authors(),
     usual: topic[0].usual,
     representative: representative_of(topic[0].posts),
     earliest: topic[0].posts[0].id,
+  }
+}
+
+// `posts` are those that count toward a reader's topics, oldest first.
+pub fn topics_among(posts: [Said]) -> List<Shown> { topics_in(posts).map(topic => shown_of(topic)) }
+
+// What a reader is sent of a story, and the ids of the posts that it opens to.
+pub data Told { shown: Shown, peak: Int, posts: List<Text> }
+
+// The first of `phrases` has all of the draft's posts.
+data Draft { phrases: List<Found>, peak: Int, look: Int, place: Int }
+
+fn grown(topic: Found, inside: [Said]) -> Found {
+  var taken = inside.filter(post => topic.posts.any(own => own.id == post.id))
+  loop {
+    more = saying(inside, topic.words)
+      .filter(post => { taken.any(own => (own.hours_ago - post.hours_ago).abs() < 6) })
+
+    if more == taken { return Found { ..topic, posts: taken } }
+    taken = more
+  }
+}
+
+fn drafts_in(posts: [Said], hours: Int) -> List<Draft> {
+  var drafts = List<Draft>()
+  for look in 0..=hours - 6 {
+    for place, topic in topics_in(posts.map(post => Said {
+      ..post,
+      hours_ago: post.hours_ago - look,
+    })) {
+      phrases = [grown(topic[0], between(posts, 0, hours))] + topic[1..]
+      drafts.push(Draft { phrases, peak: topic[0].authors(), look, place })
+    }
+  }
+
+  drafts.sorted_by(draft => (2 * draft.phrases[0].usual - draft.peak, draft.look, draft.place))
+}
+
+pub fn stories_among(posts: [Said], hours: Int) -> List<Told> {
+  var stories = List<Draft>()
+  for draft in drafts_in(posts, hours) {
+    own = draft.phrases[0]
+    home = stories.find_where(story => {
+      2 * authors_of(own.posts.filter(post => story.phrases[0].posts.has(post))) > own.authors()
+    })
+
+    if home is some(at) {
+      (title, related) = (stories[at].phrases[0], stories[at].phrases[1..])
+      is_left_out = related.size == 3
+        or has_run(title.words, own.words)
+        or related.any(each => has_run(each.words, own.words) or has_run(own.words, each.words))
+      if not is_left_out { stories[at].phrases.push(own) }
+    } else if stories.size < 10 {
+      stories.push(draft)
+    }
+  }
+
+  stories.map(story => Told {
+    shown: shown_of(story.phrases),
+    peak: story.peak,
+    posts: story.phrases[0].posts.map(post => post.id),
   })
 }

@@ -1,5 +1,5 @@
 // Helpers for the tests that run the real server on a simulated network, disk and clock.
-import json
+import json { Json }
 import server/scenarios { Reply, TestClient, anonymous, as_user }
 import ./main
 
@@ -86,9 +86,9 @@ pub fn ids_in(page: Reply) -> List<Text> {
   json.parse(page.body).at("items").items().map(item => item.at("id").text())
 }
 
-pub data Quote is json.Json { id: Text, author: Text, posted_at: Text, text: Text }
+pub data Quote is Json { id: Text, author: Text, posted_at: Text, text: Text }
 
-pub data Story is json.Json {
+pub data Story is Json {
   phrase: Text,
   related: List<Text>,
   authors: Int,
