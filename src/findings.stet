@@ -18,10 +18,10 @@ pub data Findings {
 }
 
 // Whose topics these are, and what's stored when they ask.
-spec data Reading { state: State, everyone: Members, reader: Text, now: Moment }
+pub spec data Reading { state: State, everyone: Members, reader: Text, now: Moment }
 
 // The post under this key, if it counts toward the reader's topics.
-spec fn Reading.counted(self, key: PostKey) -> Post? {
+pub spec fn Reading.counted(self, key: PostKey) -> Post? {
   post = try access.readable_post(@state, @reader, key)
   is_wanted = every phrase: Text {
     not (is_unwanted(@state, @reader, phrase) and post.mentions(phrase))
@@ -30,11 +30,18 @@ spec fn Reading.counted(self, key: PostKey) -> Post? {
   if access.is_in_circle(@state, @everyone, @reader, key.0) and is_wanted { post } else { none }
 }
 
-spec fn Reading.is_recent_copy(self, each: RecentPost, key: PostKey) -> Bool {
-  is_recent(key.1, @now)
-    and @counted(key) is some(post)
+pub spec fn Reading.is_counted_copy(self, each: RecentPost, key: PostKey) -> Bool {
+  @counted(key) is some(post)
     and @everyone.get(key.0) is some(author)
     and is_copy(each, key, post, author.name)
+}
+
+pub spec fn Reading.counts(self, each: RecentPost) -> Bool {
+  any key: PostKey { @is_counted_copy(each, key) }
+}
+
+spec fn Reading.is_recent_copy(self, each: RecentPost, key: PostKey) -> Bool {
+  is_recent(key.1, @now) and @is_counted_copy(each, key)
 }
 
 spec fn Reading.has_only_counted(self, recent: [RecentPost]) -> Bool {

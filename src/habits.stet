@@ -38,6 +38,7 @@ pub fn Window.recent(now: Moment) -> Window {
 
 // Both ends are inside it.
 pub fn Window.between(start: Moment, end: Moment) -> Window {
+  require end - start <= 1h * max_hours
   claim every posted_at: Moment { result.has(posted_at) == (start <= posted_at <= end) }
 
   Window { end, length: end - start + 1us }

@@ -1,11 +1,40 @@
 // Finds the posts that stories are made of, and those that a topic or a story opens to.
 import server/members { Members }
 import ./access { Viewer }
+import ./findings { Reading }
 import ./gathering
 import ./habits { Window }
 import ./phrases { RecentPost }
 import ./screen { Screen }
-import ./state { State }
+import ./state { PostKey, State }
+import ./wording { Wording }
+
+spec fn is_asked_for(posted_at: Moment, words: Wording, window: Window, saying: Str?) -> Bool {
+  window.has(posted_at) and if saying is some(phrase) { words.says(phrase) }
+}
+
+pub spec fn has_only(posts: [RecentPost], reading: Reading, window: Window, saying: Str?) -> Bool {
+  every each in posts {
+    reading.counts(each) and is_asked_for(each.posted_at, each.wording, window, saying)
+  }
+}
+
+pub spec fn has_all_by(
+  author: Str,
+  posts: [RecentPost],
+  reading: Reading,
+  window: Window,
+  saying: Str?,
+) -> Bool {
+  every key: PostKey {
+    if key.0 == author
+        and gathering.is_since(reading.state, key, window.end - window.length)
+        and reading.counted(key) is some(post)
+        and is_asked_for(key.1, post.wording, window, saying) {
+      any each in posts { reading.is_counted_copy(each, key) }
+    }
+  }
+}
 
 // Returns the posts that count toward the viewer's topics, oldest first. `saying` is a phrase that
 // they have to contain.
@@ -16,9 +45,27 @@ pub fn counted_posts(
   window: Window,
   saying: Str?,
 ) -> List<RecentPost> {
+  spec reading = Reading { state, everyone, reader: viewer.id, now: window.end }
+  claim has_only(result, reading, window, saying)
+  claim every author: Text { has_all_by(author, result, reading, window, saying) }
+  claim phrases.are_oldest_first(result)
+
+  circle = access.circle_of(state, everyone, viewer)
   screen = Screen(state, viewer)
+  prove every pass in circle {
+    every key: PostKey {
+      gathering.admitted(state, screen, pass, key)
+        == if key.0 == pass.author_id() { reading.counted(key) } else { none }
+    }
+  }
+
   var posts = List<RecentPost>()
-  for pass in access.circle_of(state, everyone, viewer) {
+  for done, pass in circle {
+    invariant has_only(posts, reading, window, saying)
+    invariant every i in 0..done {
+      has_all_by(circle[i].author_id(), posts, reading, window, saying)
+    }
+
     var theirs = gathering.posts_in(state, screen, pass, window)
     if saying is some(phrase) { theirs.retain(post => post.says(phrase)) }
     posts.append(theirs)

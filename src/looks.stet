@@ -7,7 +7,8 @@ import ./usage { AgedPost, Usage }
 
 // The recent posts of a look are those from `first` up to `end`. Its phrases count their positions
 // from `first`.
-data Look { hours_ago: u16, first: Size, end: Size, shared: List<Phrase> }
+type Look { hours_ago: u16, first: Size, end: Size, shared: List<Phrase> }
+  claim @shared.all_distinct(phrase => phrase.text)
 
 // Like a Survey, for all the looks at once. It's given each author's posts in `remembered()`.
 pub type Looks { now: Moment, latest_first: List<Look>, usage: Usage }

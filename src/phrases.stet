@@ -15,6 +15,12 @@ pub data RecentPost { id: Text, author: Text, posted_at: Moment, text: Text, wor
 // Sorts posts oldest first. Ids are in the order that posts were saved, so they settle a tie.
 pub fn RecentPost.order(self) -> (Moment, Str) { (@posted_at, @id[..]) }
 
+pub spec fn are_oldest_first(posts: [RecentPost]) -> Bool {
+  every j, later in posts {
+    every i in 0..j { posts[i].posted_at <= later.posted_at }
+  }
+}
+
 pub fn RecentPost.says(self, phrase: Str) -> Bool {
   claim result == @wording.says(phrase)
 

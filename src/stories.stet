@@ -10,8 +10,26 @@ const max_stories = 10
 // count that it had in its look.
 pub data Story { topic: Topic, peak_authors: Size, start: Moment, end: Moment }
 
+// Whether its posts are exactly those that its phrase and its times would list, and those times are
+// two posts' own, so that they're no further apart than the hours that were asked for.
+pub spec fn Story.opens_in(self, posts: [RecentPost]) -> Bool {
+  phrase = @topic.phrases.first() else return false
+  is_exact = every at in phrase.posts { at < posts.size } and every at, post in posts {
+    phrase.posts.has(at) == (@start <= post.posted_at <= @end and post.wording.says(phrase.text))
+  }
+
+  is_exact and @start <= @end and has_time(posts, @start) and has_time(posts, @end)
+}
+
+spec fn has_time(posts: [RecentPost], time: Moment) -> Bool {
+  any post in posts { post.posted_at == time }
+}
+
 // `posts` are oldest first. `seen` has the topics of the latest look first, which settles a tie.
 pub fn join(posts: [RecentPost], seen: [Topic]) -> List<Story> {
+  claim result.size <= 10
+  claim every story in result { story.opens_in(posts) }
+
   var stories = List<Story>(), posts_of_stories = List<Set<Size>>()
   for topic in seen.sorted_by(topic => 2 * topic.usual - topic.authors(posts)) {
     draft = draft_from(topic, posts)
@@ -34,6 +52,8 @@ pub fn join(posts: [RecentPost], seen: [Topic]) -> List<Story> {
 // Takes in each post with the topic's phrase that's under six hours from one that it has. A topic's
 // own posts are all that close, so it's enough to begin with one.
 fn draft_from(take topic: Topic, posts: [RecentPost]) -> Story {
+  claim result.opens_in(posts)
+
   peak_authors = topic.authors(posts)
   phrase = topic.phrases[0]
   var start = posts[phrase.posts[0]].posted_at, end = start

@@ -83,6 +83,9 @@ pub fn Survey.new(recent: [RecentPost]) -> Survey {
 
 // Returns the finished survey of a look this many hours ago.
 pub fn Survey.looking_back(look: u16, shared: [Phrase], usage: Usage) -> Survey {
+  proved require shared.all_distinct(phrase => phrase.text)
+  claim result.shared == shared and result.history == usage.history_at(look)
+
   Survey {
     shared,
     lexicon: Lexicon(shared.map(phrase => phrase.text)),
