@@ -16,6 +16,11 @@ data Post is Json { id: Text, text: Text }
 data Topic is Json { phrase: Text, authors: Int }
 data Digest is Json { topics: List<Topic> }
 
+data Quote is Json { id: Text, author: Text }
+data Story is Json { phrase: Text, authors: Int, earliest: Quote, start: Text, end: Text }
+data CatchUp is Json { stories: List<Story> }
+data Page is Json { items: List<Quote>, next: Text? }
+
 const longest_post = 280
 const daily_posts = 100
 const circle_size = 300
@@ -48,6 +53,22 @@ fn post_all_day(author: web.Client, seed: Int) {
   }
 }
 
+fn check_opens(reader: web.Client, story: Story) {
+  var posts = List<Quote>(), from = ""
+  loop {
+    page = reader.get_json<Page>(
+      "/topic-posts?phrase={story.phrase}&start={story.start}&end={story.end}&limit=200&from={from}"
+    )
+
+    posts.append(page.items)
+    from = page.next else break
+  }
+
+  if posts[0] != story.earliest or Set.of(posts.map(post => post.author)).size != story.authors {
+    panic("a story opens to the wrong posts")
+  }
+}
+
 fn main() {
   var server = start()
   reader = join("reader")
@@ -67,6 +88,15 @@ fn main() {
   if found.size != 5 or found[0] != (Topic { phrase: "solar eclipse", authors: circle_size }) {
     panic("the topics are wrong")
   }
+
+  stories = reader.get_json<CatchUp>("/catch-up?hours=72").stories
+  if stories.size != 5
+      or stories[0].phrase != "solar eclipse"
+      or stories[0].authors != circle_size {
+    panic("the stories are wrong")
+  }
+
+  for story in stories { check_opens(reader, story) }
 
   // On Windows, :term is a kill.
   stopped = exec.stop(server, :term, 10s)
