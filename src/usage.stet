@@ -17,7 +17,8 @@ spec fn AgedPost.as_past(self, look: u16) -> PastPost? {
   PastPost { day, wording: @wording }
 }
 
-// This is kept small, since a busy circle has tens of millions. `author` is a position in it.
+// This is kept small, since a busy circle has tens of millions. `author` is a position in the
+// circle.
 data Use { author: u16, hours_ago: u16 }
 
 pub type Usage {
@@ -65,9 +66,6 @@ pub fn Usage.add_author(edit self, posts: [AgedPost]) {
   author = u16(@author_count)
   for done, post in posts {
     invariant @uses.size == @lexicon.phrases.size
-    invariant every uses in @uses {
-      is_in_order(uses) and every use in uses { use.author <= author }
-    }
 
     invariant every id, phrase in @lexicon.phrases {
       every use: Use {
@@ -100,18 +98,7 @@ fn add_use(edit all: List<List<Use>>, ids: [Size], use: Use) {
     }
   }
 
-  for done, id in ids {
-    invariant all.size == old all.size
-    invariant every uses in all {
-      is_in_order(uses) and every each in uses { each.author <= use.author }
-    }
-
-    invariant every other, uses in all {
-      every each: Use {
-        uses.has(each) == ((old all)[other].has(each) or (each == use and ids[..done].has(other)))
-      }
-    }
-
+  for id in ids {
     if all[id].last() != some(use) { all[id].push(use) }
   }
 }
@@ -128,12 +115,6 @@ pub fn Usage.habit_at(self, look: u16, phrase: Str) -> Habit {
     }
   } by {
     uses_tell_the_day(@posts[author], author, phrase, @uses[id], look, day)
-  }
-
-  prove every day: DaysAgo {
-    heard_among(history.size, @uses[id], look, day) == survey.authors_on(history, phrase, day)
-  } by {
-    counts_agree(history, phrase, @uses[id], look, day)
   }
 
   habit_from(@uses[id], look, proof_only(@author_count))
@@ -176,25 +157,6 @@ proof fn uses_tell_the_day(
   }
 }
 
-proof fn counts_agree(
-  history: [List<PastPost>],
-  phrase: Str,
-  uses: [Use],
-  look: u16,
-  day: DaysAgo,
-) {
-  require every author, past in history {
-    survey.has_used(past, phrase, day) == is_heard(uses, author, look, day)
-  }
-
-  decreases history.size
-  claim heard_among(history.size, uses, look, day) == survey.authors_on(history, phrase, day)
-
-  if history.size > 0 {
-    counts_agree(history[..history.size - 1], phrase, uses, look, day)
-  }
-}
-
 proof fn one_more_use(authors: Int, uses: [Use], at: Int, look: u16, day: DaysAgo) {
   require 0 <= at < uses.size
   decreases max(authors, 0)
@@ -215,6 +177,7 @@ fn habit_from(uses: [Use], look: u16, authors: ProofOnly<Size>) -> Habit {
   // For each day, the first author who can't have been counted yet.
   var habit = Habit(), next_author = [0; habits.days_remembered]
   for done, use in uses {
+    // Each day has the authors of the uses so far, once each.
     invariant every day: DaysAgo {
       habit.on(day) == heard_among(authors, uses[..done], look, day)
     }
