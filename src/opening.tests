@@ -1,5 +1,5 @@
 import time
-import server/scenarios { anonymous, wait }
+import server/scenarios { anonymous, move_clock, wait }
 import ./scenes {
   delete, ids_in, keep_out, open, post, put, reader_after, reader_of, sign_up, topics_of,
   with_server,
@@ -92,6 +92,21 @@ test "pages neither skip nor repeat a post when others come and go" with scenari
     last = open(reader, "eclipse", "&limit=2&from={next}")
     expect ids_in(last) == ids[2..] and last.json_at("next") == "null"
     expect ids_in(open(reader, "eclipse", "&from=no-cursor")) == ids[2..]
+  })
+}
+
+test "posts of one time are in the order saved, even across pages" with scenarios {
+  with_server(() => {
+    (reader, authors) = reader_of(["ann", "bo", "cy"])
+    move_clock(-30s)  // The store's clock stands still until this one has caught up.
+    ids = [2, 0, 1, 0].map(at => post(authors[at], "eclipse"))
+    wait(1m)
+
+    first = open(reader, "eclipse", "&limit=2")
+    last = open(reader, "eclipse", "&limit=2&from={first.text_at("next")}")
+    expect ids_in(first) + ids_in(last) == ids
+    story = scenes.stories_of(reader)[0]
+    expect story.start == story.end and story.earliest.id == ids[0]
   })
 }
 
