@@ -1,7 +1,8 @@
 # Rising Among Those You Follow
 
 An HTTP posting service that tells each reader what the accounts they follow are suddenly talking
-about. It shows up to five topics, each with a representative post and its earliest speaker.
+about. It shows up to five topics, each with a representative post and its earliest speaker. A
+reader who was away can catch up on three days, and open any topic or story to read its posts.
 
 ## Running it
 
@@ -23,6 +24,16 @@ The reply has `topics`, strongest first. Each has its `phrase`, the `related` ph
 joined to it, how many `authors` used the phrase, its `usual_authors`, and two posts:
 `representative` and `earliest`.
 
+Topics last six hours. To catch up on a longer time, and then read the first story's posts:
+
+    stories=$(curl -s '127.0.0.1:8080/catch-up?hours=48' --oauth2-bearer "$reader")
+    first() { echo "$stories" | grep -o "\"$1\":\"[^\"]*" | head -1 | cut -d'"' -f4; }
+    curl -G 127.0.0.1:8080/topic-posts --oauth2-bearer "$reader" \
+      --data-urlencode "phrase=$(first phrase)" -d "start=$(first start)" -d "end=$(first end)"
+
+The first reply has up to ten `stories`. Each has a topic's fields, its `peak_authors`, and the times
+of its first and last posts as `start` and `end`. To open a topic, send its phrase alone.
+
 Posts and phrases that an earlier release saved are converted as the server starts. That takes about
 3 s for each million posts, and 30 s for each million that have to be split into words again, for a
 link, a sign such as ™, katakana or İ. The longest posts with an encoded link take 2 to 5 minutes a
@@ -43,6 +54,8 @@ All but `/join`, `/login` and `/healthz` need a bearer token. A list has `items`
 | `GET /me/:list`, `GET /me/followers` | Show one of those lists, or who follows you |
 | `PUT`, `DELETE /muted-phrases/:phrase`, `GET /muted-phrases` | Keep posts with a phrase out of your topics |
 | `GET /topics` | What's rising in your circle |
+| `GET /catch-up?hours=` | The stories of the last 6 to 72 hours, or 24 if you don't say. 6 times a minute |
+| `GET /topic-posts?phrase=&start=&end=` | Lists a topic's or a story's posts, oldest first. 60 pages a minute |
 | `PUT`, `DELETE /suppressed-phrases/:phrase`, `GET /suppressed-phrases` | For moderators: keep posts with a phrase out of everyone's topics |
 | `PUT`, `DELETE /moderators/:name` | For the admin: appoint or dismiss a moderator |
 
@@ -60,6 +73,44 @@ every quota used up for four weeks, it takes 9 s for 300 accounts and 50 s for 1
 limit of 60 s. A busy circle that shares millions of phrases can pass a request's 2 GiB, and gets 507.
 Posts are kept in memory. The longest English ones take about 1 KB each, or 1.5 KB with a link, and
 other scripts can take several times that.
+
+## How stories are found
+1. **A look** has the topics of one time: now, an hour ago, and so on back to six hours short of
+   `hours`. Its habits are counted back from then, but today's lists, deletions and suppressions decide
+   which posts count.
+2. **Each topic of each look is a draft.** It keeps taking in any post of those hours that has its
+   phrase and is less than six hours from one that it has.
+3. **Drafts are ranked** by their topic's authors less twice the usual, then by the later look, then by
+   their order in it.
+4. **A draft joins the first story** with which it shares posts by more than half of its own authors,
+   or else becomes one. Joining only adds its phrase to `related`, unless that has three already, it's
+   a run of the words of a phrase that the story has, or a related one is a run of its words.
+
+A story's `usual_authors` and `peak_authors` are its topic's. Its `authors`, `representative` and
+`earliest` come from all of its posts.
+
+**Opening** lists every post that counts toward your topics and has the phrase, which needn't be
+rising. `start` and `end` are written as `posted_at` is, and both are included. Without them, it covers
+the last six hours. It gets 400 if the phrase has no words or is split by punctuation or a link, or if
+a time is bad or alone, or `end` isn't 0 to 72 hours after `start`.
+
+**A circle is too busy** if catching up takes over 60 s, which gets 504, or over 2 GiB, which gets 507.
+There's never part of an answer, and fewer hours may still work. For 72 hours of the longest English
+posts, expect that from about 45,000 posts a day, or 15,000 if the accounts copy each other. These
+circles had posted for a month, 280 characters at a time unless it says otherwise. A page of posts took
+under 0.3 s for all of them.
+
+| Accounts | Posts a day each | 24 hours | 72 hours |
+|-|-|-|-|
+| 300 | 8, of 15 words | 0.2 s | 0.4 s |
+| 300 | 8 | 0.6 s | 1.5 s |
+| 300 | 8, each copied by two others | 1.4 s | 4.3 s |
+| 300 | 8, in Chinese, where each letter is a word | 5 s | 13 s |
+| 1,000 | 8 | 2.6 s | 7 s |
+| 300 | 100 | 14 s | 37 s |
+| 150 | 100, each copied by two others | 15 s | 49 s |
+| 300 | 100, each copied by two others | 30 s | 507 |
+| 1,000 | 100 | 504 | 507 |
 
 ## Links
 A link begins at `http://` or `https://`, in any case and wherever that stands, and ends at its last
@@ -99,7 +150,8 @@ row, such as one with a longer link. If a link is over a phrase's 200 bytes, use
 
 ## What's proved, and what's only tested
 The proofs assume that the library's store and sign-in work, and that no two members have one name.
-src/findings.stet has the main claims about topics.
+src/findings.stet has the main claims about topics, src/recap.stet about stories, and
+src/listing.stet about opening them.
 
 **Proved**
 - **Which posts count.** A post counts toward a reader's topics and habits only if it's still stored,
@@ -121,6 +173,11 @@ src/findings.stet has the main claims about topics.
   with a word or just after an apostrophe, and end with a word. Decoding a link is only tested.
 - **Links.** Once a link has been found in a text, no phrase runs into it or out of it. Finding all of
   each link, so that its pieces can't be topics, is only tested.
+- **Opening.** The posts that are found for a phrase and two times are exactly those that count, contain
+  it and lie between them, oldest first. That has the same proviso about the store.
+- **Stories.** Only posts that count go into a story or its habits. A story's posts are exactly those
+  that count, contain its phrase and lie between its `start` and `end`, with that proviso again. Its
+  `authors` is the number of their different authors, and its `earliest` is the oldest.
 - **Reading.** A post for approved readers is only opened for them and its author, and no post is
   opened across a block. The compiler checks that there's no other way to open one.
 - **Changing.** No route changes another member's posts, lists or muted phrases, except to take
@@ -133,6 +190,10 @@ src/findings.stet has the main claims about topics.
   before a phrase is written back out for people.
 - That every rising phrase is found, and then ranking, joining, which fragments give way, how far a
   phrase is widened, and the choice of a representative. The proofs would allow a reply with no topics.
+- That a look has the topics of its time, so that the rules on rising and fragments hold for stories.
+  Also how far a draft grows, and how drafts are ranked and joined. The proofs would allow no stories.
+- That a phrase which is sent as it was shown finds the same words, that a list has each post once with
+  ties in the order saved, and how it's cut into pages.
 - That each route passes on its real caller, and sends what was worked out.
 - That nobody can tell from a reply that there's a post which they may not read, or whom and what
   another member has muted. The tests don't compare how long a reply takes. They also leave out
@@ -143,7 +204,7 @@ src/findings.stet has the main claims about topics.
   lifted.
 
 The tests compare the server with two plain models. One has follows, blocks, approvals and deletions,
-and the other has long phrases with habits, links, spellings, muting and suppression. They also run
-30,000 posts through the built program.
+and the other has long phrases with habits, links, spellings, muting and suppression, for both topics
+and stories. They also run 30,000 posts through the built program.
 
 **Checked at run time:** the quotas, on every change.
