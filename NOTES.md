@@ -1,12 +1,19 @@
 # Notes
 
 ## Open questions about the spec
-None.
+The repost ticket doesn't mention originals that are closed, deleted or muted. Rules 2 and 6 decide
+those for now.
+- Should a repost outlive its original? Today it's hidden from everyone, its reposter too, once the
+  original is deleted or its author leaves. It still counts toward the reposter's quotas, and they can
+  only delete it if they kept its id.
+- Should reposting a post for approved readers be refused? Today it gets 201, but reaches nobody who
+  can't read the original, even if it's public and by the original's own author.
 
 ## Rules that must always hold
 1. Nobody counts more than once toward a topic, however often they repeat it.
 2. A post that I've muted, that was deleted or that I may not read changes nothing in my topics or
-   their counts. Nor does a post by someone I don't follow.
+   their counts, even through a repost. Nor does a post by someone I don't follow, except that a
+   repost counts as its reposter's saying those words, at the time that they reposted.
 3. I'm never shown a phrase and its own fragment separately when the same posts support both.
 4. A phrase that a moderator has suppressed is in nobody's topics, and only moderators decide that.
 5. What my circle says every day or every week isn't shown to me as rising.
@@ -19,11 +26,17 @@ None.
 10. Every topic or story that I'm shown opens. If nothing has changed since, the list begins with its
     `earliest`, and has exactly as many different authors as its `authors`.
 11. A post that doesn't count toward my topics is never listed, and changes nothing in my stories.
+12. A repost that I'm shown has exactly its original's text, and names the member who wrote it.
 
 ## Other rules
 - A post is inaccessible if its author wrote it for the members they've approved and the reader isn't
   one, or if either of the two has blocked the other.
-- A reader can mute an account, or a phrase, which mutes every post that contains it.
+- A repost is inaccessible unless the reader may read both it and its original, at the time that they
+  ask. Whether its reposter may still read the original makes no difference to anyone else.
+- Reposting a post that I may not read gets 404, as if there were none. A `text` or a `repost_of` that's
+  null gets 400.
+- A reader can mute an account, which also mutes everyone's reposts of what it wrote, or a phrase, which
+  mutes every post that contains it.
 - Every post that contains a suppressed phrase is left out of everyone's topics, but can still be
   read directly.
 - "Recent" and "earliest" both cover the last six hours. Someone who used the phrase before that
@@ -33,7 +46,8 @@ None.
 - Anyone may follow anyone, which opens only their public posts. Approval is separate, covers old
   posts too, and ends when it's withdrawn. A block leaves follows and approvals in place, unused, so
   someone who is blocked is still listed as a follower.
-- Muting only affects topics. A reader's own posts never count toward their topics.
+- Muting only affects topics. A reader's own posts never count toward their topics, but their circle's
+  reposts of them do.
 - Phrases ignore case, styled letters and invisible characters, and are shown in lower case. Accents
   count, and so do endings: suppressing "insult" doesn't cover "insults".
 - `İ`, and an `i` followed by U+0307, are compared and shown as a plain `i`. The dotless `ı` is a letter
