@@ -2,7 +2,8 @@
 import server/http
 import server/members { Member, Members }
 import server/private_rows { Private, Reader }
-import ./state { Post, PostKey, State, Tie }
+import ./originals { Original }
+import ./state { Audience, Post, PostKey, State, Tie }
 
 // Who is asking.
 pub check Viewer { pub readonly id: Text }
@@ -10,7 +11,12 @@ pub check Viewer { pub readonly id: Text }
 pub fn viewer_for(caller: http.SignedIn<Text>) -> Viewer { Viewer { id: caller.id } }
 
 // A viewer's right to read one author's posts.
-pub check Pass { pub readonly author: Member, reader: Reader, is_approved: Bool }
+pub check Pass {
+  pub readonly viewer: Viewer,
+  pub readonly author: Member,
+  reader: Reader,
+  is_approved: Bool,
+}
 
 pub fn Pass.author_id(self) -> Str { @reader.owner }
 
@@ -23,7 +29,8 @@ spec fn is_blocked(state: State, reader: Str, author: Str) -> Bool {
 }
 
 pub spec fn Pass.is_for(self, state: State, reader: Str, author: Str) -> Bool {
-  @reader.owner == author
+  @viewer.id == reader
+    and @reader.owner == author
     and @is_approved == (reader == author or is_listed(state, author, "approved", reader))
 }
 
@@ -40,7 +47,7 @@ pub fn pass_for(state: State, everyone: Members, viewer: Viewer, author_id: Str)
   if state.has_tie(author_id, :blocked, viewer.id) { return none }
   if state.has_tie(viewer.id, :blocked, author_id) { return none }
   is_approved = author_id == viewer.id or state.has_tie(author_id, :approved, viewer.id)
-  Pass { author, reader: private_rows.read_as(author_id), is_approved }
+  Pass { viewer, author, reader: private_rows.read_as(author_id), is_approved }
 }
 
 // Whether the author's posts count toward the reader's topics.
@@ -121,5 +128,22 @@ pub fn Pass.read(self, stored: Private<Post>) -> Post? {
   match post.audience {
     :public => post
     :approved => if @is_approved { post } else { none }
+  }
+}
+
+// A post as it's shown. `written` has its words, so for a repost that's the original.
+pub data Opened { audience: Audience, written: Post, original: Original? }
+
+// Returns none unless the viewer may read the post and, if it's a repost, its original too.
+pub fn Pass.open(self, state: State, everyone: Members, stored: Private<Post>) -> Opened? {
+  post = try @read(stored)
+  key = post.original else return Opened { audience: post.audience, written: post, original: none }
+  writer_pass = try pass_for(state, everyone, @viewer, key.0)
+  written = try writer_pass.read(try state.posts.get(key))
+  if written.original is not none { panic("an original is never a repost") }
+  Opened {
+    audience: post.audience,
+    written,
+    original: Original { key, author: writer_pass.author.name },
   }
 }

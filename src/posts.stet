@@ -1,12 +1,14 @@
-// The routes for writing, reading and deleting posts.
+// The routes for writing, reposting, reading and deleting posts.
 import error
 import json { Json }
 import server/http { Created, Reply, Request, Response, SignedIn }
+import server/members { Members }
 import server/private_rows { Private }
 import server/verbs { Verbs }
-import ./access
+import ./access { Opened, Viewer }
+import ./originals { Credit }
 import ./paging { Page, Wanted }
-import ./state { database, Audience, Post, PostKey, PostText }
+import ./state { database, Audience, Post, PostKey, PostText, State }
 
 pub fn add_routes(edit router: http.Router<Text>) {
   router.write("POST /posts", create)
@@ -16,7 +18,19 @@ pub fn add_routes(edit router: http.Router<Text>) {
 }
 
 // The audience has no default, so that a post is never made public by an oversight.
-data NewPost is Json { text: PostText, audience: Audience }
+data NewPost { text: PostText?, repost_of: Text?, audience: Audience }
+NewPost is Json { null_is_none = false }
+
+type Draft = written(Post) | repost_of(Text)
+
+fn NewPost.draft(self) -> Draft {
+  if @repost_of is some(id) {
+    error.check(@text is none, "a repost can't have a text of its own")
+    return :repost_of(id)
+  }
+
+  :written(Post(error.check_field("text", @text, "is needed"), @audience))
+}
 
 data PostResponse is Json {
   id: Text,
@@ -24,31 +38,55 @@ data PostResponse is Json {
   posted_at: Moment,
   text: Text,
   audience: Audience,
+  original: Credit?,
 }
 
-fn response_for(key: PostKey, author_name: Str, post: Post) -> PostResponse {
+fn response_for(key: PostKey, author_name: Str, post: Opened) -> PostResponse {
   (_, posted_at, id) = key
-  PostResponse { id, author: author_name, posted_at, text: post.text, audience: post.audience }
+  PostResponse {
+    id,
+    author: author_name,
+    posted_at,
+    text: post.written.text,
+    audience: post.audience,
+    original: post.original.map(original => original.credit()),
+  }
+}
+
+data Found { key: PostKey, author_name: Text, post: Opened }
+
+// A post that the viewer may not read gets 404, as if it didn't exist.
+fn find(state: State, everyone: Members, viewer: Viewer, id: Str) -> Found {
+  (key, stored) = error.found(state.posts.find(it => it.id, id))
+  pass = error.found(access.pass_for(state, everyone, viewer, stored.owner))
+  Found {
+    key,
+    author_name: pass.author.name,
+    post: error.found(pass.open(state, everyone, stored)),
+  }
 }
 
 fn create(caller: SignedIn<Text>, request: Request, new: NewPost) -> Response {
-  post = Post(new.text, new.audience)
+  (draft, viewer) = (new.draft(), access.viewer_for(caller))
   database.write(request, caller, (state, tx) => {
-    author = tx.members.get(tx.user_id) else panic("only a member can sign in")
+    post = match draft {
+      :written(written) => written
+      :repost_of(named_id) => {
+        named = find(state, tx.members, viewer, named_id)
+        Post.repost_of(named.post.original?.key else named.key, new.audience)
+      }
+    }
+
     id = tx.new_id()
-    key: PostKey = (tx.user_id, tx.now, id)
-    state.posts.insert(key, Private(tx.user_id, post))
-    Created(response_for(key, author.name, post)).respond()
+    state.posts.insert((tx.user_id, tx.now, id), Private(tx.user_id, post))
+    saved = find(state, tx.members, viewer, id)
+    Created(response_for(saved.key, saved.author_name, saved.post)).respond()
   })
 }
 
-// A post that the caller may not read gets 404, as if it didn't exist.
 fn show(caller: SignedIn<Text>, id: Str) -> PostResponse {
-  state = database.state()
-  (key, stored) = error.found(state.posts.find(it => it.id, id))
-  pass =
-    error.found(access.pass_for(state, database.members(), access.viewer_for(caller), stored.owner))
-  response_for(key, pass.author.name, error.found(pass.read(stored)))
+  found = find(database.state(), database.members(), access.viewer_for(caller), id)
+  response_for(found.key, found.author_name, found.post)
 }
 
 fn delete(caller: SignedIn<Text>, request: Request, id: Str) -> Response {
@@ -70,7 +108,7 @@ fn list(caller: SignedIn<Text>, request: Request, name: Str, wanted: Wanted) -> 
 
     rows = state.posts.all().under(author.id).reversed()
     Page.of(rows.page(wanted.from, wanted.limit, (key, stored) => {
-      some(response_for(key, author.name, try pass.read(stored)))
+      some(response_for(key, author.name, try pass.open(state, everyone, stored)))
     }))
   })
 }

@@ -31,6 +31,17 @@ pub fn post(author: TestClient, text: Str, audience: Str = "public") -> Text {
   reply.text_at("id")
 }
 
+pub fn try_repost(reposter: TestClient, id: Str, audience: Str = "public") -> Reply {
+  reposter.post("/posts", json.object().put("repost_of", id).put("audience", audience).finish())
+}
+
+// Returns the repost's own id.
+pub fn repost(reposter: TestClient, id: Str, audience: Str = "public") -> Text {
+  reply = try_repost(reposter, id, audience)
+  expect reply.status() == 201
+  reply.text_at("id")
+}
+
 pub fn put(client: TestClient, path: Str) { expect client.put(path, "").status() == 204 }
 
 pub fn delete(client: TestClient, path: Str) { expect client.delete(path).status() == 204 }

@@ -6,6 +6,7 @@ import server/store
 import ./wording { Wording }
 
 pub type PostText = Text where 1 <= it.char_count() <= 280, "must have 1 to 280 characters"
+pub type OwnText = Text where it.char_count() <= 280  // A PostText, or empty for a repost.
 
 // Whom a post is for: every member, or just those whom its author has approved.
 pub type Audience = public | approved
@@ -14,11 +15,15 @@ pub type Audience = public | approved
 // A post with a link or a sign such as ™ also keeps its `pieces`, where muted and suppressed
 // phrases are looked for. No other module can set a field, so these can't fall out of step with the
 // text.
+//
+// A repost has no text or words of its own, just the key of its `original`, which is never a
+// repost. So deleting a post leaves no copy of it.
 pub type Post {
-  pub readonly text: PostText,
+  pub readonly text: OwnText,
   pub readonly audience: Audience,
   pub readonly wording: Wording,
   pub readonly pieces: Wording?,
+  pub readonly original: PostKey? = none,
 }
 
 pub Post is Equal
@@ -30,6 +35,7 @@ pub spec fn Post.mentions(self, phrase: [u8]) -> Bool {
 
 pub fn Post.new(take text: PostText, audience: Audience) -> Post {
   claim result.text == text and result.audience == audience and result.wording == Wording(text)
+  claim result.original is none
 
   // A link doesn't hide a phrase that's in it, or that runs into it.
   claim if result.wording.text.has('/') {
@@ -40,6 +46,10 @@ pub fn Post.new(take text: PostText, audience: Audience) -> Post {
 
   wording = Wording(text)
   Post { pieces: wording.pieces(text), wording, text, audience }
+}
+
+pub fn Post.repost_of(take original: PostKey, audience: Audience) -> Post {
+  Post { text: "", audience, wording: Wording(""), pieces: none, original }
 }
 
 // Each upgrade splits only the posts that it may change, which keeps the start quick.
@@ -65,7 +75,7 @@ pub PostV3 is store.Row {
 
   fn upgrade(take old: PostV2) -> PostV3 {
     if wording.has_signs(old.text) {
-      Post { text, audience, wording, pieces } = Post(old.text, old.audience)
+      Post { text, audience, wording, pieces, original: _ } = Post(old.text, old.audience)
       return PostV3 { text, audience, wording, pieces }
     }
 
@@ -81,7 +91,7 @@ pub PostV2 is store.Row {
 
   fn upgrade(take old: PostV1) -> PostV2 {
     if old.wording.text.contains("http") {
-      Post { text, audience, wording, pieces } = Post(old.text, old.audience)
+      Post { text, audience, wording, pieces, original: _ } = Post(old.text, old.audience)
       return PostV2 { text, audience, wording, pieces }
     }
 

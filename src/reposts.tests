@@ -1,0 +1,193 @@
+// Tests reposts on the real server.
+import json
+import tasks
+import server/scenarios { Reply, TestClient, kill, start, stored_rows, wait }
+import ./scenes { delete, post, put, reader_of, repost, sign_up, try_post, try_repost, with_server }
+
+const unknown_id = "00000000000000000000000000000000"
+
+// The reader follows all of them but Zed.
+data Cast {
+  reader: TestClient,
+  ann: TestClient,
+  bo: TestClient,
+  cy: TestClient,
+  di: TestClient,
+  zed: TestClient,
+}
+
+fn with_cast(scene: fn(Cast)) {
+  with_server(() => {
+    (reader, authors) = reader_of(["ann", "bo", "cy", "di"])
+    [ann, bo, cy, di] = authors else panic("there are four authors")
+    scene(Cast { reader, ann, bo, cy, di, zed: sign_up("zed") })
+  })
+}
+
+// The `original` that a repost of this post should have.
+fn credit_for(original: Reply) -> Text {
+  json.object()
+    .put("id", original.text_at("id"))
+    .put("author", original.text_at("author"))
+    .put("posted_at", original.text_at("posted_at"))
+    .finish()
+}
+
+test "a repost is a post of its own, with its original's text and a credit" with scenarios {
+  with_cast(Cast { reader, ann, zed, .. } => {
+    written = try_post(zed, "Harbour fire!")
+    wait(1m)
+    reply = try_repost(ann, written.text_at("id"))
+    expect reply.status() == 201 and reply.text_at("id") != written.text_at("id")
+    expect reply.text_at("posted_at") != written.text_at("posted_at")
+    expect reply.text_at("author") == "ann" and reply.text_at("text") == "Harbour fire!"
+    expect reply.json_at("original") == credit_for(written)
+
+    expect reader.get("/posts/{reply.text_at("id")}").body == reply.body
+    expect reader.get("/members/ann/posts").json_at("items") == "[{reply.body}]"
+    expect reader.get("/posts/{written.text_at("id")}").body == written.body
+    expect not written.contains("original")
+    expect not reader.get("/members/zed/posts").contains("original")
+  })
+}
+
+test "a repost of a repost names the original, and outlasts the one between" with scenarios {
+  with_cast(Cast { reader, ann, bo, zed, .. } => {
+    written = try_post(zed, "eclipse")
+    between = repost(ann, written.text_at("id"))
+    last = try_repost(bo, between)
+    expect last.json_at("original") == credit_for(written)
+
+    expect zed.delete("/posts/{between}").status() == 404
+    delete(ann, "/posts/{between}")
+    for _ in 0..2 {
+      expect reader.get("/posts/{between}").status() == 404
+      for kept in [written, last] {
+        expect reader.get("/posts/{kept.text_at("id")}").body == kept.body
+      }
+
+      kill()
+      start([])
+    }
+  })
+}
+
+test "a new post has an audience, and either a text or the id of a post" with scenarios {
+  with_cast(Cast { ann, zed, .. } => {
+    id = post(zed, "eclipse")
+    for body in [
+      `{"text":"hello","repost_of":"ID","audience":"public"}`,
+      `{"audience":"public"}`,
+      `{"repost_of":"ID"}`,
+      `{"text":null,"repost_of":"ID","audience":"public"}`,
+      `{"text":"hello","repost_of":null,"audience":"public"}`,
+    ] {
+      expect ann.post("/posts", body.replace("ID", id)).status() == 400
+    }
+
+    expect ann.post("/posts", `{"audience":"public"}`).text_at("message") == "text: is needed"
+    for bad in [unknown_id, "", id[1..], "0".repeat(60_000)] {
+      expect try_repost(ann, bad).status() == 404
+    }
+
+    expect stored_rows("posts").size == 1
+  })
+}
+
+test "reposts count toward the daily quota" with scenarios {
+  with_cast(Cast { ann, .. } => {
+    ids = List.filled_by(99, _ => post(ann, "hello"))
+    _ = repost(ann, ids[0])
+    expect try_repost(ann, ids[0]).status() == 409 and try_post(ann, "hello").status() == 409
+  })
+}
+
+test "a repost reaches only those who may read both it and its original" with scenarios {
+  (original_audience, audience) = (each("public", "approved"), each("public", "approved"))
+  with_cast(Cast { reader, ann, bo, cy, di, zed } => {
+    for name in ["ann", "bo", "di"] { put(zed, "/me/approved/{name}") }
+    for name in ["cy", "di"] { put(ann, "/me/approved/{name}") }
+    reply = try_repost(ann, post(zed, "eclipse", original_audience), audience)
+    expect reply.text_at("audience") == audience
+
+    (is_original_open, is_open) = (original_audience == "public", audience == "public")
+    for (viewer, may_read) in [
+      (reader, is_original_open and is_open),
+      (bo, is_open),
+      (cy, is_original_open),
+      (di, true),
+    ] {
+      id = reply.text_at("id")
+      expect viewer.get("/posts/{id}").status() == if may_read { 200 } else { 404 }
+      expect viewer.get("/members/ann/posts").int_at("items.size") == if may_read { 1 } else { 0 }
+      expect try_repost(viewer, id).status() == if may_read { 201 } else { 404 }
+    }
+  })
+}
+
+// How the reader comes to lose Zed's post for approved readers.
+type Loss = unapproved | blocked | blocking | deleted | left
+
+fn Loss.happen(self, cast: Cast, id: Str) {
+  match self {
+    :unapproved => delete(cast.zed, "/me/approved/reader")
+    :blocked => put(cast.zed, "/me/blocked/reader")
+    :blocking => put(cast.reader, "/me/blocked/zed")
+    :deleted => delete(cast.zed, "/posts/{id}")
+    :left => delete(cast.zed, "/me")
+  }
+}
+
+// Returns the id of a post by Zed, which everyone else is approved to read.
+fn Cast.closed_post(self, text: Str) -> Text {
+  for name in ["reader", "ann", "bo", "cy", "di"] { put(@zed, "/me/approved/{name}") }
+  post(@zed, text, "approved")
+}
+
+test "whoever loses a post loses its reposts, and can't tell them from no post" with scenarios {
+  loss = each(Loss.all)
+  with_cast(cast => {
+    Cast { reader, ann, bo, .. } = cast
+    original = cast.closed_post("eclipse")
+    id = repost(ann, original)
+    expect reader.get("/posts/{id}").status() == 200
+
+    loss.happen(cast, original)
+    expect reader.get("/posts/{id}").body == reader.get("/posts/{unknown_id}").body
+    expect reader.get("/members/ann/posts").int_at("items.size") == 0
+    for lost in [original, id] {
+      expect try_repost(reader, lost).body == try_repost(reader, unknown_id).body
+    }
+
+    expect bo.get("/posts/{id}").status() == if loss is :deleted | :left { 404 } else { 200 }
+    delete(ann, "/posts/{id}")
+  })
+}
+
+test "a reposter who is blocked by the writer loses the repost, and others keep it" with scenarios {
+  with_cast(Cast { reader, ann, zed, .. } => {
+    id = repost(ann, post(zed, "eclipse"))
+    put(zed, "/me/blocked/ann")
+    expect ann.get("/posts/{id}").status() == 404 and reader.get("/posts/{id}").status() == 200
+    delete(zed, "/me/blocked/ann")
+    expect ann.get("/posts/{id}").status() == 200
+  })
+}
+
+test "reposts that race with a deletion leave nothing of the post" with scenarios {
+  with_cast(Cast { reader, ann, zed, .. } => {
+    id = post(zed, "eclipse")
+    _ = repost(ann, id)
+    expect stored_rows("posts").count(row => row.value.contains("eclipse")) == 1
+    replies = simulate(only: [], () => tasks.map_index(3, at => {
+      if at == 0 { zed.delete("/posts/{id}") } else { try_repost(ann, id) }
+    }))
+
+    expect replies[0].status() == 204
+    made = replies[1..].filter(reply => reply.status() != 404)
+    expect made.all(reply => reply.status() == 201 and reply.text_at("text") == "eclipse")
+    expect reader.get("/members/ann/posts").int_at("items.size") == 0
+    rows = stored_rows("posts")
+    expect rows.size == 1 + made.size and not rows.any(row => row.value.contains("eclipse"))
+  })
+}
