@@ -114,7 +114,7 @@ pub spec fn readable_post(state: State, reader: Str, key: PostKey) -> Post? {
 }
 
 // Returns none if the post isn't for this pass's viewer.
-pub fn Pass.read(self, stored: Private<Post>) -> Post? {
+fn Pass.read(self, stored: Private<Post>) -> Post? {
   claim if result is some(post) {
     stored.owner == @reader.owner and (post.audience is :public or @is_approved)
   }
@@ -134,8 +134,24 @@ pub fn Pass.read(self, stored: Private<Post>) -> Post? {
 // A post as it's shown. `written` has its words, so for a repost that's the original.
 pub data Opened { audience: Audience, written: Post, original: Original? }
 
+// What a reader is shown of a post that they may read. A repost needs its original to be there, and
+// open to them.
+pub spec fn as_shown(state: State, everyone: Members, reader: Str, post: Post) -> Opened? {
+  key = post.original else return Opened { audience: post.audience, written: post, original: none }
+  writer = try everyone.get(key.0)
+  written = try readable_post(state, reader, key)
+  if is_blocked(state, reader, key.0) { return none }
+  Opened { audience: post.audience, written, original: Original { key, author: writer.name } }
+}
+
+pub spec fn Pass.opened(self, state: State, everyone: Members, stored: Private<Post>) -> Opened? {
+  as_shown(state, everyone, @viewer.id, try @read(stored))
+}
+
 // Returns none unless the viewer may read the post and, if it's a repost, its original too.
 pub fn Pass.open(self, state: State, everyone: Members, stored: Private<Post>) -> Opened? {
+  claim result == @opened(state, everyone, stored)
+
   post = try @read(stored)
   key = post.original else return Opened { audience: post.audience, written: post, original: none }
   writer_pass = try pass_for(state, everyone, @viewer, key.0)

@@ -7,6 +7,7 @@ import server/rate
 import server/verbs { Verbs }
 import ./access { Viewer }
 import ./findings
+import ./originals { Credit }
 import ./phrases { RecentPost }
 import ./state { database, State }
 import ./topics { Topic }
@@ -30,7 +31,7 @@ pub data TopicResponse is Json {
   earliest: Quote,
 }
 
-pub data Quote is Json { id: Text, author: Text, posted_at: Moment, text: Text }
+pub data Quote is Json { id: Text, author: Text, posted_at: Moment, text: Text, original: Credit? }
 
 const digests = rate.Rate { name: "topics", n: 60, per: 1m }
 
@@ -66,9 +67,19 @@ pub fn response_for(topic: Topic, recent: [RecentPost]) -> TopicResponse {
 }
 
 spec fn Quote.is_of(self, post: RecentPost) -> Bool {
-  @id == post.id and @author == post.author and @posted_at == post.posted_at and @text == post.text
+  @id == post.id
+    and @author == post.author
+    and @posted_at == post.posted_at
+    and @text == post.text
+    and @original == post.original.map(original => original.credit())
 }
 
 pub fn quote(post: RecentPost) -> Quote {
-  Quote { id: post.id, author: post.author, posted_at: post.posted_at, text: post.text }
+  Quote {
+    id: post.id,
+    author: post.author,
+    posted_at: post.posted_at,
+    text: post.text,
+    original: post.original.map(original => original.credit()),
+  }
 }

@@ -1,12 +1,12 @@
 // Finds a reader's topics. The claims here put the other modules' together, so that they reach from
 // the stored rows to the topics.
 import server/members { Members }
-import ./access { Pass, Viewer }
+import ./access { Opened, Pass, Viewer }
 import ./gathering { is_copy, is_since }
 import ./habits { DaysAgo, is_on_day, is_recent, Window }
 import ./phrases { first_voices, Phrase, RecentPost }
-import ./screen { is_unwanted, Screen }
-import ./state { Post, PostKey, State }
+import ./screen { is_unwanted, reposts_muted_account, Screen }
+import ./state { PostKey, State }
 import ./survey { is_regular, more_words_are_no_more_regular, PastPost, Survey }
 import ./topics { Topic }
 import ./wording
@@ -21,10 +21,12 @@ pub data Findings {
 pub spec data Reading { state: State, everyone: Members, reader: Text, now: Moment }
 
 // The post under this key, if it counts toward the reader's topics.
-pub spec fn Reading.counted(self, key: PostKey) -> Post? {
-  post = try access.readable_post(@state, @reader, key)
+pub spec fn Reading.counted(self, key: PostKey) -> Opened? {
+  post =
+    try access.as_shown(@state, @everyone, @reader, try access.readable_post(@state, @reader, key))
+  if reposts_muted_account(@state, @reader, post) { return none }
   is_wanted = every phrase: Text {
-    not (is_unwanted(@state, @reader, phrase) and post.mentions(phrase))
+    not (is_unwanted(@state, @reader, phrase) and post.written.mentions(phrase))
   }
 
   if access.is_in_circle(@state, @everyone, @reader, key.0) and is_wanted { post } else { none }
@@ -60,7 +62,9 @@ spec fn Reading.has_all_by(self, author: Str, recent: [RecentPost]) -> Bool {
 }
 
 spec fn Reading.is_past_copy(self, each: PastPost, key: PostKey) -> Bool {
-  is_on_day(key.1, @now, each.day) and @counted(key) is some(post) and post.wording == each.wording
+  is_on_day(key.1, @now, each.day)
+    and @counted(key) is some(post)
+    and post.written.wording == each.wording
 }
 
 spec fn Reading.is_past_of(self, author: Str, past: [PastPost]) -> Bool {
@@ -116,7 +120,7 @@ pub fn find(state: State, everyone: Members, viewer: Viewer, now: Moment) -> Fin
   screen = Screen(state, viewer)
   prove every pass in circle {
     every key: PostKey {
-      gathering.admitted(state, screen, pass, key)
+      gathering.admitted(state, everyone, screen, pass, key)
         == if key.0 == pass.author_id() { reading.counted(key) } else { none }
     }
   }
@@ -126,7 +130,7 @@ pub fn find(state: State, everyone: Members, viewer: Viewer, now: Moment) -> Fin
     invariant reading.has_only_counted(recent)
     invariant every i in 0..done { reading.has_all_by(circle[i].author_id(), recent) }
 
-    recent.append(gathering.posts_in(state, screen, pass, Window.recent(now)))
+    recent.append(gathering.posts_in(state, everyone, screen, pass, Window.recent(now)))
   }
 
   var survey = Survey(recent)
@@ -135,7 +139,7 @@ pub fn find(state: State, everyone: Members, viewer: Viewer, now: Moment) -> Fin
     invariant survey.history.size == done
     invariant every i in 0..done { reading.is_past_of(circle[i].author_id(), survey.history[i]) }
 
-    survey.add_author(gathering.past_posts(state, screen, pass, now))
+    survey.add_author(gathering.past_posts(state, everyone, screen, pass, now))
   }
 
   rising = survey.rising(recent)

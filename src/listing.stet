@@ -30,7 +30,7 @@ pub spec fn has_all_by(
     if key.0 == author
         and gathering.is_since(reading.state, key, window.end - window.length)
         and reading.counted(key) is some(post)
-        and is_asked_for(key.1, post.wording, window, saying) {
+        and is_asked_for(key.1, post.written.wording, window, saying) {
       any each in posts { reading.is_counted_copy(each, key) }
     }
   }
@@ -54,7 +54,7 @@ pub fn counted_posts(
   screen = Screen(state, viewer)
   prove every pass in circle {
     every key: PostKey {
-      gathering.admitted(state, screen, pass, key)
+      gathering.admitted(state, everyone, screen, pass, key)
         == if key.0 == pass.author_id() { reading.counted(key) } else { none }
     }
   }
@@ -66,7 +66,7 @@ pub fn counted_posts(
       has_all_by(circle[i].author_id(), posts, reading, window, saying)
     }
 
-    var theirs = gathering.posts_in(state, screen, pass, window)
+    var theirs = gathering.posts_in(state, everyone, screen, pass, window)
     if saying is some(phrase) { theirs.retain(post => post.says(phrase)) }
     posts.append(theirs)
   }

@@ -1,6 +1,7 @@
 // Finds the phrases that several authors have used.
 part places
 
+import ./originals { Original }
 import ./wording { is_gap, Span, Wording }
 
 // Fewer than this are a conversation, and not a topic.
@@ -10,7 +11,14 @@ pub const min_authors = 3
 const max_words = 4
 
 // A post that counts toward a reader's topics. `author` is a name, which no other member has.
-pub data RecentPost { id: Text, author: Text, posted_at: Moment, text: Text, wording: Wording }
+pub data RecentPost {
+  id: Text,
+  author: Text,
+  posted_at: Moment,
+  text: Text,
+  wording: Wording,
+  original: Original? = none,
+}
 
 // Sorts posts oldest first. Ids are in the order that posts were saved, so they settle a tie.
 pub fn RecentPost.order(self) -> (Moment, Str) { (@posted_at, @id[..]) }

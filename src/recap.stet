@@ -35,14 +35,14 @@ pub fn find(state: State, everyone: Members, viewer: Viewer, now: Moment, hours:
   screen = Screen(state, viewer)
   prove every pass in circle {
     every key: PostKey {
-      gathering.admitted(state, screen, pass, key)
+      gathering.admitted(state, everyone, screen, pass, key)
         == if key.0 == pass.author_id() { reading.counted(key) } else { none }
     }
   }
 
   var looks = Looks(posts, now, hours)
   for pass in circle {
-    looks.add_author(gathering.posts_in(state, screen, pass, looks.remembered()))
+    looks.add_author(gathering.posts_in(state, everyone, screen, pass, looks.remembered()))
   }
 
   Recap { stories: stories.join(posts, looks.topics(posts)), posts }

@@ -2,7 +2,10 @@
 import json
 import tasks
 import server/scenarios { Reply, TestClient, kill, start, stored_rows, wait }
-import ./scenes { delete, post, put, reader_of, repost, sign_up, try_post, try_repost, with_server }
+import ./scenes {
+  delete, ids_in, keep_out, open, post, put, reader_of, repost, sign_up, stories_of, topics_of,
+  try_post, try_repost, with_server,
+}
 
 const unknown_id = "00000000000000000000000000000000"
 
@@ -189,5 +192,129 @@ test "reposts that race with a deletion leave nothing of the post" with scenario
     expect reader.get("/members/ann/posts").int_at("items.size") == 0
     rows = stored_rows("posts")
     expect rows.size == 1 + made.size and not rows.any(row => row.value.contains("eclipse"))
+  })
+}
+
+test "reposters are a topic's authors, and the writer is one only if followed" with scenarios {
+  with_cast(Cast { reader, ann, bo, cy, zed, .. } => {
+    written = try_post(zed, "Harbour fire!")
+    original = written.text_at("id")
+    var ids = [ann, bo].map(reposter => repost(reposter, original))
+    expect topics_of(reader) == []
+
+    ids.push(repost(cy, original))
+    expect topics_of(reader) == ["harbour fire 3"]
+    (topics, page) = (reader.get("/topics"), open(reader, "harbour fire"))
+    expect ids_in(page) == ids
+    for at in 0..3 {
+      expect page.text_at("items.{at}.text") == "Harbour fire!"
+      expect page.json_at("items.{at}.original") == credit_for(written)
+    }
+
+    for field in ["earliest", "representative"] {
+      expect topics.json_at("topics.0.{field}") == page.json_at("items.0")
+    }
+
+    put(reader, "/me/following/zed")
+    expect topics_of(reader) == ["harbour fire 4"]
+    expect reader.get("/topics").text_at("topics.0.earliest.id") == original
+    expect not reader.get("/topics").contains("original")
+    expect not open(reader, "harbour fire", "&limit=1").contains("original")
+  })
+}
+
+test "a repost counts at its own time" with scenarios {
+  with_cast(Cast { reader, ann, bo, cy, di, .. } => {
+    original = post(ann, "rail strike")
+    wait(5h)
+    ids = [bo, cy, di].map(reposter => repost(reposter, original))
+    wait(90m)
+    expect topics_of(reader) == ["rail strike 3"]
+    expect reader.get("/topics").text_at("topics.0.earliest.id") == ids[0]
+
+    [story] = stories_of(reader) else panic("there should be one story")
+    expect (story.phrase, story.authors, story.peak_authors) == ("rail strike", 4, 4)
+    expect story.earliest.id == original
+    posts = story.posts(reader)
+    expect posts.map(post => post.id) == [original] + ids
+    expect posts.map(post => post.original?.id) == [none, original, original, original]
+  })
+}
+
+test "reposts of an old post make a habit" with scenarios {
+  is_habit = each(true, false)
+  with_cast(cast => {
+    original = post(cast.zed, "good morning")
+    wait(24h * 40 - 25h)
+    reposters = ["ann", "bo", "cy"].map(name => scenes.log_in(name))  // Their sessions have ended.
+    if is_habit {
+      for reposter in reposters { _ = repost(reposter, original) }
+    }
+
+    wait(24h)
+    for reposter in reposters { _ = repost(reposter, original) }
+    wait(1h)
+    expect topics_of(scenes.log_in("reader")) == if is_habit { [] } else { ["good morning 3"] }
+  })
+}
+
+test "nobody counts twice by reposting, whether their own post or another's" with scenarios {
+  with_cast(Cast { reader, ann, bo, cy, .. } => {
+    original = post(ann, "eclipse")
+    for reposter in [ann, ann, bo, bo] { _ = repost(reposter, original) }
+    expect topics_of(reader) == []
+    _ = repost(cy, original)
+    expect topics_of(reader) == ["eclipse 3"]
+  })
+}
+
+// Has Ann, Bo and Cy repost the post, which makes it a topic and a story.
+fn Cast.spread(self, id: Str) {
+  for reposter in [@ann, @bo, @cy] { _ = repost(reposter, id) }
+  expect topics_of(@reader) == ["eclipse 3"] and stories_of(@reader).size == 1
+}
+
+fn Cast.expect_no_eclipse(self) {
+  expect topics_of(@reader) == [] and stories_of(@reader) == []
+  expect ids_in(open(@reader, "eclipse")) == []
+}
+
+test "the circle's reposts of a reader's own post count" with scenarios {
+  with_cast(cast => cast.spread(post(cast.reader, "eclipse")))
+}
+
+test "reposts of a post that the reader has lost count for nothing" with scenarios {
+  loss = each(Loss.all)
+  with_cast(cast => {
+    original = cast.closed_post("eclipse")
+    cast.spread(original)
+    loss.happen(cast, original)
+    cast.expect_no_eclipse()
+
+    // Nor are they a habit on the next day.
+    wait(24h)
+    cast.spread(post(sign_up("flo"), "eclipse"))
+  })
+}
+
+test "reposts of a muted account count for nothing, but can be read" with scenarios {
+  with_cast(cast => {
+    cast.spread(post(cast.zed, "eclipse"))
+    put(cast.reader, "/me/muted/zed")
+    cast.expect_no_eclipse()
+    expect cast.reader.get("/members/ann/posts").text_at("items.0.text") == "eclipse"
+
+    wait(24h)
+    cast.spread(post(sign_up("flo"), "eclipse"))
+  })
+}
+
+test "an unwanted phrase keeps reposts out, even from inside a link" with scenarios {
+  with_cast(Cast { reader, ann, bo, cy, zed, .. } => {
+    original = post(zed, "https://a.example/vile%20insult")
+    for reposter in [ann, bo, cy] { _ = repost(reposter, original) }
+    expect topics_of(reader).size == 1
+    keep_out(reader, "vile insult")
+    expect topics_of(reader) == []
   })
 }

@@ -97,7 +97,8 @@ pub fn ids_in(page: Reply) -> List<Text> {
   json.parse(page.body).at("items").items().map(item => item.at("id").text())
 }
 
-pub data Quote is Json { id: Text, author: Text, posted_at: Text, text: Text }
+pub data Credit is Json { id: Text, author: Text, posted_at: Text }
+pub data Quote is Json { id: Text, author: Text, posted_at: Text, text: Text, original: Credit? }
 
 pub data Story is Json {
   phrase: Text,
