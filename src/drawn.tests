@@ -5,7 +5,7 @@ import json
 import random { Rng }
 import server/scenarios { TestClient, wait }
 import ./plain { Said, Shown, Told }
-import ./scenes { delete, log_in, post, put, reader_of, stories_of, with_server }
+import ./scenes { delete, log_in, post, put, reader_of, repost, stories_of, with_server }
 import ./habits
 
 const names: List<Text> = ["ann", "bo", "cy", "di", "ed", "flo", "gus", "hal"]
@@ -105,25 +105,36 @@ fn shown_to(reader: TestClient) -> List<Shown> {
 }
 
 // Makes each post at its time and gives it its real id. Returns a reader who follows everyone.
-fn post_all(edit posts: List<Said>) -> TestClient {
+// With `reposts`, a post that repeats an earlier one is a repost of it, which should change
+// nothing.
+fn post_all(edit posts: List<Said>, reposts: Bool) -> TestClient {
   (reader, authors) = reader_of(names.map(name => name[..]))
-  var clock = posts[0].hours_ago
+  var clock = posts[0].hours_ago, latest_ids = Map<Text, Text>()
   for edit said in posts {
     wait(1h * (clock - said.hours_ago))
     clock = said.hours_ago
     author = authors[names.find(said.author) else panic("an author has a name")]
-    said.id = post(author, said.clauses.map(clause => typed(clause)).join(", "))
+    text = said.clauses.map(clause => typed(clause)).join(", ")
+    said.id = if reposts and latest_ids.get(text) is some(id) {
+      repost(author, id)
+    } else {
+      post(author, text)
+    }
+
+    latest_ids[text] = said.id
   }
 
   reader
 }
 
-test "topics agree with the plain version, as phrases are muted and suppressed" (seed: u64)
-    with scenarios {
+test "topics agree with the plain version, as phrases are muted and suppressed" (
+  seed: u64,
+  reposts: Bool,
+) with scenarios {
   set_time_limit(120s)
   var (Draw { posts, unwanted }) = draw(seed)
   with_server(() => {
-    reader = post_all(edit posts)
+    reader = post_all(edit posts, reposts)
     expect shown_to(reader) == plain.topics_among(posts)
     admin = log_in("admin")
     for pair in unwanted.chunks(2) {
@@ -175,12 +186,15 @@ fn told_to(reader: TestClient, hours: Int) -> List<Told> {
   })
 }
 
-test "stories and their posts agree with the plain version" (seed: u64, hours: habits.Hours)
-    with scenarios {
+test "stories and their posts agree with the plain version" (
+  seed: u64,
+  hours: habits.Hours,
+  reposts: Bool,
+) with scenarios {
   set_time_limit(120s)
   var (Draw { posts, unwanted }) = draw(seed, story_ages, busy_hours: 73)
   with_server(() => {
-    reader = post_all(edit posts)
+    reader = post_all(edit posts, reposts)
     expect told_to(reader, hours) == plain.stories_among(posts, hours)
     put(reader, "/muted-phrases/{typed(unwanted[0]).percent_encode()}")
     expect told_to(reader, 72) == plain.stories_among(without(posts, unwanted[..1]), 72)

@@ -3,7 +3,10 @@ import tasks
 import server/access_test { Customer }
 import server/request_search
 import server/two_worlds
-import ./scenes { delete, log_in, post, put, reader_of, sign_up, topics_of, try_post, with_server }
+import ./scenes {
+  delete, log_in, post, put, reader_of, repost, sign_up, topics_of, try_post, try_repost,
+  with_server,
+}
 import server/scenarios {
   Reply, TestClient, anonymous, as_user, day, kill, start, stored_rows, wait,
 }
@@ -163,7 +166,7 @@ test "an old session needs the password to delete the account, and its posts go 
 // The next two tests find each route by themselves, starting from this set-up.
 fn set_up_customer(name: Str) -> Customer {
   (owner, spare) = (sign_up(name), log_in(name))
-  _ = post(owner, "{name} says hello", "approved")
+  _ = repost(owner, post(owner, "{name} says hello", "approved"))
   friend = sign_up("{name}-friend")
   put(owner, "/me/following/{name}-friend")
   put(friend, "/me/following/{name}")
@@ -218,6 +221,20 @@ test "nobody else can tell that Ann has posted for those she approves" with scen
       outsiders: [bo, anonymous()],
       () => try_post(ann, "a secret", "approved"),
     )
+  })
+}
+
+test "nobody else can tell that Bo has publicly reposted what Ann wrote for him" with scenarios {
+  two_worlds.run(with_server, worlds => {
+    (reader, authors) = reader_of(["ann", "bo", "cy", "di"])
+    put(authors[0], "/me/approved/bo")
+    id = post(authors[0], "storm", "approved")
+    _ = worlds.secretly(owner: authors[1], outsiders: [reader], () => try_repost(authors[1], id))
+
+    _ = post(authors[1], "hello")
+    for author in authors[2..] { _ = post(author, "storm") }
+    worlds.also_get(["/members/bo/posts?limit=1", "/topic-posts?phrase=storm&limit=2"])
+    expect topics_of(reader) == []
   })
 }
 

@@ -1,8 +1,9 @@
 // Compares the real server with a plain model, which shares no code with it. Each post's subject is
 // one word or one link, so that every topic is one phrase. drawn.tests has posts of several
 // words.
+import json
 import server/scenarios { wait }
-import ./scenes { delete, log_in, post, put, reader_of, topics_of, with_server }
+import ./scenes { delete, log_in, post, put, reader_of, topics_of, try_repost, with_server }
 
 const names = ["ann", "bo", "cy", "di", "ed", "flo"]
 
@@ -30,14 +31,24 @@ table Pause | hours: Int {
 
 type Step =
   | post(Author, Word, Bool)  // The Bool says whether it's only for approved readers.
-  | chorus(Word)              // Everyone posts it, since random posts would seldom make a topic.
+  | chorus(Word)  // Everyone posts it, since random posts would seldom make a topic.
+  | repost(Author, Author, Bool)  // The first reposts the second's latest post.
+  | echo(Author)  // Everyone reposts that author's latest post.
   | delete_latest(Author)
   | toggle_link(Author, Link)
   | toggle_muted(Word)
   | toggle_suppressed(Word)
   | pause(Pause)
 
-data Said { id: Text, author: Author, word: Word, is_closed: Bool, hour: Int }
+// A repost has the id of its `original`.
+data Said {
+  id: Text,
+  author: Author,
+  word: Word,
+  is_closed: Bool,
+  hour: Int,
+  original: Text? = none,
+}
 
 data Model {
   hour: Int = 0,
@@ -47,12 +58,27 @@ data Model {
   suppressed: List<Word> = [],
 }
 
-fn Model.counts(self, said: Said) -> Bool {
-  @links.has((said.author, :following))
-    and not @links.has((said.author, :muted))
-    and not @links.has((said.author, :blocked))
+// Returns the post that first had these words, unless it's been deleted.
+fn Model.source(self, said: Said) -> Said? {
+  @posts.first_where(other => other.id == (said.original else said.id))
+}
+
+fn Model.is_open(self, said: Said) -> Bool {
+  not @links.has((said.author, :blocked))
     and not @links.has((said.author, :blocked_by))
     and (not said.is_closed or @links.has((said.author, :approved_by)))
+}
+
+fn Model.is_shown(self, said: Said) -> Bool {
+  @is_open(said) and @source(said) is some(source) and @is_open(source)
+}
+
+fn Model.counts(self, said: Said) -> Bool {
+  source = @source(said) else return false
+  @links.has((said.author, :following))
+    and @is_shown(said)
+    and not @links.has((said.author, :muted))
+    and not @links.has((source.author, :muted))
     and not @muted.any(word => said.word.has_phrase_of(word))
     and not @suppressed.any(word => said.word.has_phrase_of(word))
 }
@@ -109,6 +135,56 @@ fn Model.post(
   @posts.push(Said { id, author, word, is_closed, hour: @hour })
 }
 
+// The authors don't approve or block each other, so each can read their own posts and public ones.
+fn Model.repost(
+  edit self,
+  clients: [scenarios.TestClient],
+  reposter: Author,
+  author: Author,
+  is_closed: Bool,
+) {
+  named = @posts.last_where(said => said.author == author) else return
+  reply = try_repost(clients[reposter], named.id, if is_closed { "approved" } else { "public" })
+  if @source(named) is some(source)
+      and [named, source].all(said => said.author == reposter or not said.is_closed) {
+    expect reply.status() == 201
+    id = reply.text_at("id")
+    @posts.push(Said {
+      id,
+      author: reposter,
+      word: source.word,
+      is_closed,
+      hour: @hour,
+      original: source.id,
+    })
+  } else {
+    expect reply.status() == 404
+  }
+}
+
+// The id and text of a post that the reader is shown, and the id and author of any original.
+data Listed { id: Text, text: Text, original: (Text, Text)? }
+
+fn Model.listed(self, author: Author) -> List<Listed> {
+  @posts.filter(said => said.author == author and @is_shown(said)).reversed().map(said => {
+    source = @source(said) else panic("a post that's shown has a source")
+    Listed {
+      id: said.id,
+      text: source.word.text,
+      original: said.original.map(id => (id, Text(names[source.author]))),
+    }
+  })
+}
+
+fn listed_for(reader: scenarios.TestClient, name: Str) -> List<Listed> {
+  items = reader.get("/members/{name}/posts").json_at("items")
+  json.decode<List<scenes.Quote>>(items).map(post => Listed {
+    id: post.id,
+    text: post.text,
+    original: post.original.map(original => (original.id, original.author)),
+  })
+}
+
 type Steps = List<Step> where it.size <= 30
 
 test "a reader's topics agree with a plain model" (steps: Steps) with scenarios {
@@ -120,6 +196,8 @@ test "a reader's topics agree with a plain model" (steps: Steps) with scenarios 
       match step {
         :post(author, word, is_closed) => model.post(clients, author, word, is_closed)
         :chorus(word) => for author in 0..6 { model.post(clients, author, word, author == 0) }
+        :repost(reposter, author, is_closed) => model.repost(clients, reposter, author, is_closed)
+        :echo(author) => for reposter in 0..6 { model.repost(clients, reposter, author, false) }
         :delete_latest(author) => if model.posts.find_last_where(said => said.author == author)
             is some(at) {
           delete(clients[author], "/posts/{model.posts.remove(at).id}")
@@ -148,6 +226,10 @@ test "a reader's topics agree with a plain model" (steps: Steps) with scenarios 
       }
 
       expect topics_of(reader) == model.topics()
+    }
+
+    for author in 0..6 {
+      expect listed_for(reader, names[author]) == model.listed(author)
     }
   })
 }
