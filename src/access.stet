@@ -152,6 +152,20 @@ pub spec fn Pass.opened(self, state: State, everyone: Members, stored: Private<P
 pub fn Pass.open(self, state: State, everyone: Members, stored: Private<Post>) -> Opened? {
   claim result == @opened(state, everyone, stored)
 
+  // A repost has the words of a post that's still stored, names the member who wrote them, and
+  // never shows them to someone whom they weren't for.
+  claim if result is some(shown) and shown.original is some(original) {
+    writer = original.key.0
+    state.posts.row(original.key) is some(row)
+      and row.read(private_rows.read_as(writer)) == some(shown.written)
+      and shown.written.original is none
+      and everyone.get(writer)?.name == some(original.author)
+      and not is_blocked(state, @viewer.id, writer)
+      and (shown.written.audience is :public
+        or @viewer.id == writer
+        or is_listed(state, writer, "approved", @viewer.id))
+  }
+
   post = try @read(stored)
   key = post.original else return Opened { audience: post.audience, written: post, original: none }
   writer_pass = try pass_for(state, everyone, @viewer, key.0)

@@ -66,7 +66,7 @@ pub fn response_for(topic: Topic, recent: [RecentPost]) -> TopicResponse {
   }
 }
 
-spec fn Quote.is_of(self, post: RecentPost) -> Bool {
+pub spec fn Quote.is_of(self, post: RecentPost) -> Bool {
   @id == post.id
     and @author == post.author
     and @posted_at == post.posted_at
@@ -75,6 +75,8 @@ spec fn Quote.is_of(self, post: RecentPost) -> Bool {
 }
 
 pub fn quote(post: RecentPost) -> Quote {
+  claim result.is_of(post)
+
   Quote {
     id: post.id,
     author: post.author,

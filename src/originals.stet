@@ -9,6 +9,8 @@ pub data Original { key: PostKey, author: Text }
 pub data Credit is Json { id: Text, author: Text, posted_at: Moment }
 
 pub fn Original.credit(self) -> Credit {
+  claim result.id == @key.2 and result.posted_at == @key.1 and result.author == @author
+
   (_, posted_at, id) = @key
   Credit { id, author: @author, posted_at }
 }

@@ -49,6 +49,8 @@ pub fn Post.new(take text: PostText, audience: Audience) -> Post {
 }
 
 pub fn Post.repost_of(take original: PostKey, audience: Audience) -> Post {
+  claim result.original == some(original) and result.audience == audience and result.text == ""
+
   Post { text: "", audience, wording: Wording(""), pieces: none, original }
 }
 
