@@ -34,6 +34,13 @@ Topics last six hours. To catch up on a longer time, and then read the first sto
 The first reply has up to ten `stories`. Each has a topic's fields, its `peak_authors`, and the times
 of its first and last posts as `start` and `end`. To open a topic, send its phrase alone.
 
+To repost, send a post's `id` as `repost_of`, in place of `text`:
+
+    curl 127.0.0.1:8080/posts --oauth2-bearer "$reader" --json "{\"repost_of\": \"$(first id)\", \"audience\": \"public\"}"
+
+The reply is a post of your own with the same `text`, and an `original` that has the `id`, `author`
+and `posted_at` of the post that you reposted.
+
 Posts and phrases that an earlier release saved are converted as the server starts. That takes about
 3 s for each million posts, and 30 s for each million that have to be split into words again, for a
 link, a sign such as ™, katakana or İ. The longest posts with an encoded link take 2 to 5 minutes a
@@ -47,7 +54,7 @@ All but `/join`, `/login` and `/healthz` need a bearer token. A list has `items`
 |-|-|
 | `POST /join`, `POST /login` | Take a `name` and a `password`, and return a `token` |
 | `POST /logout`, `DELETE /me` | End the session, or the account with its posts |
-| `POST /posts` | Takes a `text` of up to 280 characters, and an `audience` of `public` or `approved` |
+| `POST /posts` | Takes a `text` of up to 280 characters or else a `repost_of`, and an `audience` of `public` or `approved` |
 | `GET`, `DELETE /posts/:id` | Read a post, or delete your own |
 | `GET /members/:name/posts` | Lists a member's posts, newest first |
 | `PUT`, `DELETE /me/:list/:name` | Edit your list `following`, `muted`, `blocked` or `approved` |
@@ -112,6 +119,18 @@ under 0.3 s for all of them.
 | 300 | 100, each copied by two others | 30 s | 507 |
 | 1,000 | 100 | 504 | 507 |
 
+## Reposts
+A repost counts toward your quotas, and toward your followers' topics, habits and stories as your
+saying those words when you reposted. They needn't follow the original's author. It has its `original`
+wherever it's shown. Reposting a repost reposts its original, and deleting one leaves the rest alone.
+
+**A repost never takes a post further than its author allowed.** It's only shown to those who may read
+both it and its original, so it's hidden by a block between the reader and either member, and from
+everyone once the original is deleted. Muting the original's author keeps it out of your topics.
+
+In the times and limits above, a repost is a copy of its original, and takes 1 to 2 µs more to read.
+It's saved without the text. Once anyone has reposted, going back to an earlier release takes a backup.
+
 ## Links
 A link begins at `http://` or `https://`, in any case and wherever that stands, and ends at its last
 letter or digit before the next white space or the post's end. With no letter or digit after the
@@ -158,7 +177,7 @@ src/listing.stet about opening them.
   they may read it, it has no phrase that they've muted or that's suppressed, and it's by a current
   member whom they follow and haven't muted, with no block either way. Every such post is counted in
   its period, provided that the store gives all of an author's posts from a time on, which is only
-  tested.
+  tested. A repost counts only if they may also read its original, and haven't muted that one's author.
 - **Counts.** A topic's count is the number of different authors of the recent posts that count and
   contain its phrase, as whole words of one clause. Its `representative` is one of those posts, and
   its `earliest` is the oldest of them.
@@ -180,6 +199,9 @@ src/listing.stet about opening them.
   `authors` is the number of their different authors, and its `earliest` is the oldest.
 - **Reading.** A post for approved readers is only opened for them and its author, and no post is
   opened across a block. The compiler checks that there's no other way to open one.
+- **Reposts.** A repost is only opened if its original is still stored, is by a current member, and
+  may be read by the same reader. It then has the original's text and that member's name, in topics,
+  stories and opened lists too. Which post is saved as the original is only tested.
 - **Changing.** No route changes another member's posts, lists or muted phrases, except to take
   someone who has left off those lists. Only a moderator or the admin changes what's suppressed, and
   only the admin appoints or dismisses a moderator.
@@ -205,6 +227,8 @@ src/listing.stet about opening them.
 
 The tests compare the server with two plain models. One has follows, blocks, approvals and deletions,
 and the other has long phrases with habits, links, spellings, muting and suppression, for both topics
-and stories. They also run 30,000 posts through the built program.
+and stories. Both have reposts. The tests also run 30,000 posts and 29,000 reposts through the built
+program.
 
-**Checked at run time:** the quotas, on every change.
+**Checked at run time:** the quotas, on every change, and that an original is no repost, each time
+that one is opened.

@@ -1,5 +1,6 @@
 // Checks the built server on real sockets and files, with a reader who follows three hundred
-// members. Each of them fills a day's quota with posts of the greatest length.
+// members. Each of them fills a day's quota with posts of the greatest length. Another reader
+// follows nearly as many more, who fill theirs with reposts of those.
 import exec
 import json { Json }
 import random
@@ -11,12 +12,14 @@ import web
 data Login is Json { name: Text, password: Text }
 data Joined is Json { token: Text }
 data Draft is Json { text: Text, audience: Text = "public" }
+data Repost is Json { repost_of: Text, audience: Text = "public" }
 data Post is Json { id: Text, text: Text }
 
 data Topic is Json { phrase: Text, authors: Int }
 data Digest is Json { topics: List<Topic> }
 
-data Quote is Json { id: Text, author: Text }
+data Credit is Json { author: Text }
+data Quote is Json { id: Text, author: Text, original: Credit? }
 data Story is Json { phrase: Text, authors: Int, earliest: Quote, start: Text, end: Text }
 data CatchUp is Json { stories: List<Story> }
 data Page is Json { items: List<Quote>, next: Text? }
@@ -24,6 +27,7 @@ data Page is Json { items: List<Quote>, next: Text? }
 const longest_post = 280
 const daily_posts = 100
 const circle_size = 300
+const reposters = 290  // One address may only sign up 600 members in an hour.
 
 // Starts the server, and waits until it says that it's ready.
 fn start() -> exec.Child {
@@ -53,6 +57,12 @@ fn post_all_day(author: web.Client, seed: Int) {
   }
 }
 
+fn repost_all_by(reposter: web.Client, name: Str) {
+  for post in reposter.get_json<Page>("/members/{name}/posts?limit={daily_posts}").items {
+    _ = reposter.post_json<Post>("/posts", json.encode(Repost { repost_of: post.id }))
+  }
+}
+
 fn check_opens(reader: web.Client, story: Story) {
   var posts = List<Quote>(), from = ""
   loop {
@@ -79,6 +89,12 @@ fn main() {
     _ = reader.request("/me/following/author{number}", web.Request { method: "PUT" })
   })
 
+  bystander = join("bystander")
+  _ = tasks.map_index(reposters, max_tasks: 16, number => {
+    repost_all_by(join("reposter{number}"), "author{number}")
+    _ = bystander.request("/me/following/reposter{number}", web.Request { method: "PUT" })
+  })
+
   // It's all really on the disk.
   _ = exec.stop(server, :kill, 0s)
   server = start()
@@ -97,6 +113,21 @@ fn main() {
   }
 
   for story in stories { check_opens(reader, story) }
+
+  echoed = bystander.get_json<Digest>("/topics").topics
+  if echoed.size != 5 or echoed[0] != (Topic { phrase: "solar eclipse", authors: reposters }) {
+    panic("the topics of reposts are wrong")
+  }
+
+  passed_on = bystander.get_json<CatchUp>("/catch-up?hours=72").stories
+  if passed_on.size != 5 { panic("the stories of reposts are wrong") }
+  for story in passed_on {
+    if story.earliest.original?.author != story.earliest.author.replace("reposter", "author") {
+      panic("a repost names the wrong writer")
+    }
+
+    check_opens(bystander, story)
+  }
 
   // On Windows, :term is a kill.
   stopped = exec.stop(server, :term, 10s)
