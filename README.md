@@ -169,54 +169,58 @@ row, such as one with a longer link. If a link is over a phrase's 200 bytes, use
 
 ## What's proved, and what's only tested
 The proofs assume that the library's store and sign-in work, and that no two members have one name.
-src/findings.stet has the main claims about topics, src/recap.stet about stories, and
-src/listing.stet about opening them.
+Where a rule says that no post is missed, it also relies on the store giving all of an author's posts
+from a time on, which is only tested. src/findings.stet has the main claims about topics,
+src/recap.stet about stories, and src/listing.stet about opening them.
 
 **Proved**
-- **Which posts count.** A post counts toward a reader's topics and habits only if it's still stored,
-  they may read it, it has no phrase that they've muted or that's suppressed, and it's by a current
-  member whom they follow and haven't muted, with no block either way. Every such post is counted in
-  its period, provided that the store gives all of an author's posts from a time on, which is only
-  tested. A repost counts only if they may also read its original, and haven't muted that one's author.
+- **Reading.** A post for approved readers can only be read by them and its author, and no post can be
+  read across a block. The compiler checks that there's no other way to read one.
+- **Reposts.** A repost can only be read by someone who may also read its original, and only while
+  that's stored and its author is a member. It then has the original's text and that member's name, in
+  topics, stories and opened lists too.
+- **Changing.** No route changes another member's posts, lists or muted phrases, except that a member
+  who leaves is taken off everyone's lists. Only a moderator or the admin changes what's suppressed,
+  and only the admin appoints or dismisses a moderator.
+- **Which posts count.** A stored post counts toward a reader's topics and habits if all of these hold,
+  and only then. None from the hours that matter is missed.
+  - They may read it.
+  - It's by a current member whom they follow and haven't muted.
+  - It has no phrase that they've muted or that's suppressed.
+  - If it's a repost, they haven't muted the original's author.
 - **Counts.** A topic's count is the number of different authors of the recent posts that count and
   contain its phrase, as whole words of one clause. Its `representative` is one of those posts, and
   its `earliest` is the oldest of them.
-- **Rising.** A topic has at least three more authors than twice its `usual_authors`. No phrase is
-  shown, even as a related one, if at least half as many of the circle used it yesterday, a week ago,
-  or on this weekday in two of the three weeks before that. That's about the phrase as it's shown, so a
-  greeting with a new word added can still rise. The exact value of `usual_authors` is only tested.
-- **Fragments.** No phrase in a reader's topics is a run of another's words, if the same posts
-  contain both.
-- **Muting and suppression.** Such a phrase is never shown, by itself or as words of a longer phrase.
-  It's found across punctuation, and inside a new post's links as they were typed. It has to begin
-  with a word or just after an apostrophe, and end with a word. Decoding a link is only tested.
-- **Links.** Once a link has been found in a text, no phrase runs into it or out of it. Finding all of
-  each link, so that its pieces can't be topics, is only tested.
+- **Rising.** A topic has at least three more authors than twice its `usual_authors`. No phrase is in
+  a reader's topics, even as a related one, if at least half as many of the circle used it yesterday,
+  a week ago, or on this weekday in two of the three weeks before that. That's about the phrase as it's
+  shown, so a greeting with a new word added can still rise.
+- **Fragments.** A reader's topics never have both a phrase and a run of its words, if the two are in
+  exactly the same posts.
+- **Muting and suppression.** A muted or suppressed phrase is never in a reader's topics, by itself or
+  as words of a longer phrase. It's found across punctuation, and inside a new post's links as they
+  were typed. It has to begin with a word or just after an apostrophe, and end with a word.
+- **Links.** Once a link has been found in a text, no phrase runs into it or out of it.
 - **Opening.** The posts that are found for a phrase and two times are exactly those that count, contain
-  it and lie between them, oldest first. That has the same proviso about the store.
+  it and lie between them, oldest first.
 - **Stories.** Only posts that count go into a story or its habits. A story's posts are exactly those
-  that count, contain its phrase and lie between its `start` and `end`, with that proviso again. Its
-  `authors` is the number of their different authors, and its `earliest` is the oldest.
-- **Reading.** A post for approved readers is only opened for them and its author, and no post is
-  opened across a block. The compiler checks that there's no other way to open one.
-- **Reposts.** A repost is only opened if its original is still stored, is by a current member, and
-  may be read by the same reader. It then has the original's text and that member's name, in topics,
-  stories and opened lists too. Which post is saved as the original is only tested.
-- **Changing.** No route changes another member's posts, lists or muted phrases, except to take
-  someone who has left off those lists. Only a moderator or the admin changes what's suppressed, and
-  only the admin appoints or dismisses a moderator.
+  that count, contain its phrase and lie between its `start` and `end`. Its `authors` is the number of
+  their different authors, and its `earliest` is the oldest.
 
 **Only tested**
-- How text becomes words: folding, and where a word, a clause or a link begins and ends, in a post
-  or in a phrase that's muted or suppressed. The proofs are about the words that were saved, and stop
-  before a phrase is written back out for people.
-- That every rising phrase is found, and then ranking, joining, which fragments give way, how far a
-  phrase is widened, and the choice of a representative. The proofs would allow a reply with no topics.
-- That a look has the topics of its time, so that the rules on rising and fragments hold for stories.
-  Also how far a draft grows, and how drafts are ranked and joined. The proofs would allow no stories.
+- That each route passes on its real caller, saves what was asked, and sends what was worked out. That
+  includes saving a post's audience, a block, a mute, and which post is a repost's original.
+- How text becomes words, in a post or in a muted or suppressed phrase: ignoring case and style, where a
+  word or a clause ends, and decoding a link. Also finding all of each link, so that its pieces can't be
+  topics. The proofs are about the words that were saved, and not how a phrase is written out for people.
+- That every rising phrase is found: the proofs would allow a reply with no topics. Also the exact value
+  of `usual_authors`, ranking, joining, which fragments give way, how far a phrase is widened, and the
+  choice of a representative.
+- Which stories there are: the proofs would allow none. So the rules on rising, on fragments and on
+  never showing a muted or suppressed phrase are proved for topics, and only tested for stories. A
+  story's `related`, `usual_authors` and `peak_authors`, its length and its rank are only tested too.
 - That a phrase which is sent as it was shown finds the same words, that a list has each post once with
   ties in the order saved, and how it's cut into pages.
-- That each route passes on its real caller, and sends what was worked out.
 - That nobody can tell from a reply that there's a post which they may not read, or whom and what
   another member has muted. The tests don't compare how long a reply takes. They also leave out
   writes in the same millisecond, where a gap between two posts' ids can show that something else
@@ -231,4 +235,4 @@ and stories. Both have reposts. The tests also run 30,000 posts and 29,000 repos
 program.
 
 **Checked at run time:** the quotas, on every change, and that an original is no repost, each time
-that one is opened.
+that a repost is read.
