@@ -1,5 +1,66 @@
 # Reviews
 
+## 2027-01-09, second review, of 20de82b
+This looked where the review below didn't, and its findings are still open. Three small bugs. I found
+no lost data, leak, panic or wrong count. Each reader here follows everyone who posts or reposts, but
+not zed.
+
+### Bug 1: a muted or suppressed word gets through if it has a sign and is typed against a link
+- **Input.** On the build of 2b05318, three members each post `Squid Game™https://a.example/1`, and the
+  reader mutes "Squid Game™", or the admin suppresses it. There are no topics. Start today's build on
+  that data.
+- **Right answer.** Still no topics, by rule 9 of NOTES.md: it keeps out every post that it kept out then.
+- **What happened.** The topic is "squid game", with 3 authors. The phrase is still on its list.
+- **It needs no upgrade.** With "insult" suppressed, three posts of `ℹ️nsulthttps://a.example/1` make the
+  link a topic, with "nsult" related. NOTES.md says that "insult" covers "ℹ️nsult" and
+  "insulthttps://a.example", and each of those alone is kept out.
+
+### Bug 2: a fragment doesn't give way to a phrase of five words
+- **Input.** Three members post `state of the union address`, and a fourth `state of the union`.
+- **Right answer.** The topic "state of the union address", with 3 authors. NOTES.md says that "a
+  fragment gives way to a longer phrase that has three quarters of its authors", with no limit on length.
+- **What happened.** The topic is "state of the union", with 4 authors, and the longer phrase is related.
+  `rail strike vote` does give way to `rail strike vote today`.
+
+### Bug 3: words after the fourth don't count in the ranking, so the wrong topic can be left out
+- **Input.** Three members each post `big harbour fire tonight`, `city council budget vote`,
+  `dock road closed early`, `east bridge opens today`, `free museum entry sunday` and
+  `rail workers vote tomorrow on national strike`.
+- **Right answer.** The last comes first, since NOTES.md ranks a tie "by more words, then alphabetically".
+- **What happened.** `/topics` and `/catch-up` have the other five. With only the first and the last,
+  `/topics` has the longer one second.
+
+### For the owner to decide
+1. **Two unrelated posts that are reposted become one topic, and one of them can vanish.** Six members
+   repost zed's `The harbour caught fire last night. Two boats sank, nobody was hurt, and the ferry is
+   cancelled.` Five others repost his `Our team won the cup last night!` The only topic, and the only
+   story, is "last night", with 11 authors. Its related phrases and both of its posts are about the
+   fire. The cup is a topic by itself, but here it's nowhere in the reply, though four places are free.
+   It's the same if two of the circle said "last night" every day for four weeks. Likewise,
+   `BREAKING: harbour fire` and `BREAKING: rail strike` are one topic, "breaking". This follows
+   README.md's rule on joining, but reposts make it easy to meet, and I'd look at it before the bugs.
+2. **Ordinary spellings get past a suppressed phrase.** "world cup" misses `#WorldCup`, "izmir" misses
+   `İzmir'de`, "ırmak" misses `IRMAK`, "σεισμός" misses `ΣΕΙΣΜΟΣ`, and "covid19" misses `COVID-19`.
+3. **More topics that mislead.** `-5 degrees` is shown as "5 degrees", `50% off sale` as "50", and
+   `ㅋㅋㅠㅠ` as "ᄏ큐ᅲ". A link that ends in `Mercury_(planet)` loses its last bracket. In a new circle,
+   three different addresses at gmail.com make "gmail" a topic, and "haven't" and "she'll" rise too.
+
+### What I tried
+All of it ran on the built program. Old posts were saved by a copy that could backdate them.
+- **Upgrades,** from real builds of six earlier commits, directly and through each in turn, with about
+  5,000 generated texts and two muted phrases for each. Every text read as it was typed, and gave the
+  same topics as a fresh one. Every topic opened, and every phrase could be lifted. Only bug 1 broke a
+  rule. 30,000 long posts took 7 s to upgrade, and nine kills, during it or just after, lost nothing.
+- **A month of posts** by 300 accounts, in six mixes, took no longer than README.md says. For 72 hours,
+  that was 1 s at eight long posts or reposts a day, 9 to 10 s in Chinese, and 25 s at 95 a day.
+- **The other quotas,** with 16 callers at once: follows, 100,000 posts, and muted and suppressed phrases
+  each stopped exactly at the limit.
+- **Leaving** with 100,000 posts and 1,020 followers, and a kill straight after. No post, repost, follow
+  or approval came back, or passed to a new member of the same name.
+- **A disk that refuses writes** gave 507, and recovered without a restart. Just the acknowledged posts
+  were kept. Inputs of 30 KB, and times from the years 0 to 9999, did no harm.
+- I didn't check README.md's part on proofs again, or try a circle that's too busy.
+
 ## 2027-01-09, of 901ad3f
 One small bug. I found no lost data, leak, panic or wrong count.
 
