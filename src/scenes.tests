@@ -88,6 +88,14 @@ pub fn topics_of(reader: TestClient) -> List<Text> {
   shown
 }
 
+// Like `topics_of`, with the related phrases too, as in "earthquake + lisbon 4".
+pub fn topics_in_full(reader: TestClient) -> List<Text> {
+  json.parse(reader.get("/topics").body).at("topics").items().map(topic => {
+    phrases = [topic.at("phrase").text()] + topic.at("related").decode<List<Text>>()
+    "{phrases.join(" + ")} {topic.at("authors").int()}"
+  })
+}
+
 // `rest` is more of the query, such as "&limit=3".
 pub fn open(reader: TestClient, phrase: Str, rest: Str = "") -> Reply {
   reader.get("/topic-posts?phrase={phrase.percent_encode()}{rest}")
@@ -114,6 +122,11 @@ pub data Story is Json {
 
 pub fn stories_of(reader: TestClient, query: Str = "") -> List<Story> {
   json.decode_strict<List<Story>>(reader.get("/catch-up{query}").json_at("stories"))
+}
+
+// Returns each story as `topics_in_full` does a topic.
+pub fn stories_in_full(reader: TestClient) -> List<Text> {
+  stories_of(reader).map(story => "{([story.phrase] + story.related).join(" + ")} {story.authors}")
 }
 
 // Opens the story, and reads all of its pages.
