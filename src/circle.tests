@@ -1,4 +1,5 @@
 // Helpers that make up a circle's posts.
+import ./originals { Original }
 import ./phrases { RecentPost }
 import ./wording { Wording }
 
@@ -16,4 +17,12 @@ pub fn recent_posts(lines: [Str]) -> List<RecentPost> {
   }
 
   posts
+}
+
+// Like `recent_posts`, but each line's posts are reposts of one by Zed, whose id is the line.
+pub fn recent_reposts(lines: [Str]) -> List<RecentPost> {
+  lines.flat_map(line => {
+    original = Original { key: ("zed", Moment.epoch(), line), author: "zed" }
+    recent_posts([line]).map(post => RecentPost { ..post, original })
+  })
 }

@@ -68,7 +68,8 @@ fn draw(seed: u64, ages: [Int] = past_ages, busy_hours: Int = 6) -> Draw {
     for _ in 0..1 + rng.below(if hours_ago < 6 { 7 } else { 2 }) {
       clauses = clauses_from(edit rng, sayings)
       for _ in 0..1 + rng.below(if hours_ago < busy_hours { 5 } else { 2 }) {
-        posts.push(Said { id: "{posts.size}", author: pick(edit rng, names), hours_ago, clauses })
+        author = pick(edit rng, names)
+        posts.push(Said { id: "{posts.size}", author, hours_ago, clauses, source: posts.size })
       }
     }
   }
@@ -104,24 +105,31 @@ fn shown_to(reader: TestClient) -> List<Shown> {
   })
 }
 
+// Makes each post that repeats an earlier one a repost of it. Most of the originals gain a word of
+// their own, which the sayings seldom give them.
+fn with_reposts(posts: [Said]) -> List<Said> {
+  posts.map(said => {
+    source = posts.find_where(other => other.clauses == said.clauses) else said.source
+    clauses = if source % 4 == 0 { said.clauses } else { said.clauses + [["word{source}"]] }
+    Said { ..said, source, clauses }
+  })
+}
+
 // Makes each post at its time and gives it its real id. Returns a reader who follows everyone.
-// With `reposts`, a post that repeats an earlier one is a repost of it, which should change
-// nothing.
 fn post_all(edit posts: List<Said>, reposts: Bool) -> TestClient {
+  if reposts { posts = with_reposts(posts) }
   (reader, authors) = reader_of(names.map(name => name[..]))
-  var clock = posts[0].hours_ago, latest_ids = Map<Text, Text>()
+  var clock = posts[0].hours_ago, latest_ids = Map<Int, Text>()
   for edit said in posts {
     wait(1h * (clock - said.hours_ago))
     clock = said.hours_ago
     author = authors[names.find(said.author) else panic("an author has a name")]
-    text = said.clauses.map(clause => typed(clause)).join(", ")
-    said.id = if reposts and latest_ids.get(text) is some(id) {
-      repost(author, id)
-    } else {
-      post(author, text)
+    said.id = match latest_ids.get(said.source) {
+      some(id) => repost(author, id)
+      none => post(author, said.clauses.map(clause => typed(clause)).join(", "))
     }
 
-    latest_ids[text] = said.id
+    latest_ids[said.source] = said.id
   }
 
   reader
@@ -152,8 +160,8 @@ test "topics agree with the plain version, as phrases are muted and suppressed" 
 }
 
 // Without this, a change to `draw` could leave the test above comparing empty lists.
-test "the drawn posts often have long phrases, habits and muted posts that matter" {
-  var long = 0, joined = 0, discounted = 0, thinned = 0
+test "the drawn posts often have long phrases, habits, and muted posts and reposts that matter" {
+  var long = 0, joined = 0, discounted = 0, thinned = 0, parted = 0
   for seed in 0..40 {
     Draw { posts, unwanted } = draw(u64(seed))
     topics = plain.topics_among(posts)
@@ -162,9 +170,12 @@ test "the drawn posts often have long phrases, habits and muted posts that matte
     if topics.any(topic => topic.usual > 0 and topic.phrases[0].has(' ')) { discounted += 1 }
     left = plain.topics_among(without(posts, unwanted[..1]))
     if not left.is_empty() and left != topics { thinned += 1 }
+    reposted = with_reposts(posts)
+    copied = reposted.map(said => Said { ..said, source: said.id.to_int() else panic("a number") })
+    if plain.topics_among(reposted) != plain.topics_among(copied) { parted += 1 }
   }
 
-  expect [long, joined, discounted, thinned].all(count => count >= 5)
+  expect [long, joined, discounted, thinned, parted].filter(count => count < 5) == []
 }
 
 fn told_to(reader: TestClient, hours: Int) -> List<Told> {

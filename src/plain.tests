@@ -1,8 +1,9 @@
 // A slow, plain version of how topics and stories are found, written from README.md and NOTES.md.
 // It shares no code with the server, and has to stay that way.
 
-// A post as its author built it, so that nothing has to be split into words here.
-pub data Said { id: Text, author: Text, hours_ago: Int, clauses: List<List<Text>> }
+// A post as its author built it, so that nothing has to be split into words here. A post and its
+// reposts have one `source`.
+pub data Said { id: Text, author: Text, hours_ago: Int, clauses: List<List<Text>>, source: Int }
 
 // What a reader is sent of a topic. Its two posts are given by their ids.
 pub data Shown {
@@ -83,6 +84,16 @@ fn rising_in(posts: [Said]) -> List<Found> {
   rising
 }
 
+// Leaves out each phrase that's in two or more posts with a phrase of their own, unless it still
+// rises without those and their reposts.
+fn apart(rising: [Found]) -> List<Found> {
+  own = rising.filter(each => each.posts.all(post => post.source == each.posts[0].source))
+  rising.filter(each => {
+    theirs = each.posts.filter(post => own.any(phrase => phrase.posts[0].source == post.source))
+    Set.of(theirs.map(post => post.source)).size < 2 or each.rises_in(outside(each.posts, theirs))
+  })
+}
+
 fn Found.gives_way_to(self, longer: [Found]) -> Bool {
   largest = longer.min_by(each => -each.authors()) else return false
   if 4 * largest.authors() >= 3 * @authors() { return true }
@@ -116,7 +127,7 @@ fn representative_of(posts: [Said]) -> Text {
 // Each topic is its phrase, and then the related ones.
 fn topics_in(posts: [Said]) -> List<List<Found>> {
   var kept = List<Found>()
-  for each in rising_in(posts).sorted_by(each => (-each.words.size, each.text())) {
+  for each in apart(rising_in(posts)).sorted_by(each => (-each.words.size, each.text())) {
     if not each.gives_way_to(kept.filter(longer => has_run(longer.words, each.words))) {
       kept.push(each)
     }

@@ -1,5 +1,9 @@
 // Reposted posts that have phrases of their own aren't made one topic by what they have in common.
+import random { Rng }
 import server/scenarios { TestClient }
+import ./circle { recent_posts, recent_reposts }
+import ./survey { Survey }
+import ./topics
 import ./scenes {
   followed_by, ids_in, open, post, repost, sign_up, stories_in_full, topics_in_full, with_server,
 }
@@ -49,4 +53,33 @@ test "it also stays if only one of them has a phrase of its own" with scenarios 
     reader = reader_of_reposts([("Earthquake!", 4), ("Earthquake! Bridge closed.", 3)])
     expect topics_in_full(reader) == ["earthquake + bridge closed 7"]
   })
+}
+
+const everyday_words = ["last", "night", "breaking", "news", "the", ","]
+
+fn small_talk(edit rng: Rng) -> Text {
+  List.filled_by(rng.below(7), _ => everyday_words[rng.below(everyday_words.size)]).join(" ")
+}
+
+// The same members may repost several of them, and two others join in the small talk.
+test "each reposted post with a subject of its own is a topic, whatever else they share" (
+  seed: u64,
+) {
+  var rng = random.new(seed), members = ["a", "b", "c", "d", "e", "f", "g", "h"]
+  lines = List.filled_by(2 + rng.below(4), at => {
+    rng.shuffle(edit members)
+    reposters = members[..3 + rng.below(4)].join(" ")
+    "{reposters}: {small_talk(edit rng)} subject{at} {small_talk(edit rng)}"
+  })
+
+  recent =
+    recent_reposts(lines.map(line => line[..])) + recent_posts(["y z: {small_talk(edit rng)}"])
+  found = topics.join(recent, Survey(recent).rising(recent))
+  about = found.map(topic => {
+    Set.of(topic.phrases[0].posts.filter_map(post => recent[post].original?.key.2))
+      .keys()
+      .join(" and ")
+  })
+
+  expect about.sorted() == lines.sorted()
 }
