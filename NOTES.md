@@ -82,6 +82,8 @@ those for now.
   Each has up to three related phrases. Its count and its two posts come from its main phrase alone.
 - A fragment gives way to a longer phrase that has three quarters of its authors. A single word also
   gives way if it only rises inside two phrases that have no other word in common.
+- Whether a phrase rises without some reposted posts is judged by its whole habit, even if earlier
+  reposts of them are part of that. It's judged first, so no fragment gives way to a phrase that fails.
 - A phrase is shown as the longest one around it that all of its posts have, by words and then
   alphabetically.
 - For a phrase of more than four words, `usual_authors` is that of the part by which it was found.

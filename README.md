@@ -128,6 +128,13 @@ wherever it's shown. Reposting a repost reposts its original, and deleting one l
 both it and its original, so it's hidden by a block between the reader and either member, and from
 everyone once the original is deleted. Muting the original's author keeps it out of your topics.
 
+**Reposted posts aren't joined just by what they share.** A post has a phrase of its own if some rising
+phrase is, among the recent posts that count, only in that post and its reposts. A phrase that's in two
+or more such posts gives way, and is neither a topic nor a related phrase, unless it still rises when
+those posts and their reposts are left out. If it stays, it keeps all of its authors. So two reposted
+posts about one event can be two topics, and unrelated ones are still joined by a phrase that rises
+without them.
+
 In the times and limits above, a repost is a copy of its original, and takes 1 to 2 µs more to read.
 It's saved without the text. Once anyone has reposted, going back to an earlier release takes a backup.
 
@@ -214,8 +221,8 @@ src/recap.stet about stories, and src/listing.stet about opening them.
   word or a clause ends, and decoding a link. Also finding all of each link, so that its pieces can't be
   topics. The proofs are about the words that were saved, and not how a phrase is written out for people.
 - That every rising phrase is found: the proofs would allow a reply with no topics. Also the exact value
-  of `usual_authors`, ranking, joining, which fragments give way, how far a phrase is widened, and the
-  choice of a representative.
+  of `usual_authors`, ranking, joining, which fragments and which phrases of reposted posts give way,
+  how far a phrase is widened, and the choice of a representative.
 - Which stories there are: the proofs would allow none. So the rules on rising, on fragments and on
   never showing a muted or suppressed phrase are proved for topics, and only tested for stories. A
   story's `related`, `usual_authors` and `peak_authors`, its length and its rank are only tested too.

@@ -23,6 +23,11 @@ pub data RecentPost {
 // Sorts posts oldest first. Ids are in the order that posts were saved, so they settle a tie.
 pub fn RecentPost.order(self) -> (Moment, Str) { (@posted_at, @id[..]) }
 
+// The id of the post that its words come from, which a post shares with its reposts.
+pub fn RecentPost.source(self) -> Str {
+  if @original is some(original) { original.key.2 } else { @id }
+}
+
 pub spec fn are_oldest_first(posts: [RecentPost]) -> Bool {
   every j, later in posts {
     every i in 0..j { posts[i].posted_at <= later.posted_at }

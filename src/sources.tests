@@ -55,6 +55,41 @@ test "it also stays if only one of them has a phrase of its own" with scenarios 
   })
 }
 
+fn ranked(recent: [RecentPost], yesterday: [Str] = []) -> List<Text> {
+  var survey = Survey(recent)
+  for text in yesterday {
+    survey.add_author([PastPost { day: 1, wording: Wording(text) }])
+  }
+
+  survey.rising(recent).map(each => "{each.phrase.text} {each.authors}")
+}
+
+const two_alerts = ["a b c: breaking, fire", "d e f: breaking, strike"]
+
+test "an original is one post with its reposts, but a copy is another" {
+  var recent = recent_reposts(two_alerts)
+  recent[0] = RecentPost { ..recent[0], id: recent[1].source(), original: none }
+  expect ranked(recent) == ["fire 3", "strike 3"]
+  recent[0].id = "a copy"
+  expect ranked(recent) == ["breaking 6", "fire 3", "strike 3"]
+}
+
+test "a shared phrase has to rise above its habit without them" {
+  recent = recent_reposts(two_alerts)
+  expect ranked(recent + recent_posts(["w x y z: breaking"]), ["breaking"])
+    == ["fire 3", "strike 3"]
+  expect ranked(recent + recent_posts(["a w x y z: breaking"]), ["breaking"])[0] == "breaking 10"
+}
+
+test "a habit is no phrase of a post's own" {
+  expect ranked(recent_reposts(two_alerts), ["fire"]) == ["breaking 6", "strike 3"]
+}
+
+test "a fragment doesn't give way to a phrase that has itself given way" {
+  recent = recent_reposts(["a b c d e: last night, fire", "f g h i j: last night, cup"])
+  expect ranked(recent + recent_posts(["x y z: night"])) == ["night 13", "cup 5", "fire 5"]
+}
+
 const everyday_words = ["last", "night", "breaking", "news", "the", ","]
 
 fn small_talk(edit rng: Rng) -> Text {

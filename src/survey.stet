@@ -1,4 +1,6 @@
 // Compares a circle's recent phrases with its habits.
+part sources
+
 import ./habits { DaysAgo, Habit }
 import ./lexicon { Lexicon }
 import ./phrases { Phrase, RecentPost }
@@ -160,7 +162,7 @@ pub fn Survey.rising(self, recent: [RecentPost]) -> List<Rising> {
     if habits.is_rising(authors, usual) { rising.push(Rising { phrase, authors, usual }) }
   }
 
-  var strongest = without_mere_fragments(recent, rising)
+  var strongest = without_mere_fragments(recent, without_bridges(recent, rising))
   strongest.sort_by(each => (-each.strength(), -each.phrase.word_count(), each.phrase.text[..]))
   strongest
 }
