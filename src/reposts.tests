@@ -167,13 +167,68 @@ test "whoever loses a post loses its reposts, and can't tell them from no post" 
   })
 }
 
-test "a reposter who is blocked by the writer loses the repost, and others keep it" with scenarios {
-  with_cast(Cast { reader, ann, zed, .. } => {
-    id = repost(ann, post(zed, "eclipse"))
-    put(zed, "/me/blocked/ann")
-    expect ann.get("/posts/{id}").status() == 404 and reader.get("/posts/{id}").status() == 200
-    delete(zed, "/me/blocked/ann")
-    expect ann.get("/posts/{id}").status() == 200
+test "a block between a reposter and the writer hides the repost from everyone, while it stands"
+    with scenarios {
+  with_cast(Cast { reader, ann, bo, cy, zed, .. } => {
+    (blocker, block) = if each(true, false) {
+      (zed, "/me/blocked/ann")
+    } else {
+      (ann, "/me/blocked/zed")
+    }
+
+    original = post(zed, "Harbour fire!")
+    ids = [ann, bo, cy].map(reposter => repost(reposter, original))
+    expect topics_of(reader) == ["harbour fire 3"]
+
+    put(blocker, block)
+    expect topics_of(reader) == [] and stories_of(reader) == []
+    expect ids_in(open(reader, "harbour fire")) == ids[1..]
+    for viewer in [reader, ann, zed] {
+      expect viewer.get("/posts/{ids[0]}").body == viewer.get("/posts/{unknown_id}").body
+      expect viewer.get("/members/ann/posts").int_at("items.size") == 0
+      expect try_repost(viewer, ids[0]).status() == 404
+    }
+
+    delete(blocker, block)
+    expect topics_of(reader) == ["harbour fire 3"]
+    expect ann.get("/posts/{ids[0]}").status() == 200
+
+    put(blocker, block)
+    delete(ann, "/posts/{ids[0]}")
+    delete(blocker, block)
+    expect topics_of(reader) == []
+  })
+}
+
+test "so does the writer's withdrawing their approval of the reposter" with scenarios {
+  with_cast(cast => {
+    Cast { reader, ann, zed, .. } = cast
+    original = cast.closed_post("Harbour fire!")
+    id = repost(ann, original)
+    expect reader.get("/posts/{id}").status() == 200
+
+    delete(zed, "/me/approved/ann")
+    for _ in 0..2 {
+      expect reader.get("/posts/{id}").status() == 404
+      expect reader.get("/posts/{original}").status() == 200
+      kill()
+      start([])
+    }
+
+    put(zed, "/me/approved/ann")
+    for viewer in [ann, reader] { expect viewer.get("/posts/{id}").status() == 200 }
+  })
+}
+
+test "a hidden repost still uses its reposter's quota, until it's deleted by its id"
+    with scenarios {
+  with_cast(Cast { ann, zed, .. } => {
+    original = post(zed, "hello")
+    ids = List.filled_by(100, _ => repost(ann, original))
+    if each(true, false) { put(zed, "/me/blocked/ann") } else { delete(zed, "/posts/{original}") }
+    expect try_post(ann, "hello").status() == 409
+    delete(ann, "/posts/{ids[0]}")
+    _ = post(ann, "hello")
   })
 }
 
