@@ -166,6 +166,11 @@ pub fn Pass.open(self, state: State, everyone: Members, stored: Private<Post>) -
         or is_listed(state, writer, "approved", @viewer.id))
   }
 
+  // Nobody is shown anything under a member's name that isn't shown to that member too.
+  claim if result is some(shown) {
+    stored.read(@reader) is some(own) and as_shown(state, everyone, @author_id(), own) == some(shown)
+  }
+
   post = try @read(stored)
   key = post.original else return Opened { audience: post.audience, written: post, original: none }
   writer_pass = try pass_for(state, everyone, @viewer, key.0)

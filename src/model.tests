@@ -36,6 +36,7 @@ type Step =
   | echo(Author)  // Everyone reposts that author's latest post.
   | delete_latest(Author)
   | toggle_link(Author, Link)
+  | toggle_tie(Author, Author, Bool)  // The first blocks the second, or else approves them.
   | toggle_muted(Word)
   | toggle_suppressed(Word)
   | pause(Pause)
@@ -54,6 +55,8 @@ data Model {
   hour: Int = 0,
   posts: List<Said> = [],
   links: List<(Author, Link)> = [],
+  blocks: List<(Author, Author)> = [],
+  approvals: List<(Author, Author)> = [],
   muted: List<Word> = [],
   suppressed: List<Word> = [],
 }
@@ -69,8 +72,20 @@ fn Model.is_open(self, said: Said) -> Bool {
     and (not said.is_closed or @links.has((said.author, :approved_by)))
 }
 
+fn Model.is_open_to(self, member: Author, said: Said) -> Bool {
+  not @blocks.has((said.author, member))
+    and not @blocks.has((member, said.author))
+    and (not said.is_closed or said.author == member or @approvals.has((said.author, member)))
+}
+
+// Returns a post's source, as long as its own author may read that.
+fn Model.standing_source(self, said: Said) -> Said? {
+  source = try @source(said)
+  if @is_open_to(said.author, source) { source } else { none }
+}
+
 fn Model.is_shown(self, said: Said) -> Bool {
-  @is_open(said) and @source(said) is some(source) and @is_open(source)
+  @is_open(said) and @standing_source(said) is some(source) and @is_open(source)
 }
 
 fn Model.counts(self, said: Said) -> Bool {
@@ -135,7 +150,21 @@ fn Model.post(
   @posts.push(Said { id, author, word, is_closed, hour: @hour })
 }
 
-// The authors don't approve or block each other, so each can read their own posts and public ones.
+fn Model.toggle_tie(
+  edit self,
+  clients: [scenarios.TestClient],
+  owner: Author,
+  other: Author,
+  is_block: Bool,
+) {
+  if owner == other { return }
+  if is_block {
+    toggle(edit @blocks, (owner, other), clients[owner], "/me/blocked/{names[other]}")
+  } else {
+    toggle(edit @approvals, (owner, other), clients[owner], "/me/approved/{names[other]}")
+  }
+}
+
 fn Model.repost(
   edit self,
   clients: [scenarios.TestClient],
@@ -145,8 +174,8 @@ fn Model.repost(
 ) {
   named = @posts.last_where(said => said.author == author) else return
   reply = try_repost(clients[reposter], named.id, if is_closed { "approved" } else { "public" })
-  if @source(named) is some(source)
-      and [named, source].all(said => said.author == reposter or not said.is_closed) {
+  if @standing_source(named) is some(source)
+      and [named, source].all(said => @is_open_to(reposter, said)) {
     expect reply.status() == 201
     id = reply.text_at("id")
     @posts.push(Said {
@@ -192,6 +221,7 @@ test "a reader's topics agree with a plain model" (steps: Steps) with scenarios 
   with_server(() => {
     var model = Model { links: List.filled_by(6, author => (Author(author), Link.following)) }
     var (reader, clients) = reader_of(names)
+    for other in 1..5 { model.toggle_tie(clients, 0, other, is_block: false) }
     for step in steps {
       match step {
         :post(author, word, is_closed) => model.post(clients, author, word, is_closed)
@@ -211,6 +241,7 @@ test "a reader's topics agree with a plain model" (steps: Steps) with scenarios 
 
           toggle(edit model.links, (author, link), client, path)
         }
+        :toggle_tie(owner, other, is_block) => model.toggle_tie(clients, owner, other, is_block)
         :toggle_muted(word) =>
           toggle(edit model.muted, word, reader, "/muted-phrases/{word.phrase}")
         :toggle_suppressed(word) =>
@@ -229,7 +260,12 @@ test "a reader's topics agree with a plain model" (steps: Steps) with scenarios 
     }
 
     for author in 0..6 {
-      expect listed_for(reader, names[author]) == model.listed(author)
+      listed = listed_for(reader, names[author])
+      expect listed == model.listed(author)
+
+      // An author can find all that's shown under their name.
+      own = listed_for(clients[author], names[author])
+      expect listed.all(post => own.has(post))
     }
   })
 }
