@@ -1,13 +1,7 @@
 # Notes
 
 ## Open questions about the spec
-The repost ticket doesn't mention originals that are closed, deleted or muted. Rules 2 and 6 decide
-those for now.
-- Should a repost outlive its original? Today it's hidden from everyone, its reposter too, once the
-  original is deleted or its author leaves. It still counts toward the reposter's quotas, and they can
-  only delete it if they kept its id.
-- Should reposting a post for approved readers be refused? Today it gets 201, but reaches nobody who
-  can't read the original, even if it's public and by the original's own author.
+None.
 
 ## Rules that must always hold
 1. Nobody counts more than once toward a topic, however often they repeat it.
@@ -27,12 +21,13 @@ those for now.
     `earliest`, and has exactly as many different authors as its `authors`.
 11. A post that doesn't count toward my topics is never listed, and changes nothing in my stories.
 12. A repost that I'm shown has exactly its original's text, and names the member who wrote it.
+13. Nobody is shown a repost under my name that I can't see myself.
 
 ## Other rules
 - A post is inaccessible if its author wrote it for the members they've approved and the reader isn't
   one, or if either of the two has blocked the other.
-- A repost is inaccessible unless the reader may read both it and its original, at the time that they
-  ask. Whether its reposter may still read the original makes no difference to anyone else.
+- A repost is inaccessible unless, at the time that they ask, the reader may read both it and its
+  original, and its reposter may read the original too.
 - Reposting a post that I may not read gets 404, as if there were none. A `text` or a `repost_of` that's
   null gets 400.
 - A reader can mute an account, which also mutes everyone's reposts of what it wrote, or a phrase, which

@@ -125,8 +125,14 @@ saying those words when you reposted. They needn't follow the original's author.
 wherever it's shown. Reposting a repost reposts its original, and deleting one leaves the rest alone.
 
 **A repost never takes a post further than its author allowed.** It's only shown to those who may read
-both it and its original, so it's hidden by a block between the reader and either member, and from
-everyone once the original is deleted. Muting the original's author keeps it out of your topics.
+both it and its original, so it's hidden by a block between the reader and either member. Reposting a
+post for approved readers gets 201, and reaches nobody new. Muting the original's author keeps a repost
+out of your topics.
+
+**A repost is only shown and counted while its reposter may read its original.** So it's hidden from
+everyone by a block between those two members or a withdrawn approval, and comes back when that's
+undone. It's hidden for good once the original is deleted or its author leaves. A hidden repost still
+uses its reposter's quotas, and can only be deleted by its id.
 
 **Reposted posts aren't joined just by what they share.** A post has a phrase of its own if some rising
 phrase is, among the recent posts that count, only in that post and its reposts. A phrase that's in two
@@ -184,8 +190,9 @@ src/recap.stet about stories, and src/listing.stet about opening them.
 - **Reading.** A post for approved readers can only be read by them and its author, and no post can be
   read across a block. The compiler checks that there's no other way to read one.
 - **Reposts.** A repost can only be read by someone who may also read its original, and only while
-  that's stored and its author is a member. It then has the original's text and that member's name, in
-  topics, stories and opened lists too.
+  that's stored, its author is a member and the reposter may read it. It then has the original's text
+  and that member's name, in topics, stories and opened lists too. Whenever anyone may read a repost,
+  so may its reposter.
 - **Changing.** No route changes another member's posts, lists or muted phrases, except that a member
   who leaves is taken off everyone's lists. Only a moderator or the admin changes what's suppressed,
   and only the admin appoints or dismisses a moderator.

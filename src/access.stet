@@ -44,10 +44,17 @@ pub fn pass_for(state: State, everyone: Members, viewer: Viewer, author_id: Str)
   }
 
   author = try everyone.get(author_id)
-  if state.has_tie(author_id, :blocked, viewer.id) { return none }
-  if state.has_tie(viewer.id, :blocked, author_id) { return none }
-  is_approved = author_id == viewer.id or state.has_tie(author_id, :approved, viewer.id)
+  if has_block(state, viewer.id, author_id) { return none }
+  is_approved = has_approval(state, viewer.id, author_id)
   Pass { viewer, author, reader: private_rows.read_as(author_id), is_approved }
+}
+
+fn has_block(state: State, reader: Str, author: Str) -> Bool {
+  state.has_tie(author, :blocked, reader) or state.has_tie(reader, :blocked, author)
+}
+
+fn has_approval(state: State, reader: Str, author: Str) -> Bool {
+  author == reader or state.has_tie(author, :approved, reader)
 }
 
 // Whether the author's posts count toward the reader's topics.
@@ -134,21 +141,29 @@ fn Pass.read(self, stored: Private<Post>) -> Post? {
 // A post as it's shown. `written` has its words, so for a repost that's the original.
 pub data Opened { audience: Audience, written: Post, original: Original? }
 
-// What a reader is shown of a post that they may read. A repost needs its original to be there, and
-// open to them.
-pub spec fn as_shown(state: State, everyone: Members, reader: Str, post: Post) -> Opened? {
+// What a reader is shown of an author's post that they may read. A repost needs its original to be
+// there, and open to both of them.
+pub spec fn as_shown(
+  state: State,
+  everyone: Members,
+  reader: Str,
+  author: Str,
+  post: Post,
+) -> Opened? {
   key = post.original else return Opened { audience: post.audience, written: post, original: none }
   writer = try everyone.get(key.0)
   written = try readable_post(state, reader, key)
   if is_blocked(state, reader, key.0) { return none }
+  if is_blocked(state, author, key.0) or readable_post(state, author, key) is none { return none }
   Opened { audience: post.audience, written, original: Original { key, author: writer.name } }
 }
 
 pub spec fn Pass.opened(self, state: State, everyone: Members, stored: Private<Post>) -> Opened? {
-  as_shown(state, everyone, @viewer.id, try @read(stored))
+  as_shown(state, everyone, @viewer.id, @author_id(), try @read(stored))
 }
 
-// Returns none unless the viewer may read the post and, if it's a repost, its original too.
+// Returns none unless the viewer may read the post and, if it's a repost, both they and its
+// reposter may read its original.
 pub fn Pass.open(self, state: State, everyone: Members, stored: Private<Post>) -> Opened? {
   claim result == @opened(state, everyone, stored)
 
@@ -168,7 +183,8 @@ pub fn Pass.open(self, state: State, everyone: Members, stored: Private<Post>) -
 
   // Nobody is shown anything under a member's name that isn't shown to that member too.
   claim if result is some(shown) {
-    stored.read(@reader) is some(own) and as_shown(state, everyone, @author_id(), own) == some(shown)
+    stored.read(@reader) is some(own)
+      and as_shown(state, everyone, @author_id(), @author_id(), own) == some(shown)
   }
 
   post = try @read(stored)
@@ -176,6 +192,8 @@ pub fn Pass.open(self, state: State, everyone: Members, stored: Private<Post>) -
   writer_pass = try pass_for(state, everyone, @viewer, key.0)
   written = try writer_pass.read(try state.posts.get(key))
   if written.original is not none { panic("an original is never a repost") }
+  if has_block(state, @author_id(), key.0) { return none }
+  if written.audience is :approved and not has_approval(state, @author_id(), key.0) { return none }
   Opened {
     audience: post.audience,
     written,

@@ -22,8 +22,8 @@ pub spec data Reading { state: State, everyone: Members, reader: Text, now: Mome
 
 // The post under this key, if it counts toward the reader's topics.
 pub spec fn Reading.counted(self, key: PostKey) -> Opened? {
-  post =
-    try access.as_shown(@state, @everyone, @reader, try access.readable_post(@state, @reader, key))
+  stored = try access.readable_post(@state, @reader, key)
+  post = try access.as_shown(@state, @everyone, @reader, key.0, stored)
   if reposts_muted_account(@state, @reader, post) { return none }
   is_wanted = every phrase: Text {
     not (is_unwanted(@state, @reader, phrase) and post.written.mentions(phrase))
