@@ -1,6 +1,8 @@
 import tasks
 import server/scenarios { kill, start }
-import ./scenes { delete, log_in, post, put, reader_of, sign_up, topics_of, with_server }
+import ./scenes {
+  delete, each_list, log_in, post, put, reader_after, reader_of, sign_up, topics_of, with_server,
+}
 
 test "a suppressed phrase leaves everyone's topics along with its fragments, until it's restored"
     with scenarios {
@@ -84,5 +86,36 @@ test "two moderators who suppress a phrase at once both succeed, and it's listed
       () => tasks.map([admin, mo], each => put(each, "/suppressed-phrases/insult")),
     )
     expect mo.get("/suppressed-phrases").int_at("items.size") == 1
+  })
+}
+
+test "a topic of 198 bytes in a script without spaces can be suppressed or muted" with scenarios {
+  cats = "猫".repeat(66)
+  with_server(() => {
+    (reader, admin) = (reader_after(List.filled(3, cats[..])), log_in("admin"))
+    expect topics_of(reader) == ["{cats} 3"]
+    put(admin, "/suppressed-phrases/{cats.percent_encode()}")
+    expect topics_of(reader) == []
+    kill()
+    start([])
+    expect topics_of(reader) == []
+
+    delete(admin, "/suppressed-phrases/{cats.percent_encode()}")
+    expect topics_of(reader) == ["{cats} 3"]
+    put(reader, "/muted-phrases/{cats.percent_encode()}")
+    expect topics_of(reader) == []
+  })
+}
+
+test "spaces that nobody typed don't count toward a phrase's 200 bytes" with scenarios {
+  with_server(() => {
+    (keeper, list) = each_list(sign_up("reader"))
+    for phrase in ["猫".repeat(51), "ก".repeat(51), "あ".repeat(51), "{"a".repeat(198)}'s"] {
+      put(keeper, "{list}/{phrase.percent_encode()}")
+    }
+
+    for phrase in ["猫".repeat(67), "a".repeat(201), "{"猫 ".repeat(50)}a"] {
+      expect keeper.put("{list}/{phrase.percent_encode()}", "").status() == 400
+    }
   })
 }
