@@ -257,6 +257,45 @@ test "a saved phrase becomes what it would be if it were typed again, and is no 
   expect phrase_size(typed) <= old_key.size
 }
 
+fn is_accepted(phrase: Str) -> Bool {
+  _ = muting.key_for(phrase) catch _ { return false }
+  true
+}
+
+test "200 bytes of any letter are accepted as a phrase" {
+  set_time_limit(120s)
+  refused = chars_with("Letter").filter(char => {
+    not of("{char}").is_empty() and not is_accepted("{char}".repeat(200 / char.utf8_size()))
+  })
+
+  expect refused == []
+}
+
+test "so are 200 bytes of anything, if they have a word" (scraps: List<Scrap>) {
+  expect is_accepted("x {typed_from(scraps).repeat(200)}".first_bytes(200))
+}
+
+// Folding leaves these as long as they were typed.
+table Unfolded | typed: Str {
+  latin        | "e"
+  han          | "地"
+  thai         | "ก\u{e48}"
+  katakana     | "ア"
+  possessive   | "e's地"
+  spaced       | "e e"
+  hyphenated   | "地-地"
+}
+
+type Unfoldeds = List<Unfolded> where it.size <= 25
+
+test "the limit falls at 200 typed bytes, apart from any punctuation around them" (
+  parts: Unfoldeds,
+) {
+  (end, around) = (parts.map(each => each.typed).join(""), each("", "!", " "))
+  phrase = "x".repeat(200 - end.size) + end
+  expect is_accepted("{around}{phrase}{around}") and not is_accepted("{around}x{phrase}{around}")
+}
+
 test "whichever release saved a phrase, typing it again lifts it" (scraps: List<Scrap>) {
   typed = "x {typed_from(scraps)}"
   saved_as = first_wording(each(typed, with_plain_signs(typed))).as_one_clause().text
