@@ -52,7 +52,8 @@ None.
   that one's moderator. It counts once toward the quota, and lifting it lifts both.
 - Punctuation and emoji end a phrase, apart from hyphens, English quotation marks, `_`, `*`, `#` and
   `@`. A muted or suppressed phrase is found even across them. It needs a word, and may take 200
-  bytes.
+  bytes, either as it's typed or as it's compared. That leaves out spaces that nobody typed and any
+  punctuation at its ends, and counts one byte for whatever was typed between two words.
 - A muted or suppressed phrase begins with a word or just after an apostrophe, and ends where a word
   ends. So "éclipse" covers "l'éclipse", but "don" doesn't cover "don't". For topics, "l'éclipse" is
   one word.
@@ -69,8 +70,7 @@ None.
   it out, and both can be shown for the same posts.
 - In scripts that have no spaces, such as Chinese and Thai, each letter counts as a word.
 - Outside a link, a run of katakana is a word by itself, whatever stands beside it, and `ー` counts as
-  katakana. So "ネタバレOK" is shown as "ネタバレ ok". Such added spaces don't count toward a phrase's 200
-  bytes.
+  katakana. So "ネタバレOK" is shown as "ネタバレ ok".
 - A past day runs from 15 hours before this time of day to 9 hours after it. So posts from 6 to 15
   hours ago are neither recent nor part of a habit. Nor are any that are dated in the future.
 - Topics are ranked by their authors less twice the usual, then by more words, then alphabetically.

@@ -25,7 +25,7 @@ pub fn key_for(phrase: Str) -> PhraseKey {
 }
 
 // Like `key_for`, but a phrase that's on the list is never too long. It may be as it's shown, with
-// spaces around its katakana. `rows_of` gives the SavedAs of each row that a phrase has.
+// spaces that nobody typed. `rows_of` gives the SavedAs of each row that a phrase has.
 pub fn key_to_lift(phrase: Str, rows_of: fn(Str) -> List<SavedAs>) -> PhraseKey {
   key = Wording.in_pieces(phrase).text
   if not rows_of(key).is_empty() { return key }

@@ -62,8 +62,25 @@ fn link_word(link: [Char]) -> Text {
 // link is split up like any other text.
 pub fn Wording.in_pieces(typed: Str) -> Wording { Wording.spelled_out(with_plain_signs(typed)) }
 
-// A phrase's size for its limit, which leaves out the spaces that only set katakana apart.
-pub fn phrase_size(typed: Str) -> Size { split_at_gaps(folded_chars(with_plain_signs(typed))).size }
+// A phrase's size for its limit: that of its words, and a byte wherever something was typed between
+// two. It's never more than was typed, though folding makes a few letters longer.
+pub fn phrase_size(typed: Str) -> Size {
+  chars = folded_chars(with_plain_signs(typed))
+  var size = 0, at = 0, last_end = 0
+  while at < chars.size {
+    end = word_end(chars, at)
+    if end == at {
+      at += 1
+      continue
+    }
+
+    if 0 < last_end < at { size += 1 }
+    size += chars[at..end].sum(char => char.utf8_size())
+    (at, last_end) = (end, end)
+  }
+
+  min(size, typed.size)
+}
 
 // Like `in_pieces`, except that a sign such as ™ is read as its letters.
 pub fn Wording.spelled_out(typed: Str) -> Wording {
