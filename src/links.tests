@@ -1,12 +1,12 @@
 // For topics, a link is one word. Muted and suppressed phrases are still found among its pieces.
-import server/scenarios { checkpoint, day, move_clock, start, wait }
+import server/scenarios { day, wait }
 import ./circle { recent_posts }
-import ./main
 import ./survey { PastPost, Survey }
 import ./topics
 import ./wording { Wording }
 import ./scenes {
-  followed_by, keep_out, post, put, reader_after, reader_of, sign_up, topics_of, with_server,
+  followed_by, ids_in, keep_out, open, post, put, reader_after, reader_of, resume, sign_up,
+  stories_of, topics_of, with_journal, with_server,
 }
 
 const videos = [
@@ -115,15 +115,53 @@ test "an unwanted phrase is found across a link's edges, and can't rise by being
   })
 }
 
+test "nor does a word that's spelled with a sign get through by being typed against a link"
+    with scenarios {
+  with_server(() => {
+    reader = reader_after(List.filled(3, "ℹ\u{fe0f}nsulthttps://a.example/1"))
+    expect topics_of(reader) == ["https://a.example/1 3"]
+    keep_out(reader, "insult")
+    expect topics_of(reader) == [] and stories_of(reader) == []
+    expect ids_in(open(reader, "https://a.example/1")) == []
+  })
+}
+
+// Ann, Bo and Cy each posted the `squid_game`, and the reader muted "Squid Game™".
+const second_journal: [u8] = embed "../test/second_release/state.1"
+const squid_game = "Squid Game™https://a.example/1"
+
+test "what the second release kept out beside a link stays out, saved or new" with scenarios {
+  with_journal(second_journal, Moment.from_seconds(1_799_489_192), () => {
+    reader = resume("reader", "s_47de981e3411e317e422d9a4cdd61f13")
+    expect topics_of(reader) == []
+    for name in ["di", "ed", "flo"] { _ = post(followed_by(reader, name), squid_game) }
+    expect topics_of(reader) == []
+
+    scenes.delete(reader, "/muted-phrases/{"Squid Game™".percent_encode()}")
+    expect topics_of(reader) == ["squid game 6"]
+  })
+}
+
+// The release that added reposts wrote this. Ann, Bo, Cy and Di each reposted Zed's "Harbour fire!"
+// and "ℹ️nsulthttps://a.example/1". Then Zed blocked Di, and "insult" was suppressed.
+const repost_journal: [u8] = embed "../test/repost_release/state.1"
+
+test "saved reposts are kept, and follow today's rules on signs and on blocks" with scenarios {
+  with_journal(repost_journal, Moment.from_seconds(1_799_489_193), () => {
+    reader = resume("reader", "s_a309125122f5224ab69afdeea2d9dec6")
+    expect topics_of(reader) == ["harbour fire 3"]
+    expect reader.get("/members/ann/posts").int_at("items.size") == 2
+    expect reader.get("/members/di/posts").int_at("items.size") == 0
+  })
+}
+
 // The first release wrote this journal. Ann, Bo and Cy posted the `videos`, and Di "Lunch, at
 // last". A scene can't check their passwords, so it signs up new members.
 const old_journal: [u8] = embed "../test/first_release/state.1"
 const old_journal_ends = Moment.from_seconds(1_799_445_235)
 
 test "posts that the first release saved are treated the same way" with scenarios {
-  scenarios.run(main.main, autostart: false, files: [("data/state.1", old_journal)], () => {
-    move_clock(old_journal_ends + 30m - Moment.from_ms(checkpoint().at))
-    start([])
+  with_journal(old_journal, old_journal_ends, () => {
     reader = sign_up("newcomer")
     for name in ["ann", "bo", "cy", "di"] { put(reader, "/me/following/{name}") }
     expect topics_of(reader) == []

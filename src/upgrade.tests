@@ -5,32 +5,22 @@
 //   and "squid gametm", in that order. The admin suppressed the first two of those, and Ann the
 //   rest.
 import json
-import server/scenarios { TestClient, as_user, checkpoint, kill, move_clock, start }
-import ./main
-import ./scenes { delete, put, topics_of }
+import server/scenarios { TestClient, kill, start }
+import ./scenes { delete, put, resume, topics_of, with_journal }
 
 const old_journal: [u8] = embed "../test/third_release/state.1"
 const old_journal_ends = Moment.from_seconds(1_799_463_461)
 const old_texts = ["https://a.example/vile%20insult", "İzmir", "ネタバレOK"]
 
-// A scene can't check their passwords, so they go on with the sessions that are in the journal.
 table Member | token: Str {
   reader     | "s_13969e58a7e1fb4458b4e6bdacbb184e"
   di         | "s_458b6563351ba623a6507129942c2058"
   admin      | "s_83ee4b17ee0b8ff41517872d96467a10"
 }
 
-fn Member.client(self) -> TestClient {
-  as_user(@name).with_header("authorization", "Bearer {@token}")
-}
+fn Member.client(self) -> TestClient { resume(@name, @token) }
 
-fn with_old_data(scene: fn()) {
-  scenarios.run(main.main, autostart: false, files: [("data/state.1", old_journal)], () => {
-    move_clock(old_journal_ends + 30m - Moment.from_ms(checkpoint().at))
-    start([])
-    scene()
-  })
-}
+fn with_old_data(scene: fn()) { with_journal(old_journal, old_journal_ends, scene) }
 
 // Returns who keeps a list that has the same phrases as Di's, and its path. The test runs for both.
 fn each_old_list() -> (TestClient, Text) {
