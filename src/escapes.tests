@@ -64,6 +64,13 @@ test "any text is found in a link that encodes it" (text: PostText) {
     .has_all(phrases_without_decoding("https://a.example/{text}/z"))
 }
 
+test "so is any text whose escapes a topic would show, though they were typed in another style" (
+  inside: Escapes,
+) {
+  link = "https://a.example/{inside.map(each => each.typed).join("")}/z"
+  expect phrases_in(link.replace("%", "％")).has_all(phrases_in(link))
+}
+
 test "an escape counts if it was typed as one, or if a topic would show it as one" {
   expect phrases_in("https://a.example/ma%6e\u{303}ana").has("mañana")
   expect phrases_in("https://a.example/vile{each("％２０", "%2\u{200b}0")}insult")

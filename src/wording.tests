@@ -184,6 +184,7 @@ table Scrap   | typed: Str {
   dot_above   | "\u{307}"
   dot_below   | "\u{323}"
   escape      | "%69"
+  wide_escape | "％２０"
   accent      | "\u{301}"
   lone_accent | "´"
   invisible   | "\u{200b}"
@@ -226,26 +227,66 @@ test "a clause that's shown reads back as itself, or at least as one link if it'
   }
 }
 
-// How the first release split a text. The third split a phrase so too, once its signs were plain.
-fn first_wording(typed: Str) -> Wording {
+fn first_folding(typed: Str) -> List<Char> {
   visible = typed.char_list().filter(char => not unicode.is_default_ignorable(char))
   text = visible.map(char => "{char}").join("").replace("’", "'")
-  Wording { text: split_at_gaps(unicode.nfkc(unicode.fold_full(unicode.nfkc(text))).char_list()) }
+  unicode.nfkc(unicode.fold_full(unicode.nfkc(text))).char_list()
+}
+
+// How the first release split a text. The third split a phrase so too, once its signs were plain.
+fn first_wording(typed: Str) -> Wording { Wording { text: split_at_gaps(first_folding(typed)) } }
+
+// How the second split a post, with each link as one word. The third made its signs plain first.
+fn second_wording(typed: Str) -> Text {
+  var parts = List<Text>(), prose = List<Char>()
+  for chars in cut_after_spaces(typed).map(run => first_folding(run)) {
+    link = find_link(chars)
+    prose.extend(chars[..link?.start else chars.size])
+    if link is some(Span { start, end }) {
+      parts.push(split_at_gaps(replace(edit prose, [])))
+      parts.push(chars[start..end].map(char => "{char}").join("").replace(" ", ""))
+    }
+  }
+
+  (parts + [split_at_gaps(prose)]).join("\n")
+}
+
+// Each text in which one of the first three releases looked for a phrase.
+fn old_readings(typed: Str) -> List<Text> {
+  plain = with_plain_signs(typed)
+  [typed, second_wording(typed), plain, with_plain_signs(second_wording(plain))]
+}
+
+fn searched_in(typed: Str) -> Wording {
+  wording = Wording(typed)
+  wording.pieces(typed) else wording.as_one_clause()
+}
+
+// Returns each phrase of up to four words.
+fn short_runs(wording: Wording) -> List<Text> {
+  wording.words().filter(word => word.start < word.end).flat_map(word => {
+    wording.runs_from(word).first_items(4).map(run => Text(wording.at(run)))
+  })
 }
 
 test "a phrase that an earlier release muted or suppressed still covers every post that had it" (
   scraps: List<Scrap>,
 ) {
   typed = typed_from(scraps)
-  wording = Wording(typed)
-  searched = wording.pieces(typed) else wording.as_one_clause()
-  for read_as in [typed, with_plain_signs(typed)] {
+  searched = searched_in(typed)
+  for read_as in old_readings(typed) {
     old_post = first_wording(read_as).as_one_clause()
     expect searched.text.split('\n').has(respelled(old_post.text))
-    for run in old_post.words().flat_map(word => old_post.runs_from(word).first_items(4).list()) {
-      expect searched.find(respelled(old_post.at(run))) is not none
-    }
+    for run in short_runs(old_post) { expect searched.find(respelled(run)) is not none }
   }
+}
+
+test "whatever keeps a text out does so too if it's typed against a link, or inside one" (
+  scraps: List<Scrap>,
+) {
+  typed = typed_from(scraps.filter(scrap => scrap is not :scheme | :wide_scheme))
+  searched = searched_in(each("{typed}https://a.example/1", "https://a.example/{typed}"))
+  expect short_runs(searched_in(typed)).filter(run => searched.find(run) is none) == []
 }
 
 test "a saved phrase becomes what it would be if it were typed again, and is no larger for its limit" (
