@@ -65,7 +65,7 @@ None.
 - When a link is decoded, bytes that aren't UTF-8 are punctuation, and a `%` without two hex digits
   stays as it is. An escape in styled characters, such as `％２０`, is decoded too.
 - A link cuts off a word that it's typed against. So muting or suppressing "insult" covers
-  "insulthttps://a.example", where it could otherwise be a topic.
+  "insulthttps://a.example", where it could otherwise be a topic, and "ℹ️nsulthttps://a.example" too.
 - A fragment is a run of whole words. So "rain" is no fragment of "Ukraine", or of a link that spells
   it out, and both can be shown for the same posts.
 - In scripts that have no spaces, such as Chinese and Thai, each letter counts as a word.

@@ -53,7 +53,7 @@ test "a post is searched as it was typed and with its links decoded, and in no o
 
   // A link cuts off the word before it, even if it decodes to no letters.
   if Wording(typed).text.has('/') {
-    expected.add_all(runs_in(Wording.in_pieces("{start} {decoded}")))
+    expected.add_all(phrases_without_decoding("{start} {decoded}"))
   }
 
   expect phrases_in(typed) == expected

@@ -56,16 +56,42 @@ pub fn Post.repost_of(take original: PostKey, audience: Audience) -> Post {
 
 // Each upgrade splits only the posts that it may change, which keeps the start quick.
 pub Post is store.Row {
+  version = 5
+
+  fn upgrade(take old: PostV4) -> Post {
+    if old.pieces is not none
+        and (old.wording.may_have_escapes()
+          or wording.has_signs(old.text)
+          or wording.has_signs(old.wording.text)) {
+      old.pieces = old.wording.pieces(old.text)
+    }
+
+    PostV4 { text, audience, wording, pieces, original } = take old
+    Post { text, audience, wording, pieces, original }
+  }
+}
+
+// Its pieces lack the words that are spelled with a sign and cut off by a link.
+data PostV4 {
+  text: OwnText,
+  audience: Audience,
+  wording: Wording,
+  pieces: Wording?,
+  original: PostKey? = none,
+}
+
+pub PostV4 is store.Row {
   version = 4
 
-  fn upgrade(take old: PostV3) -> Post {
+  fn upgrade(take old: PostV3) -> PostV4 {
     if old.wording.may_have_escapes()
         or old.wording.may_be_respelled()
         or (old.pieces is some(pieces) and pieces.may_be_respelled()) {
-      return Post(old.text, old.audience)
+      Post { text, audience, wording, pieces, original: _ } = Post(old.text, old.audience)
+      return PostV4 { text, audience, wording, pieces }
     }
 
-    Post { text: old.text, audience: old.audience, wording: old.wording, pieces: old.pieces }
+    PostV4 { text: old.text, audience: old.audience, wording: old.wording, pieces: old.pieces }
   }
 }
 

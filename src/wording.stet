@@ -18,11 +18,20 @@ pub fn Wording.new(typed: Str) -> Wording {
     if result.says(phrase) and phrase.has('/') { is_one_link(phrase) }
   }
 
+  Wording.with_signs_as_letters(with_plain_signs(typed))
+}
+
+// Like `new`, except that a sign such as ™ is read as its letters.
+fn Wording.with_signs_as_letters(typed: Str) -> Wording {
+  claim every phrase: Text {
+    if result.says(phrase) and phrase.has('/') { is_one_link(phrase) }
+  }
+
   var parts = List<Text>(), prose = List<Char>()
   for run in cut_after_spaces(typed) {
     invariant every part in parts { is_prose_or_link(part) }
 
-    chars = folded_chars(with_plain_signs(run))
+    chars = folded_chars(run)
     if find_link(chars) is some(link) {
       prose.extend(chars[..link.start])
       parts.push(split_into_words(prose))
@@ -98,14 +107,17 @@ pub fn Wording.pieces(self, typed: Str) -> Wording? {
   }
 
   if not @text.has('/') and not has_signs(typed) { return none }  // Only a link has a slash.
-  var readings = @other_readings(typed)
-  if @may_have_escapes() {
-    decoded = with_links_decoded(typed)
-    readings.push(Wording.in_pieces(decoded))
-    readings.append(Wording(decoded).other_readings(decoded))
+  versions = @other_versions(typed, text => Wording(text))
+  var readings = versions.map(text => Wording.in_pieces(text))
 
-    // Folding can make an escape, as from "％２０", and a topic would show it as one.
-    readings.push(Wording.in_pieces(with_links_decoded(@text)))
+  // Each is also read with its signs spelled out, as in "ℹ️nsult". A phrase that an earlier release
+  // saved may be too.
+  if has_signs(typed) or versions.any(text => has_signs(text)) {
+    readings.push(Wording.spelled_out(typed))
+    spelled = Wording.with_signs_as_letters(typed)
+    for version in spelled.other_versions(typed, text => Wording.with_signs_as_letters(text)) {
+      readings.push(Wording.spelled_out(version))
+    }
   }
 
   as_typed = Wording.in_pieces(typed)
@@ -119,12 +131,21 @@ pub fn Wording.pieces(self, typed: Str) -> Wording? {
   pieces
 }
 
-// Besides as it was typed, a text that has this wording is read:
+// Besides as it was typed, a text that `split` gave this wording is read:
 // - As topics show it, since a link cuts off a word that it's typed against, as in
 //   "insulthttps://a.example".
-// - With its signs spelled out, as in "ℹ️nsult". A phrase that an earlier release saved may be too.
-fn Wording.other_readings(self, typed: Str) -> List<Wording> {
-  [Wording.in_pieces(@text), Wording.spelled_out(typed)]
+// - With its links decoded, and then as topics would show that.
+fn Wording.other_versions(self, typed: Str, split: fn(Str) -> Wording) -> List<Text> {
+  var versions: List<Text> = [@text]
+  if not @may_have_escapes() { return versions }
+
+  // Folding can make an escape, as from "％２０", and a topic would show it as one.
+  for encoded in [typed, @text] {
+    decoded = with_links_decoded(encoded)
+    versions.append([decoded, split(decoded).text])
+  }
+
+  versions
 }
 
 // Only a link keeps a %.

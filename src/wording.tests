@@ -281,6 +281,10 @@ test "a phrase that an earlier release muted or suppressed still covers every po
   }
 }
 
+test "so does one with a keycap that only folding makes a sign" {
+  expect searched_in("xhttps://a.example/２\u{20e3}z").find("x https a example 2 z") is not none
+}
+
 test "whatever keeps a text out does so too if it's typed against a link, or inside one" (
   scraps: List<Scrap>,
 ) {
