@@ -44,20 +44,20 @@ fn outside(posts: [Said], others: [Said]) -> List<Said> {
   posts.filter(post => not others.has(post))
 }
 
-// Returns each run of words in the post that could be a phrase, whatever its length.
-fn runs_in(post: Said) -> List<List<Text>> {
+// Returns each run of words in the clause that could be a phrase, whatever its length.
+fn runs_of(clause: [Text]) -> List<List<Text>> {
   var runs = List<List<Text>>()
-  for clause in post.clauses {
-    for first in 0..clause.size {
-      for last in first..clause.size {
-        if is_filler(clause[first]) or is_filler(clause[last]) { continue }
-        runs.push(copy clause[first..last + 1])
-      }
+  for first in 0..clause.size {
+    for last in first..clause.size {
+      if is_filler(clause[first]) or is_filler(clause[last]) { continue }
+      runs.push(copy clause[first..last + 1])
     }
   }
 
   runs
 }
+
+fn runs_in(post: Said) -> List<List<Text>> { post.clauses.flat_map(clause => runs_of(clause)) }
 
 fn usual_for(posts: [Said]) -> Int {
   days = List.filled_by(28, at => authors_of(between(posts, 24 * at + 15, 24 * at + 39)))
@@ -75,9 +75,12 @@ fn Found.rises_in(self, posts: [Said]) -> Bool { authors_of(posts) - 2 * @usual 
 fn rising_in(posts: [Said]) -> List<Found> {
   var rising = List<Found>()
   for words in Set.of(between(posts, 0, 6).flat_map(post => runs_in(post))) {
-    if words.size > 4 { continue }
-    all = saying(posts, words)
-    found = Found { words, posts: between(all, 0, 6), usual: usual_for(all) }
+    // A phrase of more than four words goes by its least usual part.
+    parts = if words.size > 4 { runs_of(words).filter(run => run.size <= 4) } else { [words] }
+    own = saying(between(posts, 0, 6), words)
+    if authors_of(own) < 3 { continue }
+    usual = parts.map(part => usual_for(saying(posts, part))).min() else panic("it has a word")
+    found = Found { words, posts: own, usual }
     if found.rises_in(found.posts) { rising.push(found) }
   }
 
@@ -94,15 +97,38 @@ fn apart(rising: [Found]) -> List<Found> {
   })
 }
 
-fn Found.gives_way_to(self, longer: [Found]) -> Bool {
-  largest = longer.min_by(each => -each.authors()) else return false
-  if 4 * largest.authors() >= 3 * @authors() { return true }
+// Returns those of `longer` to which it gives way, if any.
+fn Found.gives_way_to(self, longer: [Found]) -> List<Found> {
+  largest = longer.min_by(each => -each.authors()) else return []
+  if 4 * largest.authors() >= 3 * @authors() { return [largest] }
 
   rest = outside(@posts, largest.posts)
-  if @words.size > 1 or not @rises_in(rest) { return false }
-  second = longer.min_by(each => -authors_of(saying(rest, each.words))) else return false
-  second.words.count(word => not is_filler(word) and largest.words.has(word)) == 1
+  if @words.size > 1 or not @rises_in(rest) { return [] }
+  second = longer.min_by(each => -authors_of(saying(rest, each.words))) else return []
+  is_between = second.words.count(word => not is_filler(word) and largest.words.has(word)) == 1
     and not @rises_in(outside(rest, second.posts))
+  if is_between { [largest, second] } else { [] }
+}
+
+// A long phrase is shown through a short part that has just its posts, if there's one. Otherwise
+// it's only shown if a part has given way to it, or none is left.
+fn without_fragments(rising: [Found]) -> List<Found> {
+  var short = List<Found>(), long = List<Found>(), preferred = List<Found>()
+  for each in rising.sorted_by(each => (-each.words.size, each.text())) {
+    is_long = each.words.size > 4
+    rivals = long.filter(whole => is_long or whole.posts != each.posts) + short
+    longer = rivals.filter(whole => has_run(whole.words, each.words))
+    if not each.gives_way_to(longer.filter(whole => whole.words.size <= 4)).is_empty() { continue }
+    winners = each.gives_way_to(longer)
+    if not is_long { preferred.extend(winners) }
+    if not winners.is_empty() { continue }
+    if is_long { long.push(each) } else { short.push(each) }
+  }
+
+  short + long.filter(whole => {
+    parts = short.filter(part => has_run(whole.words, part.words))
+    parts.all(part => part.posts != whole.posts) and (parts.is_empty() or preferred.has(whole))
+  })
 }
 
 fn Found.widened(self) -> Found {
@@ -126,14 +152,8 @@ fn representative_of(posts: [Said]) -> Text {
 
 // Each topic is its phrase, and then the related ones.
 fn topics_in(posts: [Said]) -> List<List<Found>> {
-  var kept = List<Found>()
-  for each in apart(rising_in(posts)).sorted_by(each => (-each.words.size, each.text())) {
-    if not each.gives_way_to(kept.filter(longer => has_run(longer.words, each.words))) {
-      kept.push(each)
-    }
-  }
-
-  kept.sort_by(each => (2 * each.usual - each.authors(), -each.words.size, each.text()))
+  var kept = without_fragments(apart(rising_in(posts)))
+  kept.sort_by(each => (2 * each.usual - each.authors(), -min(each.words.size, 4), each.text()))
   var topics = List<List<Found>>()
   for each in kept {
     whole = each.widened()
