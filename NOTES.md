@@ -73,15 +73,22 @@ None.
   katakana. So "ネタバレOK" is shown as "ネタバレ ok".
 - A past day runs from 15 hours before this time of day to 9 hours after it. So posts from 6 to 15
   hours ago are neither recent nor part of a habit. Nor are any that are dated in the future.
-- Topics are ranked by their authors less twice the usual, then by more words, then alphabetically.
-  Each has up to three related phrases. Its count and its two posts come from its main phrase alone.
-- A fragment gives way to a longer phrase that has three quarters of its authors. A single word also
-  gives way if it only rises inside two phrases that have no other word in common.
+- Topics are ranked by their authors less twice the usual, then by more words up to four, then
+  alphabetically. A longer phrase is ranked as the first, in that order, of its parts of up to four
+  words that are in just the same posts, or as four words if it has none. So words after the fourth
+  don't count, and "state of the union address" ranks as "union address" if others say the rest.
+- A topic has up to three related phrases. Its count and its two posts come from its main phrase alone.
+- A fragment gives way to a longer phrase, of any length, that has three quarters of its authors, is
+  rising and hasn't given way itself. A single word also gives way if it only rises inside two phrases
+  that have no other word in common.
+- If each short part of a phrase of more than four words is in other posts too, that phrase is only
+  shown when a part has given way to it, or when none is left.
 - Whether a phrase rises without some reposted posts is judged by its whole habit, even if earlier
   reposts of them are part of that. It's judged first, so no fragment gives way to a phrase that fails.
 - A phrase is shown as the longest one around it that all of its posts have, by words and then
   alphabetically.
-- For a phrase of more than four words, `usual_authors` is that of the part by which it was found.
+- For a phrase of more than four words, `usual_authors` is that of the part by which it was found. It
+  rises if it would with the least usual of its parts.
 - Stories are in the order of the drafts that began them. One phrase can be related to several.
 - A phrase that's opened may have punctuation around it, and be of any length that fits in a request.
   Its times may be in any form of RFC 3339. An empty `hours`, `start` or `end` is a bad one.

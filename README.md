@@ -67,10 +67,11 @@ All but `/join`, `/login` and `/healthz` need a bearer token. A list has `items`
 | `PUT`, `DELETE /moderators/:name` | For the admin: appoint or dismiss a moderator |
 
 ## How topics are found
-1. **Phrases** of up to four words are counted by their authors in the last six hours.
+1. **Phrases** are counted by their authors in the last six hours.
 2. **What's usual** for a phrase is the most of these counts of its authors: yesterday's, that of a
    week ago, the middle one of this weekday two, three and four weeks ago, and the daily average over
-   four weeks. A phrase is rising once it has three more authors than twice that.
+   four weeks. A phrase is rising once it has three more authors than twice that. One of more than four
+   words goes by the habits of its parts.
 3. **A rising phrase joins a stronger topic** if most of its authors used it in that topic's posts.
    Each is shown with the words that all of its posts have around it, so a quotation appears whole.
 4. **The representative post** is the one that shares most words with the topic's other authors.
@@ -249,4 +250,5 @@ and stories. Both have reposts. The tests also run 30,000 posts and 29,000 repos
 program.
 
 **Checked at run time:** the quotas, on every change, and that an original is no repost, each time
-that a repost is read.
+that a repost is read. The search for phrases of more than four words isn't proved, so proved code
+counts each again before it's shown, and checks that it's rising.

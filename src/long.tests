@@ -1,7 +1,7 @@
 // A fragment gives way to a longer phrase, however many words that has.
 import random { Rng }
 import server/scenarios
-import ./circle { recent_posts }
+import ./circle { recent_posts, recent_reposts }
 import ./originals { Original }
 import ./phrases { RecentPost }
 import ./plain { Said }
@@ -32,6 +32,40 @@ fn shown(recent: [RecentPost], yesterday: [Text] = []) -> List<Text> {
   topics.join(recent, survey.rising(recent)).map(topic => {
     "{topic.phrases.map(phrase => phrase.text).join(" + ")} {topic.authors(recent)}"
   })
+}
+
+test "it does so even if each of that phrase's parts has more authors than the whole" {
+  lines = ["a b c: {address}"[..], "d: state of the union", "e: union address"]
+  expect shown(recent_posts(lines)) == ["union + {address} 5"]
+}
+
+test "but not if that phrase gives way itself, or doesn't rise" {
+  lines = ["a b c d e f g h i: u v w x y z", "j k l: u v w x y", "m n o p: u v w x"]
+  expect shown(recent_posts(lines)) == ["u v w x + u v w x y z 16"]
+  expect shown(recent_posts(["a b c d: u v w x y", "e: u v w x"]), ["u v w x y"]) == ["u v w x 5"]
+}
+
+test "a long phrase is one of the two inside which a single word rises" {
+  lines = ["a b c: red panda cub born today", "d: red panda cub born", "e f g: red wedding"]
+  expect shown(recent_posts(lines)) == ["red panda cub born today 3", "red wedding 3"]
+}
+
+test "a long phrase can be a reposted post's own" {
+  lines = ["a b c d: v w x y z", "e f g: u v w x y", "h i j: w x y z zed"]
+  expect shown(recent_reposts(lines)) == ["v w x y z 4", "u v w x y 3", "w x y z zed 3"]
+}
+
+test "words after the fourth don't count when tied topics are ranked" {
+  lines = [
+    "a b c: rail workers vote tomorrow on national strike",
+    "a b c: big harbour fire tonight",
+    "a b c: ant farm sale",
+  ]
+  expect shown(recent_posts(lines)) == [
+    "big harbour fire tonight 3",
+    "rail workers vote tomorrow on national strike 3",
+    "ant farm sale 3",
+  ]
 }
 
 fn any_run(edit rng: Rng, words: [Text]) -> List<Text> {

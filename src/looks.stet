@@ -1,14 +1,14 @@
 // Finds the topics that a reader had now, an hour ago, and so on.
 import ./habits { Hours }
-import ./phrases { Phrase, RecentPost }
+import ./phrases { Phrase, RecentPost, Shared }
 import ./survey { Survey }
 import ./topics { Topic }
 import ./usage { AgedPost, Usage }
 
 // The recent posts of a look are those from `first` up to `end`. Its phrases count their positions
 // from `first`.
-type Look { hours_ago: u16, first: Size, end: Size, shared: List<Phrase> }
-  claim @shared.all_distinct(phrase => phrase.text)
+type Look { hours_ago: u16, first: Size, end: Size, shared: Shared }
+  claim @shared.short.all_distinct(phrase => phrase.text)
 
 // Like a Survey, for all the looks at once. It's given each author's posts in `remembered()`.
 pub type Looks { now: Moment, latest_first: List<Look>, usage: Usage }
@@ -21,7 +21,7 @@ pub fn Looks.new(posts: [RecentPost], now: Moment, hours: Hours) -> Looks {
       posts.partition_point(post => now - post.posted_at >= 1h * hours_ago + habits.recent_span)
     end = posts.partition_point(post => now - post.posted_at >= 1h * hours_ago)
     shared = phrases.shared_by(posts[first..end])
-    for phrase in shared { texts.add(phrase.text) }
+    for phrase in shared.short { texts.add(phrase.text) }
     looks.push(Look { hours_ago: u16(hours_ago), first, end, shared })
   }
 

@@ -1,5 +1,5 @@
 // Finds the phrases that several authors have used.
-part places
+part long, places
 
 import ./originals { Original }
 import ./wording { is_gap, Span, Wording }
@@ -7,8 +7,8 @@ import ./wording { is_gap, Span, Wording }
 // Fewer than this are a conversation, and not a topic.
 pub const min_authors = 3
 
-// A longer phrase is found by its parts.
-const max_words = 4
+// Habits are only counted for phrases up to this long, and a longer one goes by its parts.
+pub const max_words = 4
 
 // A post that counts toward a reader's topics. `author` is a name, which no other member has.
 pub data RecentPost {
@@ -53,12 +53,14 @@ pub spec fn Phrase.is_true_of(self, recent: [RecentPost]) -> Bool {
 
 pub fn Phrase.word_count(self) -> Int { @text.count(" ") + 1 }
 
-// Returns each shorter run of its words.
-pub fn Phrase.fragments(self) -> List<Text> {
-  words = @text.split(' ').list()
-  var runs = List<Text>()
-  for size in 1..words.size {
-    for start in 0..=words.size - size { runs.push(words[start..start + size].join(" ")) }
+pub fn Phrase.is_long(self) -> Bool { @word_count() > max_words }
+
+// Returns each shorter run of its words that isn't long.
+pub fn Phrase.fragments(self) -> List<Str> {
+  var starts: List<Int> = [0], runs = List<Str>()
+  for word in @text.split(' ') { starts.push(starts[starts.size - 1] + word.size + 1) }
+  for size in 1..=min(@word_count() - 1, max_words) {
+    for first in 0..starts.size - size { runs.push(@text[starts[first]..starts[first + size] - 1]) }
   }
 
   runs
@@ -94,23 +96,25 @@ pub spec fn first_voices(recent: [RecentPost], posts: [Size]) -> Int {
   first_voices(recent, earlier) + if is_first { 1 } else { 0 }
 }
 
-// Returns each phrase of up to four words that enough authors have used, unless it begins or ends
-// with a filler.
-pub fn shared_by(recent: [RecentPost]) -> List<Phrase> {
-  claim every phrase in result { phrase.is_true_of(recent) }
-  claim result.all_distinct(phrase => phrase.text)
+// The phrases that enough authors have used, and that don't begin or end with a filler. `short` has
+// all those of up to four words. Nothing is proved of `long`, so any that's shown is counted again.
+pub data Shared { short: List<Phrase>, long: List<Phrase> }
 
-  var found = List<Phrase>()
+pub fn shared_by(recent: [RecentPost]) -> Shared {
+  claim every phrase in result.short { phrase.is_true_of(recent) }
+  claim result.short.all_distinct(phrase => phrase.text)
+
+  var found = List<Phrase>(), long = List<Phrase>()
   words = places_of_words(recent)
   for word, places in words {
     invariant every other: Text {
       if _rest.has(other) { none_begins_with(found, other) }
     }
 
-    grow(recent, word, places, 1, edit found)
+    grow(recent, word, places, 1, edit found, edit long)
   }
 
-  found
+  Shared { short: found, long }
 }
 
 spec fn begins_with(text: Str, words: Str) -> Bool {
@@ -131,6 +135,7 @@ fn grow(
   places: [Place],
   word_count: Int,
   edit found: List<Phrase>,
+  edit long: List<Phrase>,
 ) {
   require word_count <= max_words
   proved require are_all_uses(recent, text, places)
@@ -148,7 +153,9 @@ fn grow(
   if posts.size < min_authors or count_authors(recent, posts) < min_authors { return }
 
   if not ends_with_filler(text) { found.push(Phrase { text, posts }) }
-  if word_count == max_words { return }
+  if word_count == max_words {
+    return add_long(recent, places.map(place => place.tail(recent)), text.size, edit long)
+  }
 
   next = places_of_longer(recent, text, places)
   for longer, uses in next {
@@ -161,7 +168,7 @@ fn grow(
     }
 
     // allow(deep-input): it goes no deeper than max_words
-    grow(recent, longer, uses, word_count + 1, edit found)
+    grow(recent, longer, uses, word_count + 1, edit found, edit long)
   }
 }
 

@@ -1,7 +1,7 @@
 import ./circle { recent_posts }
 
 fn shared(lines: [Str]) -> List<Text> {
-  shared_by(recent_posts(lines)).map(phrase => phrase.text).sorted()
+  shared_by(recent_posts(lines)).short.map(phrase => phrase.text).sorted()
 }
 
 test "a phrase takes three authors, however often fewer repeat it" {
@@ -12,7 +12,7 @@ test "a phrase takes three authors, however often fewer repeat it" {
 
 test "a phrase lists each of its posts once" {
   recent = recent_posts(["ann bo: eclipse, eclipse", "cy: lunch", "cy ann: an eclipse"])
-  expect shared_by(recent) == [Phrase { text: "eclipse", posts: [0, 1, 3, 4] }]
+  expect shared_by(recent).short == [Phrase { text: "eclipse", posts: [0, 1, 3, 4] }]
   expect count_authors(recent, [0, 1, 3, 4]) == 3
 }
 
@@ -24,9 +24,15 @@ test "a phrase stays inside its clause" {
   expect shared(["ann bo cy: solar, eclipse"]) == ["eclipse", "solar"]
 }
 
-test "a phrase has at most four words" {
+test "a short phrase has at most four words" {
   found = shared(["ann bo cy: one two three four five"])
   expect found.size == 14 and found.has("two three four five")
+}
+
+test "of the longer ones, each set of posts has just its longest" {
+  lines = ["a b c: so u v w x y z is", "d: u v w x y", "e: v w x y z", "f f g: k l m n o"]
+  expect shared_by(recent_posts(lines)).long.map(phrase => (phrase.text, phrase.posts)).sorted()
+    == [("u v w x y", [0, 1, 2, 3]), ("u v w x y z", [0, 1, 2]), ("v w x y z", [0, 1, 2, 4])]
 }
 
 fn widest(phrase: Str, lines: [Str]) -> Text {

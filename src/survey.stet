@@ -3,7 +3,7 @@ part sources
 
 import ./habits { DaysAgo, Habit }
 import ./lexicon { Lexicon }
-import ./phrases { Phrase, RecentPost }
+import ./phrases { Phrase, RecentPost, Shared }
 import ./usage { Usage }
 import ./wording { Wording }
 
@@ -11,6 +11,7 @@ import ./wording { Wording }
 // author at a time, since all four weeks of them might not fit in a request's memory.
 pub type Survey {
   pub readonly shared: List<Phrase>,
+  long: List<Phrase>,
   lexicon: Lexicon,
   habits: List<Habit>,
   pub readonly history: ProofOnly<List<List<PastPost>>>,  // each author's past posts
@@ -62,7 +63,11 @@ pub proof fn more_words_are_no_more_regular(
 pub data Rising { phrase: Phrase, authors: Size, usual: Size }
 
 pub spec fn Survey.finds_rising(self, rising: Rising, recent: [RecentPost]) -> Bool {
-  @shared.has(rising.phrase)
+  is_shared = any part in @shared {
+    if part.is_true_of(recent) { rising.phrase.is_true_of(recent) }
+  }
+
+  is_shared
     and rising.authors == phrases.first_voices(recent, rising.phrase.posts)
     and rising.authors >= 2 * rising.usual + 3
     and not is_regular(@history, rising.phrase.text, rising.authors)
@@ -78,20 +83,27 @@ pub fn Survey.new(recent: [RecentPost]) -> Survey {
   claim result.history.size == 0
   claim every phrase in result.shared { phrase.is_true_of(recent) }
 
-  shared = phrases.shared_by(recent)
+  Shared { short: shared, long } = take phrases.shared_by(recent)
   lexicon = Lexicon(shared.map(phrase => phrase.text))
-  Survey { habits: List.filled(shared.size, Habit()), lexicon, shared, history: proof_only([]) }
+  Survey {
+    habits: List.filled(shared.size, Habit()),
+    lexicon,
+    shared,
+    long,
+    history: proof_only([]),
+  }
 }
 
 // Returns the finished survey of a look this many hours ago.
-pub fn Survey.looking_back(look: u16, shared: [Phrase], usage: Usage) -> Survey {
-  proved require shared.all_distinct(phrase => phrase.text)
-  claim result.shared == shared and result.history == usage.history_at(look)
+pub fn Survey.looking_back(look: u16, shared: Shared, usage: Usage) -> Survey {
+  proved require shared.short.all_distinct(phrase => phrase.text)
+  claim result.shared == shared.short and result.history == usage.history_at(look)
 
   Survey {
-    shared,
-    lexicon: Lexicon(shared.map(phrase => phrase.text)),
-    habits: shared.map(phrase => usage.habit_at(look, phrase.text)),
+    shared: shared.short,
+    long: shared.long,
+    lexicon: Lexicon(shared.short.map(phrase => phrase.text)),
+    habits: shared.short.map(phrase => usage.habit_at(look, phrase.text)),
     history: proof_only(usage.history_at(look)),
   }
 }
@@ -162,9 +174,44 @@ pub fn Survey.rising(self, recent: [RecentPost]) -> List<Rising> {
     if habits.is_rising(authors, usual) { rising.push(Rising { phrase, authors, usual }) }
   }
 
+  for phrase in @long {
+    authors = phrases.count_authors(recent, phrase.posts)
+    usual = @habits[@part_of(phrase)].usual()
+    if phrase.is_long() and habits.is_rising(authors, usual) {
+      rising.push(Rising { phrase, authors, usual })
+    }
+  }
+
   var strongest = without_mere_fragments(recent, without_bridges(recent, rising))
-  strongest.sort_by(each => (-each.strength(), -each.phrase.word_count(), each.phrase.text[..]))
+  for edit each in strongest {
+    if each.phrase.is_long() { each = @recounted(each.phrase, recent) }
+  }
+
+  strongest.sort_by(each => {
+    (-each.strength(), -min(each.phrase.word_count(), phrases.max_words), each.phrase.text[..])
+  })
+
   strongest
+}
+
+// Returns the id of the part by which a long phrase goes: the least usual, and then the rarest.
+fn Survey.part_of(self, long: Phrase) -> Size {
+  parts = long.fragments().filter_map(fragment => @lexicon.id_of(fragment))
+  parts.min_by(id => (@habits[id].usual(), @shared[id].posts.size))
+    else panic("whoever shares a phrase shares its first word")
+}
+
+// Finds a long phrase's posts again among its part's, in a way that's proved.
+fn Survey.recounted(self, long: Phrase, recent: [RecentPost]) -> Rising {
+  claim @finds_rising(result, recent)
+
+  id = @part_of(long)
+  phrase = @shared[id].lengthened_to(long.text, recent)
+  (authors, usual) = (phrases.count_authors(recent, phrase.posts), @habits[id].usual())
+  if not habits.is_rising(authors, usual) { panic("a long phrase was counted rightly") }
+  proof habits.a_regular_event_never_rises(@habits[id], authors)
+  proof more_words_are_no_more_regular(@history, phrase, @shared[id], authors)
+  Rising { phrase, authors, usual }
 }
 
 fn Rising.strength(self) -> Int { @authors - 2 * @usual }
@@ -176,10 +223,17 @@ fn without_mere_fragments(recent: [RecentPost], take rising: List<Rising>) -> Li
 
   rising.sort_by(each => (-each.phrase.word_count(), each.phrase.text[..]))
   var kept = List<Rising>(), containing = Map<Text, List<Size>>()
+  var long_by_first_post = Map<Size, List<Size>>(), preferred = Set<Size>()
   for each in take rising {
-    if containing.get(each.phrase.text) is some(longer)
-        and each.is_mere_fragment(recent, kept, longer) {
-      continue
+    if each.phrase.is_long() {
+      if each.gives_way_to_any(kept, long_by_first_post) { continue }
+      long_by_first_post.get_or_insert(each.phrase.posts[0], []).push(kept.size)
+    } else if containing.get(each.phrase.text) is some(longer) {
+      short = longer.filter(at => not kept[at].phrase.is_long())
+      if not each.gives_way_to(recent, kept, short).is_empty() { continue }
+      winners = each.gives_way_to(recent, kept, longer.filter(at => not each.stands_for(kept[at])))
+      preferred.extend(winners)
+      if not winners.is_empty() { continue }
     }
 
     for fragment in each.phrase.fragments() {
@@ -189,34 +243,68 @@ fn without_mere_fragments(recent: [RecentPost], take rising: List<Rising>) -> Li
     kept.push(each)
   }
 
-  kept
+  // A long phrase is left to any parts that remain, unless it has taken the place of one and none
+  // of them stands for it.
+  var left_to_parts = Set<Size>()
+  for each in kept {
+    for at in containing.get(each.phrase.text) else continue {
+      if kept[at].phrase.is_long() and (each.stands_for(kept[at]) or not preferred.has(at)) {
+        left_to_parts.add(at)
+      }
+    }
+  }
+
+  var needed = List<Rising>()
+  for at, each in take kept {
+    if not left_to_parts.has(at) { needed.push(each) }
+  }
+
+  needed
 }
 
-// `longer` has the positions in `kept` of the phrases that contain this one.
-fn Rising.is_mere_fragment(self, recent: [RecentPost], kept: [Rising], longer: [Size]) -> Bool {
-  largest = kept[longer.min_by(at => -kept[at].authors) else return false]
+// Whether this part has just the posts of a long phrase, and so would be shown as all of it.
+fn Rising.stands_for(self, whole: Rising) -> Bool {
+  @phrase.posts == whole.phrase.posts and whole.phrase.is_long()
+}
 
-  // "Solar eclipse" names a topic better than "solar" does, even with somewhat fewer authors.
-  if 4 * largest.authors >= 3 * @authors { return true }
+// "Solar eclipse" names a topic better than "solar" does, even with somewhat fewer authors.
+fn Rising.has_most_of(self, fragment: Rising) -> Bool { 4 * @authors >= 3 * fragment.authors }
 
-  if @phrase.word_count() > 1 { return false }
+// For a long phrase. Any that contains it has its first post among this one's.
+fn Rising.gives_way_to_any(self, kept: [Rising], by_first_post: Map<Size, List<Size>>) -> Bool {
+  @phrase.posts.any(post => {
+    by_first_post.get(post) is some(longer) and longer.any(at => {
+      kept[at].has_most_of(self) and wording.has_part(kept[at].phrase.text, @phrase.text)
+    })
+  })
+}
+
+// `longer` has the positions in `kept` of phrases that contain this one. Returns those to which it
+// gives way, if it does.
+fn Rising.gives_way_to(self, recent: [RecentPost], kept: [Rising], longer: [Size]) -> List<Size> {
+  first = longer.min_by(at => -kept[at].authors) else return []
+  largest = kept[first]
+  if largest.has_most_of(self) { return [first] }
+
+  if @phrase.word_count() > 1 { return [] }
 
   // "Red" would outrank both "red panda" and "red wedding", and make one topic of the two. But a
   // word that's in more phrases than two, or in two that have more in common, is the subject
   // itself.
   rest = without(@phrase.posts, largest.phrase.posts)
-  if not @rises_in(recent, rest) { return false }
+  if not @rises_in(recent, rest) { return [] }
   in_rest = Set.of(rest)
   second = longer.min_by(at => {
     -phrases.count_authors(recent, kept[at].phrase.posts.filter(post => in_rest.has(post)))
-  })
+  }) else return []
 
-  other = kept[second else return false].phrase
+  other = kept[second].phrase
   common_words = other.text.words().filter(word => {
     not wording.is_filler(word) and largest.phrase.text.words().has(word)
   })
 
-  common_words.size == 1 and not @rises_in(recent, without(rest, other.posts))
+  if common_words.size != 1 or @rises_in(recent, without(rest, other.posts)) { return [] }
+  [first, second]
 }
 
 fn Rising.rises_in(self, recent: [RecentPost], posts: [Size]) -> Bool {

@@ -1,6 +1,7 @@
 import random
 import ./circle { recent_posts }
 import ./survey { Survey }
+import ./wording { Wording }
 
 fn topics_in(recent: [RecentPost]) -> List<Topic> { join(recent, Survey(recent).rising(recent)) }
 
@@ -159,10 +160,9 @@ test "while there's room, every rising phrase is shown, by itself or as words of
 // Returns the runs of a post's words that could be shown, whatever their length.
 fn runs_of(post: RecentPost) -> List<Text> {
   post.text.split(',').list().flat_map(clause => {
-    whole = Phrase { text: clause.trim(), posts: [] }
-    (whole.fragments() + [whole.text]).filter(run => {
-      not run.is_empty() and not run.starts_with("the") and not run.ends_with("the")
-    })
+    words = Wording(clause)
+    runs = words.words().flat_map(word => words.runs_from(word)).map(run => Text(words.at(run)))
+    runs.filter(run => not run.starts_with("the") and not run.ends_with("the"))
   })
 }
 
