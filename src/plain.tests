@@ -111,23 +111,28 @@ fn Found.gives_way_to(self, longer: [Found]) -> List<Found> {
 }
 
 // A long phrase is shown through a short part that has just its posts, if there's one. Otherwise
-// it's only shown if a part has given way to it, or none is left.
+// it's only shown if a part has given way to it, or none was left to be compared with it.
 fn without_fragments(rising: [Found]) -> List<Found> {
   var short = List<Found>(), long = List<Found>(), preferred = List<Found>()
+  var compared = List<Found>()
   for each in rising.sorted_by(each => (-each.words.size, each.text())) {
     is_long = each.words.size > 4
     rivals = long.filter(whole => is_long or whole.posts != each.posts) + short
     longer = rivals.filter(whole => has_run(whole.words, each.words))
     if not each.gives_way_to(longer.filter(whole => whole.words.size <= 4)).is_empty() { continue }
     winners = each.gives_way_to(longer)
-    if not is_long { preferred.extend(winners) }
+    if not is_long {
+      compared.push(each)
+      preferred.extend(winners)
+    }
+
     if not winners.is_empty() { continue }
     if is_long { long.push(each) } else { short.push(each) }
   }
 
   short + long.filter(whole => {
-    parts = short.filter(part => has_run(whole.words, part.words))
-    parts.all(part => part.posts != whole.posts) and (parts.is_empty() or preferred.has(whole))
+    not short.any(part => has_run(whole.words, part.words) and part.posts == whole.posts)
+      and (preferred.has(whole) or not compared.any(part => has_run(whole.words, part.words)))
   })
 }
 

@@ -176,7 +176,7 @@ pub fn Survey.rising(self, recent: [RecentPost]) -> List<Rising> {
 
   for phrase in @long {
     authors = phrases.count_authors(recent, phrase.posts)
-    usual = @habits[@part_of(phrase)].usual()
+    usual = @usual_of(phrase)
     if phrase.is_long() and habits.is_rising(authors, usual) {
       rising.push(Rising { phrase, authors, usual })
     }
@@ -192,6 +192,15 @@ pub fn Survey.rising(self, recent: [RecentPost]) -> List<Rising> {
   })
 
   strongest
+}
+
+fn Survey.usual_of(self, long: Phrase) -> Size {
+  // Most have a part that's new, and finding one saves looking up the rest.
+  for fragment in reverse long.fragments() {
+    if @lexicon.id_of(fragment) is some(id) and @habits[id].usual() == 0 { return 0 }
+  }
+
+  @habits[@part_of(long)].usual()
 }
 
 // Returns the id of the part by which a long phrase goes: the least usual, and then the rarest.
@@ -223,17 +232,27 @@ fn without_mere_fragments(recent: [RecentPost], take rising: List<Rising>) -> Li
 
   rising.sort_by(each => (-each.phrase.word_count(), each.phrase.text[..]))
   var kept = List<Rising>(), containing = Map<Text, List<Size>>()
-  var long_by_first_post = Map<Size, List<Size>>(), preferred = Set<Size>()
+
+  // The long phrases come first in `kept`. The sets say what their parts have made of them.
+  var long_count = 0, long_by_first_post = Map<Size, List<Size>>()
+  var compared = Set<Size>(), preferred = Set<Size>(), stood_for = Set<Size>()
   for each in take rising {
     if each.phrase.is_long() {
       if each.gives_way_to_any(kept, long_by_first_post) { continue }
       long_by_first_post.get_or_insert(each.phrase.posts[0], []).push(kept.size)
+      long_count += 1
     } else if containing.get(each.phrase.text) is some(longer) {
-      short = longer.filter(at => not kept[at].phrase.is_long())
+      long = longer[..longer.partition_point(at => at < long_count)]
+      short = longer[long.size..]
       if not each.gives_way_to(recent, kept, short).is_empty() { continue }
-      winners = each.gives_way_to(recent, kept, longer.filter(at => not each.stands_for(kept[at])))
+
+      // A part that has just the posts of a long phrase stands for it, and is shown as all of it.
+      rivals = long.filter(at => kept[at].phrase.posts != each.phrase.posts)
+      winners = if rivals.is_empty() { [] } else { each.gives_way_to(recent, kept, rivals + short) }
+      compared.extend(long)
       preferred.extend(winners)
       if not winners.is_empty() { continue }
+      stood_for.extend(long.filter(at => kept[at].phrase.posts == each.phrase.posts))
     }
 
     for fragment in each.phrase.fragments() {
@@ -243,41 +262,29 @@ fn without_mere_fragments(recent: [RecentPost], take rising: List<Rising>) -> Li
     kept.push(each)
   }
 
-  // A long phrase is left to any parts that remain, unless it has taken the place of one and none
-  // of them stands for it.
-  var left_to_parts = Set<Size>()
-  for each in kept {
-    for at in containing.get(each.phrase.text) else continue {
-      if kept[at].phrase.is_long() and (each.stands_for(kept[at]) or not preferred.has(at)) {
-        left_to_parts.add(at)
-      }
-    }
-  }
-
+  // A long phrase is only needed in place of a part, or if it had none left to be compared with.
   var needed = List<Rising>()
   for at, each in take kept {
-    if not left_to_parts.has(at) { needed.push(each) }
+    if not stood_for.has(at) and (preferred.has(at) or not compared.has(at)) { needed.push(each) }
   }
 
   needed
 }
 
-// Whether this part has just the posts of a long phrase, and so would be shown as all of it.
-fn Rising.stands_for(self, whole: Rising) -> Bool {
-  @phrase.posts == whole.phrase.posts and whole.phrase.is_long()
+// For a long phrase. Any that contains it has its first post among this one's.
+fn Rising.gives_way_to_any(self, kept: [Rising], by_first_post: Map<Size, List<Size>>) -> Bool {
+  @phrase.posts.any(post => {
+    by_first_post.get(post) is some(nearby) and nearby.any(at => {
+      whole = kept[at].phrase.text[..]
+      kept[at].has_most_of(self)
+        and whole.contains(@phrase.text)
+        and wording.has_part(whole, @phrase.text)
+    })
+  })
 }
 
 // "Solar eclipse" names a topic better than "solar" does, even with somewhat fewer authors.
 fn Rising.has_most_of(self, fragment: Rising) -> Bool { 4 * @authors >= 3 * fragment.authors }
-
-// For a long phrase. Any that contains it has its first post among this one's.
-fn Rising.gives_way_to_any(self, kept: [Rising], by_first_post: Map<Size, List<Size>>) -> Bool {
-  @phrase.posts.any(post => {
-    by_first_post.get(post) is some(longer) and longer.any(at => {
-      kept[at].has_most_of(self) and wording.has_part(kept[at].phrase.text, @phrase.text)
-    })
-  })
-}
 
 // `longer` has the positions in `kept` of phrases that contain this one. Returns those to which it
 // gives way, if it does.
@@ -290,7 +297,8 @@ fn Rising.gives_way_to(self, recent: [RecentPost], kept: [Rising], longer: [Size
 
   // "Red" would outrank both "red panda" and "red wedding", and make one topic of the two. But a
   // word that's in more phrases than two, or in two that have more in common, is the subject
-  // itself.
+  // itself. Usually no two could have enough of its authors, which is quick to see.
+  if habits.is_rising(max(@authors - 2 * largest.authors, 0), @usual) { return [] }
   rest = without(@phrase.posts, largest.phrase.posts)
   if not @rises_in(recent, rest) { return [] }
   in_rest = Set.of(rest)
