@@ -175,6 +175,8 @@ pub fn Survey.rising(self, recent: [RecentPost]) -> List<Rising> {
   }
 
   for phrase in @long {
+    invariant every each in rising { each.phrase.is_long() or @finds_rising(each, recent) }
+
     authors = phrases.count_authors(recent, phrase.posts)
     usual = @usual_of(phrase)
     if phrase.is_long() and habits.is_rising(authors, usual) {
@@ -183,8 +185,12 @@ pub fn Survey.rising(self, recent: [RecentPost]) -> List<Rising> {
   }
 
   var strongest = without_mere_fragments(recent, without_bridges(recent, rising))
-  for edit each in strongest {
-    if each.phrase.is_long() { each = @recounted(each.phrase, recent) }
+  for at in 0..strongest.size {
+    invariant every i, each in strongest {
+      (i >= at and each.phrase.is_long()) or @finds_rising(each, recent)
+    }
+
+    if strongest[at].phrase.is_long() { strongest[at] = @recounted(strongest[at].phrase, recent) }
   }
 
   strongest.sort_by(each => {
@@ -225,18 +231,35 @@ fn Survey.recounted(self, long: Phrase, recent: [RecentPost]) -> Rising {
 
 fn Rising.strength(self) -> Int { @authors - 2 * @usual }
 
+// What their short parts have made of the long phrases, which go by their positions.
+type Verdicts {
+  compared: Set<Size> = Set(),
+  preferred: Set<Size> = Set(),  // A part has given way to it.
+  stood_for: Set<Size> = Set(),  // A part has just its posts, and so is shown as all of it.
+}
+
+// A long phrase is only needed in place of a part, or if it had none left to be compared with.
+fn Verdicts.need(self, at: Size) -> Bool {
+  not @stood_for.has(at) and (@preferred.has(at) or not @compared.has(at))
+}
+
 // Leaves out each phrase that adds little to the longer ones that contain it.
 fn without_mere_fragments(recent: [RecentPost], take rising: List<Rising>) -> List<Rising> {
   claim every each in result { (old rising).has(each) }
   claim (result.size == 0) == (old rising.size == 0)
 
+  // This puts the long phrases first in `kept`.
   rising.sort_by(each => (-each.phrase.word_count(), each.phrase.text[..]))
   var kept = List<Rising>(), containing = Map<Text, List<Size>>()
+  var long_count = 0, long_by_first_post = Map<Size, List<Size>>(), verdicts = Verdicts {}
+  spec var sure: Size = 0  // a long phrase that's needed, as long as no short one is kept
+  for done, each in take rising {
+    invariant every other in kept { (old rising).has(other) }
+    invariant (kept.size == 0) == (done == 0)
+    invariant done > 0 or (containing.is_empty() and long_by_first_post.is_empty())
+    invariant kept.any(other => not other.phrase.is_long())
+      or (verdicts.stood_for.is_empty() and verdicts.need(sure) and sure < max(kept.size, 1))
 
-  // The long phrases come first in `kept`. The sets say what their parts have made of them.
-  var long_count = 0, long_by_first_post = Map<Size, List<Size>>()
-  var compared = Set<Size>(), preferred = Set<Size>(), stood_for = Set<Size>()
-  for each in take rising {
     if each.phrase.is_long() {
       if each.gives_way_to_any(kept, long_by_first_post) { continue }
       long_by_first_post.get_or_insert(each.phrase.posts[0], []).push(kept.size)
@@ -246,13 +269,16 @@ fn without_mere_fragments(recent: [RecentPost], take rising: List<Rising>) -> Li
       short = longer[long.size..]
       if not each.gives_way_to(recent, kept, short).is_empty() { continue }
 
-      // A part that has just the posts of a long phrase stands for it, and is shown as all of it.
       rivals = long.filter(at => kept[at].phrase.posts != each.phrase.posts)
       winners = if rivals.is_empty() { [] } else { each.gives_way_to(recent, kept, rivals + short) }
-      compared.extend(long)
-      preferred.extend(winners)
-      if not winners.is_empty() { continue }
-      stood_for.extend(long.filter(at => kept[at].phrase.posts == each.phrase.posts))
+      verdicts.compared.extend(long)
+      if not winners.is_empty() {
+        verdicts.preferred.extend(winners)
+        spec sure = winners[0]
+        continue
+      }
+
+      verdicts.stood_for.extend(long.filter(at => kept[at].phrase.posts == each.phrase.posts))
     }
 
     for fragment in each.phrase.fragments() {
@@ -262,10 +288,15 @@ fn without_mere_fragments(recent: [RecentPost], take rising: List<Rising>) -> Li
     kept.push(each)
   }
 
-  // A long phrase is only needed in place of a part, or if it had none left to be compared with.
   var needed = List<Rising>()
+  spec all = kept
+  prove every each in all { (old rising).has(each) }
   for at, each in take kept {
-    if not stood_for.has(at) and (preferred.has(at) or not compared.has(at)) { needed.push(each) }
+    invariant every other in needed { (old rising).has(other) }
+    invariant (needed.size > 0)
+      == any i in 0..at { not all[i].phrase.is_long() or verdicts.need(i) }
+
+    if not each.phrase.is_long() or verdicts.need(at) { needed.push(each) }
   }
 
   needed
@@ -289,6 +320,8 @@ fn Rising.has_most_of(self, fragment: Rising) -> Bool { 4 * @authors >= 3 * frag
 // `longer` has the positions in `kept` of phrases that contain this one. Returns those to which it
 // gives way, if it does.
 fn Rising.gives_way_to(self, recent: [RecentPost], kept: [Rising], longer: [Size]) -> List<Size> {
+  claim every at in result { at < kept.size }
+
   first = longer.min_by(at => -kept[at].authors) else return []
   largest = kept[first]
   if largest.has_most_of(self) { return [first] }
