@@ -76,11 +76,5 @@ pub fn Phrase.lengthened_to(self, text: Str, recent: [RecentPost]) -> Phrase {
   claim result.includes(self)
   claim if @is_true_of(recent) { result.is_true_of(recent) }
 
-  prove every other: Wording {
-    if other.says(text) { other.says(@text) }
-  } by {
-    wording.a_part_is_said(text, @text, other)
-  }
-
   Phrase { text, posts: @posts.filter(post => recent[post].says(text)) }
 }

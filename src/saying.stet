@@ -149,8 +149,3 @@ pub proof fn parts_are_said(source: Wording, whole: Span, part: Span, other: Wor
   spec part_text = source.text.bytes[part.start..part.end]
   claim if other.says(whole_text) { other.says(part_text) }
 }
-
-pub proof fn a_part_is_said(whole: Str, part: Str, other: Wording) {
-  require is_part_of(part, whole)
-  claim if other.says(whole) { other.says(part) }
-}

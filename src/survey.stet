@@ -224,7 +224,6 @@ fn Survey.recounted(self, long: Phrase, recent: [RecentPost]) -> Rising {
   phrase = @shared[id].lengthened_to(long.text, recent)
   (authors, usual) = (phrases.count_authors(recent, phrase.posts), @habits[id].usual())
   if not habits.is_rising(authors, usual) { panic("a long phrase was counted rightly") }
-  proof habits.a_regular_event_never_rises(@habits[id], authors)
   proof more_words_are_no_more_regular(@history, phrase, @shared[id], authors)
   Rising { phrase, authors, usual }
 }
@@ -290,9 +289,7 @@ fn without_mere_fragments(recent: [RecentPost], take rising: List<Rising>) -> Li
 
   var needed = List<Rising>()
   spec all = kept
-  prove every each in all { (old rising).has(each) }
   for at, each in take kept {
-    invariant every other in needed { (old rising).has(other) }
     invariant (needed.size > 0)
       == any i in 0..at { not all[i].phrase.is_long() or verdicts.need(i) }
 
