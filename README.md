@@ -42,9 +42,10 @@ The reply is a post of your own with the same `text`, and an `original` that has
 and `posted_at` of the post that you reposted.
 
 Posts and phrases that an earlier release saved are converted as the server starts. That takes about
-3 s for each million posts, and 30 s for each million that have to be split into words again, for a
-link, a sign such as ™, katakana or İ. The longest posts with an encoded link take 2 to 5 minutes a
-million. Going back to that release then takes a backup.
+3 s for each million posts, and up to 40 s for each million that have to be split into words again, for
+a link, a sign such as ™, katakana or İ. The longest posts with an encoded link take 2 to 5 minutes a
+million. Posts that are several releases old may be split more than once. Going back to that release
+then takes a backup.
 
 ## Routes
 All but `/join`, `/login` and `/healthz` need a bearer token. A list has `items` and `next`, and takes
@@ -79,6 +80,8 @@ All but `/join`, `/login` and `/healthz` need a bearer token. A list has `items`
 Nothing is cached. For 300 accounts that post eight times a day, a request takes about 0.1 s. With
 every quota used up for four weeks, it takes 9 s for 300 accounts and 50 s for 1,000, close to the
 limit of 60 s. A busy circle that shares millions of phrases can pass a request's 2 GiB, and gets 507.
+Phrases of more than four words add little to those times, unless a great many are rising at once, as
+in a new circle that writes in Thai. Then a request takes about three times as long.
 Posts are kept in memory. The longest English ones take about 1 KB each, or 1.5 KB with a link, and
 other scripts can take several times that.
 
@@ -180,6 +183,8 @@ row, such as one with a longer link. If a link is over a phrase's 200 bytes, use
   too" never rises.
 - One reader's topics may take 2 GiB a request before it gets 507, as when 150 followed accounts copy
   each other at full quota, and 55 requests at once have taken 8 GB with 30 such accounts.
+- Posts made of just two words in random order share a great many long phrases. Following 30 accounts
+  that fill a day's quota with those makes a request take 6 s and 700 MB.
 
 ## What's proved, and what's only tested
 The proofs assume that the library's store and sign-in work, and that no two members have one name.
@@ -192,8 +197,7 @@ src/recap.stet about stories, and src/listing.stet about opening them.
   read across a block. The compiler checks that there's no other way to read one.
 - **Reposts.** A repost can only be read by someone who may also read its original, and only while
   that's stored, its author is a member and the reposter may read it. It then has the original's text
-  and that member's name, in topics, stories and opened lists too. Whenever anyone may read a repost,
-  so may its reposter.
+  and that member's name, in topics, stories and opened lists too.
 - **Changing.** No route changes another member's posts, lists or muted phrases, except that a member
   who leaves is taken off everyone's lists. Only a moderator or the admin changes what's suppressed,
   and only the admin appoints or dismisses a moderator.
@@ -241,6 +245,7 @@ src/recap.stet about stories, and src/listing.stet about opening them.
   writes in the same millisecond, where a gap between two posts' ids can show that something else
   was saved, though not what or by whom.
 - That saved posts survive crashes, and that the upgrades give old posts the right words and pieces.
+- The 200 bytes that a muted or suppressed phrase may take.
 - That a phrase which an earlier release saved keeps out all that it did, is listed once, and can be
   lifted.
 

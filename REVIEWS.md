@@ -1,7 +1,10 @@
 # Reviews
 
+A ticket has since dealt with all that these two reviews found. README.md and NOTES.md say what holds
+today.
+
 ## 2027-01-09, second review, of 20de82b
-This looked where the review below didn't, and its findings are still open. Three small bugs. I found
+This looked where the review below didn't. Three small bugs. I found
 no lost data, leak, panic or wrong count. Each reader here follows everyone who posts or reposts, but
 not zed.
 
