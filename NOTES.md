@@ -82,7 +82,8 @@ None.
   rising and hasn't given way itself. A single word also gives way if it only rises inside two phrases
   that have no other word in common.
 - If each short part of a phrase of more than four words is in other posts too, that phrase is only
-  shown when a part has given way to it, or when all of them have given way without it.
+  shown when a part has given way to it, or when all of them have given way to other short phrases or
+  by README.md's rule on reposted posts.
 - Whether a phrase rises without some reposted posts is judged by its whole habit, even if earlier
   reposts of them are part of that. It's judged first, so no fragment gives way to a phrase that fails.
 - A phrase is shown as the longest one around it that all of its posts have, by words and then
