@@ -1,11 +1,7 @@
 import tasks
 import server/scenarios { TestClient, day, kill, move_clock, start, wait }
 import ./scenes {
-  delete, log_in, post, put, reader_of, sign_up, stories_of, topics_of, with_server,
-}
-
-fn all_post(authors: [TestClient], text: Str, audience: Str = "public") {
-  for author in authors { _ = post(author, text, audience) }
+  all_post, delete, log_in, post, put, reader_of, sign_up, stories_of, topics_of, with_server,
 }
 
 test "a topic has its phrase, a representative post and its earliest speaker" with scenarios {
@@ -116,6 +112,20 @@ test "a weekly greeting rises only the first time, even if it comes at another h
 
     all_post(authors[1..], "Happy Monday. Earthquake!")
     expect topics_of(reader) == ["earthquake 3"]
+  })
+}
+
+test "a greeting rises again after four weeks, but not after one" with scenarios {
+  days = each(28, 7)
+  with_server(() => {
+    (reader, authors) = reader_of(["ann", "bo", "cy"])
+    all_post(authors, "Rabbit rabbit!")
+    wait(day * days)
+    all_post(authors, "Rabbit rabbit!")
+    expect topics_of(reader) == if days == 28 { ["rabbit rabbit 3"] } else { [] }
+    if days == 28 {
+      expect reader.get("/topics").int_at("topics.0.usual_authors") == 0
+    }
   })
 }
 

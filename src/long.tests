@@ -1,6 +1,6 @@
 // A fragment gives way to a longer phrase, however many words that has.
 import random { Rng }
-import server/scenarios
+import server/scenarios { day, wait }
 import ./circle { recent_posts, recent_reposts }
 import ./originals { Original }
 import ./phrases { RecentPost }
@@ -8,7 +8,10 @@ import ./plain { Said }
 import ./survey { PastPost, Survey }
 import ./topics
 import ./wording { Wording }
-import ./scenes { followed_by, post, reader_after, stories_in_full, topics_in_full, with_server }
+import ./scenes {
+  all_post, followed_by, post, reader_after, reader_of, stories_in_full, topics_in_full,
+  with_server,
+}
 
 const address = "state of the union address"
 
@@ -19,6 +22,30 @@ test "a fragment gives way to a phrase of five words that has three quarters of 
     expect topics_in_full(reader) == ["{address} 3"] and stories_in_full(reader) == ["{address} 3"]
     _ = post(followed_by(reader, "ed"), "state of the union")
     expect topics_in_full(reader) == ["state of the union + {address} 5"]
+  })
+}
+
+test "a long phrase ranks as its best part that's in just the same posts" with scenarios {
+  with_server(() => {
+    (reader, authors) = reader_of(["ann", "bo", "cy", "di", "ed", "flo", "gus"])
+    all_post(authors[..3], address)
+    all_post(authors[3..6], "ant farm sale")
+    expect topics_in_full(reader) == ["{address} 3", "ant farm sale 3"]
+    _ = post(authors[6], "state of the union")
+    expect topics_in_full(reader) == ["ant farm sale 3", "{address} 3"]
+  })
+}
+
+test "a long phrase has to rise above the habits of its parts" with scenarios {
+  with_server(() => {
+    (reader, authors) = reader_of(["ann", "bo", "cy", "di", "ed", "flo"])
+    _ = post(authors[0], address)
+    wait(day)
+    all_post(authors[1..5], address)
+    expect topics_in_full(reader) == []
+    _ = post(authors[5], address)
+    expect topics_in_full(reader) == ["{address} 5"]
+    expect reader.get("/topics").int_at("topics.0.usual_authors") == 1
   })
 }
 

@@ -115,6 +115,20 @@ test "approval opens an author's closed posts, and a block either way hides them
   })
 }
 
+test "a block leaves follows and approvals on their lists" with scenarios {
+  with_server(() => {
+    (ann, bo) = (sign_up("ann"), sign_up("bo"))
+    put(bo, "/me/following/ann")
+    put(ann, "/me/approved/bo")
+    put(ann, "/me/blocked/bo")
+    for list in ["followers", "approved"] {
+      expect ann.get("/me/{list}").text_at("items.0.name") == "bo"
+    }
+
+    expect bo.get("/me/following").text_at("items.0.name") == "ann"
+  })
+}
+
 test "a member who leaves is taken off everyone's lists" with scenarios {
   with_server(() => {
     (ann, bo) = (sign_up("ann"), sign_up("bo"))
@@ -123,6 +137,22 @@ test "a member who leaves is taken off everyone's lists" with scenarios {
     delete(ann, "/me")
     expect bo.get("/me/approved").int_at("items.size") == 0
     expect scenarios.becomes_true(1m, () => stored_rows("ties").is_empty())
+  })
+}
+
+test "whoever takes the name of a member who has left gets nothing that was theirs" with scenarios {
+  with_server(() => {
+    (ann, bo) = (sign_up("ann"), sign_up("bo"))
+    for list in ["following", "approved"] { put(ann, "/me/{list}/bo") }
+    closed = post(ann, "for some", "approved")
+    _ = post(bo, "hello")
+    expect bo.get("/posts/{closed}").status() == 200
+
+    delete(bo, "/me")
+    expect sign_up("bo").get("/posts/{closed}").status() == 404
+    for path in ["/me/following", "/me/approved", "/members/bo/posts"] {
+      expect ann.get(path).int_at("items.size") == 0
+    }
   })
 }
 

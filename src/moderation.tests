@@ -52,6 +52,18 @@ test "a sign that's typed against a muted or suppressed phrase doesn't get it th
   })
 }
 
+// README.md lists this among the limits.
+test "a word is missed if one of its signs is a letter and another is punctuation" with scenarios {
+  with_server(() => {
+    reader = reader_after(List.filled(3, "ℹ\u{fe0f}nsult™"))
+    (keeper, list) = each_list(reader)
+    put(keeper, "{list}/insult")
+    expect topics_of(reader) == ["nsult 3"]
+    put(keeper, "{list}/nsult")
+    expect topics_of(reader) == []
+  })
+}
+
 test "only moderators suppress phrases, and only an admin appoints them" with scenarios {
   with_server(() => {
     (admin, mo, bo) = (log_in("admin"), sign_up("mo"), sign_up("bo"))

@@ -1,7 +1,7 @@
 import time
 import server/scenarios { anonymous, move_clock, wait }
 import ./scenes {
-  delete, ids_in, keep_out, open, post, put, reader_after, reader_of, sign_up, topics_of,
+  all_post, delete, ids_in, keep_out, open, post, put, reader_after, reader_of, sign_up, topics_of,
   with_server,
 }
 
@@ -66,6 +66,16 @@ test "a phrase opens as it's shown, however odd or long it is" with scenarios {
   })
 }
 
+test "a phrase of common words opens, though it's never a topic" with scenarios {
+  with_server(() => {
+    (reader, authors) = reader_of(["ann", "bo", "cy", "di", "ed", "flo"])
+    all_post(authors[..3], "Will Smith")
+    ids = authors[3..].map(author => post(author, "Me too"))
+    expect topics_of(reader) == ["smith 3"]
+    expect ids_in(open(reader, "me too")) == ids
+  })
+}
+
 test "two links that only differ until they're read again each open to their own posts"
     with scenarios {
   with_server(() => {
@@ -123,6 +133,18 @@ test "both ends of the times are included" with scenarios {
       (at - 1h, at - 1us, 0),
     ] {
       expect ids_in(open(reader, "eclipse", "&start={start}&end={end}")).size == count
+    }
+  })
+}
+
+test "a time may have an offset from UTC" with scenarios {
+  with_server(() => {
+    reader = reader_after(["eclipse"])
+    sent = open(reader, "eclipse").text_at("items.0.posted_at")
+    at = time.parse(sent) else panic("a time")
+    for (on_clock, count) in [(time.format(at + 1h), 1), (sent, 0)] {
+      zoned = on_clock.replace("Z", "+01:00").percent_encode()
+      expect ids_in(open(reader, "eclipse", "&start={zoned}&end={zoned}")).size == count
     }
   })
 }

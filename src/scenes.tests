@@ -45,6 +45,10 @@ pub fn post(author: TestClient, text: Str, audience: Str = "public") -> Text {
   reply.text_at("id")
 }
 
+pub fn all_post(authors: [TestClient], text: Str, audience: Str = "public") {
+  for author in authors { _ = post(author, text, audience) }
+}
+
 pub fn try_repost(reposter: TestClient, id: Str, audience: Str = "public") -> Reply {
   reposter.post("/posts", json.object().put("repost_of", id).put("audience", audience).finish())
 }
