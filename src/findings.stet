@@ -5,6 +5,7 @@ import ./access { Opened, Pass, Viewer }
 import ./gathering { is_copy, is_since }
 import ./habits { DaysAgo, is_on_day, is_recent, Window }
 import ./phrases { first_voices, Phrase, RecentPost }
+import ./ranking
 import ./screen { is_unwanted, reposts_muted_account, Screen }
 import ./state { PostKey, State }
 import ./survey { is_regular, more_words_are_no_more_regular, PastPost, Survey }
@@ -135,14 +136,14 @@ pub fn find(state: State, everyone: Members, viewer: Viewer, now: Moment) -> Fin
 
   var survey = Survey(recent)
   for done, pass in circle {
-    invariant every phrase in survey.shared { phrase.is_true_of(recent) }
+    invariant every phrase in survey.short { phrase.is_true_of(recent) }
     invariant survey.history.size == done
     invariant every i in 0..done { reading.is_past_of(circle[i].author_id(), survey.history[i]) }
 
     survey.add_author(gathering.past_posts(state, everyone, screen, pass, now))
   }
 
-  rising = survey.rising(recent)
+  rising = ranking.strongest_first(survey, recent)
   found = topics.join(recent, rising)
   prove every each in rising {
     every whole: Phrase {

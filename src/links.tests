@@ -1,6 +1,7 @@
 // For topics, a link is one word. Muted and suppressed phrases are still found among its pieces.
 import server/scenarios { day, wait }
 import ./circle { recent_posts }
+import ./ranking
 import ./survey { PastPost, Survey }
 import ./topics
 import ./wording { Wording }
@@ -224,7 +225,7 @@ fn topics_when(lines: [Line], past: [List<Token>], write: fn(Token) -> Text) -> 
     survey.add_author([PastPost { day: 1, wording: Wording(text) }])
   }
 
-  topics.join(recent, survey.rising(recent)).map(topic => {
+  topics.join(recent, ranking.strongest_first(survey, recent)).map(topic => {
     phrases = topic.phrases.map(phrase => Text(plain_word_for(phrase.text)))
     (phrases, topic.authors(recent), topic.usual, topic.representative(recent))
   })

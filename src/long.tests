@@ -5,6 +5,7 @@ import ./circle { recent_posts, recent_reposts }
 import ./originals { Original }
 import ./phrases { RecentPost }
 import ./plain { Said }
+import ./ranking
 import ./survey { PastPost, Survey }
 import ./topics
 import ./wording { Wording }
@@ -56,7 +57,7 @@ fn shown(recent: [RecentPost], yesterday: [Text] = []) -> List<Text> {
     survey.add_author([PastPost { day: 1, wording: Wording(text) }])
   }
 
-  topics.join(recent, survey.rising(recent)).map(topic => {
+  topics.join(recent, ranking.strongest_first(survey, recent)).map(topic => {
     "{topic.phrases.map(phrase => phrase.text).join(" + ")} {topic.authors(recent)}"
   })
 }

@@ -1,6 +1,7 @@
 // Finds the topics that a reader had now, an hour ago, and so on.
 import ./habits { Hours }
 import ./phrases { Phrase, RecentPost, Shared }
+import ./ranking
 import ./survey { Survey }
 import ./topics { Topic }
 import ./usage { AgedPost, Usage }
@@ -47,7 +48,7 @@ pub fn Looks.topics(self, posts: [RecentPost]) -> List<Topic> {
   for look in @latest_first {
     recent = posts[look.first..look.end]
     survey = Survey.looking_back(look.hours_ago, look.shared, @usage)
-    for topic in topics.join(recent, survey.rising(recent)) {
+    for topic in topics.join(recent, ranking.strongest_first(survey, recent)) {
       all.push(Topic { ..topic, phrases: topic.phrases.map(phrase => moved(phrase, look.first)) })
     }
   }

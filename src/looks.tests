@@ -55,7 +55,7 @@ fn surveyed(posts: [RecentPost], then: Moment) -> List<Seen> {
     }))
   }
 
-  topics.join(recent, survey.rising(recent)).map(topic => seen(topic, recent))
+  topics.join(recent, ranking.strongest_first(survey, recent)).map(topic => seen(topic, recent))
 }
 
 fn looked_at(posts: [RecentPost], hours: Hours) -> List<Seen> {

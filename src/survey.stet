@@ -1,5 +1,5 @@
-// Compares a circle's recent phrases with its habits.
-part sources
+// Counts a circle's habits, and compares its recent phrases with them. ranking.stet then chooses
+// among those that are rising.
 
 import ./habits { DaysAgo, Habit }
 import ./lexicon { Lexicon }
@@ -7,19 +7,20 @@ import ./phrases { Phrase, RecentPost, Shared }
 import ./usage { Usage }
 import ./wording { Wording }
 
-// The recent phrases, and the habits that have been read so far. Past posts are given to it an
-// author at a time, since all four weeks of them might not fit in a request's memory.
+// The recent phrases, and the habits of the short ones as far as those have been read. Past posts
+// are given to it an author at a time, since all four weeks of them might not fit in a request's
+// memory.
 pub type Survey {
-  pub readonly shared: List<Phrase>,
+  pub readonly short: List<Phrase>,
   long: List<Phrase>,
   lexicon: Lexicon,
   habits: List<Habit>,
   pub readonly history: ProofOnly<List<List<PastPost>>>,  // each author's past posts
 }
-  claim @shared.all_distinct(phrase => phrase.text)
-  claim @lexicon.phrases == @shared.map(phrase => phrase.text)
-  claim @habits.size == @shared.size
-  claim every id, phrase in @shared { is_habit_of(@habits[id], phrase.text, @history) }
+  claim @short.all_distinct(phrase => phrase.text)
+  claim @lexicon.phrases == @short.map(phrase => phrase.text)
+  claim @habits.size == @short.size
+  claim every id, phrase in @short { is_habit_of(@habits[id], phrase.text, @history) }
 
 pub data PastPost { day: DaysAgo, wording: Wording }
 
@@ -62,45 +63,45 @@ pub proof fn more_words_are_no_more_regular(
 
 pub data Rising { phrase: Phrase, authors: Size, usual: Size }
 
+// Whether the phrase would still rise if it were only in these posts.
+pub fn Rising.rises_in(self, recent: [RecentPost], posts: [Size]) -> Bool {
+  habits.is_rising(phrases.count_authors(recent, posts), @usual)
+}
+
 pub spec fn Survey.finds_rising(self, rising: Rising, recent: [RecentPost]) -> Bool {
-  is_shared = any part in @shared {
+  // A phrase's posts are right if those of the short phrase that it was found by are.
+  has_right_posts = any part in @short {
     if part.is_true_of(recent) { rising.phrase.is_true_of(recent) }
   }
 
-  is_shared
+  has_right_posts
     and rising.authors == phrases.first_voices(recent, rising.phrase.posts)
     and rising.authors >= 2 * rising.usual + 3
     and not is_regular(@history, rising.phrase.text, rising.authors)
 }
 
 // Whether three authors have just used the phrase, and nobody did on any past day.
-spec fn Survey.is_news(self, phrase: Phrase, recent: [RecentPost]) -> Bool {
+pub spec fn Survey.is_news(self, phrase: Phrase, recent: [RecentPost]) -> Bool {
   phrases.first_voices(recent, phrase.posts) >= 3
     and every day: DaysAgo { authors_on(@history, phrase.text, day) == 0 }
 }
 
 pub fn Survey.new(recent: [RecentPost]) -> Survey {
   claim result.history.size == 0
-  claim every phrase in result.shared { phrase.is_true_of(recent) }
+  claim every phrase in result.short { phrase.is_true_of(recent) }
 
-  Shared { short: shared, long } = take phrases.shared_by(recent)
-  lexicon = Lexicon(shared.map(phrase => phrase.text))
-  Survey {
-    habits: List.filled(shared.size, Habit()),
-    lexicon,
-    shared,
-    long,
-    history: proof_only([]),
-  }
+  Shared { short, long } = take phrases.shared_by(recent)
+  lexicon = Lexicon(short.map(phrase => phrase.text))
+  Survey { habits: List.filled(short.size, Habit()), lexicon, short, long, history: proof_only([]) }
 }
 
 // Returns the finished survey of a look this many hours ago.
 pub fn Survey.looking_back(look: u16, shared: Shared, usage: Usage) -> Survey {
   proved require shared.short.all_distinct(phrase => phrase.text)
-  claim result.shared == shared.short and result.history == usage.history_at(look)
+  claim result.short == shared.short and result.history == usage.history_at(look)
 
   Survey {
-    shared: shared.short,
+    short: shared.short,
     long: shared.long,
     lexicon: Lexicon(shared.short.map(phrase => phrase.text)),
     habits: shared.short.map(phrase => usage.habit_at(look, phrase.text)),
@@ -110,7 +111,7 @@ pub fn Survey.looking_back(look: u16, shared: Shared, usage: Usage) -> Survey {
 
 // Call this once for each author, with all of their past posts.
 pub fn Survey.add_author(edit self, past: [PastPost]) {
-  claim @shared == old @shared and @history == old @history + [past]
+  claim @short == old @short and @history == old @history + [past]
 
   count_author(past, @lexicon, edit @habits)
   @history = proof_only(@history + [past])
@@ -158,15 +159,15 @@ spec fn have_counted(habits: [Habit], before: [Habit], counted: Set<(Size, DaysA
   }
 }
 
-// Returns the phrases that are rising, strongest first.
-pub fn Survey.rising(self, recent: [RecentPost]) -> List<Rising> {
-  claim every each in result { @finds_rising(each, recent) }
-  claim if any phrase in @shared { @is_news(phrase, recent) } { result.size > 0 }
+// Returns every phrase that's rising. Nothing is proved of a long one until it's `recounted`.
+pub fn Survey.all_rising(self, recent: [RecentPost]) -> List<Rising> {
+  claim every each in result { each.phrase.is_long() or @finds_rising(each, recent) }
+  claim if any phrase in @short { @is_news(phrase, recent) } { result.size > 0 }
 
   var rising = List<Rising>()
-  for id, phrase in @shared {
+  for id, phrase in @short {
     invariant every each in rising { @finds_rising(each, recent) }
-    invariant rising.size > 0 or every earlier in 0..id { not @is_news(@shared[earlier], recent) }
+    invariant rising.size > 0 or every earlier in 0..id { not @is_news(@short[earlier], recent) }
 
     authors = phrases.count_authors(recent, phrase.posts)
     usual = @habits[id].usual()
@@ -184,20 +185,7 @@ pub fn Survey.rising(self, recent: [RecentPost]) -> List<Rising> {
     }
   }
 
-  var strongest = without_mere_fragments(recent, without_bridges(recent, rising))
-  for at in 0..strongest.size {
-    invariant every i, each in strongest {
-      (i >= at and each.phrase.is_long()) or @finds_rising(each, recent)
-    }
-
-    if strongest[at].phrase.is_long() { strongest[at] = @recounted(strongest[at].phrase, recent) }
-  }
-
-  strongest.sort_by(each => {
-    (-each.strength(), -min(each.phrase.word_count(), phrases.max_words), each.phrase.text[..])
-  })
-
-  strongest
+  rising
 }
 
 fn Survey.usual_of(self, long: Phrase) -> Size {
@@ -212,144 +200,18 @@ fn Survey.usual_of(self, long: Phrase) -> Size {
 // Returns the id of the part by which a long phrase goes: the least usual, and then the rarest.
 fn Survey.part_of(self, long: Phrase) -> Size {
   parts = long.fragments().filter_map(fragment => @lexicon.id_of(fragment))
-  parts.min_by(id => (@habits[id].usual(), @shared[id].posts.size))
+  parts.min_by(id => (@habits[id].usual(), @short[id].posts.size))
     else panic("whoever shares a phrase shares its first word")
 }
 
 // Finds a long phrase's posts again among its part's, in a way that's proved.
-fn Survey.recounted(self, long: Phrase, recent: [RecentPost]) -> Rising {
+pub fn Survey.recounted(self, long: Phrase, recent: [RecentPost]) -> Rising {
   claim @finds_rising(result, recent)
 
   id = @part_of(long)
-  phrase = @shared[id].lengthened_to(long.text, recent)
+  phrase = @short[id].lengthened_to(long.text, recent)
   (authors, usual) = (phrases.count_authors(recent, phrase.posts), @habits[id].usual())
   if not habits.is_rising(authors, usual) { panic("a long phrase was counted rightly") }
-  proof more_words_are_no_more_regular(@history, phrase, @shared[id], authors)
+  proof more_words_are_no_more_regular(@history, phrase, @short[id], authors)
   Rising { phrase, authors, usual }
-}
-
-fn Rising.strength(self) -> Int { @authors - 2 * @usual }
-
-// What their short parts have made of the long phrases, which go by their positions.
-type Verdicts {
-  compared: Set<Size> = Set(),
-  preferred: Set<Size> = Set(),  // A part has given way to it.
-  stood_for: Set<Size> = Set(),  // A part has just its posts, and so is shown as all of it.
-}
-
-// A long phrase is only needed in place of a part, or if it had none left to be compared with.
-fn Verdicts.need(self, at: Size) -> Bool {
-  not @stood_for.has(at) and (@preferred.has(at) or not @compared.has(at))
-}
-
-// Leaves out each phrase that adds little to the longer ones that contain it.
-fn without_mere_fragments(recent: [RecentPost], take rising: List<Rising>) -> List<Rising> {
-  claim every each in result { (old rising).has(each) }
-  claim (result.size == 0) == (old rising.size == 0)
-
-  // This puts the long phrases first in `kept`.
-  rising.sort_by(each => (-each.phrase.word_count(), each.phrase.text[..]))
-  var kept = List<Rising>(), containing = Map<Text, List<Size>>()
-  var long_count = 0, long_by_first_post = Map<Size, List<Size>>(), verdicts = Verdicts {}
-  spec var sure: Size = 0  // a long phrase that's needed, as long as no short one is kept
-  for done, each in take rising {
-    invariant every other in kept { (old rising).has(other) }
-    invariant (kept.size == 0) == (done == 0)
-    invariant done > 0 or (containing.is_empty() and long_by_first_post.is_empty())
-    invariant kept.any(other => not other.phrase.is_long())
-      or (verdicts.stood_for.is_empty() and verdicts.need(sure) and sure < max(kept.size, 1))
-
-    if each.phrase.is_long() {
-      if each.gives_way_to_any(kept, long_by_first_post) { continue }
-      long_by_first_post.get_or_insert(each.phrase.posts[0], []).push(kept.size)
-      long_count += 1
-    } else if containing.get(each.phrase.text) is some(longer) {
-      long = longer[..longer.partition_point(at => at < long_count)]
-      short = longer[long.size..]
-      if not each.gives_way_to(recent, kept, short).is_empty() { continue }
-
-      rivals = long.filter(at => kept[at].phrase.posts != each.phrase.posts)
-      winners = if rivals.is_empty() { [] } else { each.gives_way_to(recent, kept, rivals + short) }
-      verdicts.compared.extend(long)
-      if not winners.is_empty() {
-        verdicts.preferred.extend(winners)
-        spec sure = winners[0]
-        continue
-      }
-
-      verdicts.stood_for.extend(long.filter(at => kept[at].phrase.posts == each.phrase.posts))
-    }
-
-    for fragment in each.phrase.fragments() {
-      containing.get_or_insert(fragment, []).push(kept.size)
-    }
-
-    kept.push(each)
-  }
-
-  var needed = List<Rising>()
-  spec all = kept
-  for at, each in take kept {
-    invariant (needed.size > 0)
-      == any i in 0..at { not all[i].phrase.is_long() or verdicts.need(i) }
-
-    if not each.phrase.is_long() or verdicts.need(at) { needed.push(each) }
-  }
-
-  needed
-}
-
-// For a long phrase. Any that contains it has its first post among this one's.
-fn Rising.gives_way_to_any(self, kept: [Rising], by_first_post: Map<Size, List<Size>>) -> Bool {
-  @phrase.posts.any(post => {
-    by_first_post.get(post) is some(nearby) and nearby.any(at => {
-      whole = kept[at].phrase.text[..]
-      kept[at].has_most_of(self)
-        and whole.contains(@phrase.text)
-        and wording.has_part(whole, @phrase.text)
-    })
-  })
-}
-
-// "Solar eclipse" names a topic better than "solar" does, even with somewhat fewer authors.
-fn Rising.has_most_of(self, fragment: Rising) -> Bool { 4 * @authors >= 3 * fragment.authors }
-
-// `longer` has the positions in `kept` of phrases that contain this one. Returns those to which it
-// gives way, if it does.
-fn Rising.gives_way_to(self, recent: [RecentPost], kept: [Rising], longer: [Size]) -> List<Size> {
-  claim every at in result { at < kept.size }
-
-  first = longer.min_by(at => -kept[at].authors) else return []
-  largest = kept[first]
-  if largest.has_most_of(self) { return [first] }
-
-  if @phrase.word_count() > 1 { return [] }
-
-  // "Red" would outrank both "red panda" and "red wedding", and make one topic of the two. But a
-  // word that's in more phrases than two, or in two that have more in common, is the subject
-  // itself. Usually no two could have enough of its authors, which is quick to see.
-  if habits.is_rising(max(@authors - 2 * largest.authors, 0), @usual) { return [] }
-  rest = without(@phrase.posts, largest.phrase.posts)
-  if not @rises_in(recent, rest) { return [] }
-  in_rest = Set.of(rest)
-  second = longer.min_by(at => {
-    -phrases.count_authors(recent, kept[at].phrase.posts.filter(post => in_rest.has(post)))
-  }) else return []
-
-  other = kept[second].phrase
-  common_words = other.text.words().filter(word => {
-    not wording.is_filler(word) and largest.phrase.text.words().has(word)
-  })
-
-  if common_words.size != 1 or @rises_in(recent, without(rest, other.posts)) { return [] }
-  [first, second]
-}
-
-fn Rising.rises_in(self, recent: [RecentPost], posts: [Size]) -> Bool {
-  habits.is_rising(phrases.count_authors(recent, posts), @usual)
-}
-
-fn without(posts: [Size], others: [Size]) -> List<Size> {
-  left_out = Set.of(others)
-  posts.filter(post => not left_out.has(post))
 }

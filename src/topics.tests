@@ -1,9 +1,12 @@
 import random
 import ./circle { recent_posts }
+import ./ranking
 import ./survey { Survey }
 import ./wording { Wording }
 
-fn topics_in(recent: [RecentPost]) -> List<Topic> { join(recent, Survey(recent).rising(recent)) }
+fn topics_in(recent: [RecentPost]) -> List<Topic> {
+  join(recent, ranking.strongest_first(Survey(recent), recent))
+}
 
 // Returns each topic's phrases and its count of authors.
 fn shown(lines: [Str]) -> List<Text> {
@@ -152,7 +155,7 @@ test "while there's room, every rising phrase is shown, by itself or as words of
   found = topics_in(recent)
   if found.size == 5 or found.any(topic => topic.phrases.size == 4) { return }
   all = found.flat_map(topic => topic.phrases.map(phrase => " {phrase.text} "))
-  for each in Survey(recent).rising(recent) {
+  for each in ranking.strongest_first(Survey(recent), recent) {
     expect all.any(phrase => phrase.contains(" {each.phrase.text} "))
   }
 }

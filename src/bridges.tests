@@ -2,8 +2,10 @@
 import random { Rng }
 import server/scenarios { TestClient }
 import ./circle { recent_posts, recent_reposts }
-import ./survey { Survey }
+import ./ranking
+import ./survey { PastPost, Survey }
 import ./topics
+import ./wording { Wording }
 import ./scenes {
   followed_by, ids_in, open, post, repost, sign_up, stories_in_full, topics_in_full, with_server,
 }
@@ -61,7 +63,7 @@ fn ranked(recent: [RecentPost], yesterday: [Str] = []) -> List<Text> {
     survey.add_author([PastPost { day: 1, wording: Wording(text) }])
   }
 
-  survey.rising(recent).map(each => "{each.phrase.text} {each.authors}")
+  ranking.strongest_first(survey, recent).map(each => "{each.phrase.text} {each.authors}")
 }
 
 const two_alerts = ["a b c: breaking, fire", "d e f: breaking, strike"]
@@ -109,7 +111,7 @@ test "each reposted post with a subject of its own is a topic, whatever else the
 
   recent =
     recent_reposts(lines.map(line => line[..])) + recent_posts(["y z: {small_talk(edit rng)}"])
-  found = topics.join(recent, Survey(recent).rising(recent))
+  found = topics.join(recent, ranking.strongest_first(Survey(recent), recent))
   about = found.map(topic => {
     Set.of(topic.phrases[0].posts.filter_map(post => recent[post].original?.key.2))
       .keys()

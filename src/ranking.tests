@@ -1,4 +1,6 @@
 import ./circle { recent_posts }
+import ./survey { PastPost }
+import ./wording { Wording }
 
 // Each of `past` is a post by another author, a week ago, which they made twice.
 fn ranked(lines: [Str], past: [Str] = []) -> List<Text> {
@@ -8,7 +10,7 @@ fn ranked(lines: [Str], past: [Str] = []) -> List<Text> {
     survey.add_author(List.filled(2, PastPost { day: 7, wording: Wording(text) }))
   }
 
-  survey.rising(recent).map(each => "{each.phrase.text} {each.authors}/{each.usual}")
+  strongest_first(survey, recent).map(each => "{each.phrase.text} {each.authors}/{each.usual}")
 }
 
 test "a habit is discounted, along with its fragments" {

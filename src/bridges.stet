@@ -1,34 +1,39 @@
 // Keeps reposted posts apart. Every reposter repeats all of a post's words, so a phrase that two
 // such posts happen to share would outrank both, and make one topic of them.
-part of survey
+import ./phrases { Phrase, RecentPost }
+import ./survey { Rising }
 
 // Leaves out each phrase that only rises by bridging posts which have phrases of their own.
-fn without_bridges(recent: [RecentPost], take rising: List<Rising>) -> List<Rising> {
+pub fn without_bridges(recent: [RecentPost], take rising: List<Rising>) -> List<Rising> {
   claim every each in result { (old rising).has(each) }
   claim (result.size == 0) == (old rising.size == 0)
 
   var with_own_phrase = Set<Str>()
   for each in rising {
-    if each.has_one_source(recent) { with_own_phrase.add(recent[each.phrase.posts[0]].source()) }
+    if has_one_source(each.phrase, recent) {
+      with_own_phrase.add(recent[each.phrase.posts[0]].source())
+    }
   }
 
   if with_own_phrase.is_empty() { return rising }
-  rising.retain(each => each.has_one_source(recent) or not each.is_bridge(recent, with_own_phrase))
+  rising.retain(
+    each => has_one_source(each.phrase, recent) or not is_bridge(each, recent, with_own_phrase)
+  )
   rising
 }
 
 // Whether it's only in one post and its reposts, which makes it a phrase of that post's own.
-fn Rising.has_one_source(self, recent: [RecentPost]) -> Bool {
-  first = recent[@phrase.posts[0]].source()
-  @phrase.posts.all(post => recent[post].source() == first)
+fn has_one_source(phrase: Phrase, recent: [RecentPost]) -> Bool {
+  first = recent[phrase.posts[0]].source()
+  phrase.posts.all(post => recent[post].source() == first)
 }
 
-fn Rising.is_bridge(self, recent: [RecentPost], with_own_phrase: Set<Str>) -> Bool {
+fn is_bridge(rising: Rising, recent: [RecentPost], with_own_phrase: Set<Str>) -> Bool {
   var bridged = Set<Str>(), rest = List<Size>()
-  for post in @phrase.posts {
+  for post in rising.phrase.posts {
     source = recent[post].source()
     if with_own_phrase.has(source) { bridged.add(source) } else { rest.push(post) }
   }
 
-  bridged.size >= 2 and not @rises_in(recent, rest)
+  bridged.size >= 2 and not rising.rises_in(recent, rest)
 }
