@@ -1,107 +1,120 @@
-// Leaves out the rising phrases that are mere fragments of longer ones.
+// Leaves out the rising phrases that are mere fragments of longer ones. Phrases are judged from the
+// longest down, so that none gives way to a phrase that has given way itself.
 import ./habits
-import ./phrases { RecentPost }
+import ./phrases { Phrase, RecentPost }
 import ./survey { Rising }
 import ./wording
 
-// What their short parts have made of the long phrases, which go by their positions.
-type Verdicts {
-  compared: Set<Size> = Set(),
-  preferred: Set<Size> = Set(),  // A part has given way to it.
-  stood_for: Set<Size> = Set(),  // A part has just its posts, and so is shown as all of it.
-}
-
-// A long phrase is only needed in place of a part, or if it had none left to be compared with.
-fn Verdicts.need(self, at: Size) -> Bool {
-  not @stood_for.has(at) and (@preferred.has(at) or not @compared.has(at))
-}
-
-// Leaves out each phrase that adds little to the longer ones that contain it.
 pub fn without_mere_fragments(recent: [RecentPost], take rising: List<Rising>) -> List<Rising> {
   claim every each in result { (old rising).has(each) }
   claim (result.size == 0) == (old rising.size == 0)
 
-  // This puts the long phrases first in `kept`.
-  rising.sort_by(each => (-each.phrase.word_count(), each.phrase.text[..]))
-  var kept = List<Rising>(), containing = Map<Text, List<Size>>()
-  var long_count = 0, long_by_first_post = Map<Size, List<Size>>(), verdicts = Verdicts {}
-  spec var sure: Size = 0  // a long phrase that's needed, as long as no short one is kept
-  for done, each in take rising {
-    invariant every other in kept { (old rising).has(other) }
-    invariant (kept.size == 0) == (done == 0)
-    invariant done > 0 or (containing.is_empty() and long_by_first_post.is_empty())
-    invariant kept.any(other => not other.phrase.is_long())
-      or (verdicts.stood_for.is_empty() and verdicts.need(sure) and sure < max(kept.size, 1))
-
-    if each.phrase.is_long() {
-      if gives_way_to_any(each, kept, long_by_first_post) { continue }
-      long_by_first_post.get_or_insert(each.phrase.posts[0], []).push(kept.size)
-      long_count += 1
-    } else if containing.get(each.phrase.text) is some(longer) {
-      long = longer[..longer.partition_point(at => at < long_count)]
-      short = longer[long.size..]
-      if not gives_way_to(each, recent, kept, short).is_empty() { continue }
-
-      rivals = long.filter(at => kept[at].phrase.posts != each.phrase.posts)
-      winners = if rivals.is_empty() {
-        []
-      } else {
-        gives_way_to(each, recent, kept, rivals + short)
-      }
-
-      verdicts.compared.extend(long)
-      if not winners.is_empty() {
-        verdicts.preferred.extend(winners)
-        spec sure = winners[0]
-        continue
-      }
-
-      verdicts.stood_for.extend(long.filter(at => kept[at].phrase.posts == each.phrase.posts))
-    }
-
-    for fragment in each.phrase.fragments() {
-      containing.get_or_insert(fragment, []).push(kept.size)
-    }
-
-    kept.push(each)
+  var long = List<Rising>(), short = List<Rising>()
+  for each in take rising {
+    if each.phrase.is_long() { long.push(each) } else { short.push(each) }
   }
 
-  var needed = List<Rising>()
-  spec all = kept
-  for at, each in take kept {
-    invariant (needed.size > 0)
-      == any i in 0..at { not all[i].phrase.is_long() or verdicts.need(i) }
-
-    if not each.phrase.is_long() or verdicts.need(at) { needed.push(each) }
-  }
-
-  needed
+  var kept = Kept {}
+  for each in longest_first(long) { kept.judge_long(each) }
+  for each in longest_first(short) { kept.judge_short(each, recent) }
+  kept.into_shown()
 }
 
-// For a long phrase. Any that contains it has its first post among this one's.
-fn gives_way_to_any(part: Rising, kept: [Rising], by_first_post: Map<Size, List<Size>>) -> Bool {
-  part.phrase.posts.any(post => {
-    by_first_post.get(post) is some(nearby) and nearby.any(at => {
-      whole = kept[at].phrase.text[..]
-      has_most_of(kept[at], part)
-        and whole.contains(part.phrase.text)
-        and wording.has_part(whole, part.phrase.text)
+fn longest_first(take rising: List<Rising>) -> List<Rising> {
+  rising.sort_by(each => (-each.phrase.word_count(), each.phrase.text[..]))
+  rising
+}
+
+// A long phrase is usually shown through one of its short parts, which topics.stet widens to all
+// the words that its posts share. So whether it's needed by itself depends on how those parts were
+// judged. It has the last of these standings that applies.
+table Standing | is_needed: Bool {
+  // Each part had already given way to short phrases, or was a bridge.
+  unchallenged | true
+  // A part was compared with it.
+  passed_over  | false
+  // A part gave way to it.
+  preferred    | true
+  // A part that was kept is in just the same posts, and so will be widened to it.
+  covered      | false
+}
+
+// A phrase that hasn't given way. Its standing only matters if it's long.
+data Candidate { rising: Rising, standing: Standing = :unchallenged }
+
+fn Candidate.raise_to(edit self, standing: Standing) {
+  if Int(standing) > Int(@standing) { @standing = standing }
+}
+
+fn Candidate.is_shown(self) -> Bool { not @rising.phrase.is_long() or @standing.is_needed }
+
+// The phrases that have been kept so far, and three indexes of their positions in `all`.
+type Kept {
+  all: List<Candidate> = [],
+  long_by_first_post: Map<Size, List<Size>> = Map(),
+  long_by_fragment: Map<Text, List<Size>> = Map(),
+  short_by_fragment: Map<Text, List<Size>> = Map(),
+}
+
+fn Kept.judge_long(edit self, take long: Rising) {
+  // A phrase that contains this one has its first post among this one's.
+  gives_way = long.phrase.posts.any(post => {
+    @long_by_first_post.get(post) is some(nearby) and nearby.any(at => {
+      whole = @all[at].rising
+      has_most_of(whole, long)
+        and whole.phrase.text.contains(long.phrase.text)
+        and wording.has_part(whole.phrase.text, long.phrase.text)
     })
   })
+
+  if gives_way { return }
+  @long_by_first_post.get_or_insert(long.phrase.posts[0], []).push(@all.size)
+  index_fragments(edit @long_by_fragment, long.phrase, @all.size)
+  @all.push(Candidate { rising: long })
 }
 
-// "Solar eclipse" names a topic better than "solar" does, even with somewhat fewer authors.
-fn has_most_of(whole: Rising, part: Rising) -> Bool { 4 * whole.authors >= 3 * part.authors }
+fn Kept.judge_short(edit self, take part: Rising, recent: [RecentPost]) {
+  // If it gives way to short phrases, the long ones aren't compared with it.
+  short = @short_by_fragment.get(part.phrase.text) else []
+  if not @winners_over(part, short, recent).is_empty() { return }
 
-// `longer` has the positions in `kept` of phrases that contain this one. Returns those to which it
-// gives way, if it does.
-fn gives_way_to(part: Rising, recent: [RecentPost], kept: [Rising], longer: [Size]) -> List<Size> {
-  claim every at in result { at < kept.size }
+  // A long phrase that's in just the same posts is no rival, since the part will be widened to it.
+  long = @long_by_fragment.get(part.phrase.text) else []
+  rivals = long.filter(at => @all[at].rising.phrase.posts != part.phrase.posts)
+  winners = if rivals.is_empty() { [] } else { @winners_over(part, rivals + short, recent) }
+  for at in long { @all[at].raise_to(:passed_over) }
+  for at in winners { @all[at].raise_to(:preferred) }
+  if not winners.is_empty() { return }
 
-  first = longer.min_by(at => -kept[at].authors) else return []
-  largest = kept[first]
+  for at in long {
+    if @all[at].rising.phrase.posts == part.phrase.posts { @all[at].raise_to(:covered) }
+  }
+
+  index_fragments(edit @short_by_fragment, part.phrase, @all.size)
+  @all.push(Candidate { rising: part })
+}
+
+fn Kept.into_shown(take self) -> List<Rising> {
+  var shown = List<Rising>()
+  for candidate in take @all {
+    if candidate.is_shown() { shown.push(candidate.rising) }
+  }
+
+  shown
+}
+
+fn index_fragments(edit index: Map<Text, List<Size>>, phrase: Phrase, position: Size) {
+  for fragment in phrase.fragments() { index.get_or_insert(fragment, []).push(position) }
+}
+
+// `wholes` are the positions of kept phrases that contain `part`. Returns the one or two to which
+// it gives way, or an empty list if it stays.
+fn Kept.winners_over(self, part: Rising, wholes: [Size], recent: [RecentPost]) -> List<Size> {
+  claim every at in result { at < @all.size }
+
+  first = wholes.min_by(at => -@all[at].rising.authors) else return []
+  largest = @all[first].rising
   if has_most_of(largest, part) { return [first] }
-
   if part.phrase.word_count() > 1 { return [] }
 
   // "Red" would outrank both "red panda" and "red wedding", and make one topic of the two. But a
@@ -111,11 +124,11 @@ fn gives_way_to(part: Rising, recent: [RecentPost], kept: [Rising], longer: [Siz
   rest = without(part.phrase.posts, largest.phrase.posts)
   if not part.rises_in(recent, rest) { return [] }
   in_rest = Set.of(rest)
-  second = longer.min_by(at => {
-    -phrases.count_authors(recent, kept[at].phrase.posts.filter(post => in_rest.has(post)))
+  second = wholes.min_by(at => {
+    -phrases.count_authors(recent, @all[at].rising.phrase.posts.filter(post => in_rest.has(post)))
   }) else return []
 
-  other = kept[second].phrase
+  other = @all[second].rising.phrase
   common_words = other.text.words().filter(word => {
     not wording.is_filler(word) and largest.phrase.text.words().has(word)
   })
@@ -123,6 +136,9 @@ fn gives_way_to(part: Rising, recent: [RecentPost], kept: [Rising], longer: [Siz
   if common_words.size != 1 or part.rises_in(recent, without(rest, other.posts)) { return [] }
   [first, second]
 }
+
+// "Solar eclipse" names a topic better than "solar" does, even with somewhat fewer authors.
+fn has_most_of(whole: Rising, part: Rising) -> Bool { 4 * whole.authors >= 3 * part.authors }
 
 fn without(posts: [Size], others: [Size]) -> List<Size> {
   left_out = Set.of(others)
