@@ -35,6 +35,23 @@ test "of the longer ones, each set of posts has just its longest" {
     == [("u v w x y", [0, 1, 2, 3]), ("u v w x y z", [0, 1, 2]), ("v w x y z", [0, 1, 2, 4])]
 }
 
+test "the example in long.stet has the phrases that it says" {
+  recent = recent_posts([
+    "ann bo cy: big harbour fire closes east bridge tonight",
+    "di: big harbour fire closes east bridge",
+    "ed flo gus: big harbour fire closes ferry port",
+    "hal: harbour fire closes east bridge",
+  ])
+
+  expect shared_by(recent).long == [
+    Phrase { text: "big harbour fire closes east bridge tonight", posts: [0, 1, 2] },
+    Phrase { text: "big harbour fire closes east bridge", posts: [0, 1, 2, 3] },
+    Phrase { text: "big harbour fire closes ferry port", posts: [4, 5, 6] },
+    Phrase { text: "harbour fire closes east bridge", posts: [0, 1, 2, 3, 7] },
+  ]
+  expect shared_by(recent[..7]).long == shared_by(recent).long[..3]
+}
+
 fn widest(phrase: Str, lines: [Str]) -> Text {
   recent = recent_posts(lines)
   Phrase { text: phrase, posts: List.filled_by(recent.size, at => Size(at)) }.widened(recent).text
