@@ -3,6 +3,9 @@ part of wording
 
 const escape_size = 3
 
+// Only a link keeps a %.
+pub fn Wording.may_have_escapes(self) -> Bool { @text.has('%') }
+
 // Bytes that aren't UTF-8 become U+FFFD, which is punctuation.
 fn with_links_decoded(typed: Str) -> Text {
   var decoded = List<u8>()

@@ -1,5 +1,6 @@
 // Leaves out the rising phrases that are mere fragments of longer ones. Phrases are judged from the
 // longest down, so that none gives way to a phrase that has given way itself.
+import ./fillers { is_filler }
 import ./habits
 import ./phrases { Phrase, RecentPost }
 import ./survey { Rising }
@@ -130,7 +131,7 @@ fn Kept.winners_over(self, part: Rising, wholes: [Size], recent: [RecentPost]) -
 
   other = @all[second].rising.phrase
   common_words = other.text.words().filter(word => {
-    not wording.is_filler(word) and largest.phrase.text.words().has(word)
+    not is_filler(word) and largest.phrase.text.words().has(word)
   })
 
   if common_words.size != 1 or part.rises_in(recent, without(rest, other.posts)) { return [] }

@@ -31,7 +31,7 @@ fn lead_in(before: Str) -> Str? {
   while start > 0 and before[start - 1] == ' ' {
     end = start - 1
     start = (before.bytes[..end].find_last_where(byte => byte is ' ' | '\n') else -1) + 1
-    if not wording.is_filler(before[start..end]) { return before[start..] }
+    if not is_filler(before[start..end]) { return before[start..] }
   }
 
   none

@@ -1,6 +1,7 @@
 // Finds the phrases that several authors have used.
 part long, places
 
+import ./fillers { is_filler }
 import ./originals { Original }
 import ./wording { is_gap, Span, Wording }
 
@@ -185,7 +186,7 @@ pub fn Phrase.widened(self, recent: [RecentPost]) -> Phrase {
     invariant widest.posts == @posts and widest.includes(self)
 
     core = first.find(@text, from: word.start) else break
-    if wording.is_filler(first.at(word)) { continue }
+    if is_filler(first.at(word)) { continue }
     for added, run in first.runs_from(word) {
       invariant if @is_true_of(recent) { widest.is_true_of(recent) }
 
@@ -209,7 +210,7 @@ pub fn Phrase.widened(self, recent: [RecentPost]) -> Phrase {
   widest
 }
 
-fn ends_with_filler(phrase: Str) -> Bool { wording.is_filler(phrase.cut_last(' ').1 else phrase) }
+fn ends_with_filler(phrase: Str) -> Bool { is_filler(phrase.cut_last(' ').1 else phrase) }
 
 // Whether any post that has this phrase, recent or not, has the other one too.
 pub spec fn Phrase.includes(self, part: Phrase) -> Bool {

@@ -39,7 +39,7 @@ spec fn is_one_word(text: [u8]) -> Bool {
 }
 
 // Whether a phrase can begin with it.
-spec fn is_first_word(text: Str) -> Bool { is_one_word(text) and not wording.is_filler(text) }
+spec fn is_first_word(text: Str) -> Bool { is_one_word(text) and not is_filler(text) }
 
 // Returns the places of each word that isn't a filler.
 fn places_of_words(recent: [RecentPost]) -> Map<Str, List<Place>> {
@@ -83,7 +83,7 @@ fn places_of_words(recent: [RecentPost]) -> Map<Str, List<Place>> {
       word = each.wording.at(span)
       prove each.wording.says_at(word, span.start)
 
-      if not wording.is_filler(word) { places.get_or_insert(word, []).push(Place { post, span }) }
+      if not is_filler(word) { places.get_or_insert(word, []).push(Place { post, span }) }
     }
   }
 

@@ -359,5 +359,3 @@ test "the first release's wording is still right, unless it has http, a sign or 
     or first.may_be_respelled()
     or first == Wording(typed)
 }
-
-expect is_filler("the") and is_filler("your") and not is_filler("eclipse")
