@@ -31,7 +31,7 @@ pub fn key_to_lift(phrase: Str, rows_of: fn(Str) -> List<SavedAs>) -> PhraseKey 
   if not rows_of(key).is_empty() { return key }
 
   // The first two releases saved a phrase with its signs spelled out.
-  old_key = Wording.spelled_out(phrase).text
+  old_key = Wording.in_pieces(phrase, :as_letters).text
   if rows_of(old_key).any(saved_as => not saved_as.is_empty()) { return old_key }
   key_for(phrase)
 }

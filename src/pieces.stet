@@ -1,37 +1,21 @@
-// What a post is searched for when phrases are muted or suppressed.
+// A post is searched for muted and suppressed phrases in these versions of its text:
+// 1. As it was typed.
+// 2. As topics show it, since a link cuts off a word that it's typed against, as in
+//    "insulthttps://a.example".
+// 3. Each of those two with its links decoded, and then as topics would show that. The second is
+//    needed because folding can make an escape, as from "％２０".
+//
+// Each version is put in pieces with its signs as punctuation. If any has a sign, that's all done
+// again with signs as letters. So no version has one sign as a letter and another as punctuation.
 part of wording
 
-// The form in which muted and suppressed phrases are kept and looked for: one clause, in which a
-// link is split up like any other text.
-pub fn Wording.in_pieces(typed: Str) -> Wording { Wording.spelled_out(with_plain_signs(typed)) }
-
-// A phrase's size for its limit: that of its words, and a byte wherever something was typed between
-// two. It's never more than was typed, though folding makes a few letters longer.
-pub fn phrase_size(typed: Str) -> Size {
-  chars = folded_chars(with_plain_signs(typed))
-  var size = 0, at = 0, last_end = 0
-  while at < chars.size {
-    end = word_end(chars, at)
-    if end == at {
-      at += 1
-      continue
-    }
-
-    if 0 < last_end < at { size += 1 }
-    size += chars[at..end].sum(char => char.utf8_size())
-    (at, last_end) = (end, end)
-  }
-
-  min(size, typed.size)
+// Returns a text's words as one clause, in which a link is split up like any other text.
+pub fn Wording.in_pieces(typed: Str, signs: Signs = :as_punctuation) -> Wording {
+  Wording { text: split_into_words(folded_chars(signs.applied_to(typed))) }.as_one_clause()
 }
 
-// Like `in_pieces`, except that a sign such as ™ is read as its letters.
-pub fn Wording.spelled_out(typed: Str) -> Wording {
-  Wording { text: split_into_words(folded_chars(typed)) }.as_one_clause()
-}
-
-// Returns the pieces of a text that has this wording, or none if they're just its words. Each way
-// of reading the text is a clause.
+// Returns each different version of a text in pieces, with a clause for each. `self` is the text's
+// wording. Returns none if the pieces would be just its words, as they are for most posts.
 pub fn Wording.pieces(self, typed: Str) -> Wording? {
   claim if @text.has('/') { result is not none }
   claim if result is some(pieces) {
@@ -41,42 +25,32 @@ pub fn Wording.pieces(self, typed: Str) -> Wording? {
   }
 
   if not @text.has('/') and not has_signs(typed) { return none }  // Only a link has a slash.
-  versions = @other_versions(typed, text => Wording(text))
-  var readings = versions.map(text => Wording.in_pieces(text))
-
-  // Each is also read with its signs spelled out, as in "ℹ️nsult". A phrase that an earlier release
-  // saved may be too.
-  if has_signs(typed) or versions.any(text => has_signs(text)) {
-    readings.push(Wording.spelled_out(typed))
-    spelled = Wording.with_signs_as_letters(typed)
-    for version in spelled.other_versions(typed, text => Wording.with_signs_as_letters(text)) {
-      readings.push(Wording.spelled_out(version))
+  versions = versions_of(typed, self, :as_punctuation)
+  var clauses = versions.map(text => Wording.in_pieces(text))
+  if versions.any(text => has_signs(text)) {
+    for text in versions_of(typed, Wording(typed, :as_letters), :as_letters) {
+      clauses.push(Wording.in_pieces(text, :as_letters))
     }
   }
 
-  as_typed = Wording.in_pieces(typed)
-  var pieces = copy as_typed
-  for at, other in readings {
-    if other != as_typed and not readings[..at].has(other) {
-      pieces = Wording { text: "{pieces.text}\n{other.text}" }
+  var pieces = copy clauses[0]
+  for at, clause in clauses {
+    if at > 0 and not clauses[..at].has(clause) {
+      pieces = Wording { text: "{pieces.text}\n{clause.text}" }
     }
   }
 
   pieces
 }
 
-// Besides as it was typed, a text that `split` gave this wording is read:
-// - As topics show it, since a link cuts off a word that it's typed against, as in
-//   "insulthttps://a.example".
-// - With its links decoded, and then as topics would show that.
-fn Wording.other_versions(self, typed: Str, split: fn(Str) -> Wording) -> List<Text> {
-  var versions: List<Text> = [@text]
-  if not @may_have_escapes() { return versions }
+// `shown` is the text's wording, with its signs read in the same way.
+fn versions_of(typed: Str, shown: Wording, signs: Signs) -> List<Text> {
+  var versions: List<Text> = [typed, shown.text]
+  if not shown.may_have_escapes() { return versions }
 
-  // Folding can make an escape, as from "％２０", and a topic would show it as one.
-  for encoded in [typed, @text] {
+  for encoded in [typed, shown.text] {
     decoded = with_links_decoded(encoded)
-    versions.append([decoded, split(decoded).text])
+    versions.append([decoded, Wording(decoded, signs).text])
   }
 
   versions

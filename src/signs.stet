@@ -2,6 +2,17 @@
 // join the word beside them, and so hide it from topics and from muting.
 part of wording
 
+// How signs are read. Topics only take them as punctuation, so "Game™" has the word "game". A post
+// is searched both ways, so that "ℹ️nsult" doesn't hide "insult".
+pub type Signs = as_punctuation | as_letters
+
+fn Signs.applied_to(self, typed: Str) -> Text {
+  match self {
+    :as_punctuation => with_plain_signs(typed)
+    :as_letters => typed  // Folding will spell them out.
+  }
+}
+
 // Any symbol would do, so long as folding leaves it alone.
 const plain_sign = '\u{fffd}'
 

@@ -7,26 +7,46 @@ fn split_into_words(chars: [Char]) -> Text {
   with_katakana_apart(split_at_gaps(chars))
 }
 
-// This takes katakana for letters like any others.
+// Puts a space between words and a line feed between clauses. It leaves katakana joined to other
+// letters, for `with_katakana_apart`.
 fn split_at_gaps(chars: [Char]) -> Text {
   claim not result.has('/')
 
-  var text = "", at = 0, separator: Str = " "
-  while at < chars.size {
-    end = word_end(chars, at)
-    if end == at {
-      if ends_clause(chars[at]) { separator = "\n" }
-      at += 1
-      continue
+  var text = "", at: Size = 0
+  while next_word(chars, at) is some(word) {
+    if at > 0 {
+      text.push(if chars[at..word.start].any(char => ends_clause(char)) { '\n' } else { ' ' })
     }
 
-    if not text.is_empty() { text.add(separator) }
-    for char in chars[at..end] { text.push_char(char) }
-    separator = " "
-    at = end
+    for char in chars[word.start..word.end] { text.push_char(char) }
+    at = word.end
   }
 
   text
+}
+
+// A phrase's size for its limit: that of its words, and a byte wherever something was typed between
+// two. It's never more than was typed, though folding makes a few letters longer.
+pub fn phrase_size(typed: Str) -> Size {
+  chars = folded_chars(with_plain_signs(typed))
+  var size = 0, at: Size = 0
+  while next_word(chars, at) is some(word) {
+    if 0 < at < word.start { size += 1 }
+    size += chars[word.start..word.end].sum(char => char.utf8_size())
+    at = word.end
+  }
+
+  min(size, typed.size)
+}
+
+// Returns the first word that begins at `from` or later.
+fn next_word(chars: [Char], from: Size) -> Span? {
+  for start in from..chars.size {
+    end = word_end(chars, start)
+    if end > start { return Span { start, end } }
+  }
+
+  none
 }
 
 // Returns where the word that begins at `start` ends, or `start` if none begins there.

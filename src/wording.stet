@@ -1,4 +1,12 @@
-// Turns what a member typed into the words that phrases are made of.
+// Turns what a member typed into words. A text is folded (folding.stet) and then split
+// (splitting.stet), into one of two forms:
+//
+//     typed              Big news, see https://a.example/cars
+//     Wording.new        big news | see | https://a.example/cars
+//     Wording.in_pieces  big news see https a example cars
+//
+// Topics are made of the first, whose clauses are marked here by |. Muted and suppressed phrases
+// are kept and looked for in the second (pieces.stet).
 part escapes, folding, links, pieces, respelling, saying, signs, slashes, splitting
 
 import unicode
@@ -14,22 +22,13 @@ pub Wording is store.Row
 pub data Span { start: Size, end: Size }
 
 // A link is one word, in a clause of its own.
-pub fn Wording.new(typed: Str) -> Wording {
-  claim every phrase: Text {
-    if result.says(phrase) and phrase.has('/') { is_one_link(phrase) }
-  }
-
-  Wording.with_signs_as_letters(with_plain_signs(typed))
-}
-
-// Like `new`, except that a sign such as ™ is read as its letters.
-fn Wording.with_signs_as_letters(typed: Str) -> Wording {
+pub fn Wording.new(typed: Str, signs: Signs = :as_punctuation) -> Wording {
   claim every phrase: Text {
     if result.says(phrase) and phrase.has('/') { is_one_link(phrase) }
   }
 
   var parts = List<Text>(), prose = List<Char>()
-  for run in cut_after_spaces(typed) {
+  for run in cut_after_spaces(signs.applied_to(typed)) {
     invariant every part in parts { is_prose_or_link(part) }
 
     chars = folded_chars(run)
