@@ -5,9 +5,9 @@ import server/http { Request, Response, Staff }
 import server/members
 import server/saved_state { Tx }
 import server/verbs { Verbs }
-import ./muting
 import ./paging { Page, Wanted }
-import ./state { admin_role, database, member_role, moderator_role, Suppression }
+import ./phrase_lists { PhraseList }
+import ./state { admin_role, database, member_role, moderator_role }
 import ./wording
 
 pub fn add_routes(edit router: http.Router<Text>) {
@@ -26,41 +26,26 @@ fn list(_: Staff<Text>, request: Request, wanted: Wanted) -> Page<SuppressedPhra
   everyone = database.members()
   database.read(request, state => {
     rows = state.suppressed.all()
-    Page.of(rows.page(wanted.from, wanted.limit, ((phrase, saved_as), suppression) => {
-      // A phrase is listed by its earliest row.
-      same = state.suppressed.all().under(phrase).to_list()
-      if same.any(((key, other)) => (other.since, key.1) < (suppression.since, saved_as)) {
-        return none
-      }
-
+    Page.of(rows.page(wanted.from, wanted.limit, ((key, saved_as), suppression) => {
+      if not PhraseList.suppressed.shows_row(state, key, saved_as) { return none }
       moderator = everyone.get(suppression.moderator)?.name
-      some(SuppressedPhrase {
-        phrase: wording.display(phrase),
-        moderator,
-        since: suppression.since,
-      })
+      some(SuppressedPhrase { phrase: wording.display(key), moderator, since: suppression.since })
     }))
   })
 }
 
 fn suppress(caller: Staff<Text>, request: Request, phrase: Str) -> Response {
-  key = muting.key_for(phrase)
+  key = phrase_lists.key_for(phrase)
   database.write(request, caller, (state, tx) => {
-    if state.suppressed.count_under(key) == 0 {
-      state.suppressed.insert((key, ""), Suppression { moderator: tx.user_id, since: tx.now })
-    }
-
+    PhraseList.suppressed.add(edit state, tx, key)
     http.empty(204)
   })
 }
 
 fn restore(caller: Staff<Text>, request: Request, phrase: Str) -> Response {
-  key = muting.key_to_lift(phrase, asked => {
-    database.state().suppressed.all().under(asked).keys().map(row => row.1)
-  })
-
+  key = PhraseList.suppressed.key_to_lift(database.state(), phrase)
   database.write(request, caller, (state, _) => {
-    _ = state.suppressed.remove_range(:under(key))
+    PhraseList.suppressed.lift(edit state, key)
     http.empty(204)
   })
 }

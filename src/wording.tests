@@ -1,4 +1,5 @@
-import ./muting
+import ./phrase_lists { PhraseList }
+import ./state { Listed, State }
 
 fn of(typed: Str) -> Text { Wording(typed).text }
 
@@ -303,7 +304,7 @@ test "a saved phrase becomes what it would be if it were typed again, and is no 
 }
 
 fn is_accepted(phrase: Str) -> Bool {
-  _ = muting.key_for(phrase) catch _ { return false }
+  _ = phrase_lists.key_for(phrase) catch _ { return false }
   true
 }
 
@@ -345,7 +346,9 @@ test "whichever release saved a phrase, typing it again lifts it" (scraps: List<
   typed = "x {typed_from(scraps)}"
   saved_as = first_wording(each(typed, with_plain_signs(typed))).as_one_clause().text
   key = respelled(saved_as)
-  expect muting.key_to_lift(typed, asked => if asked == key { [saved_as] } else { [] }) == key
+  var state = State {}
+  state.muted_phrases.insert(("ann", key, saved_as), Listed { since: Moment.epoch() })
+  expect PhraseList.muted_by("ann").key_to_lift(state, typed) == key
 }
 
 // The upgrades of Post rely on this to leave most old posts as they are.
