@@ -1,10 +1,11 @@
 // Keeps reposted posts apart. Every reposter repeats all of a post's words, so a phrase that two
 // such posts happen to share would outrank both, and make one topic of them.
-import ./phrases { Phrase, RecentPost }
+import ./counted { CountedPost }
+import ./phrases { Phrase }
 import ./survey { Rising }
 
 // Leaves out each phrase that only rises by bridging posts which have phrases of their own.
-pub fn without_bridges(recent: [RecentPost], take rising: List<Rising>) -> List<Rising> {
+pub fn without_bridges(recent: [CountedPost], take rising: List<Rising>) -> List<Rising> {
   claim every each in result { (old rising).has(each) }
   claim (result.size == 0) == (old rising.size == 0)
 
@@ -23,12 +24,12 @@ pub fn without_bridges(recent: [RecentPost], take rising: List<Rising>) -> List<
 }
 
 // Whether it's only in one post and its reposts, which makes it a phrase of that post's own.
-fn has_one_source(phrase: Phrase, recent: [RecentPost]) -> Bool {
+fn has_one_source(phrase: Phrase, recent: [CountedPost]) -> Bool {
   first = recent[phrase.posts[0]].source()
   phrase.posts.all(post => recent[post].source() == first)
 }
 
-fn is_bridge(rising: Rising, recent: [RecentPost], with_own_phrase: Set<Str>) -> Bool {
+fn is_bridge(rising: Rising, recent: [CountedPost], with_own_phrase: Set<Str>) -> Bool {
   var bridged = Set<Str>(), rest = List<Size>()
   for post in rising.phrase.posts {
     source = recent[post].source()

@@ -1,14 +1,15 @@
 // Reposted posts that have phrases of their own aren't made one topic by what they have in common.
 import random { Rng }
 import server/scenarios { TestClient }
-import ./circle { recent_posts, recent_reposts }
+import ./counted { CountedPost, PastPost }
 import ./ranking
-import ./survey { PastPost, Survey }
-import ./topics
-import ./wording { Wording }
+import ./samples { recent_posts, recent_reposts }
 import ./scenes {
   followed_by, ids_in, open, post, repost, sign_up, stories_in_full, topics_in_full, with_server,
 }
+import ./survey { Survey }
+import ./topics
+import ./wording { Wording }
 
 // Zed posts each text, and that many other members repost it. The reader follows just those.
 fn reader_of_reposts(texts: [(Str, Int)]) -> TestClient {
@@ -57,7 +58,7 @@ test "it also stays if only one of them has a phrase of its own" with scenarios 
   })
 }
 
-fn ranked(recent: [RecentPost], yesterday: [Str] = []) -> List<Text> {
+fn ranked(recent: [CountedPost], yesterday: [Str] = []) -> List<Text> {
   var survey = Survey(recent)
   for text in yesterday {
     survey.add_author([PastPost { day: 1, wording: Wording(text) }])
@@ -70,7 +71,7 @@ const two_alerts = ["a b c: breaking, fire", "d e f: breaking, strike"]
 
 test "an original is one post with its reposts, but a copy is another" {
   var recent = recent_reposts(two_alerts)
-  recent[0] = RecentPost { ..recent[0], id: recent[1].source(), original: none }
+  recent[0] = CountedPost { ..recent[0], id: recent[1].source(), original: none }
   expect ranked(recent) == ["fire 3", "strike 3"]
   recent[0].id = "a copy"
   expect ranked(recent) == ["breaking 6", "fire 3", "strike 3"]

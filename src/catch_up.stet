@@ -5,9 +5,10 @@ import server/http { Request, SignedIn }
 import server/rate
 import server/verbs { Verbs }
 import ./access
+import ./counted { CountedPost }
 import ./digest { TopicResponse }
 import ./habits { Hours }
-import ./phrases { RecentPost }
+import ./phrases
 import ./recap
 import ./state { database }
 import ./stories { Story }
@@ -38,7 +39,7 @@ fn show(caller: SignedIn<Text>, request: Request, absence: Absence) -> CatchUp {
   })
 }
 
-fn response_for(story: Story, posts: [RecentPost]) -> StoryResponse {
+fn response_for(story: Story, posts: [CountedPost]) -> StoryResponse {
   StoryResponse {
     topic: Flat(digest.response_for(story.topic, posts)),
     peak_authors: story.peak_authors,

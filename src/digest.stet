@@ -6,9 +6,10 @@ import server/members { Members }
 import server/rate
 import server/verbs { Verbs }
 import ./access { Viewer }
+import ./counted { CountedPost }
 import ./findings
 import ./originals { Credit }
-import ./phrases { RecentPost }
+import ./phrases
 import ./state { database, State }
 import ./topics { Topic }
 import ./wording
@@ -46,7 +47,7 @@ fn digest_for(state: State, everyone: Members, viewer: Viewer, now: Moment) -> D
   Digest { topics: found.topics.map(topic => response_for(topic, found.recent)) }
 }
 
-pub fn response_for(topic: Topic, recent: [RecentPost]) -> TopicResponse {
+pub fn response_for(topic: Topic, recent: [CountedPost]) -> TopicResponse {
   spec posts = topic.phrases[0].posts
   claim result.phrase == wording.display(topic.phrases[0].text)
   claim result.related == topic.phrases[1..].map(phrase => wording.display(phrase.text))
@@ -66,7 +67,7 @@ pub fn response_for(topic: Topic, recent: [RecentPost]) -> TopicResponse {
   }
 }
 
-pub spec fn Quote.is_of(self, post: RecentPost) -> Bool {
+pub spec fn Quote.is_of(self, post: CountedPost) -> Bool {
   @id == post.id
     and @author == post.author
     and @posted_at == post.posted_at
@@ -74,7 +75,7 @@ pub spec fn Quote.is_of(self, post: RecentPost) -> Bool {
     and @original == post.original.map(original => original.credit())
 }
 
-pub fn quote(post: RecentPost) -> Quote {
+pub fn quote(post: CountedPost) -> Quote {
   claim result.is_of(post)
 
   Quote {

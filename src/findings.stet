@@ -2,18 +2,19 @@
 // the stored rows to the topics.
 import server/members { Members }
 import ./access { Opened, Pass, Viewer }
+import ./counted { CountedPost, PastPost }
 import ./gathering { is_copy, is_since }
 import ./habits { DaysAgo, is_on_day, is_recent, Window }
-import ./phrases { first_voices, Phrase, RecentPost }
+import ./phrases { first_voices, Phrase }
 import ./ranking
 import ./screen { is_unwanted, reposts_muted_account, Screen }
 import ./state { PostKey, State }
-import ./survey { is_regular, more_words_are_no_more_regular, PastPost, Survey }
+import ./survey { is_regular, more_words_are_no_more_regular, Survey }
 import ./topics { Topic }
 import ./wording
 
 pub data Findings {
-  recent: List<RecentPost>,
+  recent: List<CountedPost>,
   history: ProofOnly<List<List<PastPost>>>,  // for each account in the circle
   topics: List<Topic>,
 }
@@ -33,27 +34,27 @@ pub spec fn Reading.counted(self, key: PostKey) -> Opened? {
   if access.is_in_circle(@state, @everyone, @reader, key.0) and is_wanted { post } else { none }
 }
 
-pub spec fn Reading.is_counted_copy(self, each: RecentPost, key: PostKey) -> Bool {
+pub spec fn Reading.is_counted_copy(self, each: CountedPost, key: PostKey) -> Bool {
   @counted(key) is some(post)
     and @everyone.get(key.0) is some(author)
     and is_copy(each, key, post, author.name)
 }
 
-pub spec fn Reading.counts(self, each: RecentPost) -> Bool {
+pub spec fn Reading.counts(self, each: CountedPost) -> Bool {
   any key: PostKey { @is_counted_copy(each, key) }
 }
 
-spec fn Reading.is_recent_copy(self, each: RecentPost, key: PostKey) -> Bool {
+spec fn Reading.is_recent_copy(self, each: CountedPost, key: PostKey) -> Bool {
   is_recent(key.1, @now) and @is_counted_copy(each, key)
 }
 
-spec fn Reading.has_only_counted(self, recent: [RecentPost]) -> Bool {
+spec fn Reading.has_only_counted(self, recent: [CountedPost]) -> Bool {
   every each in recent {
     any key: PostKey { @is_recent_copy(each, key) }
   }
 }
 
-spec fn Reading.has_all_by(self, author: Str, recent: [RecentPost]) -> Bool {
+spec fn Reading.has_all_by(self, author: Str, recent: [CountedPost]) -> Bool {
   every key: PostKey {
     is_due = key.0 == author and is_recent(key.1, @now) and is_since(@state, key, @now - 6h)
     if is_due and @counted(key) is not none {
@@ -126,7 +127,7 @@ pub fn find(state: State, everyone: Members, viewer: Viewer, now: Moment) -> Fin
     }
   }
 
-  var recent = List<RecentPost>()
+  var recent = List<CountedPost>()
   for done, pass in circle {
     invariant reading.has_only_counted(recent)
     invariant every i in 0..done { reading.has_all_by(circle[i].author_id(), recent) }

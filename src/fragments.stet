@@ -1,12 +1,13 @@
 // Leaves out the rising phrases that are mere fragments of longer ones. Phrases are judged from the
 // longest down, so that none gives way to a phrase that has given way itself.
+import ./counted { CountedPost }
 import ./fillers { is_filler }
 import ./habits
-import ./phrases { Phrase, RecentPost }
+import ./phrases { Phrase }
 import ./survey { Rising }
 import ./wording
 
-pub fn without_mere_fragments(recent: [RecentPost], take rising: List<Rising>) -> List<Rising> {
+pub fn without_mere_fragments(recent: [CountedPost], take rising: List<Rising>) -> List<Rising> {
   claim every each in result { (old rising).has(each) }
   claim (result.size == 0) == (old rising.size == 0)
 
@@ -74,7 +75,7 @@ fn Kept.judge_long(edit self, take long: Rising) {
   @all.push(Candidate { rising: long })
 }
 
-fn Kept.judge_short(edit self, take part: Rising, recent: [RecentPost]) {
+fn Kept.judge_short(edit self, take part: Rising, recent: [CountedPost]) {
   // If it gives way to short phrases, the long ones aren't compared with it.
   short = @short_by_fragment.get(part.phrase.text) else []
   if not @winners_over(part, short, recent).is_empty() { return }
@@ -110,7 +111,7 @@ fn index_fragments(edit index: Map<Text, List<Size>>, phrase: Phrase, position: 
 
 // `wholes` are the positions of kept phrases that contain `part`. Returns the one or two to which
 // it gives way, or an empty list if it stays.
-fn Kept.winners_over(self, part: Rising, wholes: [Size], recent: [RecentPost]) -> List<Size> {
+fn Kept.winners_over(self, part: Rising, wholes: [Size], recent: [CountedPost]) -> List<Size> {
   claim every at in result { at < @all.size }
 
   first = wholes.min_by(at => -@all[at].rising.authors) else return []

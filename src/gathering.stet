@@ -1,11 +1,12 @@
 // Reads one author's stored posts for a reader's topics.
 import server/members { Members }
 import ./access { Opened, Pass }
+import ./counted { CountedPost, PastPost }
 import ./habits { DaysAgo, Window }
-import ./phrases { RecentPost }
+import ./phrases
 import ./screen { Screen }
 import ./state { PostKey, State }
-import ./survey { PastPost }
+import ./survey
 
 // The post under this key, if it's the pass's author's and the screen admits it.
 pub spec fn admitted(
@@ -25,7 +26,7 @@ pub spec fn is_since(state: State, key: PostKey, since: Moment) -> Bool {
   state.posts.all().under(key.0).from((key.0, since)).rows_left().has(key)
 }
 
-pub spec fn is_copy(copied: RecentPost, key: PostKey, post: Opened, author: Str) -> Bool {
+pub spec fn is_copy(copied: CountedPost, key: PostKey, post: Opened, author: Str) -> Bool {
   copied.posted_at == key.1
     and copied.id == key.2
     and copied.author == author
@@ -35,7 +36,7 @@ pub spec fn is_copy(copied: RecentPost, key: PostKey, post: Opened, author: Str)
 }
 
 pub spec fn is_admitted_copy(
-  each: RecentPost,
+  each: CountedPost,
   state: State,
   everyone: Members,
   screen: Screen,
@@ -54,7 +55,7 @@ pub fn posts_in(
   screen: Screen,
   pass: Pass,
   window: Window,
-) -> List<RecentPost> {
+) -> List<CountedPost> {
   claim every each in result {
     is_admitted_copy(each, state, everyone, screen, pass, window)
   }
@@ -67,7 +68,7 @@ pub fn posts_in(
     }
   }
 
-  var recent = List<RecentPost>()
+  var recent = List<CountedPost>()
   for row in state.posts.all()
       .under(pass.author_id())
       .from((pass.author_id(), window.end - window.length)) {
@@ -87,7 +88,7 @@ pub fn posts_in(
     (_, posted_at, id) = row.key()
     if not window.has(posted_at) { continue }
     post = screen.admit(state, everyone, pass, row.value()) else continue
-    recent.push(RecentPost {
+    recent.push(CountedPost {
       id,
       author: pass.author.name,
       posted_at,

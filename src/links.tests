@@ -1,14 +1,15 @@
 // For topics, a link is one word. Muted and suppressed phrases are still found among its pieces.
 import server/scenarios { day, wait }
-import ./circle { recent_posts }
+import ./counted { PastPost }
 import ./ranking
-import ./survey { PastPost, Survey }
-import ./topics
-import ./wording { Wording }
+import ./samples { recent_posts }
 import ./scenes {
   followed_by, ids_in, keep_out, open, post, put, reader_after, reader_of, resume, sign_up,
   stories_of, topics_of, with_journal, with_server,
 }
+import ./survey { Survey }
+import ./topics
+import ./wording { Wording }
 
 const videos = [
   "my new song https://www.youtube.com/watch?v=aaa111",

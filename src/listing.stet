@@ -1,10 +1,11 @@
 // Finds the posts that stories are made of, and those that a topic or a story opens to.
 import server/members { Members }
 import ./access { Viewer }
+import ./counted { CountedPost }
 import ./findings { Reading }
 import ./gathering
 import ./habits { Window }
-import ./phrases { RecentPost }
+import ./phrases
 import ./screen { Screen }
 import ./state { PostKey, State }
 import ./wording { Wording }
@@ -13,7 +14,7 @@ spec fn is_asked_for(posted_at: Moment, words: Wording, window: Window, saying: 
   window.has(posted_at) and if saying is some(phrase) { words.says(phrase) }
 }
 
-pub spec fn has_only(posts: [RecentPost], reading: Reading, window: Window, saying: Str?) -> Bool {
+pub spec fn has_only(posts: [CountedPost], reading: Reading, window: Window, saying: Str?) -> Bool {
   every each in posts {
     reading.counts(each) and is_asked_for(each.posted_at, each.wording, window, saying)
   }
@@ -21,7 +22,7 @@ pub spec fn has_only(posts: [RecentPost], reading: Reading, window: Window, sayi
 
 pub spec fn has_all_by(
   author: Str,
-  posts: [RecentPost],
+  posts: [CountedPost],
   reading: Reading,
   window: Window,
   saying: Str?,
@@ -44,11 +45,11 @@ pub fn counted_posts(
   viewer: Viewer,
   window: Window,
   saying: Str?,
-) -> List<RecentPost> {
+) -> List<CountedPost> {
   spec reading = Reading { state, everyone, reader: viewer.id, now: window.end }
   claim has_only(result, reading, window, saying)
   claim every author: Text { has_all_by(author, result, reading, window, saying) }
-  claim phrases.are_oldest_first(result)
+  claim counted.are_oldest_first(result)
 
   circle = access.circle_of(state, everyone, viewer)
   screen = Screen(state, viewer)
@@ -59,7 +60,7 @@ pub fn counted_posts(
     }
   }
 
-  var posts = List<RecentPost>()
+  var posts = List<CountedPost>()
   for done, pass in circle {
     invariant has_only(posts, reading, window, saying)
     invariant every i in 0..done {

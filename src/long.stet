@@ -21,7 +21,7 @@ part of phrases
 // back to a word that a phrase could begin with.
 data Tail { post: Size, lead: Str?, text: Str }
 
-fn Place.tail(self, recent: [RecentPost]) -> Tail {
+fn Place.tail(self, recent: [CountedPost]) -> Tail {
   text = recent[@post].wording.text[..]
   Tail { post: @post, lead: lead_in(text[..@span.start]), text: text[@span.start..].cut('\n').0 }
 }
@@ -48,7 +48,7 @@ fn Tail.overlap_with(self, other: Tail) -> Size {
 
 // Adds the long phrases that begin with the `known` bytes that all of `tails` share. Comparing each
 // with the longest, and not a word at a time, keeps it quick for posts that repeat themselves.
-fn add_long(recent: [RecentPost], tails: [Tail], known: Size, edit found: List<Phrase>) {
+fn add_long(recent: [CountedPost], tails: [Tail], known: Size, edit found: List<Phrase>) {
   longest = tails.max_by(tail => tail.text.size) else return
   if tails.size < min_authors or tails.all(tail => tail.has_lead_of(longest)) { return }
 
@@ -101,7 +101,7 @@ fn without_last_fillers(phrase: Str) -> Str {
 }
 
 // Returns the phrase that has this text, and of which this one is a part.
-pub fn Phrase.lengthened_to(self, text: Str, recent: [RecentPost]) -> Phrase {
+pub fn Phrase.lengthened_to(self, text: Str, recent: [CountedPost]) -> Phrase {
   require wording.has_part(text, @text)
   claim result.includes(self)
   claim if @is_true_of(recent) { result.is_true_of(recent) }

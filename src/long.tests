@@ -1,18 +1,18 @@
 // A fragment gives way to a longer phrase, however many words that has.
 import random { Rng }
 import server/scenarios { day, wait }
-import ./circle { recent_posts, recent_reposts }
+import ./counted { CountedPost, PastPost }
 import ./originals { Original }
-import ./phrases { RecentPost }
 import ./plain { Said }
 import ./ranking
-import ./survey { PastPost, Survey }
-import ./topics
-import ./wording { Wording }
+import ./samples { recent_posts, recent_reposts }
 import ./scenes {
   all_post, followed_by, post, reader_after, reader_of, stories_in_full, topics_in_full,
   with_server,
 }
+import ./survey { Survey }
+import ./topics
+import ./wording { Wording }
 
 const address = "state of the union address"
 
@@ -51,7 +51,7 @@ test "a long phrase has to rise above the habits of its parts" with scenarios {
 }
 
 // Each of `yesterday` is another author's post.
-fn shown(recent: [RecentPost], yesterday: [Text] = []) -> List<Text> {
+fn shown(recent: [CountedPost], yesterday: [Text] = []) -> List<Text> {
   var survey = Survey(recent)
   for text in yesterday {
     survey.add_author([PastPost { day: 1, wording: Wording(text) }])
@@ -158,7 +158,7 @@ fn Said.typed(self) -> Text { @clauses.map(clause => clause.join(" ")).join(", "
 
 test "long phrases that overlap and repeat themselves agree with the plain version" (seed: u64) {
   posts = echoes(seed)
-  recent = posts.filter(said => said.hours_ago == 0).map(said => RecentPost {
+  recent = posts.filter(said => said.hours_ago == 0).map(said => CountedPost {
     id: said.id,
     author: said.author,
     posted_at: Moment.epoch(),

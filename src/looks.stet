@@ -1,6 +1,7 @@
 // Finds the topics that a reader had now, an hour ago, and so on.
+import ./counted { CountedPost }
 import ./habits { Hours }
-import ./phrases { Phrase, RecentPost, Shared }
+import ./phrases { Phrase, Shared }
 import ./ranking
 import ./survey { Survey }
 import ./topics { Topic }
@@ -15,7 +16,7 @@ type Look { hours_ago: u16, first: Size, end: Size, shared: Shared }
 pub type Looks { now: Moment, latest_first: List<Look>, usage: Usage }
 
 // `posts` are those of the last `hours`, oldest first.
-pub fn Looks.new(posts: [RecentPost], now: Moment, hours: Hours) -> Looks {
+pub fn Looks.new(posts: [CountedPost], now: Moment, hours: Hours) -> Looks {
   var looks = List<Look>(), texts = Set<Text>()
   for hours_ago in 0..=hours - habits.recent_hours {
     first =
@@ -34,7 +35,7 @@ pub fn Looks.remembered(self) -> habits.Window {
   habits.Window { end: @now, length: 1h * (@latest_first.size - 1) + habits.memory_span }
 }
 
-pub fn Looks.add_author(edit self, posts: [RecentPost]) {
+pub fn Looks.add_author(edit self, posts: [CountedPost]) {
   @usage.add_author(posts.map(post => AgedPost {
     hours_ago: u16((@now - post.posted_at).seconds() / 3_600),
     wording: post.wording,
@@ -43,7 +44,7 @@ pub fn Looks.add_author(edit self, posts: [RecentPost]) {
 
 // Returns the topics of the latest look, then those of the one before, and so on. Their phrases
 // have positions in all of `posts`.
-pub fn Looks.topics(self, posts: [RecentPost]) -> List<Topic> {
+pub fn Looks.topics(self, posts: [CountedPost]) -> List<Topic> {
   var all = List<Topic>()
   for look in @latest_first {
     recent = posts[look.first..look.end]

@@ -1,6 +1,7 @@
 import random { Rng }
+import ./counted { CountedPost, PastPost }
 import ./habits { Window }
-import ./survey { PastPost }
+import ./survey
 import ./wording { Wording }
 
 const now = Moment.from_seconds(1_800_000_000)
@@ -9,15 +10,15 @@ const texts: List<Text> = ["red panda", "red panda cub", "red wedding", "storm, 
 
 // Posts come in bursts, in the hours that are looked at and on the days that make their habits.
 // Most are within a microsecond of a whole hour ago, which is where each period begins and ends.
-fn draw(edit rng: Rng) -> List<RecentPost> {
-  var posts = List<RecentPost>()
+fn draw(edit rng: Rng) -> List<CountedPost> {
+  var posts = List<CountedPost>()
   for _ in 0..40 {
     text = texts[rng.below(texts.size)]
     hours_ago = 24 * [0, 0, 7, 14, 28][rng.below(5)] + rng.below(90)
     for _ in 0..1 + rng.below(9) {
       age = 1h * (hours_ago + rng.below(3)) + [-1us, 0us, 1us, 30m][rng.below(4)]
       author = names[rng.below(names.size)]
-      posts.push(RecentPost {
+      posts.push(CountedPost {
         id: "{posts.size}",
         author,
         posted_at: now - age,
@@ -33,7 +34,7 @@ fn draw(edit rng: Rng) -> List<RecentPost> {
 // Each phrase of a topic with the ids of its posts, and the topic's usual authors.
 data Seen { phrases: List<(Text, List<Text>)>, usual: Size }
 
-fn seen(topic: Topic, posts: [RecentPost]) -> Seen {
+fn seen(topic: Topic, posts: [CountedPost]) -> Seen {
   Seen {
     phrases: topic.phrases.map(
       phrase => (phrase.text, phrase.posts.map(post => posts[post].id).sorted())
@@ -43,7 +44,7 @@ fn seen(topic: Topic, posts: [RecentPost]) -> Seen {
 }
 
 // This is how /topics finds them.
-fn surveyed(posts: [RecentPost], then: Moment) -> List<Seen> {
+fn surveyed(posts: [CountedPost], then: Moment) -> List<Seen> {
   recent = posts
     .filter(post => habits.period_of(post.posted_at, then) is :recent)
     .sorted_by(post => post.author[..])
@@ -58,7 +59,7 @@ fn surveyed(posts: [RecentPost], then: Moment) -> List<Seen> {
   topics.join(recent, ranking.strongest_first(survey, recent)).map(topic => seen(topic, recent))
 }
 
-fn looked_at(posts: [RecentPost], hours: Hours) -> List<Seen> {
+fn looked_at(posts: [CountedPost], hours: Hours) -> List<Seen> {
   inside = posts.filter(post => Window { end: now, length: 1h * hours }.has(post.posted_at))
   var looks = Looks(inside, now, hours)
   remembered = posts.filter(post => looks.remembered().has(post.posted_at))
@@ -77,9 +78,9 @@ test "each look has the topics that a survey at its time finds" (seed: u64, hour
 }
 
 // Ann, Bo and Cy say the same at each of these ages, which are oldest first.
-fn choruses(ages: [Duration]) -> List<RecentPost> {
+fn choruses(ages: [Duration]) -> List<CountedPost> {
   ages.flat_map(age => names[..3].map(author => {
-    RecentPost {
+    CountedPost {
       id: author,
       author,
       posted_at: now - age,

@@ -4,11 +4,12 @@ import server/http { Request, SignedIn }
 import server/rate
 import server/verbs { Verbs }
 import ./access
+import ./counted { CountedPost }
 import ./digest { Quote }
 import ./habits { Window }
 import ./listing
 import ./paging { Page, Wanted }
-import ./phrases { RecentPost }
+import ./phrases
 import ./state { database }
 import ./wording { Wording }
 
@@ -62,7 +63,7 @@ fn Subject.window(self, now: Moment) -> Window {
 
 // The store only pages one author's rows. As with its cursors, this one names the last post of a
 // page, works even if that's deleted, and gets the first page if it's anything else.
-fn page_of(posts: [RecentPost], wanted: Wanted) -> Page<Quote> {
+fn page_of(posts: [CountedPost], wanted: Wanted) -> Page<Quote> {
   (time, id) = wanted.from.cut('-')
   seen = match (Moment.from_sort_key(time), id) {
     (some(last_time), some(last_id)) => posts.count(post => post.order() <= (last_time, last_id))

@@ -1,6 +1,7 @@
 // Finds the phrases that several authors have used.
 part long, places
 
+import ./counted { CountedPost }
 import ./fillers { is_filler }
 import ./originals { Original }
 import ./wording { is_gap, Span, Wording }
@@ -11,40 +12,10 @@ pub const min_authors = 3
 // Habits are only counted for phrases up to this long, and a longer one goes by its parts.
 pub const max_words = 4
 
-// A post that counts toward a reader's topics. `author` is a name, which no other member has.
-pub data RecentPost {
-  id: Text,
-  author: Text,
-  posted_at: Moment,
-  text: Text,
-  wording: Wording,
-  original: Original? = none,
-}
-
-// Sorts posts oldest first. Ids are in the order that posts were saved, so they settle a tie.
-pub fn RecentPost.order(self) -> (Moment, Str) { (@posted_at, @id[..]) }
-
-// The id of the post that its words come from, which a post shares with its reposts.
-pub fn RecentPost.source(self) -> Str {
-  if @original is some(original) { original.key.2 } else { @id }
-}
-
-pub spec fn are_oldest_first(posts: [RecentPost]) -> Bool {
-  every j, later in posts {
-    every i in 0..j { posts[i].posted_at <= later.posted_at }
-  }
-}
-
-pub fn RecentPost.says(self, phrase: Str) -> Bool {
-  claim result == @wording.says(phrase)
-
-  @wording.find(phrase) is not none
-}
-
 pub data Phrase { text: Text, posts: List<Size> }
 
-// `posts` has the position of each RecentPost that contains the phrase, once and in order.
-pub spec fn Phrase.is_true_of(self, recent: [RecentPost]) -> Bool {
+// `posts` has the position of each CountedPost that contains the phrase, once and in order.
+pub spec fn Phrase.is_true_of(self, recent: [CountedPost]) -> Bool {
   @posts.strictly_sorted((a, b) => a < b)
     and every post in @posts { post < recent.size and recent[post].wording.says(@text) }
     and every post, each in recent {
@@ -68,7 +39,7 @@ pub fn Phrase.fragments(self) -> List<Str> {
 }
 
 // Every count of a phrase's recent authors comes from here.
-pub fn count_authors(recent: [RecentPost], posts: [Size]) -> Size {
+pub fn count_authors(recent: [CountedPost], posts: [Size]) -> Size {
   // A post adds one if its author hasn't been heard yet, and otherwise nothing.
   claim result == first_voices(recent, posts)
 
@@ -84,12 +55,12 @@ pub fn count_authors(recent: [RecentPost], posts: [Size]) -> Size {
   authors.size
 }
 
-spec fn is_by(recent: [RecentPost], post: Int, author: Str) -> Bool {
+spec fn is_by(recent: [CountedPost], post: Int, author: Str) -> Bool {
   recent.get(post) is some(found) and found.author == author
 }
 
 // Counts the posts that are their author's first in the list.
-pub spec fn first_voices(recent: [RecentPost], posts: [Size]) -> Int {
+pub spec fn first_voices(recent: [CountedPost], posts: [Size]) -> Int {
   last = posts.last() else return 0
   earlier = posts[..posts.size - 1]
   is_first =
@@ -101,7 +72,7 @@ pub spec fn first_voices(recent: [RecentPost], posts: [Size]) -> Int {
 // all those of up to four words. Nothing is proved of `long`, so any that's shown is counted again.
 pub data Shared { short: List<Phrase>, long: List<Phrase> }
 
-pub fn shared_by(recent: [RecentPost]) -> Shared {
+pub fn shared_by(recent: [CountedPost]) -> Shared {
   claim every phrase in result.short { phrase.is_true_of(recent) }
   claim result.short.all_distinct(phrase => phrase.text)
 
@@ -131,7 +102,7 @@ spec fn none_begins_with(found: [Phrase], words: Str) -> Bool {
 // Adds a phrase and the longer ones that begin with it. A longer phrase can't have more authors,
 // so the search stops at the first that has too few.
 fn grow(
-  recent: [RecentPost],
+  recent: [CountedPost],
   text: Str,
   places: [Place],
   word_count: Int,
@@ -175,7 +146,7 @@ fn grow(
 
 // Returns the longest phrase around this one that all of its posts have, so that a quotation is
 // shown whole. A post may use the phrase several times, and any of those may be the one.
-pub fn Phrase.widened(self, recent: [RecentPost]) -> Phrase {
+pub fn Phrase.widened(self, recent: [CountedPost]) -> Phrase {
   claim result.posts == @posts
   claim if @is_true_of(recent) { result.is_true_of(recent) }
   claim result.includes(self)

@@ -1,4 +1,4 @@
-import ./circle { recent_posts }
+import ./samples { recent_posts }
 
 fn shared(lines: [Str]) -> List<Text> {
   shared_by(recent_posts(lines)).short.map(phrase => phrase.text).sorted()

@@ -1,10 +1,12 @@
 // Lists the places where phrases are used, with none missing and none wrong.
 part of phrases
 
+import ./counted
+
 // One use of a phrase.
 data Place { post: Size, span: Span }
 
-spec fn Place.is_use_of(self, text: Str, recent: [RecentPost]) -> Bool {
+spec fn Place.is_use_of(self, text: Str, recent: [CountedPost]) -> Bool {
   @post < recent.size
     and recent[@post].wording.says_at(text, @span.start)
     and @span.end == @span.start + text.size
@@ -15,14 +17,14 @@ spec fn has_place(places: [Place], post: Int, start: Int) -> Bool {
 }
 
 // Whether these are uses of the phrase, in order, and none is in a later post than `last`.
-spec fn are_uses(recent: [RecentPost], text: Str, places: [Place], last: Int) -> Bool {
+spec fn are_uses(recent: [CountedPost], text: Str, places: [Place], last: Int) -> Bool {
   every place in places { place.is_use_of(text, recent) and place.post <= last }
     and every j, later in places {
       every i in 0..j { places[i].post <= later.post }
     }
 }
 
-spec fn are_all_uses(recent: [RecentPost], text: Str, places: [Place]) -> Bool {
+spec fn are_all_uses(recent: [CountedPost], text: Str, places: [Place]) -> Bool {
   are_uses(recent, text, places, recent.size) and every post, each in recent {
     every start in 0..=each.wording.text.size {
       if each.wording.says_at(text, start) { has_place(places, post, start) }
@@ -42,7 +44,7 @@ spec fn is_one_word(text: [u8]) -> Bool {
 spec fn is_first_word(text: Str) -> Bool { is_one_word(text) and not is_filler(text) }
 
 // Returns the places of each word that isn't a filler.
-fn places_of_words(recent: [RecentPost]) -> Map<Str, List<Place>> {
+fn places_of_words(recent: [CountedPost]) -> Map<Str, List<Place>> {
   claim every word, places in result { is_one_word(word) and are_all_uses(recent, word, places) }
 
   var places = Map<Str, List<Place>>()
@@ -99,7 +101,7 @@ spec fn is_next_after(longer: Str, text: Str) -> Bool {
 }
 
 // Returns the places of each phrase that's this one and one more word.
-fn places_of_longer(recent: [RecentPost], text: Str, places: [Place]) -> Map<Str, List<Place>> {
+fn places_of_longer(recent: [CountedPost], text: Str, places: [Place]) -> Map<Str, List<Place>> {
   proved require are_all_uses(recent, text, places)
   claim every longer, uses in result {
     is_next_after(longer, text) and are_all_uses(recent, longer, uses)

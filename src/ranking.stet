@@ -1,10 +1,11 @@
 // Chooses which of a survey's rising phrases may be shown, and puts them in order.
 import ./bridges
+import ./counted { CountedPost }
 import ./fragments
-import ./phrases { RecentPost }
+import ./phrases
 import ./survey { Rising, Survey }
 
-pub fn strongest_first(survey: Survey, recent: [RecentPost]) -> List<Rising> {
+pub fn strongest_first(survey: Survey, recent: [CountedPost]) -> List<Rising> {
   claim every each in result { survey.finds_rising(each, recent) }
   claim if any phrase in survey.short { survey.is_news(phrase, recent) } { result.size > 0 }
 

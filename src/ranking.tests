@@ -1,5 +1,6 @@
-import ./circle { recent_posts }
-import ./survey { PastPost }
+import ./counted { PastPost }
+import ./samples { recent_posts }
+import ./survey
 import ./wording { Wording }
 
 // Each of `past` is a post by another author, a week ago, which they made twice.

@@ -1,17 +1,18 @@
 // Finds a reader's stories.
 import server/members { Members }
 import ./access { Viewer }
+import ./counted { CountedPost }
 import ./findings { Reading }
 import ./gathering
 import ./habits { Hours, Window }
 import ./listing
 import ./looks { Looks }
-import ./phrases { RecentPost }
+import ./phrases
 import ./screen { Screen }
 import ./state { PostKey, State }
 import ./stories { Story }
 
-pub data Recap { posts: List<RecentPost>, stories: List<Story> }
+pub data Recap { posts: List<CountedPost>, stories: List<Story> }
 
 pub fn find(state: State, everyone: Members, viewer: Viewer, now: Moment, hours: Hours) -> Recap {
   spec reading = Reading { state, everyone, reader: viewer.id, now }

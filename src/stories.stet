@@ -1,6 +1,7 @@
 // Joins the topics of many looks into stories.
+import ./counted { CountedPost }
 import ./habits
-import ./phrases { count_authors, Phrase, RecentPost }
+import ./phrases { count_authors, Phrase }
 import ./topics { Topic }
 import ./wording { has_part }
 
@@ -12,7 +13,7 @@ pub data Story { topic: Topic, peak_authors: Size, start: Moment, end: Moment }
 
 // Whether its posts are exactly those that its phrase and its times would list, and those times are
 // two posts' own, so that they're no further apart than the hours that were asked for.
-pub spec fn Story.opens_in(self, posts: [RecentPost]) -> Bool {
+pub spec fn Story.opens_in(self, posts: [CountedPost]) -> Bool {
   phrase = @topic.phrases.first() else return false
   is_exact = every at in phrase.posts { at < posts.size } and every at, post in posts {
     phrase.posts.has(at) == (@start <= post.posted_at <= @end and post.wording.says(phrase.text))
@@ -21,12 +22,12 @@ pub spec fn Story.opens_in(self, posts: [RecentPost]) -> Bool {
   is_exact and @start <= @end and has_time(posts, @start) and has_time(posts, @end)
 }
 
-spec fn has_time(posts: [RecentPost], time: Moment) -> Bool {
+spec fn has_time(posts: [CountedPost], time: Moment) -> Bool {
   any post in posts { post.posted_at == time }
 }
 
 // `posts` are oldest first. `seen` has the topics of the latest look first, which settles a tie.
-pub fn join(posts: [RecentPost], seen: [Topic]) -> List<Story> {
+pub fn join(posts: [CountedPost], seen: [Topic]) -> List<Story> {
   claim result.size <= 10
   claim every story in result { story.opens_in(posts) }
 
@@ -51,7 +52,7 @@ pub fn join(posts: [RecentPost], seen: [Topic]) -> List<Story> {
 
 // Takes in each post with the topic's phrase that's under six hours from one that it has. A topic's
 // own posts are all that close, so it's enough to begin with one.
-fn draft_from(take topic: Topic, posts: [RecentPost]) -> Story {
+fn draft_from(take topic: Topic, posts: [CountedPost]) -> Story {
   claim result.opens_in(posts)
 
   peak_authors = topic.authors(posts)

@@ -1,14 +1,15 @@
-import ./circle { recent_posts }
+import ./counted { CountedPost }
+import ./samples { recent_posts }
 
 // Has the posts of each line, such as "ann bo: hello", made at its time.
-fn posts_at(lines: [(Duration, Str)]) -> List<RecentPost> {
+fn posts_at(lines: [(Duration, Str)]) -> List<CountedPost> {
   lines.flat_map(((time, line)) => {
-    recent_posts([line]).map(post => RecentPost { ..post, posted_at: Moment.epoch() + time })
+    recent_posts([line]).map(post => CountedPost { ..post, posted_at: Moment.epoch() + time })
   })
 }
 
 // The topic of a look whose six hours begin at `from`.
-fn topic(posts: [RecentPost], text: Str, from: Duration = 0s, usual: Size = 0) -> Topic {
+fn topic(posts: [CountedPost], text: Str, from: Duration = 0s, usual: Size = 0) -> Topic {
   inside = List.filled_by(posts.size, at => Size(at)).filter(at => {
     from <= posts[at].posted_at - Moment.epoch() < from + 6h and posts[at].says(text)
   })

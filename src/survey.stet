@@ -1,9 +1,10 @@
 // Counts a circle's habits, and compares its recent phrases with them. ranking.stet then chooses
 // among those that are rising.
 
+import ./counted { CountedPost, PastPost }
 import ./habits { DaysAgo, Habit }
 import ./lexicon { Lexicon }
-import ./phrases { Phrase, RecentPost, Shared }
+import ./phrases { Phrase, Shared }
 import ./usage { Usage }
 import ./wording { Wording }
 
@@ -21,8 +22,6 @@ pub type Survey {
   claim @lexicon.phrases == @short.map(phrase => phrase.text)
   claim @habits.size == @short.size
   claim every id, phrase in @short { is_habit_of(@habits[id], phrase.text, @history) }
-
-pub data PastPost { day: DaysAgo, wording: Wording }
 
 pub spec fn has_used(past: [PastPost], phrase: Str, day: Int) -> Bool {
   any post in past { post.day == day and post.wording.says(phrase) }
@@ -64,11 +63,11 @@ pub proof fn more_words_are_no_more_regular(
 pub data Rising { phrase: Phrase, authors: Size, usual: Size }
 
 // Whether the phrase would still rise if it were only in these posts.
-pub fn Rising.rises_in(self, recent: [RecentPost], posts: [Size]) -> Bool {
+pub fn Rising.rises_in(self, recent: [CountedPost], posts: [Size]) -> Bool {
   habits.is_rising(phrases.count_authors(recent, posts), @usual)
 }
 
-pub spec fn Survey.finds_rising(self, rising: Rising, recent: [RecentPost]) -> Bool {
+pub spec fn Survey.finds_rising(self, rising: Rising, recent: [CountedPost]) -> Bool {
   // A phrase's posts are right if those of the short phrase that it was found by are.
   has_right_posts = any part in @short {
     if part.is_true_of(recent) { rising.phrase.is_true_of(recent) }
@@ -81,12 +80,12 @@ pub spec fn Survey.finds_rising(self, rising: Rising, recent: [RecentPost]) -> B
 }
 
 // Whether three authors have just used the phrase, and nobody did on any past day.
-pub spec fn Survey.is_news(self, phrase: Phrase, recent: [RecentPost]) -> Bool {
+pub spec fn Survey.is_news(self, phrase: Phrase, recent: [CountedPost]) -> Bool {
   phrases.first_voices(recent, phrase.posts) >= 3
     and every day: DaysAgo { authors_on(@history, phrase.text, day) == 0 }
 }
 
-pub fn Survey.new(recent: [RecentPost]) -> Survey {
+pub fn Survey.new(recent: [CountedPost]) -> Survey {
   claim result.history.size == 0
   claim every phrase in result.short { phrase.is_true_of(recent) }
 
@@ -160,7 +159,7 @@ spec fn have_counted(habits: [Habit], before: [Habit], counted: Set<(Size, DaysA
 }
 
 // Returns every phrase that's rising. Nothing is proved of a long one until it's `recounted`.
-pub fn Survey.all_rising(self, recent: [RecentPost]) -> List<Rising> {
+pub fn Survey.all_rising(self, recent: [CountedPost]) -> List<Rising> {
   claim every each in result { each.phrase.is_long() or @finds_rising(each, recent) }
   claim if any phrase in @short { @is_news(phrase, recent) } { result.size > 0 }
 
@@ -205,7 +204,7 @@ fn Survey.part_of(self, long: Phrase) -> Size {
 }
 
 // Finds a long phrase's posts again among its part's, in a way that's proved.
-pub fn Survey.recounted(self, long: Phrase, recent: [RecentPost]) -> Rising {
+pub fn Survey.recounted(self, long: Phrase, recent: [CountedPost]) -> Rising {
   claim @finds_rising(result, recent)
 
   id = @part_of(long)

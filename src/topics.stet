@@ -1,5 +1,6 @@
 // Joins rising phrases into topics, and picks the posts that present each one.
-import ./phrases { Phrase, RecentPost }
+import ./counted { CountedPost }
+import ./phrases { Phrase }
 import ./survey { Rising }
 import ./wording { has_part }
 
@@ -10,7 +11,7 @@ pub const max_phrases_per_topic = 4
 pub data Topic { phrases: List<Phrase>, usual: Size }
 
 // `rising` is strongest first, and so is the result.
-pub fn join(recent: [RecentPost], rising: [Rising]) -> List<Topic> {
+pub fn join(recent: [CountedPost], rising: [Rising]) -> List<Topic> {
   claim has_no_fragments(result)
   claim every topic in result { topic.comes_from(rising, recent) }
   claim if rising.size > 0 {
@@ -43,14 +44,14 @@ pub fn join(recent: [RecentPost], rising: [Rising]) -> List<Topic> {
   topics
 }
 
-pub spec fn is_widened(phrase: Phrase, from: Phrase, recent: [RecentPost]) -> Bool {
+pub spec fn is_widened(phrase: Phrase, from: Phrase, recent: [CountedPost]) -> Bool {
   phrase.posts == from.posts
     and phrase.includes(from)
     and if from.is_true_of(recent) { phrase.is_true_of(recent) }
 }
 
 // Each of its phrases stands for a rising one, and `usual` is that of the first.
-pub spec fn Topic.comes_from(self, rising: [Rising], recent: [RecentPost]) -> Bool {
+pub spec fn Topic.comes_from(self, rising: [Rising], recent: [CountedPost]) -> Bool {
   @phrases.size > 0 and every at, phrase in @phrases {
     any each in rising {
       is_widened(phrase, each.phrase, recent) and (at > 0 or @usual == each.usual)
@@ -74,7 +75,12 @@ pub spec fn has_no_fragments(topics: [Topic]) -> Bool {
 }
 
 // This counts authors and not posts, so that nobody can join two topics by repeating themselves.
-pub fn is_mostly_in(recent: [RecentPost], phrase: Phrase, authors: Size, posts: Set<Size>) -> Bool {
+pub fn is_mostly_in(
+  recent: [CountedPost],
+  phrase: Phrase,
+  authors: Size,
+  posts: Set<Size>,
+) -> Bool {
   shared = phrase.posts.filter(post => posts.has(post))
   2 * phrases.count_authors(recent, shared) > authors
 }
@@ -86,13 +92,13 @@ fn is_shown(topics: [Topic], phrase: Phrase) -> Bool {
   }))
 }
 
-pub fn Topic.authors(self, recent: [RecentPost]) -> Size {
+pub fn Topic.authors(self, recent: [CountedPost]) -> Size {
   claim result == phrases.first_voices(recent, @phrases[0].posts)
 
   phrases.count_authors(recent, @phrases[0].posts)
 }
 
-pub fn Topic.earliest(self, recent: [RecentPost]) -> Size {
+pub fn Topic.earliest(self, recent: [CountedPost]) -> Size {
   claim @phrases[0].posts.has(result)
   claim every post in @phrases[0].posts { recent[result].posted_at <= recent[post].posted_at }
 
@@ -101,7 +107,7 @@ pub fn Topic.earliest(self, recent: [RecentPost]) -> Size {
 
 // Returns the post that has most in common with what the topic's other authors wrote: each of its
 // words scores a point for each of them who used it. The earliest wins a tie.
-pub fn Topic.representative(self, recent: [RecentPost]) -> Size {
+pub fn Topic.representative(self, recent: [CountedPost]) -> Size {
   claim @phrases[0].posts.has(result)
 
   posts = @phrases[0].posts

@@ -1,10 +1,11 @@
 import random
-import ./circle { recent_posts }
+import ./counted { CountedPost }
 import ./ranking
+import ./samples { recent_posts }
 import ./survey { Survey }
 import ./wording { Wording }
 
-fn topics_in(recent: [RecentPost]) -> List<Topic> {
+fn topics_in(recent: [CountedPost]) -> List<Topic> {
   join(recent, ranking.strongest_first(Survey(recent), recent))
 }
 
@@ -105,7 +106,7 @@ const tokens: List<Text> = ["red", "panda", "bred", "zoo", "the", ","]
 const comma: Token = 5
 
 // Each of the low six bits of a line's `authors` stands for one of them.
-fn generated(lines: [Line]) -> List<RecentPost> {
+fn generated(lines: [Line]) -> List<CountedPost> {
   typed = lines.map(line => {
     authors = [0, 1, 2, 3, 4, 5].filter(bit => (line.authors >> bit) & 1 == 1).map(bit => "a{bit}")
     "{authors.join(" ")}: {line.tokens.map(token => tokens[token]).join(" ")}"
@@ -115,7 +116,7 @@ fn generated(lines: [Line]) -> List<RecentPost> {
 }
 
 // Finds a phrase's posts from what was typed.
-fn posts_saying(recent: [RecentPost], phrase: Str) -> List<RecentPost> {
+fn posts_saying(recent: [CountedPost], phrase: Str) -> List<CountedPost> {
   recent.filter(post => " {post.text} ".contains(" {phrase} "))
 }
 
@@ -161,7 +162,7 @@ test "while there's room, every rising phrase is shown, by itself or as words of
 }
 
 // Returns the runs of a post's words that could be shown, whatever their length.
-fn runs_of(post: RecentPost) -> List<Text> {
+fn runs_of(post: CountedPost) -> List<Text> {
   post.text.split(',').list().flat_map(clause => {
     words = Wording(clause)
     runs = words.words().flat_map(word => words.runs_from(word)).map(run => Text(words.at(run)))
@@ -171,7 +172,7 @@ fn runs_of(post: RecentPost) -> List<Text> {
 
 // Each author posts one saying, with parts of it before and after. They're drawn from a seed, since
 // lists that are generated freely seldom repeat several words.
-fn echoing(seed: u64) -> List<RecentPost> {
+fn echoing(seed: u64) -> List<CountedPost> {
   var rng = random.new(seed), lines = List<Line>()
   saying = List.filled_by(1 + rng.below(9), _ => Token(rng.below(5)))
   for author in 0..3 + rng.below(3) {
@@ -199,7 +200,7 @@ test "no phrase is shown if all of its posts have a longer one around it" (seed:
 }
 
 // Everything about the topics that a reader is sent.
-fn presented(recent: [RecentPost]) -> List<(List<Text>, Size, Text, Text)> {
+fn presented(recent: [CountedPost]) -> List<(List<Text>, Size, Text, Text)> {
   topics_in(recent).map(
     topic => (
       topic.phrases.map(phrase => phrase.text),
@@ -215,7 +216,7 @@ test "repeating any posts changes nothing" (lines: List<Line>, repeated: List<u8
   if recent.is_empty() { return }
   var noisy = copy recent
   for at in repeated {
-    noisy.push(RecentPost {
+    noisy.push(CountedPost {
       ..recent[at % recent.size],
       id: "again",
       posted_at: Moment.epoch() + 1m * noisy.size,

@@ -1,8 +1,9 @@
 // Who used each of some phrases, and in which hours. Periods begin a whole number of hours before a
 // look, so one reading of a circle's posts gives its habits for every look.
+import ./counted { PastPost }
 import ./habits { DaysAgo, Habit }
 import ./lexicon { Lexicon }
-import ./survey { PastPost }
+import ./survey
 import ./wording { Wording }
 
 // A post's age is rounded down.

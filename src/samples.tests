@@ -1,18 +1,24 @@
 // Helpers that make up a circle's posts.
+import ./counted { CountedPost }
 import ./originals { Original }
-import ./phrases { RecentPost }
 import ./wording { Wording }
 
 // Reads lines such as "ann bo: hello", which is a post by each of the two. The posts are a minute
 // apart, and their ids are their positions.
-pub fn recent_posts(lines: [Str]) -> List<RecentPost> {
-  var posts = List<RecentPost>()
+pub fn recent_posts(lines: [Str]) -> List<CountedPost> {
+  var posts = List<CountedPost>()
   for line in lines {
     (authors, rest) = line.cut(':')
     text = (rest else panic("a line has no colon")).trim()
     for author in authors.words() {
       posted_at = Moment.epoch() + 1m * posts.size
-      posts.push(RecentPost { id: "{posts.size}", author, posted_at, text, wording: Wording(text) })
+      posts.push(CountedPost {
+        id: "{posts.size}",
+        author,
+        posted_at,
+        text,
+        wording: Wording(text),
+      })
     }
   }
 
@@ -20,9 +26,9 @@ pub fn recent_posts(lines: [Str]) -> List<RecentPost> {
 }
 
 // Like `recent_posts`, but each line's posts are reposts of one by Zed, whose id is the line.
-pub fn recent_reposts(lines: [Str]) -> List<RecentPost> {
+pub fn recent_reposts(lines: [Str]) -> List<CountedPost> {
   lines.flat_map(line => {
     original = Original { key: ("zed", Moment.epoch(), line), author: "zed" }
-    recent_posts([line]).map(post => RecentPost { ..post, original })
+    recent_posts([line]).map(post => CountedPost { ..post, original })
   })
 }
