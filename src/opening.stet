@@ -4,10 +4,10 @@ import server/http { Request, SignedIn }
 import server/rate
 import server/verbs { Verbs }
 import ./access
+import ./circle { Circle }
 import ./counted { CountedPost }
 import ./digest { Quote }
 import ./habits { Window }
-import ./listing
 import ./paging { Page, Wanted }
 import ./phrases
 import ./state { database }
@@ -27,14 +27,16 @@ fn list(caller: SignedIn<Text>, request: Request, subject: Subject, wanted: Want
   rate.enforce(pages, caller.id)
   (everyone, viewer) = (database.members(), access.viewer_for(caller))
   database.read(request, state => {
+    circle = Circle(state, everyone, viewer)
+
     // A few links change if they're read again, as when a ´ has left its accent after an "e". Both
     // forms can be topics, so the one that was sent comes first.
     if phrase.has('/') and phrase != subject.phrase {
-      as_shown = listing.counted_posts(state, everyone, viewer, window, saying: subject.phrase)
+      as_shown = circle.posts_oldest_first(window, saying: subject.phrase)
       if not as_shown.is_empty() { return page_of(as_shown, wanted) }
     }
 
-    page_of(listing.counted_posts(state, everyone, viewer, window, saying: phrase), wanted)
+    page_of(circle.posts_oldest_first(window, saying: phrase), wanted)
   })
 }
 
