@@ -12,14 +12,14 @@ import server/private_rows
 import server/saved_state
 import ./access
 import ./accounts
-import ./catch_up
-import ./digest
+import ./catch_up_route
 import ./moderation
 import ./muting
-import ./opening
 import ./posts
 import ./state { admin_role, database, moderator_role }
 import ./ties
+import ./topic_posts_route
+import ./topics_route
 
 // Every read of a stored post goes through the checks in access.stet.
 claim never uses private_rows.read_as except [access.pass_for]
@@ -29,15 +29,21 @@ claim never uses private_rows.Private.read_for_index
 claim never uses saved_state.Tx.skip_proof
 claim never uses members.set_role except [moderation.change_role]
 
+// A circle that posts all that its quotas allow takes seconds. Such a read gives way to others.
+const long_read = http.Options { slow: :cut, memory: 2 << 30 }
+
 fn add_routes(edit router: http.Router<Text>) {
   accounts.add_routes(edit router)
   posts.add_routes(edit router)
   ties.add_routes(edit router)
   muting.add_routes(edit router)
   moderation.add_routes(edit router)
-  digest.add_routes(edit router)
-  catch_up.add_routes(edit router)
-  opening.add_routes(edit router)
+  router.with(long_read, group => {
+    topics_route.add_routes(edit group)
+    catch_up_route.add_routes(edit group)
+    topic_posts_route.add_routes(edit group)
+  })
+
   router.health("/healthz", () => true)
 }
 

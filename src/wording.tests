@@ -214,7 +214,7 @@ test "whether it's copied from a post or from a topic, a phrase is in the post's
   }
 }
 
-// opening.stet relies on this, and looks for a link just as it was sent too.
+// topic_posts_route.stet relies on this, and looks for a link just as it was sent too.
 test "a clause that's shown reads back as itself, or at least as one link if it's a link" (
   scraps: List<Scrap>,
 ) {

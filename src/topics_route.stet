@@ -1,6 +1,10 @@
-// Finds a reader's topics. The claims here put the other modules' together, so that they reach from
-// the stored rows to the topics.
+// GET /topics tells a reader what's rising in their circle. Topics are worked out from the saved
+// posts on every request, so a mute, a block or a deletion takes effect at once.
+import json { Json }
+import server/http { Request, SignedIn }
 import server/members { Members }
+import server/rate
+import server/verbs { Verbs }
 import ./access { Viewer }
 import ./circle { Circle }
 import ./counted { CountedPost, PastPost }
@@ -8,13 +12,29 @@ import ./habits { Window }
 import ./phrases { first_voices, Phrase }
 import ./ranking
 import ./reading { Reading }
+import ./replies { TopicResponse }
 import ./screen { is_unwanted }
-import ./state { State }
+import ./state { database, State }
 import ./survey { is_regular, more_words_are_no_more_regular, Survey }
 import ./topics { Topic }
 import ./wording
 
-pub data Findings {
+pub fn add_routes(edit router: http.Router<Text>) { router.read("GET /topics", show) }
+
+data TopicsResponse is Json { topics: List<TopicResponse> }
+
+const requests = rate.Rate { name: "topics", n: 60, per: 1m }
+
+fn show(caller: SignedIn<Text>, request: Request) -> TopicsResponse {
+  rate.enforce(requests, caller.id)
+  (everyone, now) = (database.members(), Clock.now())
+  database.read(request, state => {
+    found = find_topics(state, everyone, access.viewer_for(caller), now)
+    TopicsResponse { topics: found.topics.map(topic => replies.response_for(topic, found.recent)) }
+  })
+}
+
+data Findings {
   recent: List<CountedPost>,
   history: ProofOnly<List<List<PastPost>>>,  // for each account in the circle
   topics: List<Topic>,
@@ -25,7 +45,9 @@ spec fn Findings.has_risen(self, phrase: Phrase) -> Bool {
   phrase.is_true_of(@recent) and authors >= 3 and not is_regular(@history, phrase.text, authors)
 }
 
-pub fn find(state: State, everyone: Members, viewer: Viewer, now: Moment) -> Findings {
+// The claims here put the other modules' together, so that they reach from the stored rows to the
+// topics.
+fn find_topics(state: State, everyone: Members, viewer: Viewer, now: Moment) -> Findings {
   spec reading = Reading { state, everyone, reader: viewer.id }
   spec passes = access.circle_of(state, everyone, viewer)
 

@@ -1,4 +1,4 @@
-// The route that opens a topic or a story, by listing its posts.
+// GET /topic-posts opens a topic or a story, by listing its posts.
 import error
 import server/http { Request, SignedIn }
 import server/rate
@@ -6,16 +6,14 @@ import server/verbs { Verbs }
 import ./access
 import ./circle { Circle }
 import ./counted { CountedPost }
-import ./digest { Quote }
 import ./habits { Window }
 import ./paging { Page, Wanted }
 import ./phrases
+import ./replies { Quote }
 import ./state { database }
 import ./wording { Wording }
 
-pub fn add_routes(edit router: http.Router<Text>) {
-  router.with(digest.long_read, group => group.read("GET /topic-posts", list))
-}
+pub fn add_routes(edit router: http.Router<Text>) { router.read("GET /topic-posts", list) }
 
 data Subject { phrase: Text, start: Moment?, end: Moment? }
 Subject is http.Query { null_is_none = false }
@@ -75,7 +73,7 @@ fn page_of(posts: [CountedPost], wanted: Wanted) -> Page<Quote> {
   shown = posts[seen..].first_items(wanted.limit)
   cursor = shown.last().map(last => "{last.posted_at.sort_key()}-{last.id}")
   Page {
-    items: shown.map(post => digest.quote(post)),
+    items: shown.map(post => replies.quote(post)),
     next: if seen + shown.size < posts.size { cursor } else { none },
   }
 }
