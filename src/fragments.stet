@@ -12,13 +12,29 @@ pub fn without_mere_fragments(recent: [CountedPost], take rising: List<Rising>) 
   claim (result.size == 0) == (old rising.size == 0)
 
   var long = List<Rising>(), short = List<Rising>()
-  for each in take rising {
+  for done, each in take rising {
+    invariant long.size + short.size == done
+    invariant every other in long { (old rising).has(other) }
+    invariant every other in short { (old rising).has(other) and not other.phrase.is_long() }
+
     if each.phrase.is_long() { long.push(each) } else { short.push(each) }
   }
 
   var kept = Kept {}
-  for each in longest_first(long) { kept.judge_long(each) }
-  for each in longest_first(short) { kept.judge_short(each, recent) }
+  for done, each in longest_first(long) {
+    invariant kept.is_from(old rising) and kept.is_unjudged() and kept.all.is_empty() == (done == 0)
+
+    kept.judge_long(each)
+  }
+
+  spec has_long = not kept.all.is_empty()
+  for done, each in longest_first(short) {
+    invariant kept.is_from(old rising)
+    invariant if has_long or done > 0 { kept.shows_something() } else { kept.all.is_empty() }
+
+    kept.judge_short(each, recent)
+  }
+
   kept.into_shown()
 }
 
@@ -44,10 +60,6 @@ table Standing | is_needed: Bool {
 // A phrase that hasn't given way. Its standing only matters if it's long.
 data Candidate { rising: Rising, standing: Standing = :unchallenged }
 
-fn Candidate.raise_to(edit self, standing: Standing) {
-  if Int(standing) > Int(@standing) { @standing = standing }
-}
-
 fn Candidate.is_shown(self) -> Bool { not @rising.phrase.is_long() or @standing.is_needed }
 
 // The phrases that have been kept so far, and three indexes of their positions in `all`.
@@ -58,7 +70,27 @@ type Kept {
   short_by_fragment: Map<Text, List<Size>> = Map(),
 }
 
+spec fn Kept.is_from(self, rising: [Rising]) -> Bool {
+  every each in @all { rising.has(each.rising) }
+}
+
+spec fn Kept.is_unjudged(self) -> Bool {
+  (if @all.is_empty() { @long_by_first_post.is_empty() })
+    and every each in @all { each.standing is :unchallenged }
+}
+
+// A short phrase is always shown. Until one is kept, no long one is covered, and one is needed.
+spec fn Kept.shows_something(self) -> Bool {
+  @all.any(each => not each.rising.phrase.is_long())
+    or (@all.any(each => each.standing.is_needed)
+      and every each in @all { each.standing is not :covered })
+}
+
 fn Kept.judge_long(edit self, take long: Rising) {
+  proved require @is_unjudged()
+  claim @is_unjudged() and not @all.is_empty()
+  claim every each in @all { each.rising == long or (old @all).has(each) }
+
   // A phrase that contains this one has its first post among this one's.
   gives_way = long.phrase.posts.any(post => {
     @long_by_first_post.get(post) is some(nearby) and nearby.any(at => {
@@ -76,6 +108,13 @@ fn Kept.judge_long(edit self, take long: Rising) {
 }
 
 fn Kept.judge_short(edit self, take part: Rising, recent: [CountedPost]) {
+  proved require not part.phrase.is_long()
+  claim every each in @all {
+    each.rising == part or (old @all).any(other => other.rising == each.rising)
+  }
+
+  claim if (old @all).is_empty() or (old self).shows_something() { @shows_something() }
+
   // If it gives way to short phrases, the long ones aren't compared with it.
   short = @short_by_fragment.get(part.phrase.text) else []
   if not @winners_over(part, short, recent).is_empty() { return }
@@ -84,25 +123,38 @@ fn Kept.judge_short(edit self, take part: Rising, recent: [CountedPost]) {
   long = @long_by_fragment.get(part.phrase.text) else []
   rivals = long.filter(at => @all[at].rising.phrase.posts != part.phrase.posts)
   winners = if rivals.is_empty() { [] } else { @winners_over(part, rivals + short, recent) }
-  for at in long { @all[at].raise_to(:passed_over) }
-  for at in winners { @all[at].raise_to(:preferred) }
+  raise(edit @all, long, to: :passed_over)
+  raise(edit @all, winners, to: :preferred)
   if not winners.is_empty() { return }
 
-  for at in long {
-    if @all[at].rising.phrase.posts == part.phrase.posts { @all[at].raise_to(:covered) }
-  }
-
+  in_same_posts = long.filter(at => @all[at].rising.phrase.posts == part.phrase.posts)
+  raise(edit @all, in_same_posts, to: :covered)
   index_fragments(edit @short_by_fragment, part.phrase, @all.size)
   @all.push(Candidate { rising: part })
 }
 
 fn Kept.into_shown(take self) -> List<Rising> {
+  claim result == @all.filter(each => each.is_shown()).map(each => each.rising)
+
   var shown = List<Rising>()
   for candidate in take @all {
     if candidate.is_shown() { shown.push(candidate.rising) }
   }
 
   shown
+}
+
+// Gives a standing to each of these candidates, unless it has a later one.
+fn raise(edit all: List<Candidate>, positions: [Size], to: Standing) {
+  claim all.size == old all.size and every at, each in all {
+    was = (old all)[at]
+    is_raised = positions.has(at) and Int(to) > Int(was.standing)
+    each.rising == was.rising and each.standing == if is_raised { to } else { was.standing }
+  }
+
+  for at in positions {
+    if Int(to) > Int(all[at].standing) { all[at].standing = to }
+  }
 }
 
 fn index_fragments(edit index: Map<Text, List<Size>>, phrase: Phrase, position: Size) {
