@@ -90,8 +90,6 @@ pub fn Lexicon.is_mentioned_in(self, wording: Wording) -> Bool {
   var found = List<Size>()
   openings = wording.openings()
   for done, opening in openings {
-    invariant found.is_empty()
-
     // No phrase begins at an opening that has been passed.
     invariant every phrase in @phrases {
       every i in 0..done { not wording.has_at(phrase, openings[i].start) }

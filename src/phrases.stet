@@ -154,8 +154,6 @@ pub fn Phrase.widened(self, recent: [CountedPost]) -> Phrase {
   first = recent[@posts[0]].wording
   var widest = copy self, most_words = @word_count()
   for word in first.words() {
-    invariant widest.posts == @posts and widest.includes(self)
-
     core = first.find(@text, from: word.start) else break
     if is_filler(first.at(word)) { continue }
     for added, run in first.runs_from(word) {

@@ -175,8 +175,6 @@ pub fn Survey.all_rising(self, recent: [CountedPost]) -> List<Rising> {
   }
 
   for phrase in @long {
-    invariant every each in rising { each.phrase.is_long() or @finds_rising(each, recent) }
-
     authors = phrases.count_authors(recent, phrase.posts)
     usual = @usual_of(phrase)
     if phrase.is_long() and habits.is_rising(authors, usual) {

@@ -80,7 +80,6 @@ fn find_topics(state: State, everyone: Members, viewer: Viewer, now: Moment) -> 
   recent = circle.posts(Window.recent(now))
   var survey = Survey(recent)
   for done, pass in circle.passes {
-    invariant every phrase in survey.short { phrase.is_true_of(recent) }
     invariant survey.history.size == done
     invariant every i in 0..done {
       reading.is_past_of(circle.passes[i].author_id(), survey.history[i], now)

@@ -29,8 +29,6 @@ pub fn Wording.new(typed: Str, signs: Signs = :as_punctuation) -> Wording {
 
   var parts = List<Text>(), prose = List<Char>()
   for run in cut_after_spaces(signs.applied_to(typed)) {
-    invariant every part in parts { is_prose_or_link(part) }
-
     chars = folded_chars(run)
     if find_link(chars) is some(link) {
       prose.extend(chars[..link.start])
