@@ -1,4 +1,5 @@
 // Draws links with escapes, and compares what's searched with what the escapes stand for.
+import ./scraps { searched_in }
 import ./state { PostText }
 import ./wording { Wording }
 
@@ -8,10 +9,7 @@ fn runs_in(wording: Wording) -> Set<Text> {
 }
 
 // Returns every phrase that a post of this text is searched for from the start of a word.
-fn phrases_in(typed: Str) -> Set<Text> {
-  wording = Wording(typed)
-  runs_in(wording.pieces(typed) else wording.as_one_clause())
-}
+fn phrases_in(typed: Str) -> Set<Text> { runs_in(searched_in(typed)) }
 
 // A % is punctuation like any other, unless it's decoded.
 fn phrases_without_decoding(typed: Str) -> Set<Text> { phrases_in(typed.replace("%", "!")) }

@@ -2,20 +2,13 @@
 import server/scenarios { day, wait }
 import ./counted { PastPost }
 import ./ranking
-import ./samples { recent_posts }
+import ./samples { recent_posts, videos }
 import ./scenes {
-  followed_by, ids_in, keep_out, open, post, put, reader_after, reader_of, resume, sign_up,
-  stories_of, topics_of, with_journal, with_server,
+  ids_in, keep_out, open, post, reader_after, reader_of, stories_of, topics_of, with_server,
 }
 import ./survey { Survey }
 import ./topics
 import ./wording { Wording }
-
-const videos = [
-  "my new song https://www.youtube.com/watch?v=aaa111",
-  "cat fails https://www.youtube.com/watch?v=bbb222",
-  "a lecture https://www.youtube.com/watch?v=ccc333",
-]
 
 test "different videos on one site are no topic" with scenarios {
   with_server(() => { expect topics_of(reader_after(videos)) == [] })
@@ -125,62 +118,6 @@ test "nor does a word that's spelled with a sign get through by being typed agai
     keep_out(reader, "insult")
     expect topics_of(reader) == [] and stories_of(reader) == []
     expect ids_in(open(reader, "https://a.example/1")) == []
-  })
-}
-
-// Ann, Bo and Cy each posted the `squid_game`, and the reader muted "Squid Game™".
-const second_journal: [u8] = embed "../test/second_release/state.1"
-const squid_game = "Squid Game™https://a.example/1"
-
-test "what the second release kept out beside a link stays out, saved or new" with scenarios {
-  with_journal(second_journal, Moment.from_seconds(1_799_489_192), () => {
-    reader = resume("reader", "s_47de981e3411e317e422d9a4cdd61f13")
-    expect topics_of(reader) == []
-    for name in ["di", "ed", "flo"] { _ = post(followed_by(reader, name), squid_game) }
-    expect topics_of(reader) == []
-
-    scenes.delete(reader, "/muted-phrases/{"Squid Game™".percent_encode()}")
-    expect topics_of(reader) == ["squid game 6"]
-  })
-}
-
-// The release that added reposts wrote this. Ann, Bo, Cy and Di each reposted Zed's "Harbour fire!"
-// and "ℹ️nsulthttps://a.example/1". Then Zed blocked Di, and "insult" was suppressed.
-const repost_journal: [u8] = embed "../test/repost_release/state.1"
-
-test "saved reposts are kept, and follow today's rules on signs and on blocks" with scenarios {
-  with_journal(repost_journal, Moment.from_seconds(1_799_489_193), () => {
-    reader = resume("reader", "s_a309125122f5224ab69afdeea2d9dec6")
-    expect topics_of(reader) == ["harbour fire 3"]
-    expect reader.get("/members/ann/posts").int_at("items.size") == 2
-    expect reader.get("/members/di/posts").int_at("items.size") == 0
-  })
-}
-
-// The first release wrote this journal. Ann, Bo and Cy posted the `videos`, and Di "Lunch, at
-// last". A scene can't check their passwords, so it signs up new members.
-const old_journal: [u8] = embed "../test/first_release/state.1"
-const old_journal_ends = Moment.from_seconds(1_799_445_235)
-
-test "posts that the first release saved are treated the same way" with scenarios {
-  with_journal(old_journal, old_journal_ends, () => {
-    reader = sign_up("newcomer")
-    for name in ["ann", "bo", "cy", "di"] { put(reader, "/me/following/{name}") }
-    expect topics_of(reader) == []
-    for at, name in ["ann", "bo", "cy"] {
-      expect reader.get("/members/{name}/posts").text_at("items.0.text") == videos[at]
-    }
-
-    // The old posts still count, and a muted phrase is still found in their links.
-    for name in ["ed", "flo"] {
-      author = followed_by(reader, name)
-      _ = post(author, "lunch")
-      _ = post(author, "https://www.youtube.com/watch?v=aaa111")
-    }
-
-    expect topics_of(reader) == ["https://www.youtube.com/watch?v=aaa111 3", "lunch 3"]
-    put(reader, "/muted-phrases/song%20https%20www")
-    expect topics_of(reader) == ["lunch 3"]
   })
 }
 

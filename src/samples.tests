@@ -32,3 +32,10 @@ pub fn recent_reposts(lines: [Str]) -> List<CountedPost> {
     recent_posts([line]).map(post => CountedPost { ..post, original })
   })
 }
+
+// Three posts whose links have pieces in common.
+pub const videos = [
+  "my new song https://www.youtube.com/watch?v=aaa111",
+  "cat fails https://www.youtube.com/watch?v=bbb222",
+  "a lecture https://www.youtube.com/watch?v=ccc333",
+]

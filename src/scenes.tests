@@ -1,6 +1,6 @@
 // Helpers for the tests that run the real server on a simulated network, disk and clock.
 import json { Json }
-import server/scenarios { Reply, TestClient, anonymous, as_user, checkpoint, move_clock, start }
+import server/scenarios { Reply, TestClient, anonymous, as_user }
 import ./main
 
 pub fn with_server(scenario: fn()) {
@@ -9,20 +9,6 @@ pub fn with_server(scenario: fn()) {
     settings: ["ADMIN_NAME=admin", "ADMIN_PASSWORD=admin password"],
     scenario,
   )
-}
-
-// Starts the server on an earlier release's journal, half an hour after that ends.
-pub fn with_journal(journal: [u8], ends: Moment, scene: fn()) {
-  scenarios.run(main.main, autostart: false, files: [("data/state.1", journal)], () => {
-    move_clock(ends + 30m - Moment.from_ms(checkpoint().at))
-    start([])
-    scene()
-  })
-}
-
-// A scene can't check a journal's passwords, so its members go on with their sessions.
-pub fn resume(name: Str, token: Str) -> TestClient {
-  as_user(name).with_header("authorization", "Bearer {token}")
 }
 
 pub fn sign_up(name: Str) -> TestClient {

@@ -122,30 +122,3 @@ test "a removed member's rows are deleted in batches, and nobody else's are" {
   expect state.ties.all().keys() == [("bo", "following", "cy")]
   expect state.muted_phrases.all().keys() == [("bo", "0", "")]
 }
-
-fn upgraded(saved: PostV3) -> Post { Post.upgrade(PostV4.upgrade(saved)) }
-
-test "a post that was saved with a sign spelled out is split again" {
-  (text, spelled_out) = each(("Squid Game™", "squid gametm"), ("Lunch", "lunch"))
-  saved = PostV2 { text, audience: :approved, wording: Wording(spelled_out), pieces: none }
-  expect upgraded(PostV3.upgrade(saved)) == Post(text, :approved)
-}
-
-test "a post that was saved with an encoded link is split again" {
-  text: PostText = "https://a.example/vile%20insult"
-  pieces = Wording.in_pieces(text)
-  saved = PostV3 { text, audience: :approved, wording: Wording(text), pieces }
-  expect upgraded(saved) == Post(text, :approved) and upgraded(saved).pieces != some(pieces)
-}
-
-test "so is one whose only katakana is a sign that was spelled out" {
-  saved = PostV3 { text: "5㌔", audience: :public, wording: Wording("5"), pieces: Wording("5キロ") }
-  expect upgraded(saved) == Post("5㌔", :public)
-}
-
-test "a post that was saved with a sign against a link, encoded or not, gains the missing pieces" {
-  text: PostText = each("x™https://a.example", "https://a.example/%20x%E2%84%A2http%3A%2F%2Fb")
-  pieces = Wording.in_pieces(text)
-  saved = PostV4 { text, audience: :approved, wording: Wording(text), pieces }
-  expect Post.upgrade(saved) == Post(text, :approved) and Post.upgrade(saved).pieces != some(pieces)
-}

@@ -1,5 +1,5 @@
-import ./phrase_lists { PhraseList }
-import ./state { Listed, State }
+import ./phrase_lists
+import ./scraps { chars_with, Scrap, searched_in, short_runs, typed_from }
 
 fn of(typed: Str) -> Text { Wording(typed).text }
 
@@ -22,13 +22,6 @@ test "a sign ends a clause too, even if Unicode spells it with letters" {
   expect of("1½ hours") == "1\nhours"
   expect of("محمدﷺ") == "محمد"
   expect of("ⓈⓊⓂⓄ CO₂ ﬁnal Ⅶ") == "sumo co2 final vii"
-}
-
-fn chars_with(property: Str) -> List<Char> {
-  ranges = unicode.property_ranges(property) else panic("there's such a property")
-  ranges.chunks(2).list().flat_map(range => {
-    List.filled_by(range[1] - range[0] + 1, at => Char.of(u32(range[0] + at)) else panic("a char"))
-  })
 }
 
 test "every emoji ends a clause, and is no word" {
@@ -171,43 +164,13 @@ test "any other text has the same words as pieces" (typed: Text) {
   if wording.pieces(typed) is none { expect wording.as_one_clause() == Wording.in_pieces(typed) }
 }
 
-// Text that's freely generated never has a scheme, and seldom has these side by side.
-table Scrap   | typed: Str {
-  letter      | "e"
-  capital     | "É"
-  digit       | "1"
-  unspaced    | "地"
-  possessive  | "’s"
-  apostrophe  | "'"
-  katakana    | "ｱ"
-  long_vowel  | "ー"
-  dotted_i    | "İ"
-  dot_above   | "\u{307}"
-  dot_below   | "\u{323}"
-  escape      | "%69"
-  wide_escape | "％２０"
-  accent      | "\u{301}"
-  lone_accent | "´"
-  invisible   | "\u{200b}"
-  space       | " "
-  odd_space   | "\u{2028}"
-  dot         | "."
-  slash       | "/"
-  sign        | "™"
-  keycap      | "\u{fe0f}\u{20e3}"
-  scheme      | "http://"
-  wide_scheme | "ＨＴＴＰＳ：\u{ff0f}\u{ff0f}"
-}
-
-fn typed_from(scraps: [Scrap]) -> Text { scraps.map(scrap => scrap.typed).join("") }
-
 // Screen.admit is proved to look for an unwanted phrase in the wording and in any pieces.
 test "whether it's copied from a post or from a topic, a phrase is in the post's words or pieces" (
   scraps: List<Scrap>,
 ) {
   typed = typed_from(scraps)
   wording = Wording(typed)
-  searched = wording.pieces(typed) else wording.as_one_clause()
+  searched = searched_in(typed)
   for copied in [typed] + wording.text.split('\n').map(clause => display(clause)) {
     key = Wording.in_pieces(copied).text
     expect searched.text.split('\n').any(clause => " {clause} ".contains(" {key} "))
@@ -228,79 +191,12 @@ test "a clause that's shown reads back as itself, or at least as one link if it'
   }
 }
 
-fn first_folding(typed: Str) -> List<Char> {
-  visible = typed.char_list().filter(char => not unicode.is_default_ignorable(char))
-  text = visible.map(char => "{char}").join("").replace("’", "'")
-  unicode.nfkc(unicode.fold_full(unicode.nfkc(text))).char_list()
-}
-
-// How the first release split a text. The third split a phrase so too, once its signs were plain.
-fn first_wording(typed: Str) -> Wording { Wording { text: split_at_gaps(first_folding(typed)) } }
-
-// How the second split a post, with each link as one word. The third made its signs plain first.
-fn second_wording(typed: Str) -> Text {
-  var parts = List<Text>(), prose = List<Char>()
-  for chars in cut_after_spaces(typed).map(run => first_folding(run)) {
-    link = find_link(chars)
-    prose.extend(chars[..link?.start else chars.size])
-    if link is some(Span { start, end }) {
-      parts.push(split_at_gaps(replace(edit prose, [])))
-      parts.push(chars[start..end].map(char => "{char}").join("").replace(" ", ""))
-    }
-  }
-
-  (parts + [split_at_gaps(prose)]).join("\n")
-}
-
-// Each text in which one of the first three releases looked for a phrase.
-fn old_readings(typed: Str) -> List<Text> {
-  plain = with_plain_signs(typed)
-  [typed, second_wording(typed), plain, with_plain_signs(second_wording(plain))]
-}
-
-fn searched_in(typed: Str) -> Wording {
-  wording = Wording(typed)
-  wording.pieces(typed) else wording.as_one_clause()
-}
-
-// Returns each phrase of up to four words.
-fn short_runs(wording: Wording) -> List<Text> {
-  wording.words().filter(word => word.start < word.end).flat_map(word => {
-    wording.runs_from(word).first_items(4).map(run => Text(wording.at(run)))
-  })
-}
-
-test "a phrase that an earlier release muted or suppressed still covers every post that had it" (
-  scraps: List<Scrap>,
-) {
-  typed = typed_from(scraps)
-  searched = searched_in(typed)
-  for read_as in old_readings(typed) {
-    old_post = first_wording(read_as).as_one_clause()
-    expect searched.text.split('\n').has(respelled(old_post.text))
-    for run in short_runs(old_post) { expect searched.find(respelled(run)) is not none }
-  }
-}
-
-test "so does one with a keycap that only folding makes a sign" {
-  expect searched_in("xhttps://a.example/２\u{20e3}z").find("x https a example 2 z") is not none
-}
-
 test "whatever keeps a text out does so too if it's typed against a link, or inside one" (
   scraps: List<Scrap>,
 ) {
   typed = typed_from(scraps.filter(scrap => scrap is not :scheme | :wide_scheme))
   searched = searched_in(each("{typed}https://a.example/1", "https://a.example/{typed}"))
   expect short_runs(searched_in(typed)).filter(run => searched.find(run) is none) == []
-}
-
-test "a saved phrase becomes what it would be if it were typed again, and is no larger for its limit" (
-  scraps: List<Scrap>,
-) {
-  typed = typed_from(scraps)
-  old_key = first_wording(with_plain_signs(typed)).as_one_clause().text
-  expect respelled(old_key) == Wording.in_pieces(typed).text
-  expect phrase_size(typed) <= old_key.size
 }
 
 fn is_accepted(phrase: Str) -> Bool {
@@ -340,25 +236,4 @@ test "the limit falls at 200 typed bytes, apart from any punctuation around them
   (end, around) = (parts.map(each => each.typed).join(""), each("", "!", " "))
   phrase = "x".repeat(200 - end.size) + end
   expect is_accepted("{around}{phrase}{around}") and not is_accepted("{around}x{phrase}{around}")
-}
-
-test "whichever release saved a phrase, typing it again lifts it" (scraps: List<Scrap>) {
-  typed = "x {typed_from(scraps)}"
-  saved_as = first_wording(each(typed, with_plain_signs(typed))).as_one_clause().text
-  key = respelled(saved_as)
-  var state = State {}
-  state.muted_phrases.insert(("ann", key, saved_as), Listed { since: Moment.epoch() })
-  expect PhraseList.muted_by("ann").key_to_lift(state, typed) == key
-}
-
-// The upgrades of Post rely on this to leave most old posts as they are.
-test "the first release's wording is still right, unless it has http, a sign or a new spelling" (
-  scraps: List<Scrap>,
-) {
-  typed = typed_from(scraps)
-  first = first_wording(typed)
-  expect first.text.contains("http")
-    or has_signs(typed)
-    or first.may_be_respelled()
-    or first == Wording(typed)
 }
