@@ -1,15 +1,10 @@
 // Reposted posts that have phrases of their own aren't made one topic by what they have in common.
 import random { Rng }
 import server/scenarios { TestClient }
-import ./counted { CountedPost, PastPost }
-import ./ranking
-import ./samples { recent_posts, recent_reposts }
+import ./samples { ranked, recent_posts, recent_reposts, topics_in, yesterday }
 import ./scenes {
   followed_by, ids_in, open, post, repost, sign_up, stories_in_full, topics_in_full, with_server,
 }
-import ./survey { Survey }
-import ./topics
-import ./wording { Wording }
 
 // Zed posts each text, and that many other members repost it. The reader follows just those.
 fn reader_of_reposts(texts: [(Str, Int)]) -> TestClient {
@@ -58,39 +53,31 @@ test "it also stays if only one of them has a phrase of its own" with scenarios 
   })
 }
 
-fn ranked(recent: [CountedPost], yesterday: [Str] = []) -> List<Text> {
-  var survey = Survey(recent)
-  for text in yesterday {
-    survey.add_author([PastPost { day: 1, wording: Wording(text) }])
-  }
-
-  ranking.strongest_first(survey, recent).map(each => "{each.phrase.text} {each.authors}")
-}
-
 const two_alerts = ["a b c: breaking, fire", "d e f: breaking, strike"]
 
 test "an original is one post with its reposts, but a copy is another" {
   var recent = recent_reposts(two_alerts)
   recent[0] = CountedPost { ..recent[0], id: recent[1].source(), original: none }
-  expect ranked(recent) == ["fire 3", "strike 3"]
+  expect ranked(recent) == ["fire 3/0", "strike 3/0"]
   recent[0].id = "a copy"
-  expect ranked(recent) == ["breaking 6", "fire 3", "strike 3"]
+  expect ranked(recent) == ["breaking 6/0", "fire 3/0", "strike 3/0"]
 }
 
 test "a shared phrase has to rise above its habit without them" {
   recent = recent_reposts(two_alerts)
-  expect ranked(recent + recent_posts(["w x y z: breaking"]), ["breaking"])
-    == ["fire 3", "strike 3"]
-  expect ranked(recent + recent_posts(["a w x y z: breaking"]), ["breaking"])[0] == "breaking 10"
+  expect ranked(recent + recent_posts(["w x y z: breaking"]), yesterday(["breaking"]))
+    == ["fire 3/0", "strike 3/0"]
+  expect ranked(recent + recent_posts(["a w x y z: breaking"]), yesterday(["breaking"]))[0]
+    == "breaking 10/1"
 }
 
 test "a habit is no phrase of a post's own" {
-  expect ranked(recent_reposts(two_alerts), ["fire"]) == ["breaking 6", "strike 3"]
+  expect ranked(recent_reposts(two_alerts), yesterday(["fire"])) == ["breaking 6/0", "strike 3/0"]
 }
 
 test "a fragment doesn't give way to a phrase that has itself given way" {
   recent = recent_reposts(["a b c d e: last night, fire", "f g h i j: last night, cup"])
-  expect ranked(recent + recent_posts(["x y z: night"])) == ["night 13", "cup 5", "fire 5"]
+  expect ranked(recent + recent_posts(["x y z: night"])) == ["night 13/0", "cup 5/0", "fire 5/0"]
 }
 
 const everyday_words = ["last", "night", "breaking", "news", "the", ","]
@@ -112,7 +99,7 @@ test "each reposted post with a subject of its own is a topic, whatever else the
 
   recent =
     recent_reposts(lines.map(line => line[..])) + recent_posts(["y z: {small_talk(edit rng)}"])
-  found = topics.join(recent, ranking.strongest_first(Survey(recent), recent))
+  found = topics_in(recent)
   about = found.map(topic => {
     Set.of(topic.phrases[0].posts.filter_map(post => recent[post].original?.key.2))
       .keys()

@@ -1,14 +1,9 @@
 // For topics, a link is one word. Muted and suppressed phrases are still found among its pieces.
 import server/scenarios { day, wait }
-import ./counted { PastPost }
-import ./ranking
-import ./samples { recent_posts, videos }
+import ./samples { Line, posts_from, topics_in, videos, yesterday }
 import ./scenes {
   ids_in, keep_out, open, post, reader_after, reader_of, stories_of, topics_of, with_server,
 }
-import ./survey { Survey }
-import ./topics
-import ./wording { Wording }
 
 test "different videos on one site are no topic" with scenarios {
   with_server(() => { expect topics_of(reader_after(videos)) == [] })
@@ -143,34 +138,21 @@ table plain_word_for(phrase: Str) -> Str {
   else                                   => phrase
 }
 
-// Each of the low six bits of `authors` stands for one of them.
-type Line { authors: u8, tokens: List<Token> }
-
 // Each topic's phrases, its authors, its usual authors and its representative post.
 type Shown = (List<Text>, Size, Size, Size)
 
 // Each of `past` is another author's post of yesterday.
-fn topics_when(lines: [Line], past: [List<Token>], write: fn(Token) -> Text) -> List<Shown> {
-  typed = lines.map(line => {
-    authors = [0, 1, 2, 3, 4, 5].filter(bit => (line.authors >> bit) & 1 == 1).map(bit => "a{bit}")
-    "{authors.join(" ")}: {line.tokens.map(token => write(token)).join(" ")}"
-  })
-
-  recent = recent_posts(typed.map(line => line[..]))
-  var survey = Survey(recent)
-  for tokens in past {
-    text = tokens.map(token => write(token)).join(" ")
-    survey.add_author([PastPost { day: 1, wording: Wording(text) }])
-  }
-
-  topics.join(recent, ranking.strongest_first(survey, recent)).map(topic => {
+fn topics_when(lines: [Line<Token>], past: [List<Token>], write: fn(Token) -> Text) -> List<Shown> {
+  recent = posts_from(lines, write)
+  history = yesterday(past.map(tokens => tokens.map(token => write(token)).join(" ")))
+  topics_in(recent, history).map(topic => {
     phrases = topic.phrases.map(phrase => Text(plain_word_for(phrase.text)))
     (phrases, topic.authors(recent), topic.usual, topic.representative(recent))
   })
 }
 
 test "topics are the same as if each link were a word of its own, alone in its clause" (
-  lines: List<Line>,
+  lines: List<Line<Token>>,
   past: List<List<Token>>,
 ) {
   for habits in [past.first_items(0), past.first_items(1), past] {

@@ -1,17 +1,13 @@
 // A fragment gives way to a longer phrase, however many words that has.
 import random { Rng }
 import server/scenarios { day, wait }
-import ./counted { CountedPost, PastPost }
 import ./originals { Original }
 import ./plain { Said }
-import ./ranking
-import ./samples { recent_posts, recent_reposts }
+import ./samples { recent_posts, recent_reposts, shown, yesterday }
 import ./scenes {
   all_post, followed_by, post, reader_after, reader_of, stories_in_full, topics_in_full,
   with_server,
 }
-import ./survey { Survey }
-import ./topics
 import ./wording { Wording }
 
 const address = "state of the union address"
@@ -50,18 +46,6 @@ test "a long phrase has to rise above the habits of its parts" with scenarios {
   })
 }
 
-// Each of `yesterday` is another author's post.
-fn shown(recent: [CountedPost], yesterday: [Text] = []) -> List<Text> {
-  var survey = Survey(recent)
-  for text in yesterday {
-    survey.add_author([PastPost { day: 1, wording: Wording(text) }])
-  }
-
-  topics.join(recent, ranking.strongest_first(survey, recent)).map(topic => {
-    "{topic.phrases.map(phrase => phrase.text).join(" + ")} {topic.authors(recent)}"
-  })
-}
-
 test "it does so even if each of that phrase's parts has more authors than the whole" {
   lines = ["a b c: {address}"[..], "d: state of the union", "e: union address"]
   expect shown(recent_posts(lines)) == ["union + {address} 5"]
@@ -70,7 +54,8 @@ test "it does so even if each of that phrase's parts has more authors than the w
 test "but not if that phrase gives way itself, or doesn't rise" {
   lines = ["a b c d e f g h i: u v w x y z", "j k l: u v w x y", "m n o p: u v w x"]
   expect shown(recent_posts(lines)) == ["u v w x + u v w x y z 16"]
-  expect shown(recent_posts(["a b c d: u v w x y", "e: u v w x"]), ["u v w x y"]) == ["u v w x 5"]
+  expect shown(recent_posts(["a b c d: u v w x y", "e: u v w x"]), yesterday(["u v w x y"]))
+    == ["u v w x 5"]
 }
 
 test "a long phrase is one of the two inside which a single word rises" {
@@ -167,6 +152,7 @@ test "long phrases that overlap and repeat themselves agree with the plain versi
     original: Original { key: ("zed", Moment.epoch(), "{said.source}"), author: "zed" },
   })
 
-  expect shown(recent, posts.filter(said => said.hours_ago > 0).map(said => said.typed()))
+  past = posts.filter(said => said.hours_ago > 0).map(said => said.typed())
+  expect shown(recent, yesterday(past))
     == plain.topics_among(posts).map(topic => "{topic.phrases.join(" + ")} {topic.authors}")
 }

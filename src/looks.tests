@@ -1,7 +1,7 @@
 import random { Rng }
 import ./counted { CountedPost, PastPost }
 import ./habits { Window }
-import ./survey
+import ./samples { topics_in }
 import ./wording { Wording }
 
 const now = Moment.from_seconds(1_800_000_000)
@@ -48,15 +48,12 @@ fn surveyed(posts: [CountedPost], then: Moment) -> List<Seen> {
   recent = posts
     .filter(post => habits.period_of(post.posted_at, then) is :recent)
     .sorted_by(post => post.author[..])
-  var survey = Survey(recent)
-  for name in names {
-    survey.add_author(posts.filter(post => post.author == name).filter_map(post => {
-      :past(day) = habits.period_of(post.posted_at, then) else return none
-      some(PastPost { day, wording: post.wording })
-    }))
-  }
+  history = names.map(name => posts.filter(post => post.author == name).filter_map(post => {
+    :past(day) = habits.period_of(post.posted_at, then) else return none
+    some(PastPost { day, wording: post.wording })
+  }))
 
-  topics.join(recent, ranking.strongest_first(survey, recent)).map(topic => seen(topic, recent))
+  topics_in(recent, history).map(topic => seen(topic, recent))
 }
 
 fn looked_at(posts: [CountedPost], hours: Hours) -> List<Seen> {

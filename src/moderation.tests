@@ -1,7 +1,8 @@
 import tasks
 import server/scenarios { kill, start }
 import ./scenes {
-  delete, each_list, log_in, post, put, reader_after, reader_of, sign_up, topics_of, with_server,
+  delete, each_list, keep_out, log_in, post, put, reader_after, reader_of, sign_up, topics_of,
+  with_server,
 }
 
 test "a suppressed phrase leaves everyone's topics along with its fragments, until it's restored"
@@ -40,14 +41,8 @@ test "a sign that's typed against a muted or suppressed phrase doesn't get it th
     "1\u{fe0f}\u{20e3}Squid Game",
   )
   with_server(() => {
-    (reader, authors) = reader_of(["ann", "bo", "cy"])
-    for author in authors { _ = post(author, text) }
-    if each(true, false) {
-      put(reader, "/muted-phrases/squid%20game")
-    } else {
-      put(log_in("admin"), "/suppressed-phrases/squid%20game")
-    }
-
+    reader = reader_after(List.filled(3, text))
+    keep_out(reader, "squid game")
     expect topics_of(reader) == []
   })
 }

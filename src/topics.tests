@@ -1,47 +1,35 @@
 import random
-import ./counted { CountedPost }
-import ./ranking
-import ./samples { recent_posts }
-import ./survey { Survey }
+import ./samples { Line, posts_from, recent_posts, rising_in, shown, topics_in }
 import ./wording { Wording }
 
-fn topics_in(recent: [CountedPost]) -> List<Topic> {
-  join(recent, ranking.strongest_first(Survey(recent), recent))
-}
-
-// Returns each topic's phrases and its count of authors.
-fn shown(lines: [Str]) -> List<Text> {
-  recent = recent_posts(lines)
-  topics_in(recent).map(topic => {
-    "{topic.phrases.map(phrase => phrase.text).join(" + ")} {topic.authors(recent)}"
-  })
-}
-
 test "a phrase is shown without its fragments" {
-  expect shown(["a b c: total solar eclipse"]) == ["total solar eclipse 3"]
+  expect shown(recent_posts(["a b c: total solar eclipse"])) == ["total solar eclipse 3"]
 }
 
 test "the overlapping parts of a quotation are joined into the whole" {
   quotation = "one small step for a man and one giant leap for mankind"
-  expect shown(["a: that is {quotation} to me", "b c: so it is {quotation}"]) == ["{quotation} 3"]
+  expect shown(recent_posts(["a: that is {quotation} to me", "b c: so it is {quotation}"]))
+    == ["{quotation} 3"]
 }
 
 test "a saying is shown whole, even if someone says a part of it first" {
   news = "earthquake has just been in lisbon"
-  expect shown(["a: earthquake! {news}", "b c: {news}"]) == ["{news} 3"]
+  expect shown(recent_posts(["a: earthquake! {news}", "b c: {news}"])) == ["{news} 3"]
 
   chant = "workers want fair pay and we want it today"
-  expect shown(["a b c: fair pay and we want... {chant}"]) == ["{chant} 3"]
+  expect shown(recent_posts(["a b c: fair pay and we want... {chant}"])) == ["{chant} 3"]
 }
 
 test "overlapping phrases in mostly the same posts are one topic" {
   lines = ["a b: solar eclipse glasses", "c d: solar eclipse", "e: eclipse glasses"]
-  expect shown(lines).size == 1
-  expect shown(["a b c: earthquake, lisbon", "d: earthquake"]) == ["earthquake + lisbon 4"]
+  expect shown(recent_posts(lines)).size == 1
+  expect shown(recent_posts(["a b c: earthquake, lisbon", "d: earthquake"]))
+    == ["earthquake + lisbon 4"]
 }
 
 test "phrases in different posts are different topics, even from the same authors" {
-  expect shown(["a b c: red panda", "a b c d: red wedding"]) == ["red wedding 4", "red panda 3"]
+  expect shown(recent_posts(["a b c: red panda", "a b c d: red wedding"]))
+    == ["red wedding 4", "red panda 3"]
 }
 
 test "one event is one topic, however many wordings it spreads in" {
@@ -50,32 +38,34 @@ test "one event is one topic, however many wordings it spreads in" {
     "d e f: anyone feel that earthquake",
     "g h i: earthquake drill",
   ]
-  expect shown(lines) == ["earthquake + feel that earthquake + big earthquake + earthquake drill 9"]
-  expect shown(["a b c: lisbon earthquake", "d e f: earthquake in lisbon"])
+  expect shown(recent_posts(lines))
+    == ["earthquake + feel that earthquake + big earthquake + earthquake drill 9"]
+  expect shown(recent_posts(["a b c: lisbon earthquake", "d e f: earthquake in lisbon"]))
     == ["earthquake + lisbon + earthquake in lisbon + lisbon earthquake 6"]
-  expect shown(["a b c: total solar eclipse", "d e f: solar eclipse glasses"])
+  expect shown(recent_posts(["a b c: total solar eclipse", "d e f: solar eclipse glasses"]))
     == ["solar eclipse + solar eclipse glasses + total solar eclipse 6"]
 }
 
 test "a word isn't a fragment of another that has its letters" {
-  expect shown(["a b c: rain, ukraine"]) == ["rain + ukraine 3"]
-  expect shown(["a b c: ukraine ceasefire, ai"]) == ["ukraine ceasefire + ai 3"]
+  expect shown(recent_posts(["a b c: rain, ukraine"])) == ["rain + ukraine 3"]
+  expect shown(recent_posts(["a b c: ukraine ceasefire, ai"])) == ["ukraine ceasefire + ai 3"]
 }
 
 test "a word or a link isn't a fragment of a link that spells it out" {
-  expect shown(["a b c: cars https://a.example/cars"]) == ["cars + https://a.example/cars 3"]
-  expect shown(["a b c: https://a.example https://a.example/cars"])
+  expect shown(recent_posts(["a b c: cars https://a.example/cars"]))
+    == ["cars + https://a.example/cars 3"]
+  expect shown(recent_posts(["a b c: https://a.example https://a.example/cars"]))
     == ["https://a.example + https://a.example/cars 3"]
 }
 
 test "one author can't raise a topic or join two by repeating them" {
   lines = ["a b c d: eclipse", "e f g: election", "e e e e e e e e e: eclipse, election"]
-  expect shown(lines) == ["eclipse 5", "election 3"]
+  expect shown(recent_posts(lines)) == ["eclipse 5", "election 3"]
 }
 
 test "there are at most five topics, of at most four phrases" {
   lines = ["a b c: k", "a b c: l", "a b c: m", "a b c: n", "a b c: o", "a b c d: p, q, r, s, t"]
-  expect shown(lines) == ["p + q + r + s 4", "k 3", "l 3", "m 3", "n 3"]
+  expect shown(recent_posts(lines)) == ["p + q + r + s 4", "k 3", "l 3", "m 3", "n 3"]
 }
 
 test "the representative post has most in common with the others, and repeats earn nothing" {
@@ -101,18 +91,11 @@ test "the earliest post is found by its time and then its id, in any order" {
 
 // With so few words, generated posts overlap in every way.
 type Token = Int where 0 <= it < 6
-type Line { authors: u8, tokens: List<Token> }
 const tokens: List<Text> = ["red", "panda", "bred", "zoo", "the", ","]
 const comma: Token = 5
 
-// Each of the low six bits of a line's `authors` stands for one of them.
-fn generated(lines: [Line]) -> List<CountedPost> {
-  typed = lines.map(line => {
-    authors = [0, 1, 2, 3, 4, 5].filter(bit => (line.authors >> bit) & 1 == 1).map(bit => "a{bit}")
-    "{authors.join(" ")}: {line.tokens.map(token => tokens[token]).join(" ")}"
-  })
-
-  recent_posts(typed.map(line => line[..]))
+fn generated(lines: [Line<Token>]) -> List<CountedPost> {
+  posts_from(lines, token => tokens[token])
 }
 
 // Finds a phrase's posts from what was typed.
@@ -121,7 +104,7 @@ fn posts_saying(recent: [CountedPost], phrase: Str) -> List<CountedPost> {
 }
 
 test "every topic is true of the posts, and no fragment is shown for the same ones" (
-  lines: List<Line>,
+  lines: List<Line<Token>>,
 ) {
   recent = generated(lines)
   found = topics_in(recent)
@@ -150,13 +133,13 @@ test "every topic is true of the posts, and no fragment is shown for the same on
 }
 
 test "while there's room, every rising phrase is shown, by itself or as words of a longer one" (
-  lines: List<Line>,
+  lines: List<Line<Token>>,
 ) {
   recent = generated(lines)
   found = topics_in(recent)
   if found.size == 5 or found.any(topic => topic.phrases.size == 4) { return }
   all = found.flat_map(topic => topic.phrases.map(phrase => " {phrase.text} "))
-  for each in ranking.strongest_first(Survey(recent), recent) {
+  for each in rising_in(recent) {
     expect all.any(phrase => phrase.contains(" {each.phrase.text} "))
   }
 }
@@ -173,7 +156,7 @@ fn runs_of(post: CountedPost) -> List<Text> {
 // Each author posts one saying, with parts of it before and after. They're drawn from a seed, since
 // lists that are generated freely seldom repeat several words.
 fn echoing(seed: u64) -> List<CountedPost> {
-  var rng = random.new(seed), lines = List<Line>()
+  var rng = random.new(seed), lines = List<Line<Token>>()
   saying = List.filled_by(1 + rng.below(9), _ => Token(rng.below(5)))
   for author in 0..3 + rng.below(3) {
     var clauses = List.filled_by(rng.below(3), _ => {
@@ -211,7 +194,7 @@ fn presented(recent: [CountedPost]) -> List<(List<Text>, Size, Text, Text)> {
   )
 }
 
-test "repeating any posts changes nothing" (lines: List<Line>, repeated: List<u8>) {
+test "repeating any posts changes nothing" (lines: List<Line<Token>>, repeated: List<u8>) {
   recent = generated(lines)
   if recent.is_empty() { return }
   var noisy = copy recent
@@ -226,7 +209,7 @@ test "repeating any posts changes nothing" (lines: List<Line>, repeated: List<u8
   expect presented(noisy) == presented(recent)
 }
 
-test "the order that posts are read in changes nothing" (lines: List<Line>) {
+test "the order that posts are read in changes nothing" (lines: List<Line<Token>>) {
   recent = generated(lines)
   expect presented(recent.reversed()) == presented(recent)
 }
