@@ -33,7 +33,7 @@ test "one reposted post doesn't swallow another" with scenarios {
   })
 }
 
-test "a phrase that they share stays, with all its authors, once it rises without them"
+test "a phrase that reposted posts share stays, with all its authors, once it rises without them"
     with scenarios {
   with_server(() => {
     reader = reader_of_reposts([("BREAKING: harbour fire", 4), ("BREAKING: rail strike", 3)])
@@ -46,7 +46,8 @@ test "a phrase that they share stays, with all its authors, once it rises withou
   })
 }
 
-test "it also stays if only one of them has a phrase of its own" with scenarios {
+test "a phrase that two reposted posts share stays if only one has a phrase of its own"
+    with scenarios {
   with_server(() => {
     reader = reader_of_reposts([("Earthquake!", 4), ("Earthquake! Bridge closed.", 3)])
     expect topics_in_full(reader) == ["earthquake + bridge closed 7"]
@@ -63,7 +64,7 @@ test "an original is one post with its reposts, but a copy is another" {
   expect ranked(recent) == ["breaking 6/0", "fire 3/0", "strike 3/0"]
 }
 
-test "a shared phrase has to rise above its habit without them" {
+test "a phrase that reposted posts share has to rise above its habit without them" {
   recent = recent_reposts(two_alerts)
   expect ranked(recent + recent_posts(["w x y z: breaking"]), yesterday(["breaking"]))
     == ["fire 3/0", "strike 3/0"]

@@ -6,7 +6,7 @@ import ./scenes {
 
 const names: List<Text> = ["ann", "bo", "cy", "di", "ed"]
 
-// The ticket's reader and authors. `ago` is how long it still is until the requests.
+// A reader and the authors whom they follow. `ago` is how long it still is until the requests.
 data Timeline { reader: TestClient, authors: List<TestClient>, ago: Duration = 100h }
 
 fn Timeline.new() -> Timeline {
@@ -39,7 +39,7 @@ fn Timeline.told(self, query: Str = "") -> List<(Text, List<Text>)> {
   })
 }
 
-test "ticket case 1: a topic that has passed is a story" with scenarios {
+test "a topic that has passed is a story" with scenarios {
   with_server(() => {
     var line = Timeline()
     ids = line.post(10.5h, "ann", "harbour fire")
@@ -53,7 +53,7 @@ test "ticket case 1: a topic that has passed is a story" with scenarios {
   })
 }
 
-test "ticket case 2: a story takes in posts that are under six hours apart" with scenarios {
+test "a story takes in posts that are under six hours apart" with scenarios {
   first = each(12h, 13h)
   with_server(() => {
     var line = Timeline(), ids = List<Text>()
@@ -73,7 +73,7 @@ test "ticket case 2: a story takes in posts that are under six hours apart" with
   })
 }
 
-test "ticket case 3: a phrase that rises twice is two stories" with scenarios {
+test "a phrase that rises twice is two stories" with scenarios {
   with_server(() => {
     var line = Timeline()
     old_cut = line.post(60h, "ann bo cy", "power cut")
@@ -86,7 +86,7 @@ test "ticket case 3: a phrase that rises twice is two stories" with scenarios {
   })
 }
 
-test "ticket case 4: a daily greeting is no story" with scenarios {
+test "a daily greeting is no story" with scenarios {
   with_server(() => {
     var line = Timeline()
     for ago in [82h, 58h, 34h, 10h] { _ = line.post(ago, "ann bo cy", "good morning") }
@@ -95,7 +95,7 @@ test "ticket case 4: a daily greeting is no story" with scenarios {
   })
 }
 
-test "ticket case 5: a later topic joins a story as a related phrase" with scenarios {
+test "a later topic joins a story as a related phrase" with scenarios {
   with_server(() => {
     var line = Timeline()
     ids = line.post(14.5h, "ann bo cy di ed", "eclipse")
@@ -110,7 +110,7 @@ test "ticket case 5: a later topic joins a story as a related phrase" with scena
   })
 }
 
-test "ticket case 6: a post that doesn't count is in no story and no list" with scenarios {
+test "a post that doesn't count is in no story and no list" with scenarios {
   with_server(() => {
     var line = Timeline()
     var ids = line.post(11h, "ed", "harbour fire", "approved")
@@ -148,7 +148,7 @@ test "catching up covers 24 hours unless it's told otherwise, and saves nothing"
   })
 }
 
-test "ticket case 8: bad hours get 400, and a stranger 401" with scenarios {
+test "catching up gets 400 for bad hours, and 401 for a stranger" with scenarios {
   with_server(() => {
     reader = sign_up("reader")
     for hours in ["5", "73", "6.5", "-24", "day", "", "99999999999999999999"] {
@@ -160,7 +160,7 @@ test "ticket case 8: bad hours get 400, and a stranger 401" with scenarios {
   })
 }
 
-test "ticket case 8: of seven catch-ups at once, one gets 429" with scenarios {
+test "of seven catch-ups at once, one gets 429" with scenarios {
   with_server(() => {
     reader = sign_up("reader")
     statuses = tasks.map_index(7, _ => reader.get("/catch-up").status())

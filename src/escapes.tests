@@ -62,9 +62,7 @@ test "any text is found in a link that encodes it" (text: PostText) {
     .has_all(phrases_without_decoding("https://a.example/{text}/z"))
 }
 
-test "so is any text whose escapes a topic would show, though they were typed in another style" (
-  inside: Escapes,
-) {
+test "any text is found in a link whose escapes were typed in another style" (inside: Escapes) {
   link = "https://a.example/{inside.map(each => each.typed).join("")}/z"
   expect phrases_in(link.replace("%", "％")).has_all(phrases_in(link))
 }

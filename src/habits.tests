@@ -41,7 +41,9 @@ test "a weekly habit outlasts a missed week, but one old event isn't a habit" {
   expect usual_after([21]) == 0
 }
 
-test "other days count by their average" { expect usual_after([2, 3, 4, 5, 6]) == 2 }
+test "days that aren't yesterday or this weekday count by their average" {
+  expect usual_after([2, 3, 4, 5, 6]) == 2
+}
 
 test "a phrase rises at three more than twice its usual authors" {
   expect is_rising(3, 0) and not is_rising(2, 0)

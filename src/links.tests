@@ -9,7 +9,7 @@ test "different videos on one site are no topic" with scenarios {
   with_server(() => { expect topics_of(reader_after(videos)) == [] })
 }
 
-test "nor is the date in different links" with scenarios {
+test "the date in different links is no topic" with scenarios {
   with_server(() => {
     reader = reader_after([
       "budget https://a.example/2027/01/08/budget",
@@ -105,7 +105,7 @@ test "an unwanted phrase is found across a link's edges, and can't rise by being
   })
 }
 
-test "nor does a word that's spelled with a sign get through by being typed against a link"
+test "an unwanted word that's spelled with a sign doesn't get through by being typed against a link"
     with scenarios {
   with_server(() => {
     reader = reader_after(List.filled(3, "ℹ\u{fe0f}nsulthttps://a.example/1"))

@@ -46,12 +46,12 @@ test "a long phrase has to rise above the habits of its parts" with scenarios {
   })
 }
 
-test "it does so even if each of that phrase's parts has more authors than the whole" {
+test "a fragment gives way to a long phrase even if each of its parts has more authors than the whole" {
   lines = ["a b c: {address}"[..], "d: state of the union", "e: union address"]
   expect shown(recent_posts(lines)) == ["union + {address} 5"]
 }
 
-test "but not if that phrase gives way itself, or doesn't rise" {
+test "a fragment doesn't give way to a long phrase that gives way itself, or doesn't rise" {
   lines = ["a b c d e f g h i: u v w x y z", "j k l: u v w x y", "m n o p: u v w x"]
   expect shown(recent_posts(lines)) == ["u v w x + u v w x y z 16"]
   expect shown(recent_posts(["a b c d: u v w x y", "e: u v w x"]), yesterday(["u v w x y"]))

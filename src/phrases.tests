@@ -29,7 +29,7 @@ test "a short phrase has at most four words" {
   expect found.size == 14 and found.has("two three four five")
 }
 
-test "of the longer ones, each set of posts has just its longest" {
+test "of the long phrases, each set of posts has just its longest" {
   lines = ["a b c: so u v w x y z is", "d: u v w x y", "e: v w x y z", "f f g: k l m n o"]
   expect shared_by(recent_posts(lines)).long.map(phrase => (phrase.text, phrase.posts)).sorted()
     == [("u v w x y", [0, 1, 2, 3]), ("u v w x y z", [0, 1, 2]), ("v w x y z", [0, 1, 2, 4])]

@@ -200,7 +200,8 @@ test "a block between a reposter and the writer hides the repost from everyone, 
   })
 }
 
-test "so does the writer's withdrawing their approval of the reposter" with scenarios {
+test "a repost is hidden from everyone while the writer's approval of its reposter is withdrawn"
+    with scenarios {
   with_cast(cast => {
     Cast { reader, ann, zed, .. } = cast
     original = cast.closed_post("Harbour fire!")

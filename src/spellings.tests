@@ -21,7 +21,8 @@ test "an unwanted phrase may begin after an apostrophe" with scenarios {
   })
 }
 
-test "it can't begin elsewhere in a word, or skip what's before an apostrophe" with scenarios {
+test "an unwanted phrase can't begin in the middle of a word, or skip what's before an apostrophe"
+    with scenarios {
   with_server(() => {
     reader = reader_after(french_lunch)
     keep_out(reader, each("clipse", "vu éclipse"))
@@ -29,7 +30,7 @@ test "it can't begin elsewhere in a word, or skip what's before an apostrophe" w
   })
 }
 
-test "nor can it end at an apostrophe" with scenarios {
+test "an unwanted phrase can't end at an apostrophe" with scenarios {
   with_server(() => {
     reader = reader_after(List.filled(3, "don't panic"))
     keep_out(reader, "don")
@@ -120,7 +121,7 @@ test "an unwanted phrase is found on either side of katakana's edge" with scenar
   })
 }
 
-test "katakana that's typed against another word is a habit too" with scenarios {
+test "katakana that's typed against another word counts toward a habit" with scenarios {
   with_server(() => {
     (reader, authors) = reader_of(["ann", "bo", "cy"])
     _ = post(authors[0], "ネタバレOK")

@@ -73,7 +73,7 @@ test "a draft joins the first story that has posts by more than half of its auth
   ) == ["fire + smoke", "rain"]
 }
 
-test "the authors that a draft took in count toward that half" {
+test "the authors that a draft took in count toward the half that it needs to join a story" {
   posts = posts_at([(5h, "a b c: fire, smoke"), (7h, "d e f: smoke")])
   expect titles(join(posts, [topic(posts, "fire"), topic(posts, "smoke")])) == ["fire", "smoke"]
 }

@@ -26,7 +26,7 @@ test "a topic opens to the posts that have its words in one clause, in the order
   })
 }
 
-test "ticket case 7: a link opens to its posts in pages, and a piece of it to none" with scenarios {
+test "a link opens to its posts in pages, and a piece of it to none" with scenarios {
   with_server(() => {
     (reader, authors) = reader_of(["ann", "bo", "cy", "di", "ed"])
     (typed, shown) = ("https://a.example/Big%20News", "https://a.example/big%20news")
@@ -120,7 +120,7 @@ test "posts of one time are in the order saved, even across pages" with scenario
   })
 }
 
-test "both ends of the times are included" with scenarios {
+test "opening includes both ends of its times" with scenarios {
   with_server(() => {
     reader = reader_after(["eclipse"])
     at = time.parse(open(reader, "eclipse").text_at("items.0.posted_at")) else panic("a time")
@@ -137,7 +137,7 @@ test "both ends of the times are included" with scenarios {
   })
 }
 
-test "a time may have an offset from UTC" with scenarios {
+test "the times that are opened may have an offset from UTC" with scenarios {
   with_server(() => {
     reader = reader_after(["eclipse"])
     sent = open(reader, "eclipse").text_at("items.0.posted_at")
@@ -159,7 +159,7 @@ test "a muted or suppressed phrase opens to nothing, and its posts are in no oth
   })
 }
 
-test "ticket case 8: a bad phrase or bad times get 400, and a stranger 401" with scenarios {
+test "opening gets 400 for a bad phrase or bad times, and 401 for a stranger" with scenarios {
   with_server(() => {
     reader = sign_up("reader")
     expect reader.get("/topic-posts").status() == 400

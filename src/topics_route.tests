@@ -81,7 +81,7 @@ test "a post that the reader has lost leaves their topics exactly as if it had n
   })
 }
 
-test "nor is such a post part of the circle's habits" with scenarios {
+test "a post that the reader has lost is no part of the circle's habits" with scenarios {
   loss = each(Loss.all)
   with_server(() => {
     (reader, authors) = reader_of(["ann", "bo", "cy", "di"])

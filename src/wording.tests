@@ -16,7 +16,7 @@ test "punctuation ends a clause, but a hyphen, a hash or a quote doesn't" {
   expect of("?! 🌞") == ""
 }
 
-test "a sign ends a clause too, even if Unicode spells it with letters" {
+test "a sign ends a clause, even if Unicode spells it with letters" {
   expect of("Squid Game™ finale") == "squid game\nfinale"
   expect of("1\u{fe0f}\u{20e3} wake 2\u{20e3} eat") == "wake\neat"
   expect of("1½ hours") == "1\nhours"
@@ -57,7 +57,7 @@ test "İ and an i with a dot added are a plain i, in a word or a link, and under
   expect changed == []
 }
 
-test "any other dot is an accent" {
+test "a dot above any letter but a plain i is an accent" {
   expect of("Żubr j\u{307} ı\u{307} í\u{307}") == "żubr j\u{307} ı\u{307} í\u{307}"
 }
 
@@ -71,7 +71,7 @@ test "a script without spaces is split into letters, and shown joined" {
   expect display("東 京 で 地 震 now") == "東京で地震 now"
 }
 
-test "no other letter or digit joins a run of katakana, and every katakana does" {
+test "every katakana joins a run of katakana, and no other letter or digit does" {
   set_time_limit(120s)
   var wrong = List<Char>()
   for char in ["Letter", "Decimal_Number", "Letter_Number"].flat_map(kind => chars_with(kind)) {
@@ -113,7 +113,7 @@ test "a link is folded as other words are, and keeps the accents on its last let
   expect of("https://a.example/हिन्दी!") == "https://a.example/हिन्दी"
 }
 
-test "it's no link without a scheme, or without a letter or digit after the slashes" {
+test "a link needs a scheme, and a letter or digit after the slashes" {
   expect of("www.a.example/cars ftp://b https:/c") == "www\na\nexample\ncars ftp\nb https\nc"
   expect of("use https:// or http://?! here") == "use https\nor http\nhere"
 }
@@ -159,7 +159,7 @@ test "a phrase that's shown reads back as the same words" (chosen: List<Piece>) 
 }
 
 // Only a post with a link or a sign keeps its pieces.
-test "any other text has the same words as pieces" (typed: Text) {
+test "a text that keeps no pieces has the same words as its pieces would" (typed: Text) {
   wording = Wording(typed)
   if wording.pieces(typed) is none { expect wording.as_one_clause() == Wording.in_pieces(typed) }
 }
@@ -213,7 +213,7 @@ test "200 bytes of any letter are accepted as a phrase" {
   expect refused == []
 }
 
-test "so are 200 bytes of anything, if they have a word" (scraps: List<Scrap>) {
+test "200 bytes of anything are accepted as a phrase, if they have a word" (scraps: List<Scrap>) {
   expect is_accepted("x {typed_from(scraps).repeat(200)}".first_bytes(200))
 }
 
@@ -230,7 +230,7 @@ table Unfolded | typed: Str {
 
 type Unfoldeds = List<Unfolded> where it.size <= 25
 
-test "the limit falls at 200 typed bytes, apart from any punctuation around them" (
+test "a phrase's limit falls at 200 typed bytes, apart from any punctuation around them" (
   parts: Unfoldeds,
 ) {
   (end, around) = (parts.map(each => each.typed).join(""), each("", "!", " "))
