@@ -1,7 +1,7 @@
 // Reposted posts that have phrases of their own aren't made one topic by what they have in common.
 import random { Rng }
 import server/scenarios { TestClient }
-import ./samples { ranked, recent_posts, recent_reposts, topics_in, yesterday }
+import ./samples { ranked, recent_posts, recent_reposts, shown, topics_in, yesterday }
 import ./scenes {
   followed_by, ids_in, open, post, repost, sign_up, stories_in_full, topics_in_full, with_server,
 }
@@ -79,6 +79,11 @@ test "a habit is no phrase of a post's own" {
 test "a fragment doesn't give way to a phrase that has itself given way" {
   recent = recent_reposts(["a b c d e: last night, fire", "f g h i j: last night, cup"])
   expect ranked(recent + recent_posts(["x y z: night"])) == ["night 13/0", "cup 5/0", "fire 5/0"]
+}
+
+test "a long phrase can be a reposted post's own" {
+  lines = ["a b c d: v w x y z", "e f g: u v w x y", "h i j: w x y z zed"]
+  expect shown(recent_reposts(lines)) == ["v w x y z 4", "u v w x y 3", "w x y z zed 3"]
 }
 
 const everyday_words = ["last", "night", "breaking", "news", "the", ","]

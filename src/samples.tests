@@ -82,3 +82,6 @@ pub fn shown(recent: [CountedPost], history: [List<PastPost>] = []) -> List<Text
     "{topic.phrases.map(phrase => phrase.text).join(" + ")} {topic.authors(recent)}"
   })
 }
+
+// A phrase of five words.
+pub const address = "state of the union address"

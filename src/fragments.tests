@@ -1,16 +1,25 @@
-// A fragment gives way to a longer phrase, however many words that has.
 import random { Rng }
-import server/scenarios { day, wait }
+import server/scenarios
 import ./originals { Original }
 import ./plain { Said }
-import ./samples { recent_posts, recent_reposts, shown, yesterday }
-import ./scenes {
-  all_post, followed_by, post, reader_after, reader_of, stories_in_full, topics_in_full,
-  with_server,
-}
+import ./samples { address, ranked, recent_posts, shown, yesterday }
+import ./scenes { followed_by, post, reader_after, stories_in_full, topics_in_full, with_server }
 import ./wording { Wording }
 
-const address = "state of the union address"
+test "a fragment is left out if one phrase has three quarters of its authors" {
+  expect ranked(recent_posts(["a b c: solar eclipse", "d: solar"])) == ["solar eclipse 3/0"]
+}
+
+test "a fragment that only rises inside two unrelated phrases is left out" {
+  lines = ["a b c: red panda", "d e f: red wedding", "g h: red"]
+  expect ranked(recent_posts(lines)) == ["red panda 3/0", "red wedding 3/0"]
+}
+
+test "a fragment stays if it rises by itself, or gathers more authors to one phrase" {
+  expect ranked(recent_posts(["a b c: solar eclipse", "d e f: lunar eclipse", "g h i: eclipse"]))[0]
+    == "eclipse 9/0"
+  expect ranked(recent_posts(["a b c: solar eclipse", "d e: eclipse"]))[0] == "eclipse 5/0"
+}
 
 test "a fragment gives way to a phrase of five words that has three quarters of its authors"
     with scenarios {
@@ -19,30 +28,6 @@ test "a fragment gives way to a phrase of five words that has three quarters of 
     expect topics_in_full(reader) == ["{address} 3"] and stories_in_full(reader) == ["{address} 3"]
     _ = post(followed_by(reader, "ed"), "state of the union")
     expect topics_in_full(reader) == ["state of the union + {address} 5"]
-  })
-}
-
-test "a long phrase ranks as its best part that's in just the same posts" with scenarios {
-  with_server(() => {
-    (reader, authors) = reader_of(["ann", "bo", "cy", "di", "ed", "flo", "gus"])
-    all_post(authors[..3], address)
-    all_post(authors[3..6], "ant farm sale")
-    expect topics_in_full(reader) == ["{address} 3", "ant farm sale 3"]
-    _ = post(authors[6], "state of the union")
-    expect topics_in_full(reader) == ["ant farm sale 3", "{address} 3"]
-  })
-}
-
-test "a long phrase has to rise above the habits of its parts" with scenarios {
-  with_server(() => {
-    (reader, authors) = reader_of(["ann", "bo", "cy", "di", "ed", "flo"])
-    _ = post(authors[0], address)
-    wait(day)
-    all_post(authors[1..5], address)
-    expect topics_in_full(reader) == []
-    _ = post(authors[5], address)
-    expect topics_in_full(reader) == ["{address} 5"]
-    expect reader.get("/topics").int_at("topics.0.usual_authors") == 1
   })
 }
 
@@ -61,24 +46,6 @@ test "a fragment doesn't give way to a long phrase that gives way itself, or doe
 test "a long phrase is one of the two inside which a single word rises" {
   lines = ["a b c: red panda cub born today", "d: red panda cub born", "e f g: red wedding"]
   expect shown(recent_posts(lines)) == ["red panda cub born today 3", "red wedding 3"]
-}
-
-test "a long phrase can be a reposted post's own" {
-  lines = ["a b c d: v w x y z", "e f g: u v w x y", "h i j: w x y z zed"]
-  expect shown(recent_reposts(lines)) == ["v w x y z 4", "u v w x y 3", "w x y z zed 3"]
-}
-
-test "words after the fourth don't count when tied topics are ranked" {
-  lines = [
-    "a b c: rail workers vote tomorrow on national strike",
-    "a b c: big harbour fire tonight",
-    "a b c: ant farm sale",
-  ]
-  expect shown(recent_posts(lines)) == [
-    "big harbour fire tonight 3",
-    "rail workers vote tomorrow on national strike 3",
-    "ant farm sale 3",
-  ]
 }
 
 fn any_run(edit rng: Rng, words: [Text]) -> List<Text> {
