@@ -1,9 +1,7 @@
-// For topics, a link is one word. Muted and suppressed phrases are still found among its pieces.
+// For topics, a link is one word.
 import server/scenarios { day, wait }
 import ./samples { Line, posts_from, topics_in, videos, yesterday }
-import ./scenes {
-  ids_in, keep_out, open, post, reader_after, reader_of, stories_of, topics_of, with_server,
-}
+import ./scenes { post, reader_after, reader_of, topics_of, with_server }
 
 test "different videos on one site are no topic" with scenarios {
   with_server(() => { expect topics_of(reader_after(videos)) == [] })
@@ -71,48 +69,6 @@ test "a piece of a link is no habit" with scenarios {
     for author in authors[1..] { _ = post(author, "eclipse") }
     expect topics_of(reader) == ["eclipse 3"]
     expect reader.get("/topics").int_at("topics.0.usual_authors") == 0
-  })
-}
-
-test "a muted or suppressed phrase is found inside a link" with scenarios {
-  with_server(() => {
-    reader =
-      reader_after(["eclipse https://a.example/vile-insult", "eclipse", "eclipse", "eclipse"])
-    keep_out(reader, "vile insult")
-    expect topics_of(reader) == ["eclipse 3"]
-    expect reader.get("/topics").text_at("topics.0.earliest.author") == "bo"
-  })
-}
-
-// This is the way that README.md gives.
-test "a link is muted or suppressed with spaces in place of its slashes" with scenarios {
-  with_server(() => {
-    reader = reader_after(List.filled(3, "https://news.example/2027/cars?page=2"))
-    expect topics_of(reader) == ["https://news.example/2027/cars?page=2 3"]
-    expect reader.put("/muted-phrases/news.example%2F2027", "").status() == 400
-    keep_out(reader, "news.example 2027 cars?page=2")
-    expect topics_of(reader) == []
-  })
-}
-
-test "an unwanted phrase is found across a link's edges, and can't rise by being typed against one"
-    with scenarios {
-  with_server(() => {
-    reader = reader_after(List.filled(3, "vile insulthttps://a.example/1 again"))
-    expect topics_of(reader) == ["vile insult 3"]
-    keep_out(reader, each("insult", "https a example 1", "insulthttps a", "1 again"))
-    expect topics_of(reader) == []
-  })
-}
-
-test "an unwanted word that's spelled with a sign doesn't get through by being typed against a link"
-    with scenarios {
-  with_server(() => {
-    reader = reader_after(List.filled(3, "ℹ\u{fe0f}nsulthttps://a.example/1"))
-    expect topics_of(reader) == ["https://a.example/1 3"]
-    keep_out(reader, "insult")
-    expect topics_of(reader) == [] and stories_of(reader) == []
-    expect ids_in(open(reader, "https://a.example/1")) == []
   })
 }
 

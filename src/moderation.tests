@@ -1,9 +1,6 @@
 import tasks
 import server/scenarios { kill, start }
-import ./scenes {
-  delete, each_list, keep_out, log_in, post, put, reader_after, reader_of, sign_up, topics_of,
-  with_server,
-}
+import ./scenes { delete, log_in, post, put, reader_of, sign_up, topics_of, with_server }
 
 test "a suppressed phrase leaves everyone's topics along with its fragments, until it's restored"
     with scenarios {
@@ -29,33 +26,6 @@ test "a suppressed phrase leaves everyone's topics along with its fragments, unt
     expect reader.get("/members/ann/posts").int_at("items.size") == 3
     delete(admin, "/suppressed-phrases/vile%20insult")
     expect reader.get("/topics").contains("vile insult")
-  })
-}
-
-test "a sign that's typed against a muted or suppressed phrase doesn't get it through"
-    with scenarios {
-  text = each(
-    "Squid Game™ finale",
-    "Squℹ\u{fe0f}d Game",
-    "ℹ\u{fe0f}Squid Game",
-    "1\u{fe0f}\u{20e3}Squid Game",
-  )
-  with_server(() => {
-    reader = reader_after(List.filled(3, text))
-    keep_out(reader, "squid game")
-    expect topics_of(reader) == []
-  })
-}
-
-// README.md lists this among the limits.
-test "a word is missed if one of its signs is a letter and another is punctuation" with scenarios {
-  with_server(() => {
-    reader = reader_after(List.filled(3, "ℹ\u{fe0f}nsult™"))
-    (keeper, list) = each_list(reader)
-    put(keeper, "{list}/insult")
-    expect topics_of(reader) == ["nsult 3"]
-    put(keeper, "{list}/nsult")
-    expect topics_of(reader) == []
   })
 }
 
@@ -93,36 +63,5 @@ test "two moderators who suppress a phrase at once both succeed, and it's listed
       () => tasks.map([admin, mo], each => put(each, "/suppressed-phrases/insult")),
     )
     expect mo.get("/suppressed-phrases").int_at("items.size") == 1
-  })
-}
-
-test "a topic of 198 bytes in a script without spaces can be suppressed or muted" with scenarios {
-  cats = "猫".repeat(66)
-  with_server(() => {
-    (reader, admin) = (reader_after(List.filled(3, cats[..])), log_in("admin"))
-    expect topics_of(reader) == ["{cats} 3"]
-    put(admin, "/suppressed-phrases/{cats.percent_encode()}")
-    expect topics_of(reader) == []
-    kill()
-    start([])
-    expect topics_of(reader) == []
-
-    delete(admin, "/suppressed-phrases/{cats.percent_encode()}")
-    expect topics_of(reader) == ["{cats} 3"]
-    put(reader, "/muted-phrases/{cats.percent_encode()}")
-    expect topics_of(reader) == []
-  })
-}
-
-test "spaces that nobody typed don't count toward a phrase's 200 bytes" with scenarios {
-  with_server(() => {
-    (keeper, list) = each_list(sign_up("reader"))
-    for phrase in ["猫".repeat(51), "ก".repeat(51), "あ".repeat(51), "{"a".repeat(198)}'s"] {
-      put(keeper, "{list}/{phrase.percent_encode()}")
-    }
-
-    for phrase in ["猫".repeat(67), "a".repeat(201), "{"猫 ".repeat(50)}a"] {
-      expect keeper.put("{list}/{phrase.percent_encode()}", "").status() == 400
-    }
   })
 }

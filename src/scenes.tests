@@ -92,6 +92,13 @@ pub fn topics_of(reader: TestClient) -> List<Text> {
   shown
 }
 
+pub fn expect_one_topic(reader: TestClient, topic: Str, earliest: Str) {
+  expect topics_of(reader) == [Text(topic)]
+  reply = reader.get("/topics")
+  expect reply.json_at("topics.0.related") == "[]"
+  expect reply.text_at("topics.0.earliest.author") == earliest
+}
+
 // Like `topics_of`, with the related phrases too, as in "earthquake + lisbon 4".
 pub fn topics_in_full(reader: TestClient) -> List<Text> {
   json.parse(reader.get("/topics").body).at("topics").items().map(topic => {

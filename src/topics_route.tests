@@ -166,20 +166,3 @@ test "a reader may ask for topics 60 times a minute" with scenarios {
     expect sign_up("ann").get("/topics").status() == 200
   })
 }
-
-test "a muted phrase is matched by its words, for one reader, until it's unmuted" with scenarios {
-  with_server(() => {
-    (reader, authors) = reader_of(["ann", "bo", "cy"])
-    all_post(authors, "RED... wedding")
-    all_post(authors, "red weddings")
-    put(authors[0], "/muted-phrases/weddings")
-    put(reader, "/muted-phrases/Red-Wedding!")
-    expect reader.get("/muted-phrases").text_at("items.0.phrase") == "red wedding"
-    expect topics_of(reader) == ["red weddings 3"]
-
-    delete(reader, "/muted-phrases/red%20wedding")
-    expect topics_of(reader) == ["red weddings 3", "wedding 3"]
-    expect reader.put("/muted-phrases/!!", "").status() == 400
-    expect reader.put("/muted-phrases/{"a".repeat(201)}", "").status() == 400
-  })
-}

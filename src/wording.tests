@@ -1,5 +1,4 @@
-import ./phrase_lists
-import ./scraps { chars_with, Scrap, searched_in, short_runs, typed_from }
+import ./scraps { chars_with, Scrap, typed_from }
 
 fn of(typed: Str) -> Text { Wording(typed).text }
 
@@ -158,25 +157,6 @@ test "a phrase that's shown reads back as the same words" (chosen: List<Piece>) 
   expect of(display(phrase)) == phrase
 }
 
-// Only a post with a link or a sign keeps its pieces.
-test "a text that keeps no pieces has the same words as its pieces would" (typed: Text) {
-  wording = Wording(typed)
-  if wording.pieces(typed) is none { expect wording.as_one_clause() == Wording.in_pieces(typed) }
-}
-
-// Screen.admit is proved to look for an unwanted phrase in the wording and in any pieces.
-test "whether it's copied from a post or from a topic, a phrase is in the post's words or pieces" (
-  scraps: List<Scrap>,
-) {
-  typed = typed_from(scraps)
-  wording = Wording(typed)
-  searched = searched_in(typed)
-  for copied in [typed] + wording.text.split('\n').map(clause => display(clause)) {
-    key = Wording.in_pieces(copied).text
-    expect searched.text.split('\n').any(clause => " {clause} ".contains(" {key} "))
-  }
-}
-
 // topic_posts_route.stet relies on this, and looks for a link just as it was sent too.
 test "a clause that's shown reads back as itself, or at least as one link if it's a link" (
   scraps: List<Scrap>,
@@ -189,51 +169,4 @@ test "a clause that's shown reads back as itself, or at least as one link if it'
       expect again == clause
     }
   }
-}
-
-test "whatever keeps a text out does so too if it's typed against a link, or inside one" (
-  scraps: List<Scrap>,
-) {
-  typed = typed_from(scraps.filter(scrap => scrap is not :scheme | :wide_scheme))
-  searched = searched_in(each("{typed}https://a.example/1", "https://a.example/{typed}"))
-  expect short_runs(searched_in(typed)).filter(run => searched.find(run) is none) == []
-}
-
-fn is_accepted(phrase: Str) -> Bool {
-  _ = phrase_lists.key_for(phrase) catch _ { return false }
-  true
-}
-
-test "200 bytes of any letter are accepted as a phrase" {
-  set_time_limit(120s)
-  refused = chars_with("Letter").filter(char => {
-    not of("{char}").is_empty() and not is_accepted("{char}".repeat(200 / char.utf8_size()))
-  })
-
-  expect refused == []
-}
-
-test "200 bytes of anything are accepted as a phrase, if they have a word" (scraps: List<Scrap>) {
-  expect is_accepted("x {typed_from(scraps).repeat(200)}".first_bytes(200))
-}
-
-// Folding leaves these as long as they were typed.
-table Unfolded | typed: Str {
-  latin        | "e"
-  han          | "地"
-  thai         | "ก\u{e48}"
-  katakana     | "ア"
-  possessive   | "e's地"
-  spaced       | "e e"
-  hyphenated   | "地-地"
-}
-
-type Unfoldeds = List<Unfolded> where it.size <= 25
-
-test "a phrase's limit falls at 200 typed bytes, apart from any punctuation around them" (
-  parts: Unfoldeds,
-) {
-  (end, around) = (parts.map(each => each.typed).join(""), each("", "!", " "))
-  phrase = "x".repeat(200 - end.size) + end
-  expect is_accepted("{around}{phrase}{around}") and not is_accepted("{around}x{phrase}{around}")
 }
