@@ -15,20 +15,20 @@ pub fn without_mere_fragments(recent: [CountedPost], take rising: List<Rising>) 
   for done, each in take rising {
     invariant long.size + short.size == done
     invariant every other in long { (old rising).has(other) }
-    invariant every other in short { (old rising).has(other) and not other.phrase.is_long() }
+    invariant every other in short { (old rising).has(other) }
 
     if each.phrase.is_long() { long.push(each) } else { short.push(each) }
   }
 
   var kept = Kept {}
-  for done, each in longest_first(long) {
+  for done, each in take longest_first(long) {
     invariant kept.is_from(old rising) and kept.is_unjudged() and kept.all.is_empty() == (done == 0)
 
     kept.judge_long(each)
   }
 
   spec has_long = not kept.all.is_empty()
-  for done, each in longest_first(short) {
+  for done, each in take longest_first(short) {
     invariant kept.is_from(old rising)
     invariant if has_long or done > 0 { kept.shows_something() } else { kept.all.is_empty() }
 
@@ -58,16 +58,15 @@ table Standing | is_needed: Bool {
 }
 
 // A phrase that hasn't given way. Its standing only matters if it's long.
-data Candidate { rising: Rising, standing: Standing = :unchallenged }
+data Candidate { rising: Rising, is_long: Bool, standing: Standing = :unchallenged }
 
-fn Candidate.is_shown(self) -> Bool { not @rising.phrase.is_long() or @standing.is_needed }
+fn Candidate.is_shown(self) -> Bool { not @is_long or @standing.is_needed }
 
-// The phrases that have been kept so far, and three indexes of their positions in `all`.
+// The phrases that have been kept so far, and two indexes of their positions in `all`.
 type Kept {
   all: List<Candidate> = [],
   long_by_first_post: Map<Size, List<Size>> = Map(),
-  long_by_fragment: Map<Text, List<Size>> = Map(),
-  short_by_fragment: Map<Text, List<Size>> = Map(),
+  by_fragment: Map<Text, List<Size>> = Map(),
 }
 
 spec fn Kept.is_from(self, rising: [Rising]) -> Bool {
@@ -81,7 +80,7 @@ spec fn Kept.is_unjudged(self) -> Bool {
 
 // A short phrase is always shown. Until one is kept, no long one is covered, and one is needed.
 spec fn Kept.shows_something(self) -> Bool {
-  @all.any(each => not each.rising.phrase.is_long())
+  @all.any(each => not each.is_long)
     or (@all.any(each => each.standing.is_needed)
       and every each in @all { each.standing is not :covered })
 }
@@ -103,12 +102,10 @@ fn Kept.judge_long(edit self, take long: Rising) {
 
   if gives_way { return }
   @long_by_first_post.get_or_insert(long.phrase.posts[0], []).push(@all.size)
-  index_fragments(edit @long_by_fragment, long.phrase, @all.size)
-  @all.push(Candidate { rising: long })
+  @keep(Candidate { rising: long, is_long: true })
 }
 
 fn Kept.judge_short(edit self, take part: Rising, recent: [CountedPost]) {
-  proved require not part.phrase.is_long()
   claim every each in @all {
     each.rising == part or (old @all).any(other => other.rising == each.rising)
   }
@@ -116,11 +113,12 @@ fn Kept.judge_short(edit self, take part: Rising, recent: [CountedPost]) {
   claim if (old @all).is_empty() or (old self).shows_something() { @shows_something() }
 
   // If it gives way to short phrases, the long ones aren't compared with it.
-  short = @short_by_fragment.get(part.phrase.text) else []
+  wholes = @by_fragment.get(part.phrase.text) else []
+  short = wholes.filter(at => not @all[at].is_long)
   if not @winners_over(part, short, recent).is_empty() { return }
 
   // A long phrase that's in just the same posts is no rival, since the part will be widened to it.
-  long = @long_by_fragment.get(part.phrase.text) else []
+  long = wholes.filter(at => @all[at].is_long)
   rivals = long.filter(at => @all[at].rising.phrase.posts != part.phrase.posts)
   winners = if rivals.is_empty() { [] } else { @winners_over(part, rivals + short, recent) }
   raise(edit @all, long, to: :passed_over)
@@ -129,8 +127,15 @@ fn Kept.judge_short(edit self, take part: Rising, recent: [CountedPost]) {
 
   in_same_posts = long.filter(at => @all[at].rising.phrase.posts == part.phrase.posts)
   raise(edit @all, in_same_posts, to: :covered)
-  index_fragments(edit @short_by_fragment, part.phrase, @all.size)
-  @all.push(Candidate { rising: part })
+  @keep(Candidate { rising: part, is_long: false })
+}
+
+fn Kept.keep(edit self, take candidate: Candidate) {
+  for fragment in candidate.rising.phrase.fragments() {
+    @by_fragment.get_or_insert(fragment, []).push(@all.size)
+  }
+
+  @all.push(candidate)
 }
 
 fn Kept.into_shown(take self) -> List<Rising> {
@@ -149,16 +154,12 @@ fn raise(edit all: List<Candidate>, positions: [Size], to: Standing) {
   claim all.size == old all.size and every at, each in all {
     was = (old all)[at]
     is_raised = positions.has(at) and Int(to) > Int(was.standing)
-    each.rising == was.rising and each.standing == if is_raised { to } else { was.standing }
+    each == if is_raised { Candidate { ..was, standing: to } } else { was }
   }
 
   for at in positions {
     if Int(to) > Int(all[at].standing) { all[at].standing = to }
   }
-}
-
-fn index_fragments(edit index: Map<Text, List<Size>>, phrase: Phrase, position: Size) {
-  for fragment in phrase.fragments() { index.get_or_insert(fragment, []).push(position) }
 }
 
 // `wholes` are the positions of kept phrases that contain `part`. Returns the one or two to which
