@@ -170,6 +170,8 @@ pub fn Survey.all_rising(self, recent: [CountedPost]) -> List<Rising> {
 
     authors = phrases.count_authors(recent, phrase.posts)
     usual = @habits[id].usual()
+
+    // This is why a phrase that rises is no daily or weekly event.
     proof habits.a_regular_event_never_rises(@habits[id], authors)
     if habits.is_rising(authors, usual) { rising.push(Rising { phrase, authors, usual }) }
   }
